@@ -1,0 +1,2 @@
+# assemblies
+Expands local rules for joining and changing parts into every reachable assembly and reaction.
