@@ -1,0 +1,71 @@
+// Parts and the bonds between their sites. Kinds, sites and states are numbers here, and only the
+// notation knows their names.
+
+// One end of a bond: the position of a part, and of a site in that part.
+pub data End { part: Size, site: Size }
+
+// A site has room for one bond, and holds the other end of it.
+pub data Site { state: Size = 0, bond: End? = none }
+
+pub data Part { kind: Size, sites: List<Site> }
+
+// Any number of assemblies, side by side. Only this module can change a bond, and it always changes
+// both ends.
+pub type Mixture { pub readonly parts: List<Part> }
+
+pub fn Mixture.new() -> Mixture { Mixture { parts: [] } }
+
+pub fn Mixture.has_site(self, end: End) -> Bool {
+  end.part < @parts.size and end.site < @parts[end.part].sites.size
+}
+
+// Returns the other end of a site's bond, or none if the site is free.
+pub fn Mixture.partner(self, end: End) -> End? {
+  require @has_site(end)
+
+  @parts[end.part].sites[end.site].bond
+}
+
+// Adds a part that has a free site for each of the states.
+pub fn Mixture.add_part(edit self, kind: Size, states: [Size]) {
+  @parts.push(Part { kind, sites: states.map(state => Site { state }) })
+}
+
+// Adds a copy of another mixture, whose parts are numbered after the ones that are here.
+pub fn Mixture.add_all(edit self, other: Mixture) {
+  offset = @parts.size
+  for part in other.parts { @parts.push(part.renumbered(number => number + offset)) }
+}
+
+// Returns a copy of a part whose bonds use new numbers for the parts that they lead to.
+fn Part.renumbered(self, new_number: fn(Size) -> Size) -> Part {
+  sites = @sites.map(site => Site {
+    state: site.state,
+    bond: site.bond.map(end => End { part: new_number(end.part), site: end.site }),
+  })
+
+  Part { kind: @kind, sites }
+}
+
+pub fn Mixture.bind(edit self, a: End, b: End) {
+  require @has_site(a), @has_site(b), a != b
+  require @partner(a) is none, @partner(b) is none
+
+  @parts[a.part].sites[a.site].bond = b
+  @parts[b.part].sites[b.site].bond = a
+}
+
+// Frees both ends of a site's bond, if it has one.
+pub fn Mixture.release(edit self, end: End) {
+  require @has_site(end)
+
+  other = @partner(end) else return
+  @parts[end.part].sites[end.site].bond = none
+  @parts[other.part].sites[other.site].bond = none
+}
+
+pub fn Mixture.set_state(edit self, end: End, state: Size) {
+  require @has_site(end)
+
+  @parts[end.part].sites[end.site].state = state
+}
