@@ -1,6 +1,8 @@
 // Parts and the bonds between their sites. Kinds, sites and states are numbers here, and only the
 // notation knows their names.
 
+import ./canonical
+
 // One end of a bond: the position of a part, and of a site in that part.
 pub data End { part: Size, site: Size }
 
@@ -68,4 +70,43 @@ pub fn Mixture.set_state(edit self, end: End, state: Size) {
   require @has_site(end)
 
   @parts[end.part].sites[end.site].state = state
+}
+
+// Separates a mixture into its connected assemblies, and numbers each one canonically: two of them
+// are equal exactly when they differed only in numbering.
+pub fn Mixture.split(self) -> List<Mixture> {
+  var assemblies = List<Mixture>(), numbers = List<Size?>.filled(@parts.size, none)
+  for part in 0..@parts.size {
+    while numbers[part] is none {
+      order = @number_from(canonical.first_part(@parts, part), edit numbers)
+      assemblies.push(@extract(order, numbers))
+    }
+  }
+
+  assemblies
+}
+
+// Numbers the parts of one assembly from 0, and returns them in that order. The walk is depth
+// first, so that chains and rings are listed from one neighbor to the next.
+fn Mixture.number_from(self, first: Size, edit numbers: [Size?]) -> List<Size> {
+  var order = List<Size>(), pending: List<Size> = [first]
+  while pending.pop() is some(part) {
+    if numbers[part] is not none { continue }
+    numbers[part] = order.size
+    order.push(part)
+    for site in @parts[part].sites {
+      if site.bond is some(end) { pending.push(end.part) }
+    }
+  }
+
+  order
+}
+
+// Copies out the assembly that `number_from` has just numbered.
+fn Mixture.extract(self, order: [Size], numbers: [Size?]) -> Mixture {
+  parts = order.map(part => @parts[part].renumbered(other => {
+    numbers[other] else panic("the walk follows every bond")
+  }))
+
+  Mixture { parts }
 }
