@@ -1,0 +1,123 @@
+// A rule is a pattern for each reactant, and actions on the sites that the patterns match.
+//
+// What an action needs, such as a free site to bind, is added to the patterns as the rule is built.
+// So a rule applies to every match, and never has to stop halfway.
+
+import ./mixture { End, Mixture }
+import ./pattern { BondTest, Pattern }
+
+// A site in one of a rule's patterns.
+pub data Target { reactant: Size, end: End }
+
+pub type Action = bind(Target, Target) | release(Target) | set(Target, Size)
+
+pub type Rule {
+  pub readonly name: Text,
+  pub readonly reactants: List<Pattern>,
+  actions: List<Action>,
+}
+
+// Why an action can't be added to a rule.
+pub type Conflict = already_bound | already_free | binds_itself | just_bound | set_twice
+
+Conflict is Shown {
+  fn text(self) -> Text {
+    match self {
+      :already_bound => "a site holds one bond, so release it before binding it again"
+      :already_free => "this site is already free"
+      :binds_itself => "a site can't bind to itself"
+      :just_bound => "this would release a bond that the rule has just made"
+      :set_twice => "the rule already sets this site"
+    }
+  }
+}
+
+pub fn Rule.new(name: Str, take reactants: List<Pattern>) -> Rule {
+  Rule { name, reactants, actions: [] }
+}
+
+// Adds an action that runs after the earlier ones. It fails if the action could never apply.
+pub fn Rule.add(edit self, action: Action) {
+  match action {
+    :bind(a, b) => {
+      if a == b { fail Conflict.binds_itself }
+      if not @can_bind(a) or not @can_bind(b) { fail Conflict.already_bound }
+      for target in [a, b] {
+        @act_on(target, if @releases(target) { :unmentioned } else { :free })
+      }
+    }
+    :release(target) => {
+      if @binds(target) { fail Conflict.just_bound }
+      if @is_known_free(target) { fail Conflict.already_free }
+      @act_on(target, :bound)
+    }
+    :set(target, _) => {
+      if @actions.any(earlier => earlier is :set(other, _) and other == target) {
+        fail Conflict.set_twice
+      }
+
+      @act_on(target, :unmentioned)
+    }
+  }
+
+  @actions.push(action)
+}
+
+// Notes that an action uses a site, and what it needs of a bond that the pattern doesn't mention.
+fn Rule.act_on(edit self, target: Target, need: BondTest) {
+  edit part = @reactants[target.reactant].parts[target.end.part]
+  part.is_acted_on = true
+  if part.sites[target.end.site].bond is :unmentioned { part.sites[target.end.site].bond = need }
+}
+
+fn Rule.bond_test(self, target: Target) -> BondTest {
+  @reactants[target.reactant].parts[target.end.part].sites[target.end.site].bond
+}
+
+fn Rule.binds(self, target: Target) -> Bool {
+  @actions.any(action => action is :bind(a, b) and (a == target or b == target))
+}
+
+// Whether an action releases a site, or the other end of a bond that the pattern gives it.
+fn Rule.releases(self, target: Target) -> Bool {
+  @actions.has(:release(target))
+    or (@bond_test(target) is :to(end) and @actions.has(:release(Target { ..target, end })))
+}
+
+fn Rule.is_known_free(self, target: Target) -> Bool {
+  @bond_test(target) is :free or @releases(target)
+}
+
+fn Rule.can_bind(self, target: Target) -> Bool {
+  not @binds(target) and (@bond_test(target) is :unmentioned or @is_known_free(target))
+}
+
+// Which assembly a reactant's pattern matched, and the positions of the pattern's parts in it.
+pub data Match { assembly: Size, positions: List<Size> }
+
+// Applies the rule to a copy of each matched assembly, and returns the assemblies that result.
+pub fn Rule.apply(self, assemblies: [Mixture], matches: [Match]) -> List<Mixture> {
+  require matches.size == @reactants.size
+
+  var mixture = Mixture(), offsets = List<Size>()
+  for found in matches {
+    offsets.push(mixture.parts.size)
+    mixture.add_all(assemblies[found.assembly])
+  }
+
+  for action in @actions {
+    match action {
+      :bind(a, b) => mixture.bind(locate(a, matches, offsets), locate(b, matches, offsets))
+      :release(target) => mixture.release(locate(target, matches, offsets))
+      :set(target, state) => mixture.set_state(locate(target, matches, offsets), state)
+    }
+  }
+
+  mixture.split()
+}
+
+// Finds a target in the mixture of all the reactants. `offsets` says where each of them starts.
+fn locate(target: Target, matches: [Match], offsets: [Size]) -> End {
+  position = matches[target.reactant].positions[target.end.part]
+  End { part: offsets[target.reactant] + position, site: target.end.site }
+}
