@@ -1,0 +1,101 @@
+// Reads a whole model: its kinds of parts, its starting assemblies and its rules.
+
+import scan { Scanner }
+import ./mixture { End, Mixture }
+import ./notation { Kind, name_bytes, read_name }
+import ./pattern { Pattern }
+import ./rule { Action, Rule, Target }
+
+pub type Model {
+  internal readonly kinds: List<Kind>,
+  internal readonly starts: List<Mixture>,
+  internal readonly rules: List<Rule>,
+}
+
+pub fn parse(text: Str) -> Model {
+  var input = notation.scanner(text), model = Model { kinds: [], starts: [], rules: [] }
+  while input.skip_to_token() is not none {
+    if input.eat_keyword("part", name_bytes) {
+      model.kinds.push(notation.read_kind(edit input, model.kinds))
+    } else if input.eat_keyword("start", name_bytes) {
+      model.starts.push(notation.read_assembly(edit input, model.kinds))
+    } else if input.eat_keyword("rule", name_bytes) {
+      model.rules.push(read_rule(edit input, model))
+    } else {
+      fail input.error("expected part, start or rule")
+    }
+  }
+
+  model
+}
+
+// A rule's patterns, and the reactant and the part that each of its labels stands for.
+data Context { reactants: List<Pattern>, labels: Map<Text, (Size, Size)> }
+
+// Reads a rule such as `join: Bead a + Bead b -> bind a.right b.left`.
+fn read_rule(edit input: Scanner, model: Model) -> Rule {
+  name = read_name(edit input, "a name for the rule")
+  if model.rules.any(earlier => earlier.name == name.text) {
+    fail input.error_at(name.offset, "there's already a rule called {name.text}")
+  }
+
+  input.expect_token(":")
+  context = read_context(edit input, model.kinds)
+  input.expect_token("->")
+
+  var new_rule = Rule(name.text, context.reactants)
+  loop {
+    _ = input.skip_to_token()
+    start = input.offset()
+    action = read_action(edit input, model.kinds, context)
+    new_rule.add(action) catch conflict { fail input.error_at(start, "{conflict}") }
+    if not input.eat_token(",") { return new_rule }
+  }
+}
+
+fn read_context(edit input: Scanner, kinds: [Kind]) -> Context {
+  var reactants = List<Pattern>(), labels = Map<Text, (Size, Size)>()
+  loop {
+    reactant = reactants.size
+    reactants.push(notation.read_pattern(edit input, kinds, (edit rest, part) => {
+      if rest.skip_to_token() is some(next) and name_bytes.has(next) {
+        label = read_name(edit rest, "a label")
+        if labels.has(label.text) {
+          fail rest.error_at(label.offset, "two parts are labeled {label.text}")
+        }
+
+        labels[label.text] = (reactant, part)
+      }
+    }))
+
+    if not input.eat_token("+") { return Context { reactants, labels } }
+  }
+}
+
+fn read_action(edit input: Scanner, kinds: [Kind], context: Context) -> Action {
+  if input.eat_keyword("bind", name_bytes) {
+    first = read_target(edit input, kinds, context)
+    :bind(first, read_target(edit input, kinds, context))
+  } else if input.eat_keyword("release", name_bytes) {
+    :release(read_target(edit input, kinds, context))
+  } else if input.eat_keyword("set", name_bytes) {
+    target = read_target(edit input, kinds, context)
+    input.expect_token("=")
+    kind = kinds[context.reactants[target.reactant].parts[target.end.part].kind]
+    :set(target, notation.read_state(edit input, kind.sites[target.end.site]))
+  } else {
+    fail input.error("expected bind, release or set")
+  }
+}
+
+// Reads a label and a site, such as `a.right`.
+fn read_target(edit input: Scanner, kinds: [Kind], context: Context) -> Target {
+  label = read_name(edit input, "a part's label")
+  (reactant, part) = context.labels.get(label.text)
+    else fail input.error_at(label.offset, "no part of this rule is labeled {label.text}")
+
+  input.expect_token(".")
+  name = read_name(edit input, "a site")
+  site = notation.find_site(input, kinds[context.reactants[reactant].parts[part].kind], name)
+  Target { reactant, end: End { part, site } }
+}

@@ -1,0 +1,42 @@
+test "a model has parts, starts and rules, laid out freely" {
+  model = parse("""
+    # Beads that an enzyme paints.
+    part Bead(left, right, color = red | blue)
+    part Enzyme
+    start Enzyme
+    start Bead(right[1]),
+      Bead(left[1], color=blue)
+    rule paint: Enzyme + Bead a(right[1]), Bead b(left[1], color=blue)
+      -> set a.color = blue, release b.left
+    """)
+
+  expect model.kinds.map(kind => kind.name) == ["Bead", "Enzyme"]
+  expect model.starts.map(start => start.parts.size) == [1, 2]
+  expect model.rules.map(each => each.name) == ["paint"]
+  expect model.rules[0].reactants.map(each => each.parts.map(part => part.is_acted_on))
+    == [[false], [true, true]]
+}
+
+test "an empty model is allowed" { expect parse(" # Nothing yet\n").rules.is_empty() }
+
+fn refusal(line: Str) -> Text {
+  _ = parse("part B(l, r, c = red | blue)\nrule cut: B a -> release a.r\n{line}") catch e {
+    return "{e.line}:{e.column}: {e.message}"
+  }
+
+  "accepted"
+}
+
+test refusal {
+  "parts C"                                    => "3:1: expected part, start or rule"
+  "start B + B"                                => "3:9: expected part, start or rule"
+  "start C part C"                             => "3:7: no part called C has been declared"
+  "rule cut: B a -> release a.l"               => "3:6: there's already a rule called cut"
+  "rule x: B a ->"                             => "3:15: expected bind, release or set"
+  "rule x: B a + B a -> release a.l"           => "3:17: two parts are labeled a"
+  "rule x: B a -> release b.l"                 => "3:24: no part of this rule is labeled b"
+  "rule x: B a -> release a.up"                => "3:26: B has no site called up"
+  "rule x: B a -> set a.l = red"               => "3:26: l has no state called red"
+  "rule x: B a(l[free]) -> release a.l"        => "3:25: this site is already free"
+  "rule x: B a(r[1]) + B(l[1]) -> release a.r" => "3:15: bond 1 must have two ends in the same assembly"
+}
