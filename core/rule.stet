@@ -96,13 +96,13 @@ fn Rule.can_bind(self, target: Target) -> Bool {
 pub data Match { assembly: Size, positions: List<Size> }
 
 // Applies the rule to a copy of each matched assembly, and returns the assemblies that result.
-pub fn Rule.apply(self, assemblies: [Mixture], matches: [Match]) -> List<Mixture> {
+pub fn Rule.apply(self, assemblies: Set<Mixture>, matches: [Match]) -> List<Mixture> {
   require matches.size == @reactants.size
 
   var mixture = Mixture(), offsets = List<Size>()
   for found in matches {
     offsets.push(mixture.parts.size)
-    mixture.add_all(assemblies[found.assembly])
+    mixture.add_all(assemblies.key_at(found.assembly))
   }
 
   for action in @actions {

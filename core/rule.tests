@@ -27,14 +27,13 @@ fn rule_of(patterns: [Str], actions: [Action]) -> Rule {
 
 // Applies a rule to its first match in each reactant, if they all have one.
 fn products(rule: Rule, reactants: [Str]) -> Text? {
-  assemblies = reactants.map(text => {
+  var assemblies = Set<Mixture>(), matches = List<Match>()
+  for index, text in reactants {
     var input = notation.scanner(text)
-    notation.read_assembly(edit input, bead())
-  })
-
-  var matches = List<Match>()
-  for assembly, wanted in rule.reactants {
-    matches.push(Match { assembly, positions: try wanted.matches(assemblies[assembly]).first() })
+    reactant = notation.read_assembly(edit input, bead())
+    assemblies.add(reactant)
+    positions = try rule.reactants[index].matches(reactant).first()
+    matches.push(Match { assembly: Size(try assemblies.position(reactant)), positions })
   }
 
   rule.apply(assemblies, matches).map(each => notation.write_assembly(each, bead())).join(" + ")

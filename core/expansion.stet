@@ -1,0 +1,137 @@
+// Applies a model's rules round by round. A round tries every rule on the assemblies that were
+// known when it began, so what it finds can only react in the next one.
+
+import ./catalog { Catalog, Limit, Reaction }
+import ./mixture { Mixture }
+import ./model { Model }
+import ./pattern { Pattern }
+import ./rule { Match, Rule }
+
+pub data Limits {
+  // The most parts in one assembly. There's no default, since rules that grow chains never end
+  // without it. A reaction that has a larger product is left out, along with its other products.
+  max_parts: Size,
+}
+
+// The starting assemblies are already over a limit.
+pub data StartsOverLimit { limit: Limit }
+
+StartsOverLimit is Shown {
+  fn text(self) -> Text {
+    "the starting assemblies are already over the limit {@limit.name}"
+  }
+}
+
+pub fn expand(source: Model, limits: Limits) -> Catalog {
+  if source.starts.any(start => start.parts.size > limits.max_parts) {
+    fail StartsOverLimit { limit: :max_parts }
+  }
+
+  var expansion = Expansion {
+    limits,
+    found: Catalog.of_starts(source.kinds, source.starts),
+    pools: source.rules.map(each => each.reactants.map(_ => Pool {})),
+  }
+
+  while expansion.run_round(source.rules) {}
+
+  reached = expansion.limits_reached
+  expansion.found.finish(if reached.is_empty() { :complete } else { :incomplete(reached) })
+  expansion.found
+}
+
+// Where one reactant's pattern matches. The fresh matches are in the assemblies that no earlier
+// round has tried.
+type Pool { tried: List<Match> = [], fresh: List<Match> = [] }
+
+type Expansion {
+  limits: Limits,
+  found: Catalog,
+  // For each rule, a pool for each of its reactants.
+  pools: List<List<Pool>>,
+  // How many assemblies the pools cover.
+  pooled: Size = 0,
+  limits_reached: List<Limit> = [],
+}
+
+// Returns whether the round added anything. Every new assembly comes with a new reaction.
+fn Expansion.run_round(edit self, rules: [Rule]) -> Bool {
+  reaction_count = @found.reactions.size
+  known = @found.size()
+  for index, each in rules {
+    var pools = replace(edit @pools[index], [])
+    for reactant, wanted in each.reactants {
+      pools[reactant].advance(wanted, @found.assemblies, @pooled, known)
+    }
+
+    @run_rule(each, pools)
+    @pools[index] = pools
+  }
+
+  @pooled = known
+  @found.reactions.size > reaction_count
+}
+
+// Starts a round, in which the assemblies from `first` up to `end` are fresh.
+fn Pool.advance(edit self, wanted: Pattern, assemblies: Set<Mixture>, first: Size, end: Size) {
+  @tried.append(replace(edit @fresh, []))
+  for assembly in first..end {
+    for positions in take wanted.matches(assemblies.key_at(assembly)) {
+      @fresh.push(Match { assembly, positions })
+    }
+  }
+}
+
+// Tries each combination of matches that has a fresh one, since earlier rounds tried the rest.
+fn Expansion.run_rule(edit self, applied: Rule, pools: [Pool]) {
+  if pools.any(pool => pool.tried.is_empty() and pool.fresh.is_empty()) { return }
+
+  // Symmetric matches give the same reaction. It can't come up in another round, since all the
+  // matches in an assembly are fresh together.
+  var seen = Set<Reaction>(), chosen = List<Match>()
+  for first_fresh, pool in pools {
+    if not pool.fresh.is_empty() {
+      @combine(applied, pools, first_fresh, edit chosen, edit seen)
+    }
+  }
+}
+
+// Tries each way to extend `chosen` whose first fresh match is for the reactant `first_fresh`.
+fn Expansion.combine(
+  edit self,
+  applied: Rule,
+  pools: [Pool],
+  first_fresh: Size,
+  edit chosen: List<Match>,
+  edit seen: Set<Reaction>,
+) {
+  reactant = chosen.size
+  if reactant == pools.size { return @react(applied, chosen, edit seen) }
+
+  tried = if reactant != first_fresh { pools[reactant].tried[..] } else { [] }
+  fresh = if reactant >= first_fresh { pools[reactant].fresh[..] } else { [] }
+  for candidates in [tried, fresh] {
+    for candidate in candidates {
+      chosen.push(candidate)
+      @combine(applied, pools, first_fresh, edit chosen, edit seen)
+      _ = chosen.pop()
+    }
+  }
+}
+
+fn Expansion.react(edit self, applied: Rule, chosen: [Match], edit seen: Set<Reaction>) {
+  made = applied.apply(@found.assemblies, chosen)
+  if made.any(product => product.parts.size > @limits.max_parts) {
+    @limits_reached.push_unique(:max_parts)
+    return
+  }
+
+  var products = List<Size>()
+  for product in take made { products.push(@found.add_assembly(product)) }
+  products.sort()
+  reactants = chosen.map(each => each.assembly).sorted()
+  if products == reactants { return }
+
+  reaction = Reaction { rule: applied.name, reactants, products }
+  if seen.add(reaction) { @found.add_reaction(reaction) }
+}

@@ -1,0 +1,93 @@
+import assemblies { Catalog, Limits, StartsOverLimit, expand, parse }
+
+const chains = """
+  part B(l, r)
+  start B
+  rule join: B a + B b -> bind a.r b.l
+
+  """
+
+const kinase = """
+  part K(dock)
+  part S(dock, a = off | on, b = off | on)
+  start K
+  start S
+  rule dock: K k + S s -> bind k.dock s.dock
+  rule leave: K k -> release k.dock
+  rule first: S s(dock[bound], a=off) -> set s.a = on
+  rule second: S s(dock[bound], b=off) -> set s.b = on
+  """
+
+fn up_to(max_parts: Size, text: Str) -> Catalog { expand(parse(text), Limits { max_parts }) }
+
+fn reactions(catalog: Catalog) -> List<Text> {
+  catalog.reactions.map(reaction => catalog.reaction_text(reaction))
+}
+
+test "a chain appears once, however it was built" {
+  catalog = up_to(3, chains)
+  expect catalog.size() == 3
+  expect reactions(catalog) == [
+    "join: B + B -> B(r[1]), B(l[1])",
+    "join: B + B(r[1]), B(l[1]) -> B(r[1]), B(l[1], r[2]), B(l[2])",
+  ]
+}
+
+test "an assembly is found by any numbering of it" {
+  catalog = up_to(3, chains)
+  expect catalog.find("B(l[x]), B(r[y]), B(r[x], l[y])") == 2
+  expect catalog.find("B(l[1], r[1])") is none
+  expect catalog.find("B + B") fails assemblies.ParseError { column: 3, .. }
+}
+
+test "starts that differ only in numbering appear once" {
+  catalog = up_to(2, "part B(l, r) start B(r[1]), B(l[1]) start B(l[2]), B(r[2])")
+  expect catalog.size() == 1 and catalog.outcome == :complete
+}
+
+// There are 2, 3, 4, 6, 8 and 14 necklaces of one to six beads in two colors.
+test "chains and rings of two colors have the known counts" {
+  catalog = up_to(6, """
+    part B(l, r, c = red | blue)
+    start B
+    start B(c=blue)
+    rule join: B a + B b -> bind a.r b.l
+    rule close: B a, B b -> bind a.r b.l
+    rule curl: B a -> bind a.r a.l
+    """)
+
+  expect catalog.size() == (2 + 4 + 8 + 16 + 32 + 64) + (2 + 3 + 4 + 6 + 8 + 14)
+}
+
+test "a model that runs out of things to make is complete, even exactly at the limit" {
+  catalog = up_to(2, kinase)
+  expect catalog.outcome == :complete
+  expect catalog.size() == 9 and catalog.reactions.size == 12
+}
+
+test "a product over the limit makes the catalog incomplete" {
+  expect up_to(1, kinase).outcome == :incomplete([:max_parts])
+  expect up_to(1, kinase).reactions.is_empty()
+  expect up_to(9, chains).outcome == :incomplete([:max_parts])
+}
+
+test "the limit is on each product, and not on all the reactants together" {
+  catalog =
+    up_to(1, "part E part S(x = off | on) start E start S rule lit: E + S s -> set s.x = on")
+  expect catalog.outcome == :complete
+  expect reactions(catalog) == ["lit: E + S(x=off) -> E + S(x=on)"]
+}
+
+test "two rules that do the same thing each have a reaction" {
+  expect reactions(up_to(2, chains + "rule again: B a + B b -> bind b.r a.l"))
+    == ["join: B + B -> B(r[1]), B(l[1])", "again: B + B -> B(r[1]), B(l[1])"]
+}
+
+test "a start that's over the limit is refused" {
+  expect up_to(1, chains + "start B(r[1]), B(l[1])") fails StartsOverLimit { limit: :max_parts }
+}
+
+test "a model with no starts has an empty catalog, which is complete" {
+  catalog = up_to(0, each("", "part B(l, r) rule cut: B a -> release a.r"))
+  expect catalog.size() == 0 and catalog.outcome == :complete
+}
