@@ -8,7 +8,7 @@ import ./notation { Kind }
 // copy. An assembly that's only context is on both sides.
 pub data Reaction { rule: Text, reactants: List<Size>, products: List<Size> }
 
-pub type Limit = max_parts
+pub type Limit = max_parts | max_assemblies | max_rounds
 
 // An incomplete catalog lists each limit that kept something out of it.
 pub type Outcome = complete | incomplete(List<Limit>)

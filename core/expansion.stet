@@ -11,6 +11,10 @@ pub data Limits {
   // The most parts in one assembly. There's no default, since rules that grow chains never end
   // without it. A reaction that has a larger product is left out, along with its other products.
   max_parts: Size,
+  // The expansion stops at the first reaction whose new products wouldn't all fit in the catalog.
+  max_assemblies: Size? = none,
+  // A complete catalog needs one more round than adds anything, to see that nothing is left.
+  max_rounds: Size? = none,
 }
 
 // The starting assemblies are already over a limit.
@@ -27,13 +31,18 @@ pub fn expand(source: Model, limits: Limits) -> Catalog {
     fail StartsOverLimit { limit: :max_parts }
   }
 
+  found = Catalog.of_starts(source.kinds, source.starts)
+  if limits.max_assemblies is some(most) and found.size() > most {
+    fail StartsOverLimit { limit: :max_assemblies }
+  }
+
   var expansion = Expansion {
     limits,
-    found: Catalog.of_starts(source.kinds, source.starts),
+    found,
     pools: source.rules.map(each => each.reactants.map(_ => Pool {})),
   }
 
-  while expansion.run_round(source.rules) {}
+  expansion.run(source.rules) catch Stopped { limit } { expansion.limits_reached.push(limit) }
 
   reached = expansion.limits_reached
   expansion.found.finish(if reached.is_empty() { :complete } else { :incomplete(reached) })
@@ -51,7 +60,19 @@ type Expansion {
   pools: List<List<Pool>>,
   // How many assemblies the pools cover.
   pooled: Size = 0,
+  round: Size = 0,
   limits_reached: List<Limit> = [],
+}
+
+// A limit ended the expansion before a round had added nothing.
+data Stopped { limit: Limit }
+
+fn Expansion.run(edit self, rules: [Rule]) {
+  loop {
+    if @limits.max_rounds == @round { fail Stopped { limit: :max_rounds } }
+    @round += 1
+    if not @run_round(rules) { return }
+  }
 }
 
 // Returns whether the round added anything. Every new assembly comes with a new reaction.
@@ -126,6 +147,9 @@ fn Expansion.react(edit self, applied: Rule, chosen: [Match], edit seen: Set<Rea
     return
   }
 
+  // Going on without this reaction could reach its products later, by a longer derivation.
+  if not @has_room_for(made) { fail Stopped { limit: :max_assemblies } }
+
   var products = List<Size>()
   for product in take made { products.push(@found.add_assembly(product)) }
   products.sort()
@@ -134,4 +158,9 @@ fn Expansion.react(edit self, applied: Rule, chosen: [Match], edit seen: Set<Rea
 
   reaction = Reaction { rule: applied.name, reactants, products }
   if seen.add(reaction) { @found.add_reaction(reaction) }
+}
+
+fn Expansion.has_room_for(self, made: [Mixture]) -> Bool {
+  room = (@limits.max_assemblies else return true) - @found.size()
+  made.size <= room or Set.of(made).count(product => not @found.assemblies.has(product)) <= room
 }

@@ -91,3 +91,46 @@ test "a model with no starts has an empty catalog, which is complete" {
   catalog = up_to(0, each("", "part B(l, r) rule cut: B a -> release a.r"))
   expect catalog.size() == 0 and catalog.outcome == :complete
 }
+
+test "a catalog is complete only after a round that added nothing" {
+  // Round 4 frees the last assembly, round 5 docks it again, and round 6 finds nothing.
+  model = parse(kinase)
+  expect expand(model, Limits { max_parts: 2, max_rounds: 6 }).outcome == :complete
+  cut_short = expand(model, Limits { max_parts: 2, max_rounds: 5 })
+  expect cut_short.outcome == :incomplete([:max_rounds]) and cut_short.size() == 9
+}
+
+test "a round that adds only a reaction has still added something" {
+  model = parse("part S(x = off | on) start S start S(x=on) rule lit: S s -> set s.x = on")
+  expect expand(model, Limits { max_parts: 1, max_rounds: 1 }).outcome == :incomplete([:max_rounds])
+  expect expand(model, Limits { max_parts: 1, max_rounds: 2 }).outcome == :complete
+}
+
+test "chains double in each round" {
+  rounds = each(Size(0), 1, 2, 5)
+  catalog = expand(parse(chains), Limits { max_parts: 1000, max_rounds: rounds })
+  expect catalog.size() == 1 << rounds and catalog.outcome == :incomplete([:max_rounds])
+}
+
+test "a catalog may fill up exactly and still be complete" {
+  model = parse(kinase)
+  expect expand(model, Limits { max_parts: 2, max_assemblies: 9 }).outcome == :complete
+  full = expand(model, Limits { max_parts: 2, max_assemblies: 8 })
+  expect full.size() == 8 and full.outcome == :incomplete([:max_assemblies])
+  expect expand(model, Limits { max_parts: 2, max_assemblies: 1 }) fails StartsOverLimit {
+    limit: :max_assemblies,
+  }
+}
+
+test "a reaction's products are added together or not at all, and twins need one place" {
+  cut = "part B(l, r, c = red | blue) rule cut: B a -> release a.r start B(r[1]), "
+  limits = Limits { max_parts: 2, max_assemblies: 2 }
+  expect expand(parse(cut + "B(l[1])"), limits).outcome == :complete
+  unlike = expand(parse(cut + "B(l[1], c=blue)"), limits)
+  expect unlike.size() == 1 and unlike.reactions.is_empty()
+}
+
+test "every limit that kept something out is listed" {
+  expect expand(parse(chains), Limits { max_parts: 3, max_rounds: 2 }).outcome
+    == :incomplete([:max_parts, :max_rounds])
+}
