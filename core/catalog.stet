@@ -13,10 +13,15 @@ pub type Limit = max_parts | max_assemblies | max_rounds
 // An incomplete catalog lists each limit that kept something out of it.
 pub type Outcome = complete | incomplete(List<Limit>)
 
+// The round that found an assembly, and the position of the reaction that first made it.
+data Origin { round: Size, reaction: Size }
+
 // An assembly's id is its position in the order of discovery, so the starting ones come first.
 pub type Catalog {
   kinds: List<Kind>,
   internal readonly assemblies: Set<Mixture>,
+  // There's an entry for each assembly, which is none for a starting one.
+  origins: List<Origin?>,
   pub readonly reactions: List<Reaction>,
   pub readonly outcome: Outcome,
 }
@@ -40,6 +45,27 @@ pub fn Catalog.find(self, text: Str) -> Size? fails scan.ParseError {
   Size(try @assemblies.position(assembly))
 }
 
+// Returns the fewest rounds that an assembly can be made in, which is 0 for a starting one.
+pub fn Catalog.round(self, id: Size) -> Size {
+  require id < @size()
+
+  @origins[id]?.round else 0
+}
+
+// Returns reactions that make an assembly in the fewest rounds. Each one's reactants are starting
+// assemblies or products of earlier ones, and it's listed once, however many copies are needed.
+pub fn Catalog.derivation(self, id: Size) -> List<Reaction> {
+  require id < @size()
+
+  var steps = Set<Size>(), needed: List<Size> = [id]
+  while needed.pop() is some(next) {
+    origin = @origins[next] else continue
+    if steps.add(origin.reaction) { needed.extend(@reactions[origin.reaction].reactants) }
+  }
+
+  steps.keys().sorted().map(step => @reactions[step])
+}
+
 // Writes a reaction as `rule: reactant + reactant -> product`.
 pub fn Catalog.reaction_text(self, reaction: Reaction) -> Text {
   reactants = reaction.reactants.map(id => @text(id)).join(" + ")
@@ -48,16 +74,39 @@ pub fn Catalog.reaction_text(self, reaction: Reaction) -> Text {
 }
 
 internal fn Catalog.of_starts(kinds: [Kind], starts: [Mixture]) -> Catalog {
-  Catalog { kinds, assemblies: Set.of(starts), reactions: [], outcome: :incomplete([]) }
+  assemblies = Set.of(starts)
+  origins = List<Origin?>.filled(assemblies.size, none)
+  Catalog { kinds, assemblies, origins, reactions: [], outcome: :incomplete([]) }
+}
+
+// Adds a reaction and its new products, unless it changes nothing or is in `seen`. A reaction with
+// a new product is always added, since it can be neither.
+internal fn Catalog.record(
+  edit self,
+  rule: Str,
+  take reactants: List<Size>,
+  take made: List<Mixture>,
+  round: Size,
+  edit seen: Set<Reaction>,
+) {
+  var products = List<Size>()
+  for product in take made {
+    products.push(@add_assembly(product, Origin { round, reaction: @reactions.size }))
+  }
+
+  reactants.sort()
+  products.sort()
+  if products == reactants { return }
+  reaction = Reaction { rule, reactants, products }
+  if seen.add(reaction) { @reactions.push(reaction) }
 }
 
 // Returns an assembly's id, and adds the assembly if it's new.
-internal fn Catalog.add_assembly(edit self, take assembly: Mixture) -> Size {
+fn Catalog.add_assembly(edit self, take assembly: Mixture, origin: Origin) -> Size {
   if @assemblies.position(assembly) is some(id) { return Size(id) }
   @assemblies.put(assembly)
+  @origins.push(origin)
   @assemblies.size - 1
 }
-
-internal fn Catalog.add_reaction(edit self, take reaction: Reaction) { @reactions.push(reaction) }
 
 internal fn Catalog.finish(edit self, take outcome: Outcome) { @outcome = outcome }

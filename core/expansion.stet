@@ -150,14 +150,7 @@ fn Expansion.react(edit self, applied: Rule, chosen: [Match], edit seen: Set<Rea
   // Going on without this reaction could reach its products later, by a longer derivation.
   if not @has_room_for(made) { fail Stopped { limit: :max_assemblies } }
 
-  var products = List<Size>()
-  for product in take made { products.push(@found.add_assembly(product)) }
-  products.sort()
-  reactants = chosen.map(each => each.assembly).sorted()
-  if products == reactants { return }
-
-  reaction = Reaction { rule: applied.name, reactants, products }
-  if seen.add(reaction) { @found.add_reaction(reaction) }
+  @found.record(applied.name, chosen.map(each => each.assembly), made, @round, edit seen)
 }
 
 fn Expansion.has_room_for(self, made: [Mixture]) -> Bool {

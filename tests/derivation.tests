@@ -1,0 +1,44 @@
+import assemblies { Catalog, Limits, expand, parse }
+
+fn rules_for(catalog: Catalog, text: Str) -> List<Text> {
+  id = catalog.find(text) else panic("{text} should be in the catalog")
+  catalog.derivation(id).map(reaction => reaction.rule)
+}
+
+const stages = """
+  part S(x = a | b | c | d)
+  start S
+  rule ab: S s(x=a) -> set s.x = b
+  rule bc: S s(x=b) -> set s.x = c
+  rule cd: S s(x=c) -> set s.x = d
+
+  """
+
+test "a derivation lists its reactions in an order that works" {
+  catalog = expand(parse(stages), Limits { max_parts: 1 })
+  expect rules_for(catalog, "S(x=d)") == ["ab", "bc", "cd"]
+  expect List.filled_by(4, id => catalog.round(id)) == [0, 1, 2, 3]
+}
+
+test "a shortcut wins, even if its rule comes last" {
+  catalog = expand(parse(stages + "rule bd: S s(x=b) -> set s.x = d"), Limits { max_parts: 1 })
+  expect rules_for(catalog, "S(x=d)") == ["ab", "bd"]
+}
+
+test "a start needs no derivation, even if a rule makes it again" {
+  catalog = expand(parse(stages + "rule da: S s(x=d) -> set s.x = a"), Limits { max_parts: 1 })
+  expect catalog.derivation(0).is_empty() and catalog.round(0) == 0
+}
+
+test "a reaction that's needed many times is listed once" {
+  model = parse("part B(l, r) start B rule join: B a + B b -> bind a.r b.l")
+  catalog = expand(model, Limits { max_parts: 64 })
+  longest =
+    List.filled_by(64, id => Size(id)).max_by(id => catalog.text(id).size) else panic("empty")
+  expect catalog.round(longest) == 6 and catalog.derivation(longest).size == 6
+}
+
+test "a derivation makes its catalyst too" {
+  text = stages + "part T(y = off | on) start T rule lit: S(x=c) + T t -> set t.y = on"
+  expect rules_for(expand(parse(text), Limits { max_parts: 1 }), "T(y=on)") == ["ab", "bc", "lit"]
+}
