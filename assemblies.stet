@@ -15,7 +15,9 @@ pub module
 import scan
 import ./core/catalog
 import ./core/expansion
+import ./core/mixture
 import ./core/model
+import ./core/notation
 
 pub type Model = model.Model
 pub type ParseError = scan.ParseError
@@ -27,6 +29,10 @@ pub type Catalog = catalog.Catalog
 pub type Reaction = catalog.Reaction
 pub type Outcome = catalog.Outcome
 pub type Limit = catalog.Limit
+
+pub type Part = notation.NamedPart
+pub type Site = notation.NamedSite
+pub type End = mixture.End
 
 // Reads a model's parts, starting assemblies and rules. A failure has the line and the column of
 // the first mistake.

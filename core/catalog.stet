@@ -2,7 +2,7 @@
 
 import scan
 import ./mixture { Mixture }
-import ./notation { Kind }
+import ./notation { Kind, NamedPart }
 
 // The reactants and products are assemblies' ids, in rising order, and an id is repeated for each
 // copy. An assembly that's only context is on both sides.
@@ -34,6 +34,13 @@ pub fn Catalog.text(self, id: Size) -> Text {
   require id < @size()
 
   notation.write_assembly(@assemblies.key_at(id), @kinds)
+}
+
+// Returns an assembly's parts, in the order that `text` writes them.
+pub fn Catalog.parts(self, id: Size) -> List<NamedPart> {
+  require id < @size()
+
+  notation.name_parts(@assemblies.key_at(id), @kinds)
 }
 
 // Returns the id of an assembly, whose parts may be written in any order, or none if it isn't in

@@ -177,15 +177,34 @@ pub fn read_assembly(edit input: Scanner, kinds: [Kind]) -> Mixture {
   assembly
 }
 
+// A part as callers see it, by the names that the model gave. It has all its sites, in the order
+// that they were declared.
+pub data NamedPart { kind: Text, sites: List<NamedSite> }
+
+// `state` is none for a site that was declared without states, and `bond` is none for a free one.
+pub data NamedSite { name: Text, state: Text?, bond: End? }
+
+pub fn name_parts(assembly: Mixture, kinds: [Kind]) -> List<NamedPart> {
+  assembly.parts.map(part => {
+    kind = kinds[part.kind]
+    sites = List.filled_by(part.sites.size, index => {
+      site = part.sites[index]
+      declared = kind.sites[index]
+      state: Text? = if declared.states.is_empty() { none } else { declared.states[site.state] }
+      NamedSite { name: declared.name, state, bond: site.bond }
+    })
+
+    NamedPart { kind: kind.name, sites }
+  })
+}
+
 // Writes an assembly so that `read_assembly` reads it back. It shows every state and every bond.
 pub fn write_assembly(assembly: Mixture, kinds: [Kind]) -> Text {
   var written = List<Text>(), labels = Map<End, Int>()
-  for position, part in assembly.parts {
-    kind = kinds[part.kind]
+  for position, part in name_parts(assembly, kinds) {
     var sites = List<Text>()
     for index, site in part.sites {
-      declared = kind.sites[index]
-      var detail = if declared.states.is_empty() { "" } else { "={declared.states[site.state]}" }
+      var detail = if site.state is some(state) { "={state}" } else { "" }
       if site.bond is some(other) {
         // A label is filed under the end that's written second.
         label = labels.get(End { part: position, site: index })
@@ -193,10 +212,10 @@ pub fn write_assembly(assembly: Mixture, kinds: [Kind]) -> Text {
         detail.add("[{label}]")
       }
 
-      if not detail.is_empty() { sites.push("{declared.name}{detail}") }
+      if not detail.is_empty() { sites.push("{site.name}{detail}") }
     }
 
-    written.push(if sites.is_empty() { kind.name } else { "{kind.name}({sites.join(", ")})" })
+    written.push(if sites.is_empty() { part.kind } else { "{part.kind}({sites.join(", ")})" })
   }
 
   written.join(", ")

@@ -1,4 +1,4 @@
-import assemblies { Catalog, Limits, StartsOverLimit, expand, parse }
+import assemblies { Catalog, End, Limits, Part, Site, StartsOverLimit, expand, parse }
 
 const chains = """
   part B(l, r)
@@ -38,6 +38,22 @@ test "an assembly is found by any numbering of it" {
   expect catalog.find("B(l[x]), B(r[y]), B(r[x], l[y])") == 2
   expect catalog.find("B(l[1], r[1])") is none
   expect catalog.find("B + B") fails assemblies.ParseError { column: 3, .. }
+}
+
+test "an assembly's parts can be read by name" {
+  catalog = up_to(2, kinase)
+  id = catalog.find("S(b=on, dock[1]), K(dock[1])") else panic("it should be reachable")
+  expect catalog.parts(id) == [
+    Part { kind: "K", sites: [Site { name: "dock", state: none, bond: End { part: 1, site: 0 } }] },
+    Part {
+      kind: "S",
+      sites: [
+        Site { name: "dock", state: none, bond: End { part: 0, site: 0 } },
+        Site { name: "a", state: "off", bond: none },
+        Site { name: "b", state: "on", bond: none },
+      ],
+    },
+  ]
 }
 
 test "starts that differ only in numbering appear once" {
