@@ -1,0 +1,171 @@
+// A slow and obvious expansion, to compare the package with. It calls none of the package's code.
+// It tells assemblies apart by trying every numbering, matches by trying every placement, and tries
+// every combination of reactants again in every round.
+
+// A part's position, and one of its sites.
+pub type Spot = (Int, Int)
+
+// Only site 0 of each part has a state here.
+pub data Graph { kinds: List<Int>, states: List<Int>, bonds: List<(Spot, Spot)> }
+
+// A part that a rule mentions, and which of the rule's reactants it's in.
+pub data Wanted { reactant: Int, kind: Int, state: Int? }
+
+pub data Rule {
+  name: Text,
+  reactant_count: Size,
+  parts: List<Wanted> = [],
+  free: List<Spot> = [],
+  bound: List<Spot> = [],
+  bonds: List<(Spot, Spot)> = [],
+  releases: List<Spot> = [],
+  binds: List<(Spot, Spot)> = [],
+  sets: List<(Int, Int)> = [],
+}
+
+// The reactants and products are in the order of `sorted_graphs`.
+pub data Reaction { rule: Text, reactants: List<Graph>, products: List<Graph> }
+
+pub data Network {
+  // The round that found each assembly.
+  rounds: Map<Graph, Int>,
+  reactions: Set<Reaction> = Set(),
+  was_too_large: Bool = false,
+}
+
+pub fn partner(bonds: [(Spot, Spot)], spot: Spot) -> Spot? {
+  for (a, b) in bonds {
+    if a == spot { return b }
+    if b == spot { return a }
+  }
+
+  none
+}
+
+// Every list that has one item from each of the choices.
+fn combinations(choices: [List<Int>]) -> List<List<Int>> {
+  var lists: List<List<Int>> = [[]]
+  for items in choices {
+    lists = lists.flat_map(list => items.map(item => list + [item]))
+  }
+
+  lists
+}
+
+fn numbers(count: Size) -> List<Int> { List.filled_by(count, n => Int(n)) }
+
+fn has_no_repeats(list: [Int]) -> Bool { Set.of(list).size == list.size }
+
+// Keeps the listed parts, in that order, and the bonds between them.
+fn Graph.select(self, order: [Int]) -> Graph {
+  bonds = @bonds.filter_map(((a, b)) => {
+    new_a = (Int(try order.find(a.0)), a.1)
+    new_b = (Int(try order.find(b.0)), b.1)
+    if new_a < new_b { (new_a, new_b) } else { (new_b, new_a) }
+  })
+
+  Graph {
+    kinds: order.map(n => @kinds[n]),
+    states: order.map(n => @states[n]),
+    bonds: bonds.sorted(),
+  }
+}
+
+pub fn sorted_graphs(graphs: [Graph]) -> List<Graph> {
+  graphs.sorted_by(graph => (graph.kinds, graph.states, graph.bonds))
+}
+
+// The least of all the ways to number a graph.
+pub fn Graph.least(self) -> Graph {
+  orders = combinations(List.filled(@kinds.size, numbers(@kinds.size))).filter(has_no_repeats)
+  sorted_graphs(orders.map(order => @select(order)))[0]
+}
+
+pub fn Graph.pieces(self) -> List<Graph> {
+  var groups = numbers(@kinds.size)
+  for (a, b) in @bonds {
+    (kept, merged) = (groups[a.0], groups[b.0])
+    groups = groups.map(group => if group == merged { kept } else { group })
+  }
+
+  Set.of(groups).map(group => @select(numbers(@kinds.size).filter(n => groups[n] == group)))
+}
+
+// Whether a rule releases a site, by naming it or the other end of a bond in its context.
+pub fn Rule.frees(self, spot: Spot) -> Bool {
+  @releases.has(spot) or (partner(@bonds, spot) is some(other) and @releases.has(other))
+}
+
+fn moved(spot: Spot, places: [Int]) -> Spot { (places[spot.0], spot.1) }
+
+fn Rule.fits(self, graph: Graph, places: [Int]) -> Bool {
+  needs_free = @free + @binds.flat_map(((a, b)) => [a, b]).filter(spot => not @frees(spot))
+  has_no_repeats(places)
+    and numbers(@parts.size).all(n => @parts[n].kind == graph.kinds[places[n]])
+    and numbers(@parts.size)
+      .all(n => @parts[n].state is none or @parts[n].state == graph.states[places[n]])
+    and needs_free.all(spot => partner(graph.bonds, moved(spot, places)) is none)
+    and (@bound + @releases).all(spot => partner(graph.bonds, moved(spot, places)) is not none)
+    and @bonds.all(((a, b)) => partner(graph.bonds, moved(a, places)) == moved(b, places))
+}
+
+// The products of each way that a rule fits some reactants.
+fn Rule.outcomes(self, reactants: [Graph]) -> List<List<Graph>> {
+  var all = Graph { kinds: [], states: [], bonds: [] }, members = List<List<Int>>()
+  for reactant in reactants {
+    places = numbers(reactant.kinds.size).map(n => all.kinds.size + n)
+    all.kinds += reactant.kinds
+    all.states += reactant.states
+    all.bonds += reactant.bonds.map(((a, b)) => (moved(a, places), moved(b, places)))
+    members.push(places)
+  }
+
+  combinations(@parts.map(part => members[part.reactant])).filter_map(places => {
+    if not @fits(all, places) { return none }
+    var after = copy all
+    for spot in @releases {
+      after.bonds.retain(((a, b)) => a != moved(spot, places) and b != moved(spot, places))
+    }
+
+    for (a, b) in @binds { after.bonds.push((moved(a, places), moved(b, places))) }
+    for (part, state) in @sets { after.states[places[part]] = state }
+    after.pieces()
+  })
+}
+
+pub fn Network.new(starts: [Graph]) -> Network {
+  Network { rounds: Map.of(starts, start => (start.least(), 0)) }
+}
+
+// Returns whether the round added anything.
+pub fn Network.run_round(edit self, rules: [Rule], max_parts: Int, round: Int) -> Bool {
+  known = @rounds.keys()
+  before = (@rounds.size, @reactions.size)
+  for rule in rules {
+    for picks in combinations(List.filled(rule.reactant_count, numbers(known.size))) {
+      reactants = picks.map(pick => known[pick])
+      for pieces in rule.outcomes(reactants) {
+        if pieces.any(piece => piece.kinds.size > max_parts) {
+          @was_too_large = true
+          continue
+        }
+
+        products = sorted_graphs(pieces.map(piece => piece.least()))
+        if products == sorted_graphs(reactants) { continue }
+        @reactions.add(Reaction { rule: rule.name, reactants: sorted_graphs(reactants), products })
+        for product in products {
+          if not @rounds.has(product) { @rounds[product] = round }
+        }
+      }
+    }
+  }
+
+  (@rounds.size, @reactions.size) != before
+}
+
+test "a dimer is one assembly, from whichever end it's numbered" {
+  dimer = Graph { kinds: [0, 1], states: [1, 0], bonds: [((0, 1), (1, 0))] }
+  expect dimer.select([1, 0]) != dimer and dimer.select([1, 0]).least() == dimer.least()
+  expect Graph { ..dimer, states: [0, 1] }.least() != dimer.least()
+  expect dimer.pieces() == [dimer] and Graph { ..dimer, bonds: [] }.pieces().size == 2
+}
