@@ -29,6 +29,12 @@ pub fn first_part(parts: [Part], member: Size) -> Size {
   best
 }
 
+// Counts the parts of an assembly, given any one of them.
+pub fn assembly_size(parts: [Part], member: Size) -> Size {
+  var view = View(parts.size)
+  view.members(parts, member).size
+}
+
 // The parts that a breadth-first walk has met so far, and the position of each in that order.
 type View { order: List<Size>, positions: List<Size?> }
 

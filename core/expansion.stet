@@ -4,7 +4,6 @@
 import ./catalog { Catalog, Limit, Reaction }
 import ./mixture { Mixture }
 import ./model { Model }
-import ./pattern { Pattern }
 import ./rule { Match, Rule }
 
 pub data Limits {
@@ -50,7 +49,7 @@ pub fn expand(source: Model, limits: Limits) -> Catalog {
 }
 
 // Where one reactant's pattern matches. The fresh matches are in the assemblies that no earlier
-// round has tried.
+// round has tried. Both lists are in order of linked size.
 type Pool { tried: List<Match> = [], fresh: List<Match> = [] }
 
 type Expansion {
@@ -81,8 +80,10 @@ fn Expansion.run_round(edit self, rules: [Rule]) -> Bool {
   known = @found.size()
   for index, each in rules {
     var pools = replace(edit @pools[index], [])
-    for reactant, wanted in each.reactants {
-      pools[reactant].advance(wanted, @found.assemblies, @pooled, known)
+    for reactant in 0..pools.size {
+      var fresh = List<Match>()
+      for id in @pooled..known { fresh.append(each.matches(reactant, @found.assemblies, id)) }
+      pools[reactant].advance(fresh)
     }
 
     @run_rule(each, pools)
@@ -93,14 +94,13 @@ fn Expansion.run_round(edit self, rules: [Rule]) -> Bool {
   @found.reactions.size > reaction_count
 }
 
-// Starts a round, in which the assemblies from `first` up to `end` are fresh.
-fn Pool.advance(edit self, wanted: Pattern, assemblies: Set<Mixture>, first: Size, end: Size) {
-  @tried.append(replace(edit @fresh, []))
-  for assembly in first..end {
-    for positions in take wanted.matches(assemblies.key_at(assembly)) {
-      @fresh.push(Match { assembly, positions })
-    }
-  }
+// Starts a round, in which the last round's fresh matches count as tried.
+fn Pool.advance(edit self, take fresh: List<Match>) {
+  fresh.sort_by_int(each => each.linked_size)
+  last = replace(edit @fresh, fresh)
+  if last.is_empty() { return }
+  @tried.append(last)
+  @tried.sort_by_int(each => each.linked_size)
 }
 
 // Tries each combination of matches that has a fresh one, since earlier rounds tried the rest.
@@ -131,13 +131,21 @@ fn Expansion.combine(
 
   tried = if reactant != first_fresh { pools[reactant].tried[..] } else { [] }
   fresh = if reactant >= first_fresh { pools[reactant].fresh[..] } else { [] }
+  linked_size = chosen.sum(each => each.linked_size)
   for candidates in [tried, fresh] {
     for candidate in candidates {
+      if @can_skip(linked_size + candidate.linked_size) { break }
       chosen.push(candidate)
       @combine(applied, pools, first_fresh, edit chosen, edit seen)
       _ = chosen.pop()
     }
   }
+}
+
+// Nearly all the pairs in a large catalog are too large to join. They can go untried once a real
+// reaction has run into the limit, since they'd have nothing more to tell.
+fn Expansion.can_skip(self, product_size: Int) -> Bool {
+  product_size > @limits.max_parts and @limits_reached.has(:max_parts)
 }
 
 fn Expansion.react(edit self, applied: Rule, chosen: [Match], edit seen: Set<Reaction>) {

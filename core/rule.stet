@@ -3,6 +3,7 @@
 // What an action needs, such as a free site to bind, is added to the patterns as the rule is built.
 // So a rule applies to every match, and never has to stop halfway.
 
+import ./canonical
 import ./mixture { End, Mixture }
 import ./pattern { BondTest, Pattern }
 
@@ -93,7 +94,36 @@ fn Rule.can_bind(self, target: Target) -> Bool {
 }
 
 // Which assembly a reactant's pattern matched, and the positions of the pattern's parts in it.
-pub data Match { assembly: Size, positions: List<Size> }
+pub data Match {
+  assembly: Size,
+  positions: List<Size>,
+  // How many parts the match brings to the rule's first bond between two reactants. One product
+  // has at least the sum of these over all the reactants.
+  linked_size: Size,
+}
+
+// Returns the matches of one reactant's pattern in one assembly.
+pub fn Rule.matches(self, reactant: Size, assemblies: Set<Mixture>, id: Size) -> List<Match> {
+  assembly = assemblies.key_at(id)
+  @reactants[reactant].matches(assembly).map(positions => {
+    Match { assembly: id, linked_size: @linked_size(reactant, assembly, positions), positions }
+  })
+}
+
+fn Rule.linked_size(self, reactant: Size, assembly: Mixture, positions: [Size]) -> Size {
+  link = @actions.first_where(action => action is :bind(a, b) and a.reactant != b.reactant)
+  some(:bind(a, b)) = link else return 0
+  linked = if a.reactant == reactant { a } else if b.reactant == reactant { b } else { return 0 }
+
+  var released = copy assembly
+  for action in @actions {
+    if action is :release(target) and target.reactant == reactant {
+      released.release(End { part: positions[target.end.part], site: target.end.site })
+    }
+  }
+
+  canonical.assembly_size(released.parts, positions[linked.end.part])
+}
 
 // Applies the rule to a copy of each matched assembly, and returns the assemblies that result.
 pub fn Rule.apply(self, assemblies: Set<Mixture>, matches: [Match]) -> List<Mixture> {

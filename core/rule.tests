@@ -32,8 +32,8 @@ fn products(rule: Rule, reactants: [Str]) -> Text? {
     var input = notation.scanner(text)
     reactant = notation.read_assembly(edit input, bead())
     assemblies.add(reactant)
-    positions = try rule.reactants[index].matches(reactant).first()
-    matches.push(Match { assembly: Size(try assemblies.position(reactant)), positions })
+    id = Size(try assemblies.position(reactant))
+    matches.push(try rule.matches(index, assemblies, id).first())
   }
 
   rule.apply(assemblies, matches).map(each => notation.write_assembly(each, bead())).join(" + ")
@@ -80,4 +80,13 @@ test "an action that could never apply is refused" {
   expect rule_of(["B(l[free])"], [:release(left(0))]) fails :already_free
   expect rule_of([pair], [:release(right(0)), :release(left(0, 1))]) fails :already_free
   expect rule_of(["B"], [:set(color(0), 0), :set(color(0), 1)]) fails :set_twice
+}
+
+test "a match's linked size leaves out what the rule releases" {
+  var input = notation.scanner("B(r[1]), B(l[1], r[2]), B(l[2])")
+  assemblies = Set.of([notation.read_assembly(edit input, bead())])
+  rule = rule_of(["B", "B", "B"], [:release(right(0)), :bind(right(0), left(2))])
+  expect rule.matches(0, assemblies, 0).map(found => found.linked_size) == [1, 2]
+  expect rule.matches(1, assemblies, 0).map(found => found.linked_size) == [0]  // Only context
+  expect rule.matches(2, assemblies, 0).map(found => found.linked_size) == [3]
 }

@@ -150,3 +150,16 @@ test "every limit that kept something out is listed" {
   expect expand(parse(chains), Limits { max_parts: 3, max_rounds: 2 }).outcome
     == :incomplete([:max_parts, :max_rounds])
 }
+
+// The Catalan numbers count binary trees. Trying every pair of these would take many minutes.
+test "tens of thousands of trees have the known count" {
+  set_time_limit(120s)
+  catalog = up_to(10, """
+    part Node(up, left, right)
+    start Node
+    rule graft_left: Node a + Node b -> bind a.left b.up
+    rule graft_right: Node a + Node b -> bind a.right b.up
+    """)
+
+  expect catalog.size() == 1 + 2 + 5 + 14 + 42 + 132 + 429 + 1430 + 4862 + 16796
+}
