@@ -13,6 +13,15 @@ pub type Limit = max_parts | max_assemblies | max_rounds
 // An incomplete catalog lists each limit that kept something out of it.
 pub type Outcome = complete | incomplete(List<Limit>)
 
+Outcome is Shown {
+  fn text(self) -> Text {
+    match self {
+      :complete => "complete"
+      :incomplete(limits) => "cut short by {limits.map(limit => limit.name).join(" and ")}"
+    }
+  }
+}
+
 // The round that found an assembly, and the position of the reaction that first made it.
 data Origin { round: Size, reaction: Size }
 

@@ -118,6 +118,7 @@ fn Expansion.run_rule(edit self, applied: Rule, pools: [Pool]) {
 }
 
 // Tries each way to extend `chosen` whose first fresh match is for the reactant `first_fresh`.
+// allow(may-not-terminate): each call chooses a match for one more of the rule's reactants.
 fn Expansion.combine(
   edit self,
   applied: Rule,

@@ -37,6 +37,7 @@ fn Pattern.has_enough_candidates(self, assembly: Mixture) -> Bool {
 }
 
 // Adds a match for each way to place the rest of the parts that are acted on.
+// allow(may-not-terminate): each call places at least one more of the pattern's parts.
 fn Pattern.collect(self, assembly: Mixture, placement: Placement, edit found: List<List<Size>>) {
   for part, test in @parts {
     if not test.is_acted_on or placement[part] is not none { continue }
@@ -52,6 +53,7 @@ fn Pattern.collect(self, assembly: Mixture, placement: Placement, edit found: Li
 }
 
 // Returns the first way to place all the parts that are left.
+// allow(may-not-terminate): each call places at least one more of the pattern's parts.
 fn Pattern.complete(self, assembly: Mixture, placement: Placement) -> List<Size>? {
   part = placement.find_where(position => position is none)
     else return placement.filter_map(position => position)
