@@ -14,6 +14,23 @@ pub data Part { kind: Size, sites: List<Site> }
 // Any number of assemblies, side by side. Only this module can change a bond, and it always changes
 // both ends.
 pub type Mixture { pub readonly parts: List<Part> }
+  claim bonds_are_mutual(@parts)
+
+// Each bond leads to another site, whose own bond leads back. So no two bonds share a site.
+pub spec fn bonds_are_mutual(parts: [Part]) -> Bool {
+  every position, part in parts {
+    every index, site in part.sites {
+      if site.bond is some(end) {
+        end.part < parts.size
+          and end.site < parts[end.part].sites.size
+          and (end.part != position or end.site != index)
+          and parts[end.part].sites[end.site].bond is some(back)
+          and back.part == position
+          and back.site == index
+      }
+    }
+  }
+}
 
 pub fn Mixture.new() -> Mixture { Mixture { parts: [] } }
 
@@ -36,7 +53,7 @@ pub fn Mixture.add_part(edit self, kind: Size, states: [Size]) {
 // Adds a copy of another mixture, whose parts are numbered after the ones that are here.
 pub fn Mixture.add_all(edit self, other: Mixture) {
   offset = @parts.size
-  for part in other.parts { @parts.push(part.renumbered(number => number + offset)) }
+  @parts.append(other.parts.map(part => part.renumbered(number => number + offset)))
 }
 
 // Returns a copy of a part whose bonds use new numbers for the parts that they lead to.
@@ -77,7 +94,11 @@ pub fn Mixture.set_state(edit self, end: End, state: Size) {
 pub fn Mixture.split(self) -> List<Mixture> {
   var assemblies = List<Mixture>(), numbers = List<Size?>.filled(@parts.size, none)
   for part in 0..@parts.size {
+    invariant numbers.size == @parts.size and is_closed(@parts, numbers)
+
     while numbers[part] is none {
+      invariant numbers.size == @parts.size and is_closed(@parts, numbers)
+
       order = @number_from(canonical.first_part(@parts, part), edit numbers)
       assemblies.push(@extract(order, numbers))
     }
@@ -89,12 +110,33 @@ pub fn Mixture.split(self) -> List<Mixture> {
 // Numbers the parts of one assembly from 0, and returns them in that order. The walk is depth
 // first, so that chains and rings are listed from one neighbor to the next.
 fn Mixture.number_from(self, first: Size, edit numbers: [Size?]) -> List<Size> {
+  require numbers.size == @parts.size
+  claim was_numbered(result, old numbers, numbers)
+  claim every part in result {
+    every site in @parts[part].sites {
+      if site.bond is some(end) { numbers[end.part] is not none }
+    }
+  }
+
   var order = List<Size>(), pending: List<Size> = [first]
   while pending.pop() is some(part) {
+    invariant was_numbered(order, old numbers, numbers)
+    invariant every done in order {
+      every site in @parts[done].sites {
+        if site.bond is some(end) { numbers[end.part] is not none or pending.has(end.part) }
+      }
+    }
+
     if numbers[part] is not none { continue }
     numbers[part] = order.size
     order.push(part)
-    for site in @parts[part].sites {
+    spec waiting = pending
+    for index, site in @parts[part].sites {
+      invariant every other in waiting { pending.has(other) }
+      invariant every earlier in @parts[part].sites[..index] {
+        if earlier.bond is some(end) { pending.has(end.part) }
+      }
+
       if site.bond is some(end) { pending.push(end.part) }
     }
   }
@@ -104,9 +146,42 @@ fn Mixture.number_from(self, first: Size, edit numbers: [Size?]) -> List<Size> {
 
 // Copies out the assembly that `number_from` has just numbered.
 fn Mixture.extract(self, order: [Size], numbers: [Size?]) -> Mixture {
+  proved require numbers.size == @parts.size
+  proved require every index, part in order { part < numbers.size and numbers[part] == index }
+  proved require every part in order {
+    every site in @parts[part].sites {
+      if site.bond is some(end) {
+        numbers[end.part] is some(index) and index < order.size and order[index] == end.part
+      }
+    }
+  }
+
   parts = order.map(part => @parts[part].renumbered(other => {
     numbers[other] else panic("the walk follows every bond")
   }))
 
   Mixture { parts }
+}
+
+// No bond leads from a numbered part to one that has no number yet.
+spec fn is_closed(parts: [Part], numbers: [Size?]) -> Bool {
+  every position, part in parts {
+    every site in part.sites {
+      if site.bond is some(end) and numbers.get(position) is some(some(_)) {
+        numbers.get(end.part) is some(some(_))
+      }
+    }
+  }
+}
+
+// The parts in `order` had no number and now have their positions in it, and no others changed.
+spec fn was_numbered(order: [Size], before: [Size?], after: [Size?]) -> Bool {
+  before.size == after.size
+    and (every index, part in order {
+      part < after.size and before[part] is none and after[part] == index
+    })
+    and every part, number in after {
+      number == before[part]
+        or (number is some(index) and index < order.size and order[index] == part)
+    }
 }
