@@ -1,7 +1,7 @@
 // The assemblies and reactions that an expansion found.
 
 import scan
-import ./mixture { Mixture }
+import ./mixture { Mixture, count_in }
 import ./notation { Kind, NamedPart }
 
 // The reactants and products are assemblies' ids, in rising order, and an id is repeated for each
@@ -33,6 +33,24 @@ pub type Catalog {
   origins: List<Origin?>,
   pub readonly reactions: List<Reaction>,
   pub readonly outcome: Outcome,
+}
+  claim every reaction in @reactions { is_balanced(@assemblies, reaction) }
+
+// A reaction's ids are in the catalog, and its two sides have the same number of each kind of part.
+spec fn is_balanced(assemblies: Set<Mixture>, reaction: Reaction) -> Bool {
+  (every id in reaction.reactants { id < assemblies.size })
+    and (every id in reaction.products { id < assemblies.size })
+    and every kind: Size {
+      total(assemblies, reaction.reactants, kind) == total(assemblies, reaction.products, kind)
+    }
+}
+
+spec fn total(assemblies: Set<Mixture>, ids: [Size], kind: Size) -> Int {
+  ids.sum(id => count_in(assemblies, id, kind))
+}
+
+spec fn only_grew(before: Set<Mixture>, after: Set<Mixture>) -> Bool {
+  before.size <= after.size and every id in 0..before.size { after.key_at(id) == before.key_at(id) }
 }
 
 // How many assemblies there are. Their ids go from 0 to one less than this.
@@ -105,8 +123,23 @@ internal fn Catalog.record(
   round: Size,
   edit seen: Set<Reaction>,
 ) {
+  require reactants.all(id => id < @assemblies.size)
+  proved require every kind: Size {
+    made.sum(product => product.count(kind)) == total(@assemblies, reactants, kind)
+  }
+
   var products = List<Size>()
-  for product in take made {
+  for at, product in take made {
+    invariant only_grew(old @assemblies, @assemblies)
+    invariant every id in products { id < @assemblies.size }
+    invariant every kind: Size {
+      total(@assemblies, reactants, kind) == total(old @assemblies, reactants, kind)
+    }
+
+    invariant every kind: Size {
+      total(@assemblies, products, kind) == (old made)[..at].sum(done => done.count(kind))
+    }
+
     products.push(@add_assembly(product, Origin { round, reaction: @reactions.size }))
   }
 
@@ -119,6 +152,9 @@ internal fn Catalog.record(
 
 // Returns an assembly's id, and adds the assembly if it's new.
 fn Catalog.add_assembly(edit self, take assembly: Mixture, origin: Origin) -> Size {
+  claim only_grew(old @assemblies, @assemblies)
+  claim result < @assemblies.size and @assemblies.key_at(result) == old assembly
+
   if @assemblies.position(assembly) is some(id) { return Size(id) }
   @assemblies.put(assembly)
   @origins.push(origin)

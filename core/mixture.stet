@@ -32,6 +32,13 @@ pub spec fn bonds_are_mutual(parts: [Part]) -> Bool {
   }
 }
 
+pub spec fn Mixture.count(self, kind: Size) -> Int { @parts.count(part => part.kind == kind) }
+
+// How many parts of a kind the assembly with some id has.
+pub spec fn count_in(assemblies: Set<Mixture>, id: Size, kind: Size) -> Int {
+  if id < assemblies.size { assemblies.key_at(id).count(kind) } else { 0 }
+}
+
 pub fn Mixture.new() -> Mixture { Mixture { parts: [] } }
 
 pub fn Mixture.has_site(self, end: End) -> Bool {
@@ -52,6 +59,8 @@ pub fn Mixture.add_part(edit self, kind: Size, states: [Size]) {
 
 // Adds a copy of another mixture, whose parts are numbered after the ones that are here.
 pub fn Mixture.add_all(edit self, other: Mixture) {
+  claim every kind: Size { @count(kind) == (old self).count(kind) + other.count(kind) }
+
   offset = @parts.size
   @parts.append(other.parts.map(part => part.renumbered(number => number + offset)))
 }
@@ -69,6 +78,7 @@ fn Part.renumbered(self, new_number: fn(Size) -> Size) -> Part {
 pub fn Mixture.bind(edit self, a: End, b: End) {
   require @has_site(a), @has_site(b), a != b
   require @partner(a) is none, @partner(b) is none
+  claim every kind: Size { @count(kind) == (old self).count(kind) }
 
   @parts[a.part].sites[a.site].bond = b
   @parts[b.part].sites[b.site].bond = a
@@ -77,6 +87,7 @@ pub fn Mixture.bind(edit self, a: End, b: End) {
 // Frees both ends of a site's bond, if it has one.
 pub fn Mixture.release(edit self, end: End) {
   require @has_site(end)
+  claim every kind: Size { @count(kind) == (old self).count(kind) }
 
   other = @partner(end) else return
   @parts[end.part].sites[end.site].bond = none
@@ -85,6 +96,7 @@ pub fn Mixture.release(edit self, end: End) {
 
 pub fn Mixture.set_state(edit self, end: End, state: Size) {
   require @has_site(end)
+  claim every kind: Size { @count(kind) == (old self).count(kind) }
 
   @parts[end.part].sites[end.site].state = state
 }
@@ -92,11 +104,23 @@ pub fn Mixture.set_state(edit self, end: End, state: Size) {
 // Separates a mixture into its connected assemblies, and numbers each one canonically: two of them
 // are equal exactly when they differed only in numbering.
 pub fn Mixture.split(self) -> List<Mixture> {
+  claim every kind: Size { result.sum(assembly => assembly.count(kind)) == @count(kind) }
+
   var assemblies = List<Mixture>(), numbers = List<Size?>.filled(@parts.size, none)
   for part in 0..@parts.size {
+    invariant every earlier in 0..part { numbers.get(earlier) is some(some(_)) }
+    invariant every kind: Size {
+      assemblies.sum(assembly => assembly.count(kind)) == count_numbered(@parts, numbers, kind)
+    }
+
     invariant numbers.size == @parts.size and is_closed(@parts, numbers)
 
     while numbers[part] is none {
+      invariant every earlier in 0..part { numbers.get(earlier) is some(some(_)) }
+      invariant every kind: Size {
+        assemblies.sum(assembly => assembly.count(kind)) == count_numbered(@parts, numbers, kind)
+      }
+
       invariant numbers.size == @parts.size and is_closed(@parts, numbers)
 
       order = @number_from(canonical.first_part(@parts, part), edit numbers)
@@ -112,6 +136,11 @@ pub fn Mixture.split(self) -> List<Mixture> {
 fn Mixture.number_from(self, first: Size, edit numbers: [Size?]) -> List<Size> {
   require numbers.size == @parts.size
   claim was_numbered(result, old numbers, numbers)
+  claim every kind: Size {
+    count_numbered(@parts, numbers, kind)
+      == count_numbered(@parts, old numbers, kind) + count_listed(@parts, result, kind)
+  }
+
   claim every part in result {
     every site in @parts[part].sites {
       if site.bond is some(end) { numbers[end.part] is not none }
@@ -121,6 +150,11 @@ fn Mixture.number_from(self, first: Size, edit numbers: [Size?]) -> List<Size> {
   var order = List<Size>(), pending: List<Size> = [first]
   while pending.pop() is some(part) {
     invariant was_numbered(order, old numbers, numbers)
+    invariant every kind: Size {
+      count_numbered(@parts, numbers, kind)
+        == count_numbered(@parts, old numbers, kind) + count_listed(@parts, order, kind)
+    }
+
     invariant every done in order {
       every site in @parts[done].sites {
         if site.bond is some(end) { numbers[end.part] is not none or pending.has(end.part) }
@@ -128,7 +162,15 @@ fn Mixture.number_from(self, first: Size, edit numbers: [Size?]) -> List<Size> {
     }
 
     if numbers[part] is not none { continue }
+    spec before = numbers
     numbers[part] = order.size
+    prove every kind: Size {
+      count_numbered(@parts, numbers, kind)
+        == count_numbered(@parts, before, kind) + Int(is_of_kind(@parts, part, kind))
+    } by {
+      one_more_numbered(@parts, before, numbers, part, kind)
+    }
+
     order.push(part)
     spec waiting = pending
     for index, site in @parts[part].sites {
@@ -155,6 +197,8 @@ fn Mixture.extract(self, order: [Size], numbers: [Size?]) -> Mixture {
       }
     }
   }
+
+  claim every kind: Size { result.count(kind) == count_listed(@parts, order, kind) }
 
   parts = order.map(part => @parts[part].renumbered(other => {
     numbers[other] else panic("the walk follows every bond")
@@ -184,4 +228,37 @@ spec fn was_numbered(order: [Size], before: [Size?], after: [Size?]) -> Bool {
       number == before[part]
         or (number is some(index) and index < order.size and order[index] == part)
     }
+}
+
+spec fn is_of_kind(parts: [Part], position: Int, kind: Size) -> Bool {
+  0 <= position < parts.size and parts[position].kind == kind
+}
+
+spec fn count_listed(parts: [Part], order: [Size], kind: Size) -> Int {
+  order.count(position => is_of_kind(parts, position, kind))
+}
+
+spec fn count_numbered(parts: [Part], numbers: [Size?], kind: Size) -> Int {
+  range_list(0, numbers.size).count(position => is_counted(parts, numbers, position, kind))
+}
+
+proof fn one_more_numbered(parts: [Part], before: [Size?], after: [Size?], part: Size, kind: Size) {
+  require before.size == after.size,
+    part < before.size,
+    before[part] is none,
+    after[part] is not none
+  require every other in 0..before.size { other == part or before[other] == after[other] }
+  claim count_numbered(parts, after, kind)
+    == count_numbered(parts, before, kind) + Int(is_of_kind(parts, part, kind))
+
+  count_differs_at(
+    range_list(0, after.size),
+    part,
+    position => is_counted(parts, before, position, kind),
+    position => is_counted(parts, after, position, kind),
+  )
+}
+
+spec fn is_counted(parts: [Part], numbers: [Size?], position: Int, kind: Size) -> Bool {
+  numbers.get(position) is some(some(_)) and is_of_kind(parts, position, kind)
 }

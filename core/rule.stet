@@ -4,7 +4,7 @@
 // So a rule applies to every match, and never has to stop halfway.
 
 import ./canonical
-import ./mixture { End, Mixture }
+import ./mixture { End, Mixture, count_in }
 import ./pattern { BondTest, Pattern }
 
 // A site in one of a rule's patterns.
@@ -128,14 +128,25 @@ fn Rule.linked_size(self, reactant: Size, assembly: Mixture, positions: [Size]) 
 // Applies the rule to a copy of each matched assembly, and returns the assemblies that result.
 pub fn Rule.apply(self, assemblies: Set<Mixture>, matches: [Match]) -> List<Mixture> {
   require matches.size == @reactants.size
+  claim every kind: Size {
+    result.sum(product => product.count(kind))
+      == matches.sum(found => count_in(assemblies, found.assembly, kind))
+  }
 
   var mixture = Mixture(), offsets = List<Size>()
-  for found in matches {
+  for at, found in matches {
+    invariant every kind: Size {
+      mixture.count(kind) == matches[..at].sum(done => count_in(assemblies, done.assembly, kind))
+    }
+
     offsets.push(mixture.parts.size)
     mixture.add_all(assemblies.key_at(found.assembly))
   }
 
+  spec mixed = mixture
   for action in @actions {
+    invariant every kind: Size { mixture.count(kind) == mixed.count(kind) }
+
     match action {
       :bind(a, b) => mixture.bind(locate(a, matches, offsets), locate(b, matches, offsets))
       :release(target) => mixture.release(locate(target, matches, offsets))
