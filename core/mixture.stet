@@ -1,6 +1,8 @@
 // Parts and the bonds between their sites. Kinds, sites and states are numbers here, and only the
 // notation knows their names.
 
+part proofs/split
+
 import ./canonical
 
 // One end of a bond: the position of a part, and of a site in that part.
@@ -108,20 +110,15 @@ pub fn Mixture.split(self) -> List<Mixture> {
 
   var assemblies = List<Mixture>(), numbers = List<Size?>.filled(@parts.size, none)
   for part in 0..@parts.size {
-    invariant every earlier in 0..part { numbers.get(earlier) is some(some(_)) }
     invariant every kind: Size {
       assemblies.sum(assembly => assembly.count(kind)) == count_numbered(@parts, numbers, kind)
     }
 
     invariant numbers.size == @parts.size and is_closed(@parts, numbers)
 
+    // One pass is always enough. With a loop, it needn't be proved that the walk reaches `part`.
     while numbers[part] is none {
       invariant every earlier in 0..part { numbers.get(earlier) is some(some(_)) }
-      invariant every kind: Size {
-        assemblies.sum(assembly => assembly.count(kind)) == count_numbered(@parts, numbers, kind)
-      }
-
-      invariant numbers.size == @parts.size and is_closed(@parts, numbers)
 
       order = @number_from(canonical.first_part(@parts, part), edit numbers)
       assemblies.push(@extract(order, numbers))
@@ -149,7 +146,6 @@ fn Mixture.number_from(self, first: Size, edit numbers: [Size?]) -> List<Size> {
 
   var order = List<Size>(), pending: List<Size> = [first]
   while pending.pop() is some(part) {
-    invariant was_numbered(order, old numbers, numbers)
     invariant every kind: Size {
       count_numbered(@parts, numbers, kind)
         == count_numbered(@parts, old numbers, kind) + count_listed(@parts, order, kind)
@@ -205,60 +201,4 @@ fn Mixture.extract(self, order: [Size], numbers: [Size?]) -> Mixture {
   }))
 
   Mixture { parts }
-}
-
-// No bond leads from a numbered part to one that has no number yet.
-spec fn is_closed(parts: [Part], numbers: [Size?]) -> Bool {
-  every position, part in parts {
-    every site in part.sites {
-      if site.bond is some(end) and numbers.get(position) is some(some(_)) {
-        numbers.get(end.part) is some(some(_))
-      }
-    }
-  }
-}
-
-// The parts in `order` had no number and now have their positions in it, and no others changed.
-spec fn was_numbered(order: [Size], before: [Size?], after: [Size?]) -> Bool {
-  before.size == after.size
-    and (every index, part in order {
-      part < after.size and before[part] is none and after[part] == index
-    })
-    and every part, number in after {
-      number == before[part]
-        or (number is some(index) and index < order.size and order[index] == part)
-    }
-}
-
-spec fn is_of_kind(parts: [Part], position: Int, kind: Size) -> Bool {
-  0 <= position < parts.size and parts[position].kind == kind
-}
-
-spec fn count_listed(parts: [Part], order: [Size], kind: Size) -> Int {
-  order.count(position => is_of_kind(parts, position, kind))
-}
-
-spec fn count_numbered(parts: [Part], numbers: [Size?], kind: Size) -> Int {
-  range_list(0, numbers.size).count(position => is_counted(parts, numbers, position, kind))
-}
-
-proof fn one_more_numbered(parts: [Part], before: [Size?], after: [Size?], part: Size, kind: Size) {
-  require before.size == after.size,
-    part < before.size,
-    before[part] is none,
-    after[part] is not none
-  require every other in 0..before.size { other == part or before[other] == after[other] }
-  claim count_numbered(parts, after, kind)
-    == count_numbered(parts, before, kind) + Int(is_of_kind(parts, part, kind))
-
-  count_differs_at(
-    range_list(0, after.size),
-    part,
-    position => is_counted(parts, before, position, kind),
-    position => is_counted(parts, after, position, kind),
-  )
-}
-
-spec fn is_counted(parts: [Part], numbers: [Size?], position: Int, kind: Size) -> Bool {
-  numbers.get(position) is some(some(_)) and is_of_kind(parts, position, kind)
 }

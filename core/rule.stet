@@ -143,10 +143,7 @@ pub fn Rule.apply(self, assemblies: Set<Mixture>, matches: [Match]) -> List<Mixt
     mixture.add_all(assemblies.key_at(found.assembly))
   }
 
-  spec mixed = mixture
   for action in @actions {
-    invariant every kind: Size { mixture.count(kind) == mixed.count(kind) }
-
     match action {
       :bind(a, b) => mixture.bind(locate(a, matches, offsets), locate(b, matches, offsets))
       :release(target) => mixture.release(locate(target, matches, offsets))
