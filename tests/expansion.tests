@@ -163,3 +163,29 @@ test "tens of thousands of trees have the known count" {
 
   expect catalog.size() == 1 + 2 + 5 + 14 + 42 + 132 + 429 + 1430 + 4862 + 16796
 }
+
+test "a reaction that gives back its reactants isn't listed" {
+  hop = """
+    part B(l, r, c = red | blue)
+    start B(l[1], r[2], c=blue), B(l[2], r[1])
+    rule hop: B a(r[1], c=blue), B b(l[1], c=red) -> set a.c = red, set b.c = blue
+    """
+
+  catalog = up_to(2, hop)
+  expect catalog.size() == 1 and catalog.reactions.is_empty() and catalog.outcome == :complete
+}
+
+test "a join that sheds parts is tried, though its reactants together are over the limit" {
+  catalog = up_to(3, """
+    part Cap(x)
+    part B(l, r)
+    start B
+    start B(r[1]), Cap(x[1])
+    rule grow: B a(l[free], r[free]) + B b(l[free]) -> bind a.r b.l
+    rule condense: B a(r[1]), Cap(x[1]) + B b(l[free]) -> release a.r, bind a.r b.l
+    """)
+
+  expect catalog.outcome == :incomplete([:max_parts])
+  expect reactions(catalog)
+    .has("condense: B + Cap(x[1]), B(l[2], r[1]), B(r[2]) -> Cap + B(r[1]), B(l[1], r[2]), B(l[2])")
+}

@@ -171,6 +171,21 @@ fn expect_working_derivations(catalog: Catalog) {
   }
 }
 
+// A catalog that runs out of room says so, and what it has is right as far as it goes.
+fn expect_honest_when_full(whole: Catalog, cut: Catalog, room: Size) {
+  expect cut.size() <= room
+  if whole.size() <= room {
+    expect cut.outcome == whole.outcome and cut.reactions == whole.reactions
+  } else {
+    expect cut.outcome is :incomplete(limits) and limits.has(:max_assemblies)
+  }
+
+  expect cut.reactions == whole.reactions.first_items(cut.reactions.size)
+  for id in 0..cut.size() {
+    expect cut.text(id) == whole.text(id) and cut.derivation(id) == whole.derivation(id)
+  }
+}
+
 // Compares the two versions on one model, and returns the catalog.
 fn compare(seed: u64) -> Catalog {
   var rng = random.new(seed)
@@ -191,9 +206,15 @@ fn compare(seed: u64) -> Catalog {
     + starts.map(start => "start {graph_text(start)}\n").join("")
     + rules.map(rule => rule_text(rule)).join("")
 
-  catalog = assemblies.expand(assemblies.parse(text), Limits { max_parts, max_rounds: rounds })
+  model = assemblies.parse(text)
+  limits = Limits { max_parts, max_rounds: rounds }
+  catalog = assemblies.expand(model, limits)
   expect_same_network(catalog, network)
   expect_working_derivations(catalog)
+
+  room = starts.size + rng.below(catalog.size())
+  cut = assemblies.expand(model, Limits { ..limits, max_assemblies: room })
+  expect_honest_when_full(catalog, cut, room)
 
   var reached = List<Limit>()
   if network.was_too_large { reached.push(:max_parts) }
