@@ -11,3 +11,15 @@
 4. A rule applies wherever the context that it mentions is found, and nowhere else.
 5. A catalog is called complete only when a full round added nothing and no limit kept anything out. It then has every reachable assembly and reaction.
 6. Each assembly's derivation really makes it from the starting assemblies, and none takes fewer rounds.
+
+## Other rules
+- A reaction is its rule, its reactants and its products. Matches that give the same three are one reaction, and how many there were isn't kept. Two rules with the same effect each have their own.
+- A reaction whose products are the same assemblies as its reactants is left out.
+- A reaction that a limit keeps out is left out whole, with any of its products that would have fit.
+- A round that adds only a reaction has added something, so it takes one more to be complete.
+- The expansion stops at the first reaction that `max_assemblies` has no room for.
+- Starts that are over a limit are refused, and a start that's given twice appears once.
+- Among derivations with the fewest rounds, the first one found is kept. It lists each reaction once, however many copies of its products are needed.
+- A site may bind to another site of the same part. Two labels are never the same part, so that takes a rule of its own.
+- A bare site name in a start or a rule, as in `Bead(left)`, is refused, since other notations take it to mean free.
+- The same model and limits always give the same ids, in the same order.

@@ -83,4 +83,18 @@ The products are the connected pieces that are left. `parse` refuses an action t
 `Limits` needs `max_parts`, the most parts in one assembly. It may also have `max_assemblies` and `max_rounds`. Catalogs often grow exponentially with `max_parts`, so set `max_assemblies` while you explore. A catalog is complete only if a full round added nothing and no limit kept anything out. In one that's incomplete, a derivation is the shortest that stays within `max_parts`.
 
 ## Speed
-bench/main.stet times a few shapes of model. The 8,989 two-color chains and rings of up to 12 parts, with their 180,032 reactions, take about a quarter of a second. Time grows with the number of matches times the size of their assemblies, so the 599 one-color chains and rings of up to 300 parts take about two seconds.
+bench/main.stet times a few shapes of model. The 8,989 two-color chains and rings of up to 12 parts, with their 180,032 reactions, take about a quarter of a second. Time grows with the number of matches times the size of their assemblies, so the 599 one-color chains and rings of up to 300 parts take about two seconds. A rule with three or more reactants is much slower than that, since only its first bond between two of them is used to rule out products that are too large.
+
+## What's proved, and what's tested
+Proved, for every model:
+- Each bond joins two different sites, and both ends agree about it, so a site holds at most one bond. That holds for every assembly as it's stored.
+- Every reaction in a catalog has the same number of each kind of part among its products as among its reactants.
+
+Checked at run time, with a panic if the package has a bug: that a bond is only made between free sites, and that each index is in range. Passing an id that isn't in the catalog panics too. It isn't proved that a call ends, or that it never panics.
+
+Only tested, by comparing hundreds of small random models with a brute-force expansion, and larger ones with the known counts of necklaces and trees:
+- Assemblies that differ only in numbering appear once, and no others are merged.
+- A rule applies just where its context is found, and does what its actions say.
+- A catalog that's called complete has every reachable assembly and reaction.
+- Each derivation works, and takes the fewest rounds.
+- The notation is read correctly, and `text` and `parts` show what's stored.
