@@ -24,6 +24,9 @@ test "only what a pattern mentions is tested" {
 test "a labeled bond has to join the very sites that it names" {
   expect positions("B(r[1]), B(l[1], c=blue)", red_blue_red) == [[0, 1]]
   expect positions("B(r[1]), B(r[1])", red_blue_red).is_empty()
+
+  // Here both sites lead to the right parts, but not to each other.
+  expect positions("B(r[1]), B(l[1])", "B(l[1], r[2]), B(l[1], r[2])").is_empty()
 }
 
 test "a ring only matches a ring of its own size" {
