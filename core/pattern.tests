@@ -58,3 +58,42 @@ test "a pattern that counts like parts doesn't try every order of them" {
   expect positions("B" + ", B".repeat(30), links.join(", "), 0).is_empty()
   expect positions("B" + ", B".repeat(29), links.join(", "), 0).size == 1
 }
+
+// A chain that has a part for each color.
+fn chain(colors: [Str]) -> Text {
+  List
+    .filled_by(colors.size, n => {
+      left = if n > 0 { "l[{n}], " } else { "" }
+      right = if n + 1 < colors.size { "r[{n + 1}], " } else { "" }
+      "B({left}{right}c={colors[n]})"
+    })
+    .join(", ")
+}
+
+test "a pattern with a mix of like parts doesn't try every order of them" {
+  mix = each(
+    "B" + ", B(c=red)".repeat(15) + ", B".repeat(15),
+    "B, ".repeat(16) + "B(c=red), ".repeat(14) + "B(c=red)",
+  )
+  colors = List<Str>.filled_by(31, n => if n < 15 { "red" } else { "blue" })
+  expect positions(mix, chain(colors[..30]), 0).is_empty()
+  expect positions(mix, chain(colors), 0).size == 1
+
+  // The first part can't have a red one, since the context needs them all.
+  expect positions(mix, chain(colors)).map(found => found[0])
+    == List.filled_by(16, n => Size(15 + n))
+}
+
+test "like parts that are acted on aren't tried in every order if they can't all fit" {
+  mix = "B" + ", B(c=red)".repeat(15) + ", B".repeat(15)
+  expect positions(mix, chain(List<Str>.filled(30, "red")), 31).is_empty()
+}
+
+test "like pairs aren't tried in every order" {
+  pairs = List.filled_by(9, n => "B(r[{n}]), B(l[{n}])").join(", ")
+
+  // Pairs only fill the chain if there's an even number of parts on each side of the blue one.
+  blue_at = each(Size(8), 9)
+  colors = List<Str>.filled_by(19, n => if n == blue_at { "blue" } else { "red" })
+  expect positions("B(c=blue), {pairs}", chain(colors)).size == if blue_at == 8 { 1 } else { 0 }
+}

@@ -189,3 +189,18 @@ test "a join that sheds parts is tried, though its reactants together are over t
   expect reactions(catalog)
     .has("condense: B + Cap(x[1]), B(l[2], r[1]), B(r[2]) -> Cap + B(r[1]), B(l[1], r[2]), B(l[2])")
 }
+
+// This took 27 seconds when the context was tried in every order.
+test "a ring that needs a mix of like parts closes from 14 parts on" {
+  context = "B a" + ", B(c=u)".repeat(6) + ", B".repeat(6) + ", B b"
+  catalog = up_to(16, """
+    part B(l, r, c = u | v)
+    start B
+    rule j: B a + B b -> bind a.r b.l
+    rule close: {context} -> bind a.r b.l
+    """)
+
+  closings = catalog.reactions.filter(reaction => reaction.rule == "close")
+  expect catalog.size() == 19
+  expect closings.map(reaction => catalog.parts(reaction.products[0]).size).sorted() == [14, 15, 16]
+}
