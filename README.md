@@ -56,13 +56,17 @@ rule mark:  Kinase k(dock[1]), Target t(dock[1], tail=plain) -> set t.tail = mar
 
 **In a start,** the parts have to be connected. A site that you leave out is free, and in its first state. There's no end to the supply of any assembly.
 
-**In a rule,** a site that you leave out can be anything. Parts with `,` between them are distinct parts of one assembly, connected in any way. A `+` begins another assembly, which may be a second copy of the same one. A name after a part's kind is a label for the actions to use, and the actions run in order:
+**In a rule,** a site that you leave out can be anything. Parts with `,` between them are distinct parts of one assembly, connected in any way. A `+` begins another assembly, which may be a second copy of the same one. A name after a part's kind is a label for the actions to use.
+
+Whether a rule applies is decided from its reactants as they are, before any action has run:
 
 | Action | Applies only where |
 |-|-|
-| `bind a.x b.y` | both sites are free, or the rule has released them, by name or by a labeled bond's other end |
-| `release a.x` | the site is bound |
+| `bind a.x b.y` | each site is free to begin with, or an earlier action released it, by name or by a labeled bond's other end |
+| `release a.x` | the site is bound to begin with |
 | `set a.x = on` | (anywhere) |
+
+The actions then run in order, and a `release` does nothing if an earlier one has already broken its bond from the other end. So `A a, A b -> release a.x, release b.x` applies to `A(x[1]), A(x[1])`, and breaks its one bond.
 
 The products are the connected pieces that are left. `parse` refuses an action that contradicts its rule, such as binding a site that's `[bound]`, and gives the line and column of any mistake.
 

@@ -204,3 +204,23 @@ test "a ring that needs a mix of like parts closes from 14 parts on" {
   expect catalog.size() == 19
   expect closings.map(reaction => catalog.parts(reaction.products[0]).size).sorted() == [14, 15, 16]
 }
+
+test "a release needs a bond to begin with, and does nothing if that's gone by its turn" {
+  catalog = up_to(2, """
+    part A(x, y)
+    start A(x[1]), A(x[1])
+    start A(x[1]), A(y[1])
+    rule both: A a, A b -> release a.x, release b.x
+    rule move: A a, A b -> release a.x, bind a.x b.y, release b.x
+    """)
+
+  expect reactions(catalog)
+    == ["both: A(x[1]), A(x[1]) -> A + A", "move: A(x[1]), A(x[1]) -> A(y[1]), A(x[1])"]
+}
+
+test "a bind can't use a site that's only free because its unlabeled bond was released" {
+  start = "part A(x, y) start A(x[1]), A(x[1]) rule move: "
+  actions = " -> release a.x, bind b.x a.y"
+  expect up_to(2, start + "A a, A b" + actions).reactions.is_empty()
+  expect up_to(2, start + "A a(x[1]), A b(x[1])" + actions).reactions.size == 1
+}
