@@ -5,22 +5,23 @@
 // A part's position, and one of its sites.
 pub type Spot = (Int, Int)
 
-// Only site 0 of each part has a state here.
-pub data Graph { kinds: List<Int>, states: List<Int>, bonds: List<(Spot, Spot)> }
+// Each part has a state for each of its sites.
+pub data Graph { kinds: List<Int>, states: List<List<Int>>, bonds: List<(Spot, Spot)> }
 
 // A part that a rule mentions, and which of the rule's reactants it's in.
-pub data Wanted { reactant: Int, kind: Int, state: Int? }
+pub data Wanted { reactant: Int, kind: Int }
+
+pub type Action = bind(Spot, Spot) | release(Spot) | set(Spot, Int)
 
 pub data Rule {
   name: Text,
   reactant_count: Size,
   parts: List<Wanted> = [],
+  states: List<(Spot, Int)> = [],
   free: List<Spot> = [],
   bound: List<Spot> = [],
   bonds: List<(Spot, Spot)> = [],
-  releases: List<Spot> = [],
-  binds: List<(Spot, Spot)> = [],
-  sets: List<(Int, Int)> = [],
+  actions: List<Action> = [],
 }
 
 // The reactants and products are in the order of `sorted_graphs`.
@@ -54,7 +55,16 @@ fn combinations(choices: [List<Int>]) -> List<List<Int>> {
 
 fn numbers(count: Size) -> List<Int> { List.filled_by(count, n => Int(n)) }
 
-fn has_no_repeats(list: [Int]) -> Bool { Set.of(list).size == list.size }
+// The combinations that have no item twice.
+fn arrangements(choices: [List<Int>]) -> List<List<Int>> {
+  var lists: List<List<Int>> = [[]]
+  for items in choices {
+    lists =
+      lists.flat_map(list => items.filter(item => not list.has(item)).map(item => list + [item]))
+  }
+
+  lists
+}
 
 // Keeps the listed parts, in that order, and the bonds between them.
 fn Graph.select(self, order: [Int]) -> Graph {
@@ -75,9 +85,17 @@ pub fn sorted_graphs(graphs: [Graph]) -> List<Graph> {
   graphs.sorted_by(graph => (graph.kinds, graph.states, graph.bonds))
 }
 
-// The least of all the ways to number a graph.
+// What can be seen of a part whatever the numbering: its kind, its states and its bonds' far sites.
+fn Graph.look(self, part: Int) -> (Int, List<Int>, List<Int>) {
+  far_sites = numbers(@states[part].size).map(site => partner(@bonds, (part, site))?.1 else -1)
+  (@kinds[part], @states[part], far_sites)
+}
+
+// The least of all the ways to number a graph that put its parts in the order of their looks.
 pub fn Graph.least(self) -> Graph {
-  orders = combinations(List.filled(@kinds.size, numbers(@kinds.size))).filter(has_no_repeats)
+  looks = numbers(@kinds.size).map(part => @look(part))
+  orders =
+    arrangements(looks.sorted().map(look => numbers(looks.size).filter(n => looks[n] == look)))
   sorted_graphs(orders.map(order => @select(order)))[0]
 }
 
@@ -91,22 +109,49 @@ pub fn Graph.pieces(self) -> List<Graph> {
   Set.of(groups).map(group => @select(numbers(@kinds.size).filter(n => groups[n] == group)))
 }
 
-// Whether a rule releases a site, by naming it or the other end of a bond in its context.
-pub fn Rule.frees(self, spot: Spot) -> Bool {
-  @releases.has(spot) or (partner(@bonds, spot) is some(other) and @releases.has(other))
+// Whether some actions release a site, by naming it or the other end of a bond in the context.
+fn Rule.frees(self, actions: [Action], spot: Spot) -> Bool {
+  actions.has(:release(spot))
+    or (partner(@bonds, spot) is some(other) and actions.has(:release(other)))
+}
+
+// Whether an action can follow the rule's own without contradicting them or the context.
+pub fn Rule.allows(self, action: Action) -> Bool {
+  joined = @actions.flat_map(earlier => if earlier is :bind(a, b) { [a, b] } else { [] })
+  match action {
+    :bind(a, b) => a != b and [a, b].all(spot => {
+      starts_bound = @bound.has(spot) or partner(@bonds, spot) is not none
+      not joined.has(spot) and (not starts_bound or @frees(@actions, spot))
+    })
+    :release(spot) => not (joined.has(spot) or @free.has(spot) or @frees(@actions, spot))
+    :set(spot, _) => not @actions.any(earlier => earlier is :set(other, _) and other == spot)
+  }
 }
 
 fn moved(spot: Spot, places: [Int]) -> Spot { (places[spot.0], spot.1) }
 
+fn Graph.is_free(self, spot: Spot) -> Bool { partner(@bonds, spot) is none }
+
 fn Rule.fits(self, graph: Graph, places: [Int]) -> Bool {
-  needs_free = @free + @binds.flat_map(((a, b)) => [a, b]).filter(spot => not @frees(spot))
-  has_no_repeats(places)
-    and numbers(@parts.size).all(n => @parts[n].kind == graph.kinds[places[n]])
-    and numbers(@parts.size)
-      .all(n => @parts[n].state is none or @parts[n].state == graph.states[places[n]])
-    and needs_free.all(spot => partner(graph.bonds, moved(spot, places)) is none)
-    and (@bound + @releases).all(spot => partner(graph.bonds, moved(spot, places)) is not none)
+  @states.all(((spot, state)) => graph.states[places[spot.0]][spot.1] == state)
+    and @free.all(spot => graph.is_free(moved(spot, places)))
+    and @bound.all(spot => not graph.is_free(moved(spot, places)))
     and @bonds.all(((a, b)) => partner(graph.bonds, moved(a, places)) == moved(b, places))
+    and numbers(@actions.size).all(n => match @actions[n] {
+      :bind(a, b) =>
+        [a, b].all(spot => graph.is_free(moved(spot, places)) or @frees(@actions[..n], spot))
+      :release(spot) => not graph.is_free(moved(spot, places))
+      :set(_, _) => true
+    })
+}
+
+fn Graph.run(edit self, action: Action, places: [Int]) {
+  match action {
+    :bind(a, b) => @bonds.push((moved(a, places), moved(b, places)))
+    :release(spot) =>
+      @bonds.retain(((a, b)) => a != moved(spot, places) and b != moved(spot, places))
+    :set(spot, state) => @states[places[spot.0]][spot.1] = state
+  }
 }
 
 // The products of each way that a rule fits some reactants.
@@ -120,15 +165,11 @@ fn Rule.outcomes(self, reactants: [Graph]) -> List<List<Graph>> {
     members.push(places)
   }
 
-  combinations(@parts.map(part => members[part.reactant])).filter_map(places => {
+  choices = @parts.map(part => members[part.reactant].filter(n => all.kinds[n] == part.kind))
+  arrangements(choices).filter_map(places => {
     if not @fits(all, places) { return none }
     var after = copy all
-    for spot in @releases {
-      after.bonds.retain(((a, b)) => a != moved(spot, places) and b != moved(spot, places))
-    }
-
-    for (a, b) in @binds { after.bonds.push((moved(a, places), moved(b, places))) }
-    for (part, state) in @sets { after.states[places[part]] = state }
+    for action in @actions { after.run(action, places) }
     after.pieces()
   })
 }
@@ -164,8 +205,8 @@ pub fn Network.run_round(edit self, rules: [Rule], max_parts: Int, round: Int) -
 }
 
 test "a dimer is one assembly, from whichever end it's numbered" {
-  dimer = Graph { kinds: [0, 1], states: [1, 0], bonds: [((0, 1), (1, 0))] }
+  dimer = Graph { kinds: [0, 1], states: [[1, 0], [0, 0]], bonds: [((0, 1), (1, 0))] }
   expect dimer.select([1, 0]) != dimer and dimer.select([1, 0]).least() == dimer.least()
-  expect Graph { ..dimer, states: [0, 1] }.least() != dimer.least()
+  expect Graph { ..dimer, states: [[0, 0], [1, 0]] }.least() != dimer.least()
   expect dimer.pieces() == [dimer] and Graph { ..dimer, bonds: [] }.pieces().size == 2
 }

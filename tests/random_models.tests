@@ -2,9 +2,16 @@
 
 import assemblies { Catalog, Limit, Limits }
 import random { Rng }
-import ./plain { Graph, Network, Rule, Spot, Wanted, partner, sorted_graphs }
+import ./plain { Action, Graph, Network, Rule, Spot, Wanted, partner, sorted_graphs }
 
-const declarations = "part P0(s0 = v0 | v1, s1)\npart P1(s0 = v0 | v1, s1, s2)\n"
+const declarations = """
+  part P0(s0 = v0 | v1, s1 = v0 | v1 | v2)
+  part P1(s0 = v0 | v1, s1, s2 = v0 | v1)
+
+  """
+
+// How many states each site of each kind has. The one that's declared without any stays in state 0.
+const state_counts: List<List<Size>> = [[2, 3], [2, 1, 2]]
 
 // All the sites of some parts. A part of kind 0 has two, and one of kind 1 has three.
 fn spots_of(kinds: [Int]) -> List<Spot> {
@@ -16,25 +23,39 @@ fn spots_of(kinds: [Int]) -> List<Spot> {
   spots
 }
 
-fn random_start(edit rng: Rng, max_parts: Size) -> Graph {
-  kinds = List.filled_by(1 + rng.below(max_parts), _ => Int(rng.below(2)))
+// The start is a piece of a random graph, and the largest piece if `is_large`.
+fn random_start(edit rng: Rng, max_parts: Size, is_large: Bool) -> Graph {
+  kinds = List.filled_by(
+    if is_large { max_parts } else { 1 + rng.below(max_parts) },
+    _ => Int(rng.below(2)),
+  )
   var spots = spots_of(kinds)
   rng.shuffle(edit spots)
-  bonds = List.filled_by(rng.below(spots.size / 2 + 1), n => (spots[2 * n], spots[2 * n + 1]))
-  Graph { kinds, states: kinds.map(_ => Int(rng.below(2))), bonds }.pieces()[0]
+  most = spots.size / 2
+  bond_count = if is_large { most - rng.below(3) } else { rng.below(most + 1) }
+  bonds = List.filled_by(bond_count, n => (spots[2 * n], spots[2 * n + 1]))
+  states = kinds.map(kind => state_counts[kind].map(count => Int(rng.below(count))))
+  Graph { kinds, states, bonds }.pieces().max_by(piece => piece.kinds.size) else panic("no parts")
 }
+
+fn state_count(rule: Rule, spot: Spot) -> Size { state_counts[rule.parts[spot.0].kind][spot.1] }
 
 // The context is sparse, so that most rules match something.
 fn random_context(edit rng: Rng, name: Str) -> Rule {
   var rule = Rule { name, reactant_count: [1, 1, 1, 2, 2, 2, 2, 3][rng.below(8)] }
   for reactant in 0..rule.reactant_count {
-    for _ in 0..if rng.below(2 * rule.reactant_count) == 0 { 2 } else { 1 } {
-      state: Int? = if rng.below(5) == 0 { rng.below(2) } else { none }
-      rule.parts.push(Wanted { reactant, kind: rng.below(2), state })
+    most = if rule.reactant_count == 1 { 4 } else { 2 }
+    for _ in 0..if rng.below(2 * rule.reactant_count) == 0 { 2 + rng.below(most - 1) } else { 1 } {
+      rule.parts.push(Wanted { reactant, kind: rng.below(2) })
     }
   }
 
   var spots = spots_of(rule.parts.map(part => part.kind))
+  for spot in spots {
+    count = state_count(rule, spot)
+    if count > 1 and rng.below(10) == 0 { rule.states.push((spot, rng.below(count))) }
+  }
+
   rng.shuffle(edit spots)
   while spots.pop() is some(spot) {
     reactant = rule.parts[spot.0].reactant
@@ -51,24 +72,26 @@ fn random_context(edit rng: Rng, name: Str) -> Rule {
   rule
 }
 
-// Only adds actions that README.md allows, so the package has to accept every one of these rules.
+// The action may contradict the rule.
+fn random_action(edit rng: Rng, rule: Rule) -> Action {
+  spots = spots_of(rule.parts.map(part => part.kind))
+  spot = spots[rng.below(spots.size)]
+  match rng.below(6) {
+    0 | 1 => :release(spot)
+    2 if state_count(rule, spot) > 1 => :set(spot, rng.below(state_count(rule, spot)))
+    else => :bind(spot, spots[rng.below(spots.size)])
+  }
+}
+
+// The actions come in any order that README.md allows, so the package has to accept the rule.
 fn random_rule(edit rng: Rng, name: Str) -> Rule {
-  var rule = random_context(edit rng, name), spots = spots_of(rule.parts.map(part => part.kind))
-  for _ in 0..[0, 0, 0, 1, 1, 2][rng.below(6)] {
-    spot = spots[rng.below(spots.size)]
-    if not rule.free.has(spot) and not rule.frees(spot) { rule.releases.push(spot) }
-  }
-
-  spots.retain(
-    spot => rule.frees(spot) or not (rule.bound.has(spot) or partner(rule.bonds, spot) is not none)
-  )
-  rng.shuffle(edit spots)
-  for _ in 0..[0, 1, 1, 2][rng.below(4)] {
-    if spots.pop() is some(a) and spots.pop() is some(b) { rule.binds.push((a, b)) }
-  }
-
-  if rng.below(4) == 0 or (rule.releases.is_empty() and rule.binds.is_empty()) {
-    rule.sets.push((rng.below(rule.parts.size), rng.below(2)))
+  var rule = random_context(edit rng, name)
+  tries = [1, 1, 2, 2, 3, 5][rng.below(6)]
+  var tried = 0
+  while tried < tries or rule.actions.is_empty() {
+    action = random_action(edit rng, rule)
+    if rule.allows(action) { rule.actions.push(action) }
+    tried += 1
   }
 
   rule
@@ -76,9 +99,9 @@ fn random_rule(edit rng: Rng, name: Str) -> Rule {
 
 // Without some simple joins, the other rules would seldom have anything to match.
 fn random_join(edit rng: Rng, name: Str) -> Rule {
-  parts = List.filled_by(2, reactant => Wanted { reactant, kind: rng.below(2), state: none })
+  parts = List.filled_by(2, reactant => Wanted { reactant, kind: rng.below(2) })
   ends = List.filled_by(2, n => (Int(n), Int(rng.below(parts[n].kind + 2))))
-  Rule { name, reactant_count: 2, parts, binds: [(ends[0], ends[1])] }
+  Rule { name, reactant_count: 2, parts, actions: [:bind(ends[0], ends[1])] }
 }
 
 // Writes the parentheses after one of a rule's parts.
@@ -86,7 +109,11 @@ fn sites_text(rule: Rule, part: Int) -> Text {
   var sites = List<Text>()
   for site in 0..rule.parts[part].kind + 2 {
     spot = (part, site)
-    var detail = if site == 0 and rule.parts[part].state is some(state) { "=v{state}" } else { "" }
+    var detail = ""
+    if rule.states.first_where(wanted => wanted.0 == spot) is some((_, state)) {
+      detail.add("=v{state}")
+    }
+
     if rule.free.has(spot) { detail.add("[free]") }
     if rule.bound.has(spot) { detail.add("[bound]") }
     if rule.bonds.find_where(((a, b)) => a == spot or b == spot) is some(n) { detail.add("[{n}]") }
@@ -102,23 +129,26 @@ fn rule_text(rule: Rule) -> Text {
     reactants[part.reactant].push("P{part.kind} p{n}{sites_text(rule, n)}")
   }
 
-  actions = rule.releases.map(spot => "release p{spot.0}.s{spot.1}")
-    + rule.binds.map(((a, b)) => "bind p{a.0}.s{a.1} p{b.0}.s{b.1}")
-    + rule.sets.map(((part, state)) => "set p{part}.s0 = v{state}")
+  actions = rule.actions.map(action => match action {
+    :bind(a, b) => "bind p{a.0}.s{a.1} p{b.0}.s{b.1}"
+    :release(spot) => "release p{spot.0}.s{spot.1}"
+    :set(spot, state) => "set p{spot.0}.s{spot.1} = v{state}"
+  })
 
   "rule {rule.name}: {reactants.map(parts => parts.join(", ")).join(" + ")} -> {actions.join(", ")}\n"
 }
 
 fn graph_text(graph: Graph) -> Text {
-  parts = List.filled_by(graph.kinds.size, n => Wanted {
-    reactant: 0,
-    kind: graph.kinds[n],
-    state: graph.states[n],
-  })
+  parts = graph.kinds.map(kind => Wanted { reactant: 0, kind })
+  states = spots_of(graph.kinds)
+    .filter(((part, site)) => state_counts[graph.kinds[part]][site] > 1)
+    .map(spot => (spot, graph.states[spot.0][spot.1]))
 
-  context = Rule { name: "", reactant_count: 1, parts, bonds: graph.bonds }
+  context = Rule { name: "", reactant_count: 1, parts, states, bonds: graph.bonds }
   List.filled_by(parts.size, n => "P{parts[n].kind}{sites_text(context, n)}").join(", ")
 }
+
+fn state_number(name: Str) -> Int { name[1..].to_int() else panic("{name} isn't a state") }
 
 // Reads an assembly out of the catalog, and checks that the ends of each bond agree.
 fn graph_of(catalog: Catalog, id: Size) -> Graph {
@@ -126,7 +156,7 @@ fn graph_of(catalog: Catalog, id: Size) -> Graph {
   var graph = Graph { kinds: [], states: [], bonds: [] }
   for position, part in parts {
     graph.kinds.push(if part.kind == "P0" { 0 } else { 1 })
-    graph.states.push(if part.sites[0].state == "v0" { 0 } else { 1 })
+    graph.states.push(part.sites.map(site => state_number(site.state else "v0")))
     for index, site in part.sites {
       end = site.bond else continue
       expect parts[end.part].sites[end.site].bond == assemblies.End { part: position, site: index }
@@ -186,18 +216,33 @@ fn expect_honest_when_full(whole: Catalog, cut: Catalog, room: Size) {
   }
 }
 
-// Compares the two versions on one model, and returns the catalog.
-fn compare(seed: u64) -> Catalog {
+// Roughly how many placements the plain version would try in its next round.
+fn round_cost(network: Network, rules: [Rule]) -> Int {
+  rules.sum(rule => {
+    var cost = 1
+    for reactant in 0..rule.reactant_count {
+      wanted = rule.parts.count(part => part.reactant == reactant)
+      cost *= network.rounds.keys().sum(graph => graph.kinds.size.ceil_div(4).pow(wanted))
+    }
+
+    cost
+  })
+}
+
+// Compares the two versions on one model, and returns the catalog. Its assemblies have at most 2 to
+// 4 parts, or 5 to 8 if `is_large`.
+fn compare(seed: u64, is_large: Bool) -> Catalog {
   var rng = random.new(seed)
-  max_parts = 2 + rng.below(3)
-  lone = [0, 1].map(kind => Graph { kinds: [kind], states: [0], bonds: [] })
-  starts = lone + [random_start(edit rng, max_parts)]
+  max_parts = if is_large { 5 + rng.below(4) } else { 2 + rng.below(3) }
+  lone =
+    [0, 1].map(kind => Graph { kinds: [kind], states: [state_counts[kind].map(_ => 0)], bonds: [] })
+  starts = lone + [random_start(edit rng, max_parts, is_large and rng.below(2) == 0)]
   rules = List.filled_by(rng.below(3), n => random_join(edit rng, "j{n}"))
     + List.filled_by(2 + rng.below(4), n => random_rule(edit rng, "r{n}"))
 
   // The plain version gets too slow as the combinations grow, so both stop at the same round then.
   var network = Network(starts), rounds = 0, is_finished = false
-  while not is_finished and rules.sum(rule => network.rounds.size.pow(rule.reactant_count)) < 1000 {
+  while not is_finished and round_cost(network, rules) < 1000 {
     rounds += 1
     is_finished = not network.run_round(rules, max_parts, rounds)
   }
@@ -223,15 +268,46 @@ fn compare(seed: u64) -> Catalog {
   catalog
 }
 
-test "a random model expands as the plain version does" (seed: u64) {
+test "a random model expands as the plain version does" (seed: u64, is_large: Bool) {
   set_time_limit(120s)
-  _ = compare(seed)
+  _ = compare(seed, is_large)
 }
 
 test "a fixed run of models agrees too, and has each kind of outcome" {
   set_time_limit(120s)
-  catalogs = List.filled_by(300, seed => compare(u64(seed))).filter(catalog => catalog.size() > 5)
+  catalogs =
+    List.filled_by(300, seed => compare(u64(seed), false)).filter(catalog => catalog.size() > 5)
   expect catalogs.count(catalog => catalog.outcome == :complete) >= 10
   expect catalogs.count(catalog => catalog.outcome == :incomplete([:max_parts])) >= 10
   expect catalogs.count(catalog => catalog.outcome == :incomplete([:max_rounds])) >= 5
+}
+
+test "a fixed run of larger models agrees, and builds assemblies of five to eight parts" {
+  set_time_limit(120s)
+  var built_sizes = List<Size>()
+  for seed in 0..500 {
+    catalog = compare(u64(seed), true)
+    for id in 0..catalog.size() {
+      if catalog.round(id) > 0 { built_sizes.push(catalog.parts(id).size) }
+    }
+  }
+
+  for size in 5..=8 { expect built_sizes.count(built => built == size) >= 100 }
+}
+
+test "an action is refused just where it contradicts its rule" (seed: u64) {
+  var rng = random.new(seed)
+  for _ in 0..20 {
+    rule = random_rule(edit rng, "r")
+    action = random_action(edit rng, rule)
+    text = declarations + rule_text(Rule { ..rule, actions: rule.actions + [action] })
+    is_accepted = {
+      _ = assemblies.parse(text)
+      true
+    } catch _ {
+      false
+    }
+
+    expect is_accepted == rule.allows(action)
+  }
 }
