@@ -1,6 +1,8 @@
 // The context that a rule looks for in one assembly, and the search for it.
 
-import ./mixture { End, Mixture, Part }
+part proofs/placement
+
+import ./mixture { End, Mixture, Part, Site }
 
 // `to` is a bond to another site of the same pattern, and `bound` is a bond to anything.
 pub type BondTest = unmentioned | free | bound | to(End)
@@ -14,6 +16,44 @@ pub data PartTest { kind: Size, sites: List<SiteTest>, is_acted_on: Bool = false
 // connected.
 pub data Pattern { parts: List<PartTest> }
 
+// What it means for a pattern to be found, with each of its parts at one of `positions`.
+pub spec fn Pattern.is_found_at(self, parts: [Part], positions: [Size]) -> Bool {
+  positions.size == @parts.size
+    and positions.all_distinct(position => position)
+    and every part, test in @parts {
+      positions[part] < parts.size
+        and test.is_met_by(parts[positions[part]])
+        and every index, site in test.sites {
+          if site.bond is :to(wanted) {
+            wanted.part < positions.size
+              and parts[positions[part]].sites[index].bond?.part == positions[wanted.part]
+          }
+        }
+    }
+}
+
+pub spec fn PartTest.is_met_by(self, part: Part) -> Bool {
+  part.kind == @kind
+    and @sites.size <= part.sites.size
+    and every index, test in @sites { test.is_met_by(part.sites[index]) }
+}
+
+pub spec fn SiteTest.is_met_by(self, site: Site) -> Bool {
+  (@state is none or @state == site.state) and match @bond {
+    :unmentioned => true
+    :free => site.bond is none
+    :bound => site.bond is not none
+    :to(wanted) => site.bond is some(end) and end.site == wanted.site
+  }
+}
+
+// Two lists of positions agree about every part that's acted on.
+pub spec fn Pattern.acts_alike(self, a: [Size], b: [Size]) -> Bool {
+  every part, test in @parts {
+    if test.is_acted_on { a.get(part) == b.get(part) }
+  }
+}
+
 // For each of a pattern's parts, its position in the assembly, if it has been placed yet.
 type Placement = List<Size?>
 
@@ -24,6 +64,16 @@ data Footprint { is_placed: List<Bool>, is_taken: List<Bool> }
 // Returns the positions of the pattern's parts in an assembly, once for each way to place the parts
 // that are acted on. The others only have to fit somewhere.
 pub fn Pattern.matches(self, assembly: Mixture) -> List<List<Size>> {
+  require @has_mutual_bonds()
+
+  // Every match is real, and none is missed.
+  claim every positions in result { @is_found_at(assembly.parts, positions) }
+  claim every positions: List<Size> {
+    if @is_found_at(assembly.parts, positions) {
+      any listed in result { @acts_alike(listed, positions) }
+    }
+  }
+
   var found = List<List<Size>>()
   empty = List<Size?>.filled(@parts.size, none)
 
@@ -32,12 +82,46 @@ pub fn Pattern.matches(self, assembly: Mixture) -> List<List<Size>> {
   found
 }
 
+// The notation gives each labeled bond to both of its ends.
+fn Pattern.has_mutual_bonds(self) -> Bool {
+  every part, test in @parts {
+    test.sites.all(site => {
+      :to(far) = site.bond else return true
+      @parts.get(far.part) is some(other)
+        and other.sites.get(far.site)?.bond is some(:to(back))
+        and back.part == part
+    })
+  }
+}
+
 // Adds a match for each way to place the rest of the parts that are acted on.
 // allow(may-not-terminate): each call places at least one more of the pattern's parts.
 fn Pattern.collect(self, assembly: Mixture, placement: Placement, edit found: List<List<Size>>) {
+  proved require @has_mutual_bonds(), @fits_so_far(assembly.parts, placement)
+  proved require every positions in found { @is_found_at(assembly.parts, positions) }
+  claim every positions in found { @is_found_at(assembly.parts, positions) }
+  claim every positions: List<Size> {
+    if @is_listed(old found, positions) or @finishes(assembly.parts, placement, positions) {
+      @is_listed(found, positions)
+    }
+  }
+
   for part, test in @parts {
+    invariant found == old found
+    invariant every earlier in 0..part {
+      not @parts[earlier].is_acted_on or placement[earlier] is not none
+    }
+
     if not test.is_acted_on or placement[part] is not none { continue }
     for position in 0..assembly.parts.size {
+      invariant every positions in found { @is_found_at(assembly.parts, positions) }
+      invariant every positions: List<Size> {
+        if @is_listed(old found, positions)
+            or (@finishes(assembly.parts, placement, positions) and positions[part] < position) {
+          @is_listed(found, positions)
+        }
+      }
+
       extended = @place(assembly, placement, part, position) else continue
       @collect(assembly, extended, edit found)
     }
@@ -58,23 +142,45 @@ fn Pattern.complete(
   placement: Placement,
   edit dead_ends: Set<Footprint>,
 ) -> List<Size>? {
+  proved require @has_mutual_bonds(), @fits_so_far(assembly.parts, placement)
+  proved require every footprint in dead_ends { @is_dead_end(assembly.parts, footprint) }
+  claim every footprint in dead_ends { @is_dead_end(assembly.parts, footprint) }
+  claim if result is some(positions) { @finishes(assembly.parts, placement, positions) }
+  claim every positions: List<Size> {
+    if @finishes(assembly.parts, placement, positions) { result is not none }
+  }
+
   part = @next_bonded(placement) else return @seat_rest(assembly, placement)
   footprint = footprint_of(placement, assembly.parts.size)
   if dead_ends.has(footprint) { return none }
 
   if @seat_rest(assembly, placement) is not none {
     for position in 0..assembly.parts.size {
+      invariant every known in dead_ends { @is_dead_end(assembly.parts, known) }
+      invariant every positions: List<Size> {
+        if @finishes(assembly.parts, placement, positions) { positions[part] >= position }
+      }
+
       extended = @place(assembly, placement, part, position) else continue
       if @complete(assembly, extended, edit dead_ends) is some(positions) { return positions }
     }
   }
 
+  proof footprint_is_dead_end(self, assembly.parts, placement, footprint)
   dead_ends.put(footprint)
   none
 }
 
 // Returns the first part that has a labeled bond and no position.
 fn Pattern.next_bonded(self, placement: Placement) -> Size? {
+  proved require placement.size == @parts.size
+  claim if result is some(part) { part < @parts.size }
+  claim if result is none {
+    every part, test in @parts {
+      every site in test.sites { placement[part] is not none or site.bond is not :to(_) }
+    }
+  }
+
   for part, test in @parts {
     if placement[part] is none and test.sites.any(site => site.bond is :to(_)) { return part }
   }
@@ -83,6 +189,8 @@ fn Pattern.next_bonded(self, placement: Placement) -> Size? {
 }
 
 fn footprint_of(placement: Placement, part_count: Size) -> Footprint {
+  claim is_footprint(result, placement, part_count)
+
   Footprint {
     is_placed: placement.map(position => position is not none),
     is_taken: taken_by(placement, part_count),
@@ -90,8 +198,12 @@ fn footprint_of(placement: Placement, part_count: Size) -> Footprint {
 }
 
 fn taken_by(placement: Placement, part_count: Size) -> List<Bool> {
+  claim marks_taken(result, placement, part_count)
+
   var is_taken = List.filled(part_count, false)
-  for entry in placement {
+  for part, entry in placement {
+    invariant marks_taken(is_taken, placement[..part], part_count)
+
     if entry is some(position) { is_taken[position] = true }
   }
 
@@ -101,11 +213,27 @@ fn taken_by(placement: Placement, part_count: Size) -> List<Bool> {
 // Gives each part that's left a position of its own that it accepts, without looking at where its
 // bonds lead. Returns none if there's no way to. This is bipartite matching, so it needs no search.
 fn Pattern.seat_rest(self, assembly: Mixture, placement: Placement) -> List<Size>? {
+  proved require @is_seating(assembly.parts, placement)
+  claim if result is some(positions) { @seats_all(assembly.parts, placement, positions) }
+  claim every positions: List<Size> {
+    if @finishes(assembly.parts, placement, positions) { result is not none }
+  }
+
   var seats = copy placement
   for part in 0..@parts.size {
+    invariant @is_seating(assembly.parts, seats) and is_kept(placement, seats)
+    invariant every later in part..@parts.size { seats[later] == placement[later] }
+
     if placement[part] is not none { continue }
     var is_tried = taken_by(placement, assembly.parts.size)
-    if not @seat(assembly, part, edit seats, edit is_tried) { return none }
+    spec is_taken = is_tried
+    if not @seat(assembly, part, edit seats, edit is_tried) {
+      prove every positions: List<Size> { not @finishes(assembly.parts, placement, positions) } by {
+        too_few_seats(self, assembly.parts, placement, seats, part, is_taken, is_tried, positions)
+      }
+
+      return none
+    }
   }
 
   seats.map(seat => seat else panic("every part has been seated"))
@@ -121,7 +249,24 @@ fn Pattern.seat(
   edit seats: Placement,
   edit is_tried: List<Bool>,
 ) -> Bool {
+  proved require @is_seating(assembly.parts, seats), part < seats.size
+  proved require is_tried.size == assembly.parts.size
+  proved require if seats[part] is some(position) { is_tried[position] }
+  claim @is_seating(assembly.parts, seats), only_marked(old is_tried, is_tried)
+  claim if result { has_moved(old seats, seats, part, old is_tried) }
+  claim if not result {
+    seats == old seats
+      and @has_tried_all(assembly.parts, part, is_tried)
+      and @holders_are_stuck(assembly.parts, seats, old is_tried, is_tried)
+  }
+
   for position, candidate in assembly.parts {
+    invariant seats == old seats and only_marked(old is_tried, is_tried)
+    invariant @holders_are_stuck(assembly.parts, seats, old is_tried, is_tried)
+    invariant every earlier in 0..position {
+      if @parts[part].is_met_by(assembly.parts[earlier]) { is_tried[earlier] }
+    }
+
     if is_tried[position] or not @parts[part].accepts(candidate) { continue }
     is_tried[position] = true
     if seats.find(position) is some(holder) {
@@ -143,13 +288,53 @@ fn Pattern.place(
   first_part: Size,
   first_position: Size,
 ) -> Placement? {
+  proved require @fits_so_far(assembly.parts, placement), first_part < @parts.size
+  claim if result is some(larger) {
+    @fits_so_far(assembly.parts, larger) and is_kept(placement, larger)
+  }
+
+  claim every positions: List<Size> {
+    if @finishes(assembly.parts, placement, positions) and positions[first_part] == first_position {
+      result is some(larger) and @finishes(assembly.parts, larger, positions)
+    }
+  }
+
   var extended = copy placement, pending: List<(Size, Size)> = [(first_part, first_position)]
   while pending.pop() is some((part, position)) {
+    invariant @is_seating(assembly.parts, extended) and is_kept(placement, extended)
+    invariant every placed in 0..@parts.size {
+      @has_followed(assembly.parts, extended, pending, placed, @parts[placed].sites.size)
+    }
+
+    invariant every positions: List<Size> {
+      if @finishes(assembly.parts, placement, positions)
+          and positions[first_part] == first_position {
+        agrees(extended, positions) and every next in pending { positions.get(next.0) == next.1 }
+      }
+    }
+
     if extended[part] == position { continue }
     if extended[part] is not none or extended.has(position) { return none }
     if not @parts[part].accepts(assembly.parts[position]) { return none }
     extended[part] = position
     for site, test in @parts[part].sites {
+      invariant every placed in 0..@parts.size {
+        @has_followed(
+          assembly.parts,
+          extended,
+          pending,
+          placed,
+          if placed == part { site } else { @parts[placed].sites.size },
+        )
+      }
+
+      invariant every positions: List<Size> {
+        if @finishes(assembly.parts, placement, positions)
+            and positions[first_part] == first_position {
+          every next in pending { positions.get(next.0) == next.1 }
+        }
+      }
+
       if test.bond is :to(wanted)
           and assembly.partner(End { part: position, site }) is some(actual) {
         pending.push((wanted.part, actual.part))
@@ -162,6 +347,8 @@ fn Pattern.place(
 
 // Tests all but which parts the bonds lead to.
 fn PartTest.accepts(self, part: Part) -> Bool {
+  claim result == @is_met_by(part)
+
   if part.kind != @kind { return false }
   for index, test in @sites {
     site = part.sites[index]
