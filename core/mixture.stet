@@ -34,6 +34,59 @@ pub spec fn bonds_are_mutual(parts: [Part]) -> Bool {
   }
 }
 
+// `piece` is some of `whole` with new numbers, where `places` has each of its parts' old numbers.
+// The kinds, states and bonds are all the same, so no bond leads out of it.
+pub spec fn is_copy(piece: [Part], whole: [Part], places: [Size]) -> Bool {
+  places.size == piece.size
+    and places.all_distinct(place => place)
+    and every number, part in piece {
+      places[number] < whole.size and is_renumbered(part, whole[places[number]], places)
+    }
+}
+
+pub spec fn is_renumbered(part: Part, original: Part, places: [Size]) -> Bool {
+  part.kind == original.kind
+    and part.sites.size == original.sites.size
+    and every index, site in part.sites {
+      site.state == original.sites[index].state
+        and if site.bond is some(end) {
+          end.part < places.size
+            and original.sites[index].bond is some(far)
+            and far.part == places[end.part]
+            and far.site == end.site
+        } else {
+          original.sites[index].bond is none
+        }
+    }
+}
+
+// For each piece of a mixture, the positions that its parts had there.
+pub spec data Layout { places: List<List<Size>> }
+
+// Each piece is a copy of some of `whole`, and each part of `whole` is in just one of them.
+pub spec fn is_split(whole: [Part], pieces: [Mixture]) -> Bool {
+  opaque
+
+  any layout: Layout {
+    are_separate_copies(pieces, whole, layout.places)
+      and every position in 0..whole.size { is_laid_out(layout.places, position) }
+  }
+}
+
+pub spec fn are_separate_copies(pieces: [Mixture], whole: [Part], places: [List<Size>]) -> Bool {
+  places.size == pieces.size and every n, piece in pieces {
+    is_copy(piece.parts, whole, places[n]) and every earlier in 0..n {
+      every place in places[n] { not places[earlier].has(place) }
+    }
+  }
+}
+
+pub spec fn is_laid_out(places: [List<Size>], position: Int) -> Bool {
+  any list in places {
+    any place in list { place == position }
+  }
+}
+
 pub spec fn Mixture.count(self, kind: Size) -> Int { @parts.count(part => part.kind == kind) }
 
 // How many parts of a kind the assembly with some id has.
@@ -107,14 +160,20 @@ pub fn Mixture.set_state(edit self, end: End, state: Size) {
 // are equal exactly when they differed only in numbering.
 pub fn Mixture.split(self) -> List<Mixture> {
   claim every kind: Size { result.sum(assembly => assembly.count(kind)) == @count(kind) }
+  claim is_split(@parts, result)
 
   var assemblies = List<Mixture>(), numbers = List<Size?>.filled(@parts.size, none)
+  spec var layout = Layout { places: [] }
   for part in 0..@parts.size {
     invariant every kind: Size {
       assemblies.sum(assembly => assembly.count(kind)) == count_numbered(@parts, numbers, kind)
     }
 
     invariant numbers.size == @parts.size and is_closed(@parts, numbers)
+    invariant are_separate_copies(assemblies, @parts, layout.places)
+    invariant every position, number in numbers {
+      (number is not none) == is_laid_out(layout.places, position)
+    }
 
     // One pass is always enough. With a loop, it needn't be proved that the walk reaches `part`.
     while numbers[part] is none {
@@ -122,6 +181,7 @@ pub fn Mixture.split(self) -> List<Mixture> {
 
       order = @number_from(canonical.first_part(@parts, part), edit numbers)
       assemblies.push(@extract(order, numbers))
+      spec layout = Layout { places: layout.places + [order] }
     }
   }
 
@@ -195,6 +255,7 @@ fn Mixture.extract(self, order: [Size], numbers: [Size?]) -> Mixture {
   }
 
   claim every kind: Size { result.count(kind) == count_listed(@parts, order, kind) }
+  claim is_copy(result.parts, @parts, order)
 
   parts = order.map(part => @parts[part].renumbered(other => {
     numbers[other] else panic("the walk follows every bond")
