@@ -5,10 +5,16 @@
 // numbers all the others in just one way. It's enough to compare the views from each part and keep
 // the least. Parts whose views tie are symmetric, so it doesn't matter which of them is kept.
 
+part proofs/views
+
 import ./mixture { Part, Site }
+import ./walk { Exit, is_step, is_walk, is_whole, neighbor }
 
 // Returns the part to number an assembly from, given any one of its parts.
 pub fn first_part(parts: [Part], member: Size) -> Size {
+  claim view_from(parts, member).has(result)
+  claim every other in view_from(parts, member) { is_no_later(parts, result, other) }
+
   var view = View(parts.size), best_view = View(parts.size)
   members = view.members(parts, member)
 
@@ -16,10 +22,23 @@ pub fn first_part(parts: [Part], member: Size) -> Size {
   // comparisons stop at once.
   var best = member
   for part in members {
+    invariant members.has(best)
+
     if compare_alone(parts[part], parts[best]) < 0 { best = part }
   }
 
-  for part in members {
+  for at, part in members {
+    invariant members.has(best)
+    invariant view.positions.size == parts.size and best_view.positions.size == parts.size
+    invariant every done in members[..at] { is_no_later(parts, best, done) }
+
+    proof parts_decide(parts, part, best, 0)
+    prove every done in members[..at] {
+      if is_no_later(parts, part, best) { is_no_later(parts, part, done) }
+    } by {
+      order_is_transitive(parts, part, best, done)
+    }
+
     if part == best or compare_alone(parts[part], parts[best]) > 0 { continue }
     view.restart(part)
     best_view.restart(best)
@@ -37,12 +56,18 @@ pub fn assembly_size(parts: [Part], member: Size) -> Size {
 
 // The parts that a breadth-first walk has met so far, and the position of each in that order.
 type View { order: List<Size>, positions: List<Size?> }
+  claim every position, part in @order { part < @positions.size and @positions[part] == position }
+  claim every part, entry in @positions {
+    if entry is some(position) { position < @order.size and @order[position] == part }
+  }
 
 fn View.new(part_count: Size) -> View {
   View { order: [], positions: List<Size?>.filled(part_count, none) }
 }
 
 fn View.restart(edit self, first: Size) {
+  claim @order == [first] and first < @positions.size and @positions.size == old @positions.size
+
   for part in @order { @positions[part] = none }
   @order.clear()
   _ = @meet(first)
@@ -50,6 +75,10 @@ fn View.restart(edit self, first: Size) {
 
 // Returns a part's position, which is the next one if the part is new.
 fn View.meet(edit self, part: Size) -> Size {
+  claim @order == if (old @order).has(part) { old @order } else { old @order + [part] }
+  claim result < @order.size and @order[result] == part
+  claim part < @positions.size and @positions.size == old @positions.size
+
   if @positions[part] is some(position) { return position }
   position = @order.size
   @positions[part] = position
@@ -59,31 +88,70 @@ fn View.meet(edit self, part: Size) -> Size {
 
 // Returns all the parts that are in the same assembly as a given one.
 fn View.members(edit self, parts: [Part], member: Size) -> List<Size> {
+  proved require @positions.size == parts.size
+  claim member < parts.size and result == view_from(parts, member) and @positions.size == parts.size
+
   @restart(member)
   var at = 0
   while at < @order.size {
-    for site in parts[@order[at]].sites {
+    invariant at <= @order.size and @positions.size == parts.size
+    invariant has_viewed(parts, member, @order, Exit { at, site: 0 })
+
+    spec current = @order[at]
+    for index, site in parts[@order[at]].sites {
+      invariant at < @order.size and @order[at] == current and @positions.size == parts.size
+      invariant has_viewed(parts, member, @order, Exit { at, site: index })
+
+      spec before = @order
       if site.bond is some(end) { _ = @meet(end.part) }
+      proof view_goes_on(parts, member, before, @order, Exit { at, site: index })
     }
 
     at += 1
   }
 
+  proof view_ends(parts, member, @order)
   @order
 }
 
 // Extends two views in step, and stops at the first place where they differ.
 fn is_less(parts: [Part], edit a: View, edit b: View) -> Bool {
+  proved require a.order.size == 1, b.order.size == 1
+  proved require a.positions.size == parts.size, b.positions.size == parts.size
+  spec root_a = old a.order[0]
+  spec root_b = old b.order[0]
+  claim if result { is_no_later(parts, root_a, root_b) } else { is_no_later(parts, root_b, root_a) }
+  claim a.positions.size == parts.size and b.positions.size == parts.size
+
   var at = 0
   while at < a.order.size {
+    invariant a.positions.size == parts.size and b.positions.size == parts.size
+    invariant at <= a.order.size and a.order.size == b.order.size
+    invariant has_viewed(parts, root_a, a.order, Exit { at, site: 0 })
+    invariant has_viewed(parts, root_b, b.order, Exit { at, site: 0 })
+    invariant tie_before(parts, root_a, root_b, Key { at, field: :kind, site: 0 })
+
     part_a = parts[a.order[at]]
     part_b = parts[b.order[at]]
     difference = compare_alone(part_a, part_b)
+    proof parts_decide(parts, root_a, root_b, at)
     if difference != 0 { return difference < 0 }
     for index, site in part_a.sites {
+      invariant a.positions.size == parts.size and b.positions.size == parts.size
+      invariant at < a.order.size and a.order.size == b.order.size
+      invariant has_viewed(parts, root_a, a.order, Exit { at, site: index })
+      invariant has_viewed(parts, root_b, b.order, Exit { at, site: index })
+      invariant tie_before(parts, root_a, root_b, Key { at, field: :position, site: index })
+
+      spec before_a = a.order
+      spec before_b = b.order
+      spec key = Key { at, field: :position, site: index }
       if site.bond is some(end_a) and part_b.sites[index].bond is some(end_b) {
         position_a = a.meet(end_a.part)
         position_b = b.meet(end_b.part)
+        proof view_goes_on(parts, root_a, before_a, a.order, Exit { at, site: index })
+        proof view_goes_on(parts, root_b, before_b, b.order, Exit { at, site: index })
+        prove detail(parts, root_a, key) == position_a and detail(parts, root_b, key) == position_b
         if position_a != position_b { return position_a < position_b }
       }
     }
@@ -91,6 +159,8 @@ fn is_less(parts: [Part], edit a: View, edit b: View) -> Bool {
     at += 1
   }
 
+  proof view_ends(parts, root_a, a.order)
+  proof view_ends(parts, root_b, b.order)
   false
 }
 
@@ -98,14 +168,32 @@ fn is_less(parts: [Part], edit a: View, edit b: View) -> Bool {
 // negative if a comes first. Free sites count before states do, so that a chain is numbered from
 // one of its ends.
 fn compare_alone(a: Part, b: Part) -> Int {
+  claim if result == 0 {
+    are_alike(a, b)
+  } else if result < 0 {
+    is_less_alone(a, b)
+  } else {
+    is_less_alone(b, a)
+  }
+
+  prove if a.kind != b.kind { differ_at(a, b, :kind, 0) }
   if a.kind != b.kind { return a.kind - b.kind }
+  prove if a.sites.size != b.sites.size { differ_at(a, b, :site_count, 0) }
   if a.sites.size != b.sites.size { return a.sites.size - b.sites.size }
   for index, site in a.sites {
+    invariant every earlier in 0..index {
+      a.sites[earlier].bond?.site == b.sites[earlier].bond?.site
+    }
+
     difference = far_site(site) - far_site(b.sites[index])
+    prove if difference != 0 { differ_at(a, b, :far_site, index) }
     if difference != 0 { return difference }
   }
 
   for index, site in a.sites {
+    invariant every earlier in 0..index { a.sites[earlier].state == b.sites[earlier].state }
+
+    prove if site.state != b.sites[index].state { differ_at(a, b, :state, index) }
     if site.state != b.sites[index].state { return site.state - b.sites[index].state }
   }
 

@@ -1,0 +1,212 @@
+// What it means to walk through an assembly, for proofs. There's no code here.
+//
+// A walk's next part depends only on the parts that it has met and on the order of their sites. So
+// however an assembly is numbered, a walk from the same part meets the same parts in the same
+// order. That's `walks_agree`, and it's why a walk gives a canonical numbering.
+
+import ./mixture { Part, is_copy }
+
+// Of the bonds that lead to new parts, a breadth-first walk follows the first and a depth-first
+// walk follows the last.
+pub type Style = breadth_first | depth_first
+
+// The part that a site is bound to, or -1 if there's none.
+pub spec fn neighbor(parts: [Part], part: Int, site: Int) -> Int {
+  claim -1 <= result < parts.size
+
+  if 0 <= part < parts.size
+      and 0 <= site < parts[part].sites.size
+      and parts[part].sites[site].bond is some(end)
+      and end.part < parts.size {
+    end.part
+  } else {
+    -1
+  }
+}
+
+// A site of the part at some position in a walk.
+pub spec data Exit { at: Int, site: Int }
+
+pub spec fn Exit.is_before(self, other: Exit) -> Bool {
+  @at < other.at or (@at == other.at and @site < other.site)
+}
+
+pub spec fn Exit.target(self, parts: [Part], order: [Int]) -> Int {
+  if 0 <= @at < order.size { neighbor(parts, order[@at], @site) } else { -1 }
+}
+
+// It leads from one of a walk's first `count` parts to a part that isn't one of them.
+pub spec fn Exit.leaves(self, parts: [Part], order: [Int], count: Int) -> Bool {
+  @at < count
+    and @target(parts, order) >= 0
+    and every n, part in order { n >= count or part != @target(parts, order) }
+}
+
+// It's the bond that a walk follows after its first `count` parts.
+pub spec fn Exit.is_next(self, parts: [Part], order: [Int], count: Int, style: Style) -> Bool {
+  @leaves(parts, order, count) and every other: Exit {
+    if other.leaves(parts, order, count) {
+      not if style is :breadth_first { other.is_before(self) } else { @is_before(other) }
+    }
+  }
+}
+
+pub spec fn is_step(parts: [Part], order: [Int], n: Int, style: Style) -> Bool {
+  0 < n < order.size and any exit: Exit {
+    exit.target(parts, order) == order[n] and exit.is_next(parts, order, n, style)
+  }
+}
+
+// `order` is a walk from its first part, or the start of one.
+pub spec fn is_walk(parts: [Part], order: [Int], style: Style) -> Bool {
+  order.size > 0
+    and (every part in order { 0 <= part < parts.size })
+    and order.all_distinct(part => part)
+    and every n in 1..order.size { is_step(parts, order, n, style) }
+}
+
+// No bond leads out of the parts in `order`.
+pub spec fn is_whole(parts: [Part], order: [Int]) -> Bool {
+  every exit: Exit { not exit.leaves(parts, order, order.size) }
+}
+
+pub proof fn walk_goes_on(parts: [Part], order: [Int], exit: Exit, style: Style) {
+  require is_walk(parts, order, style), exit.is_next(parts, order, order.size, style)
+  claim is_walk(parts, order + [exit.target(parts, order)], style)
+
+  longer = order + [exit.target(parts, order)]
+  prove every other: Exit {
+    if other.at < order.size { other.target(parts, longer) == other.target(parts, order) }
+  }
+
+  prove every other: Exit {
+    every count in 0..=order.size {
+      other.leaves(parts, longer, count) == other.leaves(parts, order, count)
+    }
+  }
+
+  prove exit.is_next(parts, longer, order.size, style)
+  prove is_step(parts, longer, order.size, style)
+  prove every n in 1..order.size { is_step(parts, longer, n, style) } by {
+    prove is_step(parts, order, n, style)
+    prove every other: Exit {
+      if other.is_next(parts, order, n, style) { other.is_next(parts, longer, n, style) }
+    }
+  }
+}
+
+// A walk never leaves a set of parts that no bond leads out of.
+pub proof fn walk_stays_in(parts: [Part], order: [Int], style: Style, inside: [Int]) {
+  require is_walk(parts, order, style), is_whole(parts, inside), inside.has(order[0])
+  claim every part in order { inside.has(part) }
+
+  prove every n in 0..order.size { inside.has(order[n]) } by {
+    if n > 0 {
+      prove is_step(parts, order, n, style)
+      prove every exit: Exit {
+        if exit.leaves(parts, order, n) { inside.has(exit.target(parts, order)) }
+      } by {
+        prove inside.has(order[exit.at])
+        if inside.find(order[exit.at]) is some(at) {
+          prove not Exit { at, site: exit.site }.leaves(parts, inside, inside.size)
+        }
+      }
+    }
+  }
+}
+
+// A bond in a copy leads to the copy of the part that the original bond leads to.
+pub proof fn neighbors_agree(piece: [Part], whole: [Part], places: [Size], part: Int, site: Int) {
+  require is_copy(piece, whole, places), 0 <= part < piece.size
+  claim neighbor(whole, places[part], site)
+    == if neighbor(piece, part, site) < 0 { -1 } else { places[neighbor(piece, part, site)] }
+}
+
+// The first `count` parts of `order` are copies of those of `original`.
+pub spec fn is_copy_of_walk(order: [Int], original: [Int], places: [Size], count: Int) -> Bool {
+  count <= order.size and count <= original.size and every n in 0..count {
+    0 <= order[n] < places.size and places[order[n]] == original[n]
+  }
+}
+
+pub proof fn exits_agree(
+  piece: [Part],
+  whole: [Part],
+  places: [Size],
+  order: [Int],
+  original: [Int],
+  count: Int,
+  exit: Exit,
+) {
+  require is_copy(piece, whole, places), is_copy_of_walk(order, original, places, count)
+  claim exit.leaves(piece, order, count) == exit.leaves(whole, original, count)
+  claim if exit.leaves(piece, order, count) {
+    places[exit.target(piece, order)] == exit.target(whole, original)
+  }
+
+  if 0 <= exit.at < count {
+    neighbors_agree(piece, whole, places, order[exit.at], exit.site)
+  }
+}
+
+// Two whole walks from the same part are the same, whatever the numbering.
+pub proof fn walks_agree(
+  piece: [Part],
+  whole: [Part],
+  places: [Size],
+  order: [Int],
+  original: [Int],
+  style: Style,
+) {
+  require is_copy(piece, whole, places),
+    is_walk(piece, order, style),
+    is_walk(whole, original, style)
+  require is_whole(piece, order), is_whole(whole, original), places[order[0]] == original[0]
+  claim order.size == original.size and is_copy_of_walk(order, original, places, order.size)
+
+  shorter = min(order.size, original.size)
+  prove every count in 1..=shorter { is_copy_of_walk(order, original, places, count) } by {
+    if count > 1 {
+      steps_agree(piece, whole, places, order, original, style, count - 1)
+    }
+  }
+
+  prove every exit: Exit {
+    exit.leaves(piece, order, shorter) == exit.leaves(whole, original, shorter)
+  } by {
+    exits_agree(piece, whole, places, order, original, shorter, exit)
+  }
+
+  prove not is_step(piece, order, shorter, style) and not is_step(whole, original, shorter, style)
+}
+
+proof fn steps_agree(
+  piece: [Part],
+  whole: [Part],
+  places: [Size],
+  order: [Int],
+  original: [Int],
+  style: Style,
+  n: Int,
+) {
+  require is_copy(piece, whole, places), is_copy_of_walk(order, original, places, n)
+  require is_step(piece, order, n, style), is_step(whole, original, n, style)
+  claim is_copy_of_walk(order, original, places, n + 1)
+
+  prove every exit: Exit {
+    exit.leaves(piece, order, n) == exit.leaves(whole, original, n)
+      and if exit.leaves(piece, order, n) {
+        places[exit.target(piece, order)] == exit.target(whole, original)
+      } else {
+        true
+      }
+  } by {
+    exits_agree(piece, whole, places, order, original, n, exit)
+  }
+
+  prove every a: Exit {
+    every b: Exit {
+      if a.is_next(piece, order, n, style) and b.is_next(whole, original, n, style) { a == b }
+    }
+  }
+}
