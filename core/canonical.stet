@@ -5,10 +5,55 @@
 // numbers all the others in just one way. It's enough to compare the views from each part and keep
 // the least. Parts whose views tie are symmetric, so it doesn't matter which of them is kept.
 
-part proofs/views
+part proofs/views, proofs/uniqueness
 
-import ./mixture { Part, Site }
+import ./mixture { Mixture, Part, Site, bonds_are_mutual, is_copy, is_renumbered }
 import ./walk { Exit, is_step, is_walk, is_whole, neighbor }
+
+// The parts are numbered by a depth-first walk, from one whose view is least.
+pub spec fn is_canonical(parts: [Part]) -> Bool {
+  opaque
+
+  is_walk(parts, range_list(0, parts.size), :depth_first)
+    and every other in 0..parts.size { is_no_later(parts, 0, other) }
+}
+
+// Two canonical assemblies that differ only in numbering are equal.
+pub proof fn numbering_is_unique(a: Mixture, b: Mixture, places: [Size]) {
+  require is_canonical(a.parts), is_canonical(b.parts)
+  require a.parts.size == b.parts.size, is_copy(a.parts, b.parts, places)
+  claim a == b
+
+  pigeonhole_in_range(places, place => place, 0, b.parts.size)
+  prove places.has(0)
+  if places.find(0) is some(first) { order_agrees(a.parts, b.parts, places, 0, first) }
+  prove is_no_later(b.parts, places[0], 0) and is_no_later(b.parts, 0, places[0])
+  prove every key: Key { detail(b.parts, 0, key) == detail(b.parts, places[0], key) }
+  prove every key: Key { detail(a.parts, 0, key) == detail(b.parts, 0, key) } by {
+    details_agree(a.parts, b.parts, places, 0, key)
+  }
+
+  equal_views_are_equal(a, b)
+}
+
+// A canonical assembly is in one piece: it has a first part, and each other has a bond with an
+// earlier one.
+pub proof fn canonical_is_connected(parts: [Part]) {
+  require is_canonical(parts)
+  claim is_connected(parts)
+
+  prove every n in 1..parts.size {
+    any exit: Exit { exit.at < n and neighbor(parts, exit.at, exit.site) == n }
+  } by {
+    prove is_step(parts, range_list(0, parts.size), n, :depth_first)
+  }
+}
+
+pub spec fn is_connected(parts: [Part]) -> Bool {
+  parts.size > 0 and every n in 1..parts.size {
+    any exit: Exit { exit.at < n and neighbor(parts, exit.at, exit.site) == n }
+  }
+}
 
 // Returns the part to number an assembly from, given any one of its parts.
 pub fn first_part(parts: [Part], member: Size) -> Size {

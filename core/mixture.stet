@@ -3,7 +3,8 @@
 
 part proofs/split
 
-import ./canonical
+import ./canonical { is_canonical }
+import ./walk { Exit, is_walk }
 
 // One end of a bond: the position of a part, and of a site in that part.
 pub data End { part: Size, site: Size }
@@ -161,6 +162,7 @@ pub fn Mixture.set_state(edit self, end: End, state: Size) {
 pub fn Mixture.split(self) -> List<Mixture> {
   claim every kind: Size { result.sum(assembly => assembly.count(kind)) == @count(kind) }
   claim is_split(@parts, result)
+  claim every assembly in result { is_canonical(assembly.parts) }
 
   var assemblies = List<Mixture>(), numbers = List<Size?>.filled(@parts.size, none)
   spec var layout = Layout { places: [] }
@@ -171,16 +173,22 @@ pub fn Mixture.split(self) -> List<Mixture> {
 
     invariant numbers.size == @parts.size and is_closed(@parts, numbers)
     invariant are_separate_copies(assemblies, @parts, layout.places)
-    invariant every position, number in numbers {
-      (number is not none) == is_laid_out(layout.places, position)
-    }
+    invariant every assembly in assemblies { is_canonical(assembly.parts) }
+    invariant are_laid_out(layout.places, numbers)
 
     // One pass is always enough. With a loop, it needn't be proved that the walk reaches `part`.
     while numbers[part] is none {
       invariant every earlier in 0..part { numbers.get(earlier) is some(some(_)) }
 
-      order = @number_from(canonical.first_part(@parts, part), edit numbers)
-      assemblies.push(@extract(order, numbers))
+      spec before = numbers
+      first = canonical.first_part(@parts, part)
+      proof view_is_unnumbered(@parts, numbers, part)
+      order = @number_from(first, edit numbers)
+      assembly = @extract(order, numbers)
+      proof walk.walk_stays_in(@parts, order, :depth_first, canonical.view_from(@parts, part))
+      proof canonical.walk_is_canonical(assembly.parts, @parts, order)
+      proof layout_grows(@parts, assemblies, layout.places, assembly, order, before, numbers)
+      assemblies.push(assembly)
       spec layout = Layout { places: layout.places + [order] }
     }
   }
@@ -192,7 +200,9 @@ pub fn Mixture.split(self) -> List<Mixture> {
 // first, so that chains and rings are listed from one neighbor to the next.
 fn Mixture.number_from(self, first: Size, edit numbers: [Size?]) -> List<Size> {
   require numbers.size == @parts.size
+  proved require is_closed(@parts, numbers), first < numbers.size, numbers[first] is none
   claim was_numbered(result, old numbers, numbers)
+  claim is_walk(@parts, result, :depth_first) and result[0] == first
   claim every kind: Size {
     count_numbered(@parts, numbers, kind)
       == count_numbered(@parts, old numbers, kind) + count_listed(@parts, result, kind)
@@ -205,7 +215,17 @@ fn Mixture.number_from(self, first: Size, edit numbers: [Size?]) -> List<Size> {
   }
 
   var order = List<Size>(), pending: List<Size> = [first]
+  spec var trail = Trail { exits: [] }
   while pending.pop() is some(part) {
+    invariant was_numbered(order, old numbers, numbers)
+    invariant if order.is_empty() {
+      pending == [first] and trail.exits.size == 0
+    } else {
+      order[0] == first
+        and is_walk(@parts, order, :depth_first)
+        and is_trail(@parts, order, trail.exits, pending, Exit { at: order.size, site: 0 })
+    }
+
     invariant every kind: Size {
       count_numbered(@parts, numbers, kind)
         == count_numbered(@parts, old numbers, kind) + count_listed(@parts, order, kind)
@@ -215,6 +235,12 @@ fn Mixture.number_from(self, first: Size, edit numbers: [Size?]) -> List<Size> {
       every site in @parts[done].sites {
         if site.bond is some(end) { numbers[end.part] is not none or pending.has(end.part) }
       }
+    }
+
+    spec exits = trail.exits
+    spec trail = Trail { exits: if order.is_empty() { [] } else { exits[..exits.size - 1] } }
+    proof if not order.is_empty() {
+      trail_is_popped(@parts, order, exits, pending, part, old numbers, numbers)
     }
 
     if numbers[part] is not none { continue }
@@ -231,11 +257,21 @@ fn Mixture.number_from(self, first: Size, edit numbers: [Size?]) -> List<Size> {
     spec waiting = pending
     for index, site in @parts[part].sites {
       invariant every other in waiting { pending.has(other) }
+      invariant is_trail(@parts, order, trail.exits, pending, Exit {
+        at: order.size - 1,
+        site: index,
+      })
+
       invariant every earlier in @parts[part].sites[..index] {
         if earlier.bond is some(end) { pending.has(end.part) }
       }
 
-      if site.bond is some(end) { pending.push(end.part) }
+      spec exit = Exit { at: order.size - 1, site: index }
+      proof trail_is_pushed(@parts, order, trail.exits, pending, exit)
+      if site.bond is some(end) {
+        pending.push(end.part)
+        spec trail = Trail { exits: trail.exits + [exit] }
+      }
     }
   }
 

@@ -1,4 +1,5 @@
-// The terms and the lemma that show that `split` gives each part one number, in its own assembly.
+// The terms and the lemmas that show that `split` gives each part one number, in its own assembly,
+// and that it numbers each assembly by a depth-first walk.
 
 part of mixture
 
@@ -58,4 +59,148 @@ proof fn one_more_numbered(parts: [Part], before: [Size?], after: [Size?], part:
 
 spec fn is_counted(parts: [Part], numbers: [Size?], position: Int, kind: Size) -> Bool {
   numbers.get(position) is some(some(_)) and is_of_kind(parts, position, kind)
+}
+
+// The parts that have a number are those that are in a piece.
+spec fn are_laid_out(places: [List<Size>], numbers: [Size?]) -> Bool {
+  every position, number in numbers { (number is not none) == is_laid_out(places, position) }
+}
+
+proof fn layout_grows(
+  parts: [Part],
+  pieces: [Mixture],
+  places: [List<Size>],
+  piece: Mixture,
+  order: List<Size>,
+  before: [Size?],
+  after: [Size?],
+) {
+  require are_separate_copies(pieces, parts, places), are_laid_out(places, before)
+  require is_copy(piece.parts, parts, order), was_numbered(order, before, after)
+  claim are_separate_copies(pieces + [piece], parts, places + [order])
+  claim are_laid_out(places + [order], after)
+
+  prove every place in order { not is_laid_out(places, place) }
+  prove every list in places {
+    every place in order { not list.has(place) }
+  }
+
+  prove every position in 0..after.size {
+    is_laid_out(places + [order], position)
+      == (is_laid_out(places, position) or any place in order { place == position })
+  }
+}
+
+// An assembly is numbered all at once, so if one part has no number, none that it reaches has.
+proof fn view_is_unnumbered(parts: [Part], numbers: [Size?], member: Size) {
+  require bonds_are_mutual(parts), is_closed(parts, numbers), numbers.size == parts.size
+  require member < parts.size, numbers[member] is none
+  claim every part in canonical.view_from(parts, member) { numbers[part] is none }
+
+  rest = range_list(0, parts.size).filter(part => numbers[part] is none)
+  prove every part in rest { 0 <= part < parts.size and numbers[part] is none }
+  prove every part in 0..parts.size {
+    if numbers[part] is none { rest.has(part) }
+  }
+
+  prove every exit: Exit { not exit.leaves(parts, rest, rest.size) } by {
+    if exit.target(parts, rest) >= 0 {
+      neighbor_is_unnumbered(parts, numbers, rest[exit.at], exit.site)
+      prove range_list(0, parts.size)[exit.target(parts, rest)] == exit.target(parts, rest)
+      prove rest.has(exit.target(parts, rest))
+    }
+  }
+
+  walk.walk_stays_in(parts, canonical.view_from(parts, member), :breadth_first, rest)
+}
+
+proof fn neighbor_is_unnumbered(parts: [Part], numbers: [Size?], part: Int, site: Int) {
+  require bonds_are_mutual(parts), is_closed(parts, numbers), numbers.size == parts.size
+  require walk.neighbor(parts, part, site) >= 0, numbers[part] is none
+  claim numbers[walk.neighbor(parts, part, site)] is none
+}
+
+// The bond that each of a depth-first walk's pending parts was reached by.
+spec data Trail { exits: List<Exit> }
+
+// The exits are in order, and have every bond before `end` that leads to a new part.
+spec fn is_trail(parts: [Part], order: [Int], exits: [Exit], pending: [Size], end: Exit) -> Bool {
+  opaque
+
+  exits.size == pending.size
+    and (every n, exit in exits {
+      exit.target(parts, order) == pending[n]
+        and exit.is_before(end)
+        and every earlier in 0..n { exits[earlier].is_before(exit) }
+    })
+    and every exit: Exit {
+      not (exit.is_before(end) and exit.leaves(parts, order, order.size)) or exits.has(exit)
+    }
+}
+
+// The last pending part has been met already, or else it's the walk's next.
+proof fn trail_is_popped(
+  parts: [Part],
+  order: [Size],
+  exits: [Exit],
+  pending: [Size],
+  part: Size,
+  before: [Size?],
+  numbers: [Size?],
+) {
+  spec end = Exit { at: order.size, site: 0 }
+
+  require bonds_are_mutual(parts), is_closed(parts, before), before.size == parts.size
+  require was_numbered(order, before, numbers), is_walk(parts, order, :depth_first)
+  require is_trail(parts, order, exits, pending + [part], end)
+
+  claim exits.size > 0 and part < numbers.size
+  claim if numbers[part] is none {
+    is_walk(parts, order + [part], :depth_first)
+      and is_trail(parts, order + [part], exits[..exits.size - 1], pending, end)
+  } else {
+    is_trail(parts, order, exits[..exits.size - 1], pending, end)
+  }
+
+  last = exits[exits.size - 1]
+  rest = exits[..exits.size - 1]
+  prove last.target(parts, order) == part
+  neighbor_is_unnumbered(parts, before, order[last.at], last.site)
+  prove last.leaves(parts, order, order.size) == (numbers[part] is none)
+  prove every exit: Exit {
+    if exit.is_before(end) and exit.leaves(parts, order, order.size) and exit != last {
+      rest.has(exit)
+    }
+  }
+
+  if numbers[part] is none {
+    prove last.is_next(parts, order, order.size, :depth_first)
+    walk.walk_goes_on(parts, order, last, :depth_first)
+    prove every exit: Exit {
+      if exit.at < order.size {
+        exit.target(parts, order + [part]) == exit.target(parts, order)
+      }
+    }
+
+    prove every exit: Exit {
+      if exit.is_before(end) and exit.leaves(parts, order + [part], order.size + 1) {
+        exit.leaves(parts, order, order.size) and exit != last
+      }
+    }
+  }
+}
+
+proof fn trail_is_pushed(parts: [Part], order: [Int], exits: [Exit], pending: [Size], exit: Exit) {
+  spec next = Exit { at: exit.at, site: exit.site + 1 }
+
+  require bonds_are_mutual(parts), is_trail(parts, order, exits, pending, exit)
+  require 0 <= exit.at < order.size,
+    0 <= order[exit.at] < parts.size,
+    0 <= exit.site < parts[order[exit.at]].sites.size
+
+  claim if parts[order[exit.at]].sites[exit.site].bond is some(end) {
+    is_trail(parts, order, exits + [exit], pending + [end.part], next)
+  } else {
+    is_trail(parts, order, exits, pending, next)
+  }
 }
