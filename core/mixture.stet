@@ -4,6 +4,7 @@
 part proofs/split
 
 import ./canonical { is_canonical }
+import ./effect { Spot, bond_at, has_same_parts, is_shifted, spot_at, state_at }
 import ./walk { Exit, is_walk }
 
 // One end of a bond: the position of a part, and of a site in that part.
@@ -90,6 +91,10 @@ pub spec fn is_laid_out(places: [List<Size>], position: Int) -> Bool {
 
 pub spec fn Mixture.count(self, kind: Size) -> Int { @parts.count(part => part.kind == kind) }
 
+pub spec fn parts_in(assemblies: Set<Mixture>, id: Size) -> List<Part> {
+  if id < assemblies.size { assemblies.key_at(id).parts } else { [] }
+}
+
 // How many parts of a kind the assembly with some id has.
 pub spec fn count_in(assemblies: Set<Mixture>, id: Size, kind: Size) -> Int {
   if id < assemblies.size { assemblies.key_at(id).count(kind) } else { 0 }
@@ -116,6 +121,8 @@ pub fn Mixture.add_part(edit self, kind: Size, states: [Size]) {
 // Adds a copy of another mixture, whose parts are numbered after the ones that are here.
 pub fn Mixture.add_all(edit self, other: Mixture) {
   claim every kind: Size { @count(kind) == (old self).count(kind) + other.count(kind) }
+  claim (old @parts).is_prefix_of(@parts) and @parts.size == old @parts.size + other.parts.size
+  claim is_shifted(other.parts, @parts, old @parts.size)
 
   offset = @parts.size
   @parts.append(other.parts.map(part => part.renumbered(number => number + offset)))
@@ -135,6 +142,18 @@ pub fn Mixture.bind(edit self, a: End, b: End) {
   require @has_site(a), @has_site(b), a != b
   require @partner(a) is none, @partner(b) is none
   claim every kind: Size { @count(kind) == (old self).count(kind) }
+  claim has_same_parts(old @parts, @parts)
+  claim every spot: Spot {
+    state_at(@parts, spot) == state_at(old @parts, spot)
+      and bond_at(@parts, spot)
+        == if spot == spot_at(a) {
+          spot_at(b)
+        } else if spot == spot_at(b) {
+          spot_at(a)
+        } else {
+          bond_at(old @parts, spot)
+        }
+  }
 
   @parts[a.part].sites[a.site].bond = b
   @parts[b.part].sites[b.site].bond = a
@@ -144,6 +163,16 @@ pub fn Mixture.bind(edit self, a: End, b: End) {
 pub fn Mixture.release(edit self, end: End) {
   require @has_site(end)
   claim every kind: Size { @count(kind) == (old self).count(kind) }
+  claim has_same_parts(old @parts, @parts)
+  claim every spot: Spot {
+    state_at(@parts, spot) == state_at(old @parts, spot)
+      and bond_at(@parts, spot)
+        == if spot == spot_at(end) or bond_at(old @parts, spot) == spot_at(end) {
+          none
+        } else {
+          bond_at(old @parts, spot)
+        }
+  }
 
   other = @partner(end) else return
   @parts[end.part].sites[end.site].bond = none
@@ -153,6 +182,12 @@ pub fn Mixture.release(edit self, end: End) {
 pub fn Mixture.set_state(edit self, end: End, state: Size) {
   require @has_site(end)
   claim every kind: Size { @count(kind) == (old self).count(kind) }
+  claim has_same_parts(old @parts, @parts)
+  claim every spot: Spot {
+    bond_at(@parts, spot) == bond_at(old @parts, spot)
+      and state_at(@parts, spot)
+        == if spot == spot_at(end) { Int(state) } else { state_at(old @parts, spot) }
+  }
 
   @parts[end.part].sites[end.site].state = state
 }

@@ -4,7 +4,8 @@
 // So a rule applies to every match, and never has to stop halfway.
 
 import ./canonical
-import ./mixture { End, Mixture, count_in }
+import ./effect { Spot, Step, is_changed_by, is_side_by_side, offset_of, yields }
+import ./mixture { End, Mixture, Part, count_in, parts_in }
 import ./pattern { BondTest, Pattern }
 
 // A site in one of a rule's patterns.
@@ -102,6 +103,34 @@ pub data Match {
   linked_size: Size,
 }
 
+// The parts of each match's assembly.
+pub spec fn reactants_of(assemblies: Set<Mixture>, matches: [Match]) -> [List<Part>] {
+  matches.map(found => parts_in(assemblies, found.assembly))
+}
+
+// The rule's actions, on the sites that the matches give them.
+pub spec fn Rule.steps(self, reactants: [List<Part>], matches: [Match]) -> [Step] {
+  @actions.map(action => step_of(action, reactants, matches))
+}
+
+spec fn step_of(action: Action, reactants: [List<Part>], matches: [Match]) -> Step {
+  match action {
+    :bind(a, b) => :bind(spot_of(a, reactants, matches), spot_of(b, reactants, matches))
+    :release(target) => :release(spot_of(target, reactants, matches))
+    :set(target, state) => :set(spot_of(target, reactants, matches), state)
+  }
+}
+
+spec fn spot_of(target: Target, reactants: [List<Part>], matches: [Match]) -> Spot {
+  position = if matches.get(target.reactant) is some(found) {
+    found.positions.get(target.end.part) else 0
+  } else {
+    0
+  }
+
+  Spot { part: offset_of(reactants, target.reactant) + position, site: target.end.site }
+}
+
 // Returns the matches of one reactant's pattern in one assembly.
 pub fn Rule.matches(self, reactant: Size, assemblies: Set<Mixture>, id: Size) -> List<Match> {
   assembly = assemblies.key_at(id)
@@ -133,8 +162,18 @@ pub fn Rule.apply(self, assemblies: Set<Mixture>, matches: [Match]) -> List<Mixt
       == matches.sum(found => count_in(assemblies, found.assembly, kind))
   }
 
+  spec reactants = reactants_of(assemblies, matches)
+  spec steps = @steps(reactants, matches)
+  claim yields(reactants, steps, result)
+
   var mixture = Mixture(), offsets = List<Size>()
   for at, found in matches {
+    invariant offsets.size == at and mixture.parts.size == offset_of(reactants, at)
+    invariant every n in 0..at {
+      offsets[n] == offset_of(reactants, n)
+        and effect.is_shifted(reactants[n], mixture.parts, offsets[n])
+    }
+
     invariant every kind: Size {
       mixture.count(kind) == matches[..at].sum(done => count_in(assemblies, done.assembly, kind))
     }
@@ -143,7 +182,13 @@ pub fn Rule.apply(self, assemblies: Set<Mixture>, matches: [Match]) -> List<Mixt
     mixture.add_all(assemblies.key_at(found.assembly))
   }
 
-  for action in @actions {
+  spec before = mixture
+  prove is_side_by_side(reactants, before.parts)
+  for at, action in @actions {
+    invariant is_changed_by(before.parts, steps[..at], mixture.parts)
+    invariant every kind: Size { mixture.count(kind) == before.count(kind) }
+
+    prove steps[..at + 1][..at] == steps[..at] and steps[at] == step_of(action, reactants, matches)
     match action {
       :bind(a, b) => mixture.bind(locate(a, matches, offsets), locate(b, matches, offsets))
       :release(target) => mixture.release(locate(target, matches, offsets))
@@ -151,6 +196,7 @@ pub fn Rule.apply(self, assemblies: Set<Mixture>, matches: [Match]) -> List<Mixt
     }
   }
 
+  prove steps[..@actions.size] == steps
   mixture.split()
 }
 
