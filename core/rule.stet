@@ -6,7 +6,7 @@
 import ./canonical
 import ./effect { Spot, Step, is_changed_by, is_side_by_side, offset_of, yields }
 import ./mixture { End, Mixture, Part, count_in, parts_in }
-import ./pattern { BondTest, Pattern }
+import ./pattern { BondTest, Pattern, SiteTest }
 
 // A site in one of a rule's patterns.
 pub data Target { reactant: Size, end: End }
@@ -17,6 +17,23 @@ pub type Rule {
   pub readonly name: Text,
   pub readonly reactants: List<Pattern>,
   actions: List<Action>,
+}
+  // Matches only list the ways to place the parts that are acted on, so no action may use another.
+  claim every action in @actions {
+    every target in targets_of(action) { is_acted_on(@reactants, target) }
+  }
+
+spec fn targets_of(action: Action) -> [Target] {
+  match action {
+    :bind(a, b) => [a, b]
+    :release(target) | :set(target, _) => [target]
+  }
+}
+
+spec fn is_acted_on(reactants: [Pattern], target: Target) -> Bool {
+  target.reactant < reactants.size
+    and target.end.part < reactants[target.reactant].parts.size
+    and reactants[target.reactant].parts[target.end.part].is_acted_on
 }
 
 // Why an action can't be added to a rule.
@@ -35,11 +52,33 @@ Conflict is Shown {
 }
 
 pub fn Rule.new(name: Str, take reactants: List<Pattern>) -> Rule {
+  claim result.name == name and result.reactants == old reactants and result.actions.is_empty()
+
   Rule { name, reactants, actions: [] }
 }
 
 // Adds an action that runs after the earlier ones. It fails if the action could never apply.
 pub fn Rule.add(edit self, action: Action) {
+  claim if succeeds {
+    @actions == old @actions + [action] and @reactants.size == old @reactants.size
+  }
+
+  // The rule now applies just where it did before and the action has what it needs.
+  claim if succeeds {
+    every reactant in 0..@reactants.size {
+      every assembly: Mixture {
+        every positions: List<Size> {
+          @reactants[reactant].is_found_at(assembly.parts, positions)
+            == ((old self).reactants[reactant].is_found_at(assembly.parts, positions)
+              and every target in targets_of(action) {
+                target.reactant != reactant
+                  or is_met((old self).need_of(action, target), target, assembly.parts, positions)
+              })
+        }
+      }
+    }
+  }
+
   match action {
     :bind(a, b) => {
       if a == b { fail Conflict.binds_itself }
@@ -65,8 +104,62 @@ pub fn Rule.add(edit self, action: Action) {
   @actions.push(action)
 }
 
+// What an action needs of one of its sites, before any action has run. This is README.md's table.
+spec fn Rule.need_of(self, action: Action, target: Target) -> BondTest {
+  match action {
+    :bind(_, _) => if @has_freed(target) { :unmentioned } else { :free }
+    :release(_) => :bound
+    :set(_, _) => :unmentioned
+  }
+}
+
+spec fn Rule.has_freed(self, target: Target) -> Bool {
+  any action in @actions {
+    action is :release(released)
+      and released.reactant == target.reactant
+      and (released.end == target.end or test_of(@reactants, target) == :to(released.end))
+  }
+}
+
+spec fn test_of(reactants: [Pattern], target: Target) -> BondTest? {
+  part = try (try reactants.get(target.reactant)).parts.get(target.end.part)
+  part.sites.get(target.end.site)?.bond
+}
+
+spec fn is_met(need: BondTest, target: Target, parts: [Part], positions: [Size]) -> Bool {
+  positions.get(target.end.part) is some(position)
+    and parts.get(position) is some(part)
+    and part.sites.get(target.end.site) is some(site)
+    and SiteTest { bond: need }.is_met_by(site)
+}
+
 // Notes that an action uses a site, and what it needs of a bond that the pattern doesn't mention.
 fn Rule.act_on(edit self, target: Target, need: BondTest) {
+  proved require need is not :to(_)
+  claim @actions == old @actions
+    and @reactants.size == old @reactants.size
+    and is_acted_on(@reactants, target)
+  claim every other: Target {
+    (is_acted_on(@reactants, other) or not is_acted_on(old @reactants, other))
+      and (other == target or test_of(@reactants, other) == test_of(old @reactants, other))
+  }
+
+  claim if test_of(old @reactants, target) is some(test)
+      and (test is :unmentioned
+        or need is :unmentioned
+        or test == need
+        or (test is :to(_) and need is :bound)) {
+    every reactant in 0..@reactants.size {
+      every assembly: Mixture {
+        every positions: List<Size> {
+          @reactants[reactant].is_found_at(assembly.parts, positions)
+            == ((old self).reactants[reactant].is_found_at(assembly.parts, positions)
+              and (target.reactant != reactant or is_met(need, target, assembly.parts, positions)))
+        }
+      }
+    }
+  }
+
   edit part = @reactants[target.reactant].parts[target.end.part]
   part.is_acted_on = true
   if part.sites[target.end.site].bond is :unmentioned { part.sites[target.end.site].bond = need }
@@ -131,8 +224,51 @@ spec fn spot_of(target: Target, reactants: [List<Part>], matches: [Match]) -> Sp
   Spot { part: offset_of(reactants, target.reactant) + position, site: target.end.site }
 }
 
+pub spec fn Rule.is_match(self, assemblies: Set<Mixture>, reactant: Int, found: Match) -> Bool {
+  0 <= reactant < @reactants.size
+    and found.assembly < assemblies.size
+    and @reactants[reactant].is_found_at(parts_in(assemblies, found.assembly), found.positions)
+}
+
+// The rule's context is found, with a match for each reactant.
+pub spec fn Rule.applies(self, assemblies: Set<Mixture>, matches: [Match]) -> Bool {
+  matches.size == @reactants.size
+    and every reactant, found in matches { @is_match(assemblies, reactant, found) }
+}
+
+// Two matches differ at most in where they put parts that are only context.
+pub spec fn Rule.are_alike(self, reactant: Int, a: Match, b: Match) -> Bool {
+  0 <= reactant < @reactants.size
+    and a.assembly == b.assembly
+    and @reactants[reactant].acts_alike(a.positions, b.positions)
+}
+
+pub proof fn context_is_ignored(rule: Rule, reactants: [List<Part>], a: [Match], b: [Match]) {
+  require a.size == b.size,
+    every reactant in 0..a.size { rule.are_alike(reactant, a[reactant], b[reactant]) }
+  claim rule.steps(reactants, a) == rule.steps(reactants, b)
+
+  prove every action in rule.actions {
+    step_of(action, reactants, a) == step_of(action, reactants, b)
+  } by {
+    prove every target in targets_of(action) {
+      spot_of(target, reactants, a) == spot_of(target, reactants, b)
+    }
+  }
+}
+
 // Returns the matches of one reactant's pattern in one assembly.
 pub fn Rule.matches(self, reactant: Size, assemblies: Set<Mixture>, id: Size) -> List<Match> {
+  claim every found in result {
+    found.assembly == id and @is_match(assemblies, reactant, found)
+  }
+
+  claim every wanted: Match {
+    if wanted.assembly == id and @is_match(assemblies, reactant, wanted) {
+      any found in result { @are_alike(reactant, found, wanted) }
+    }
+  }
+
   assembly = assemblies.key_at(id)
   @reactants[reactant].matches(assembly).map(positions => {
     Match { assembly: id, linked_size: @linked_size(reactant, assembly, positions), positions }
