@@ -1,6 +1,9 @@
 // The assemblies and reactions that an expansion found.
 
+part proofs/record
+
 import scan
+import ./canonical { is_canonical }
 import ./mixture { Mixture, count_in }
 import ./notation { Kind, NamedPart }
 
@@ -35,6 +38,44 @@ pub type Catalog {
   pub readonly outcome: Outcome,
 }
   claim every reaction in @reactions { is_balanced(@assemblies, reaction) }
+  claim every id in 0..@assemblies.size { is_canonical(@assemblies.key_at(id).parts) }
+  claim @origins.size == @assemblies.size
+  claim every id, entry in @origins {
+    if entry is some(origin) { is_made_by(@origins, @reactions, id, origin) }
+  }
+  claim every reaction in @reactions { is_no_shortcut(@origins, reaction) }
+
+// An origin's reaction has the assembly among its products. Its reactants are from earlier rounds,
+// and from earlier reactions.
+spec fn is_made_by(origins: [Origin?], reactions: [Reaction], id: Int, origin: Origin) -> Bool {
+  origin.round > 0
+    and origin.reaction < reactions.size
+    and (any product in reactions[origin.reaction].products { product == id })
+    and every reactant in reactions[origin.reaction].reactants {
+      reactant < origins.size
+        and if origins[reactant] is some(earlier) {
+          earlier.round < origin.round and earlier.reaction < origin.reaction
+        } else {
+          true
+        }
+    }
+}
+
+// Each product was found no later than the round after the reaction's last reactant.
+spec fn is_no_shortcut(origins: [Origin?], reaction: Reaction) -> Bool {
+  any reactant in reaction.reactants {
+    every product in reaction.products {
+      round_in(origins, product) <= round_in(origins, reactant) + 1
+    }
+  }
+}
+
+spec fn round_in(origins: [Origin?], id: Int) -> Int {
+  if origins.get(id) is some(some(origin)) { origin.round } else { 0 }
+}
+
+// The round that found an assembly, which is 0 for a starting one.
+internal spec fn Catalog.round_of(self, id: Int) -> Int { round_in(@origins, id) }
 
 // A reaction's ids are in the catalog, and its two sides have the same number of each kind of part.
 spec fn is_balanced(assemblies: Set<Mixture>, reaction: Reaction) -> Bool {
@@ -48,10 +89,6 @@ spec fn is_balanced(assemblies: Set<Mixture>, reaction: Reaction) -> Bool {
 // How many parts of a kind some assemblies have between them.
 spec fn total(assemblies: Set<Mixture>, ids: [Size], kind: Size) -> Int {
   ids.sum(id => count_in(assemblies, id, kind))
-}
-
-spec fn only_grew(before: Set<Mixture>, after: Set<Mixture>) -> Bool {
-  before.size <= after.size and every id in 0..before.size { after.key_at(id) == before.key_at(id) }
 }
 
 // How many assemblies there are. Their ids go from 0 to one less than this.
@@ -109,6 +146,13 @@ pub fn Catalog.reaction_text(self, reaction: Reaction) -> Text {
 }
 
 internal fn Catalog.of_starts(kinds: [Kind], starts: [Mixture]) -> Catalog {
+  proved require every start in starts { is_canonical(start.parts) }
+  claim result.reactions.is_empty()
+  claim every start in starts { result.assemblies.has(start) }
+  claim every id in 0..result.size() {
+    starts.has(result.assemblies.key_at(id)) and result.round_of(id) == 0
+  }
+
   assemblies = Set.of(starts)
   origins = List<Origin?>.filled(assemblies.size, none)
   Catalog { kinds, assemblies, origins, reactions: [], outcome: :incomplete([]) }
@@ -129,8 +173,24 @@ internal fn Catalog.record(
     made.sum(product => product.count(kind)) == total(@assemblies, reactants, kind)
   }
 
+  proved require every product in made { is_canonical(product.parts) }
+  proved require every id in 0..@size() { @round_of(id) <= round }
+  proved require every id in reactants { @round_of(id) < round }
+  proved require any id in reactants { @round_of(id) + 1 == round }
+  proved require every reaction in seen { @reactions.has(reaction) }
+  claim every reaction in seen { @reactions.has(reaction) }
+  claim @grew_from(old self, round)
+  claim every id in (old self).size()..@size() { (old made).has(@assemblies.key_at(id)) }
+
+  origin = Origin { round, reaction: @reactions.size }
   var products = List<Size>()
   for at, product in take made {
+    invariant @origins.size == @assemblies.size
+      and are_added(old @origins, @origins, origin, products)
+    invariant every id in old @assemblies.size..@assemblies.size {
+      (old made).has(@assemblies.key_at(id))
+    }
+
     invariant only_grew(old @assemblies, @assemblies)
     invariant every id in products { id < @assemblies.size }
     invariant every kind: Size {
@@ -141,25 +201,38 @@ internal fn Catalog.record(
       total(@assemblies, products, kind) == (old made)[..at].sum(done => done.count(kind))
     }
 
-    products.push(@add_assembly(product, Origin { round, reaction: @reactions.size }))
+    products.push(add_assembly(edit @assemblies, edit @origins, product, origin))
   }
 
+  proof totals_are_kept(old @assemblies, @assemblies, @reactions)
   reactants.sort()
   products.sort()
+  prove if @assemblies.size > old @assemblies.size { products.has(old @assemblies.size) }
+  prove every earlier in @reactions { not earlier.products.has(old @assemblies.size) }
   if products == reactants { return }
   reaction = Reaction { rule, reactants, products }
   if seen.add(reaction) { @reactions.push(reaction) }
 }
 
 // Returns an assembly's id, and adds the assembly if it's new.
-fn Catalog.add_assembly(edit self, take assembly: Mixture, origin: Origin) -> Size {
-  claim only_grew(old @assemblies, @assemblies)
-  claim result < @assemblies.size and @assemblies.key_at(result) == old assembly
+fn add_assembly(
+  edit assemblies: Set<Mixture>,
+  edit origins: List<Origin?>,
+  take assembly: Mixture,
+  origin: Origin,
+) -> Size {
+  claim only_grew(old assemblies, assemblies)
+  claim result < assemblies.size and assemblies.key_at(result) == old assembly
+  claim if result < old assemblies.size {
+    assemblies.size == old assemblies.size and origins == old origins
+  } else {
+    assemblies.size == old assemblies.size + 1 and origins == old origins + [origin]
+  }
 
-  if @assemblies.position(assembly) is some(id) { return Size(id) }
-  @assemblies.put(assembly)
-  @origins.push(origin)
-  @assemblies.size - 1
+  if assemblies.position(assembly) is some(id) { return Size(id) }
+  assemblies.put(assembly)
+  origins.push(origin)
+  assemblies.size - 1
 }
 
 internal fn Catalog.finish(edit self, take outcome: Outcome) { @outcome = outcome }

@@ -1,6 +1,8 @@
 // Applies a model's rules round by round. A round tries every rule on the assemblies that were
 // known when it began, so what it finds can only react in the next one.
 
+part proofs/rounds
+
 import ./catalog { Catalog, Limit, Reaction }
 import ./mixture { Mixture }
 import ./model { Model }
@@ -25,7 +27,16 @@ StartsOverLimit is Shown {
   }
 }
 
+// The assemblies of round 0 are the starts, and no others.
+pub spec fn has_starts(found: Catalog, starts: [Mixture]) -> Bool {
+  (every start in starts { found.assemblies.has(start) }) and every id in 0..found.size() {
+    (found.round_of(id) == 0) == starts.has(found.assemblies.key_at(id))
+  }
+}
+
 pub fn expand(source: Model, limits: Limits) -> Catalog {
+  claim if succeeds { has_starts(result, source.starts) }
+
   if source.starts.any(start => start.parts.size > limits.max_parts) {
     fail StartsOverLimit { limit: :max_parts }
   }
@@ -62,31 +73,90 @@ type Expansion {
   round: Size = 0,
   limits_reached: List<Limit> = [],
 }
+  claim every id in 0..@found.size() { @found.round_of(id) <= @round }
 
 // A limit ended the expansion before a round had added nothing.
 data Stopped { limit: Limit }
 
 fn Expansion.run(edit self, rules: [Rule]) {
+  proved require @is_between_rounds(rules)
+  claim keeps_starts(old @found, @found)
+
   loop {
+    invariant @is_between_rounds(rules) and keeps_starts(old @found, @found)
+
     if @limits.max_rounds == @round { fail Stopped { limit: :max_rounds } }
-    @round += 1
     if not @run_round(rules) { return }
   }
 }
 
 // Returns whether the round added anything. Every new assembly comes with a new reaction.
 fn Expansion.run_round(edit self, rules: [Rule]) -> Bool {
+  proved require @is_between_rounds(rules)
+  claim @round == old @round + 1 and @found.grew_from(old @found, @round)
+  claim if succeeds { @is_between_rounds(rules) }
+
+  @round += 1
   reaction_count = @found.reactions.size
   known = @found.size()
   for index, each in rules {
-    var pools = replace(edit @pools[index], [])
-    for reactant in 0..pools.size {
-      var fresh = List<Match>()
-      for id in @pooled..known { fresh.append(each.matches(reactant, @found.assemblies, id)) }
-      pools[reactant].advance(fresh)
+    invariant @round == old @round + 1
+      and @pooled == old @pooled
+      and @found.grew_from(old @found, @round)
+    invariant @pools.size == rules.size
+    invariant every n in 0..rules.size {
+      are_pools(@pools[n], @found, rules[n], if n < index { @round } else { @round - 1 })
     }
 
+    var pools = replace(edit @pools[index], [])
+    spec last_pools = pools
+    for reactant in 0..pools.size {
+      invariant pools.size == last_pools.size
+      invariant every n, pool in pools {
+        is_pool(pool, @found, each, n, if n < reactant { @round } else { @round - 1 })
+      }
+
+      var fresh = List<Match>()
+      for id in @pooled..known {
+        invariant has_matches(fresh, @found.assemblies, each, reactant, @pooled, id)
+
+        fresh.append(each.matches(reactant, @found.assemblies, id))
+      }
+
+      spec last = pools[reactant]
+      spec added = fresh
+      pools[reactant].advance(fresh)
+      proof pool_advances(
+        last,
+        pools[reactant],
+        added,
+        @found,
+        each,
+        reactant,
+        @round,
+        @pooled,
+        known,
+      )
+    }
+
+    spec before = self
     @run_rule(each, pools)
+    proof pools_are_kept(pools, before.found, @found, each, @round, @round)
+    prove every n in 0..rules.size {
+      if n != index {
+        are_pools(@pools[n], @found, rules[n], if n < index { @round } else { @round - 1 })
+      }
+    } by {
+      pools_are_kept(
+        @pools[n],
+        before.found,
+        @found,
+        rules[n],
+        if n < index { @round } else { @round - 1 },
+        @round,
+      )
+    }
+
     @pools[index] = pools
   }
 
@@ -96,6 +166,8 @@ fn Expansion.run_round(edit self, rules: [Rule]) -> Bool {
 
 // Starts a round, in which the last round's fresh matches count as tried.
 fn Pool.advance(edit self, take fresh: List<Match>) {
+  claim has_advanced(old self, self, old fresh)
+
   fresh.sort_by_int(each => each.linked_size)
   last = replace(edit @fresh, fresh)
   if last.is_empty() { return }
@@ -105,12 +177,19 @@ fn Pool.advance(edit self, take fresh: List<Match>) {
 
 // Tries each combination of matches that has a fresh one, since earlier rounds tried the rest.
 fn Expansion.run_rule(edit self, applied: Rule, pools: [Pool]) {
+  proved require are_pools(pools, @found, applied, @round)
+  claim @found.grew_from(old @found, @round)
+
   if pools.any(pool => pool.tried.is_empty() and pool.fresh.is_empty()) { return }
 
   // Symmetric matches give the same reaction. It can't come up in another round, since all the
   // matches in an assembly are fresh together.
   var seen = Set<Reaction>(), chosen = List<Match>()
   for first_fresh, pool in pools {
+    invariant @found.grew_from(old @found, @round) and chosen.is_empty()
+    invariant every reaction in seen { @found.reactions.has(reaction) }
+
+    proof pools_are_kept(pools, old @found, @found, applied, @round, @round)
     if not pool.fresh.is_empty() {
       @combine(applied, pools, first_fresh, edit chosen, edit seen)
     }
@@ -127,6 +206,13 @@ fn Expansion.combine(
   edit chosen: List<Match>,
   edit seen: Set<Reaction>,
 ) {
+  proved require are_pools(pools, @found, applied, @round), first_fresh < pools.size
+  proved require are_chosen(chosen, pools, first_fresh)
+  proved require every reaction in seen { @found.reactions.has(reaction) }
+  claim every reaction in seen { @found.reactions.has(reaction) }
+  claim @found.grew_from(old @found, @round)
+  claim if succeeds { chosen == old chosen }
+
   reactant = chosen.size
   if reactant == pools.size { return @react(applied, chosen, edit seen) }
 
@@ -134,7 +220,14 @@ fn Expansion.combine(
   fresh = if reactant >= first_fresh { pools[reactant].fresh[..] } else { [] }
   linked_size = chosen.sum(each => each.linked_size)
   for candidates in [tried, fresh] {
+    invariant @found.grew_from(old @found, @round) and chosen == old chosen
+    invariant every reaction in seen { @found.reactions.has(reaction) }
+
     for candidate in candidates {
+      invariant @found.grew_from(old @found, @round) and chosen == old chosen
+      invariant every reaction in seen { @found.reactions.has(reaction) }
+
+      proof pools_are_kept(pools, old @found, @found, applied, @round, @round)
       if @can_skip(linked_size + candidate.linked_size) { break }
       chosen.push(candidate)
       @combine(applied, pools, first_fresh, edit chosen, edit seen)
@@ -150,6 +243,13 @@ fn Expansion.can_skip(self, product_size: Int) -> Bool {
 }
 
 fn Expansion.react(edit self, applied: Rule, chosen: [Match], edit seen: Set<Reaction>) {
+  proved require applied.applies(@found.assemblies, chosen)
+  proved require every each in chosen { @found.round_of(each.assembly) < @round }
+  proved require any each in chosen { @found.round_of(each.assembly) + 1 == @round }
+  proved require every reaction in seen { @found.reactions.has(reaction) }
+  claim every reaction in seen { @found.reactions.has(reaction) }
+  claim @found.grew_from(old @found, @round)
+
   made = applied.apply(@found.assemblies, chosen)
   if made.any(product => product.parts.size > @limits.max_parts) {
     @limits_reached.push_unique(:max_parts)

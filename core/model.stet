@@ -1,6 +1,7 @@
 // Reads a whole model: its kinds of parts, its starting assemblies and its rules.
 
 import scan { Scanner }
+import ./canonical { is_canonical }
 import ./mixture { End, Mixture }
 import ./notation { Kind, name_bytes, read_name }
 import ./pattern { Pattern }
@@ -11,6 +12,7 @@ pub type Model {
   internal readonly starts: List<Mixture>,
   internal readonly rules: List<Rule>,
 }
+  claim every start in @starts { is_canonical(start.parts) }
 
 pub fn parse(text: Str) -> Model {
   var input = notation.scanner(text), model = Model { kinds: [], starts: [], rules: [] }

@@ -1,6 +1,7 @@
 // Reads and writes kinds of parts, patterns and assemblies. README.md describes the notation.
 
 import scan { Scanner }
+import ./canonical { is_canonical }
 import ./mixture { End, Mixture }
 import ./pattern { PartTest, Pattern, SiteTest }
 
@@ -153,6 +154,8 @@ fn read_tests(
 // Reads one whole assembly, and numbers it canonically. A site that isn't mentioned is free, and in
 // the first of its states.
 pub fn read_assembly(edit input: Scanner, kinds: [Kind]) -> Mixture {
+  claim if succeeds { is_canonical(result.parts) }
+
   _ = input.skip_to_token()
   start = input.offset()
   written = read_pattern(edit input, kinds, (_, _) => {})

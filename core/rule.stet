@@ -301,6 +301,7 @@ pub fn Rule.apply(self, assemblies: Set<Mixture>, matches: [Match]) -> List<Mixt
   spec reactants = reactants_of(assemblies, matches)
   spec steps = @steps(reactants, matches)
   claim yields(reactants, steps, result)
+  claim every product in result { canonical.is_canonical(product.parts) }
 
   var mixture = Mixture(), offsets = List<Size>()
   for at, found in matches {
