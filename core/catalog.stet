@@ -1,10 +1,10 @@
 // The assemblies and reactions that an expansion found.
 
-part proofs/record
+part proofs/record, proofs/derivation
 
 import scan
 import ./canonical { is_canonical }
-import ./mixture { Mixture, count_in }
+import ./mixture { Mixture, count_in, parts_in }
 import ./notation { Kind, NamedPart }
 
 // The reactants and products are assemblies' ids, in rising order, and an id is repeated for each
@@ -91,8 +91,53 @@ spec fn total(assemblies: Set<Mixture>, ids: [Size], kind: Size) -> Int {
   ids.sum(id => count_in(assemblies, id, kind))
 }
 
+// Some of `steps` make an assembly from the starting ones, in at most a number of rounds.
+internal spec fn Catalog.is_made_within(self, steps: [Reaction], id: Int, rounds: Int) -> Bool {
+  decreases rounds
+
+  @round_of(id) == 0
+    or (rounds > 0 and any step in steps {
+      (any product in step.products { product == id })
+        and every reactant in step.reactants { @is_made_within(steps, reactant, rounds - 1) }
+    })
+}
+
+// Each step's reactants are starting assemblies, or products of earlier steps.
+internal spec fn Catalog.is_in_working_order(self, steps: [Reaction]) -> Bool {
+  opaque
+
+  every n, step in steps {
+    every reactant in step.reactants {
+      @round_of(reactant) == 0 or any earlier in 0..n { steps[earlier].products.has(reactant) }
+    }
+  }
+}
+
 // How many assemblies there are. Their ids go from 0 to one less than this.
 pub fn Catalog.size(self) -> Size { @assemblies.size }
+
+// Each assembly is in one piece.
+internal proof fn assemblies_are_connected(catalog: Catalog, id: Size) {
+  require id < catalog.size()
+  claim canonical.is_connected(parts_in(catalog.assemblies, id))
+
+  canonical.canonical_is_connected(parts_in(catalog.assemblies, id))
+}
+
+// No assembly is a renumbering of another.
+internal proof fn assemblies_appear_once(catalog: Catalog, a: Size, b: Size, places: [Size]) {
+  spec first = parts_in(catalog.assemblies, a)
+  spec second = parts_in(catalog.assemblies, b)
+
+  require a < catalog.size(),
+    b < catalog.size(),
+    first.size == second.size,
+    mixture.is_copy(first, second, places)
+
+  claim a == b
+
+  canonical.numbering_is_unique(catalog.assemblies.key_at(a), catalog.assemblies.key_at(b), places)
+}
 
 // Writes an assembly in the notation. Within a model, each assembly has just one such text.
 pub fn Catalog.text(self, id: Size) -> Text {
@@ -120,6 +165,12 @@ pub fn Catalog.find(self, text: Str) -> Size? fails scan.ParseError {
 // Returns the fewest rounds that an assembly can be made in, which is 0 for a starting one.
 pub fn Catalog.round(self, id: Size) -> Size {
   require id < @size()
+  claim result == @round_of(id)
+
+  // No choice of the catalog's reactions makes it any sooner.
+  claim every rounds in 0..result { not @is_made_within(@reactions, id, rounds) } by {
+    none_is_sooner(self, id, rounds)
+  }
 
   @origins[id]?.round else 0
 }
@@ -128,14 +179,30 @@ pub fn Catalog.round(self, id: Size) -> Size {
 // assemblies or products of earlier ones, and it's listed once, however many copies are needed.
 pub fn Catalog.derivation(self, id: Size) -> List<Reaction> {
   require id < @size()
+  claim every step in result { @reactions.has(step) }
+  claim @is_made_within(result, id, @round_of(id))
+  claim @is_in_working_order(result)
 
   var steps = Set<Size>(), needed: List<Size> = [id]
   while needed.pop() is some(next) {
+    invariant @is_planned(id, steps, needed)
+    invariant every step: Size {
+      if steps.has(step) {
+        step < @reactions.size and every reactant in @reactions[step].reactants {
+          @is_planned(reactant, steps, needed)
+            and if @origins[reactant] is some(made) { made.reaction < step } else { true }
+        }
+      }
+    }
+
     origin = @origins[next] else continue
     if steps.add(origin.reaction) { needed.extend(@reactions[origin.reaction].reactants) }
   }
 
-  steps.keys().sorted().map(step => @reactions[step])
+  order = steps.keys().sorted()
+  prove every step: Size { order.has(step) == steps.has(step) }
+  proof plan_works(self, order, id)
+  order.map(step => @reactions[step])
 }
 
 // Writes a reaction as `rule: reactant + reactant -> product`.
