@@ -214,7 +214,7 @@ pub fn Catalog.reaction_text(self, reaction: Reaction) -> Text {
 
 internal fn Catalog.of_starts(kinds: [Kind], starts: [Mixture]) -> Catalog {
   proved require every start in starts { is_canonical(start.parts) }
-  claim result.reactions.is_empty()
+  claim result.reactions.is_empty() and result.size() == Set.of(starts).size
   claim every start in starts { result.assemblies.has(start) }
   claim every id in 0..result.size() {
     starts.has(result.assemblies.key_at(id)) and result.round_of(id) == 0
@@ -247,7 +247,7 @@ internal fn Catalog.record(
   proved require every reaction in seen { @reactions.has(reaction) }
   claim every reaction in seen { @reactions.has(reaction) }
   claim @grew_from(old self, round)
-  claim every id in (old self).size()..@size() { (old made).has(@assemblies.key_at(id)) }
+  claim has_only_added(old @assemblies, @assemblies, old made)
 
   origin = Origin { round, reaction: @reactions.size }
   var products = List<Size>()

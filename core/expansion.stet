@@ -3,7 +3,7 @@
 
 part proofs/rounds
 
-import ./catalog { Catalog, Limit, Reaction }
+import ./catalog { Catalog, Limit, Reaction, growth_is_limited, has_only_added }
 import ./mixture { Mixture }
 import ./model { Model }
 import ./rule { Match, Rule }
@@ -34,8 +34,20 @@ pub spec fn has_starts(found: Catalog, starts: [Mixture]) -> Bool {
   }
 }
 
+pub spec fn is_within(found: Catalog, limits: Limits) -> Bool {
+  (if limits.max_assemblies is some(most) { found.size() <= most } else { true })
+    and every id in 0..found.size() {
+      found.assemblies.key_at(id).parts.size <= limits.max_parts
+        and if limits.max_rounds is some(most) { found.round_of(id) <= most } else { true }
+    }
+}
+
 pub fn expand(source: Model, limits: Limits) -> Catalog {
   claim if succeeds { has_starts(result, source.starts) }
+  claim if succeeds { is_within(result, limits) }
+  claim fails
+    == (source.starts.any(start => start.parts.size > limits.max_parts)
+      or (limits.max_assemblies is some(most) and Set.of(source.starts).size > most))
 
   if source.starts.any(start => start.parts.size > limits.max_parts) {
     fail StartsOverLimit { limit: :max_parts }
@@ -74,6 +86,8 @@ type Expansion {
   limits_reached: List<Limit> = [],
 }
   claim every id in 0..@found.size() { @found.round_of(id) <= @round }
+  claim if @limits.max_rounds is some(most) { @round <= most }
+  claim is_within(@found, @limits)
 
 // A limit ended the expansion before a round had added nothing.
 data Stopped { limit: Limit }
@@ -92,7 +106,7 @@ fn Expansion.run(edit self, rules: [Rule]) {
 
 // Returns whether the round added anything. Every new assembly comes with a new reaction.
 fn Expansion.run_round(edit self, rules: [Rule]) -> Bool {
-  proved require @is_between_rounds(rules)
+  proved require @is_between_rounds(rules), @limits.max_rounds != @round
   claim @round == old @round + 1 and @found.grew_from(old @found, @round)
   claim if succeeds { @is_between_rounds(rules) }
 
@@ -263,6 +277,27 @@ fn Expansion.react(edit self, applied: Rule, chosen: [Match], edit seen: Set<Rea
 }
 
 fn Expansion.has_room_for(self, made: [Mixture]) -> Bool {
+  claim if result and @limits.max_assemblies is some(most) {
+    every after: Set<Mixture> {
+      if has_only_added(@found.assemblies, after, made) { after.size <= most }
+    }
+  }
+
+  prove every after: Set<Mixture> {
+    if has_only_added(@found.assemblies, after, made) { after.size - @found.size() <= made.size }
+  } by {
+    growth_is_limited(@found.assemblies, after, made, made)
+  }
+
   room = (@limits.max_assemblies else return true) - @found.size()
-  made.size <= room or Set.of(made).count(product => not @found.assemblies.has(product)) <= room
+  if made.size <= room { return true }
+  distinct = Set.of(made)
+  spec fresh = distinct.keys().filter(product => not @found.assemblies.has(product))
+  prove every after: Set<Mixture> {
+    if has_only_added(@found.assemblies, after, made) { after.size - @found.size() <= fresh.size }
+  } by {
+    growth_is_limited(@found.assemblies, after, made, fresh)
+  }
+
+  distinct.count(product => not @found.assemblies.has(product)) <= room
 }

@@ -6,6 +6,30 @@ internal spec fn only_grew(before: Set<Mixture>, after: Set<Mixture>) -> Bool {
   before.size <= after.size and every id in 0..before.size { after.key_at(id) == before.key_at(id) }
 }
 
+internal spec fn has_only_added(
+  before: Set<Mixture>,
+  after: Set<Mixture>,
+  made: [Mixture],
+) -> Bool {
+  only_grew(before, after) and every id in before.size..after.size { made.has(after.key_at(id)) }
+}
+
+internal proof fn growth_is_limited(
+  before: Set<Mixture>,
+  after: Set<Mixture>,
+  made: [Mixture],
+  fresh: [Mixture],
+) {
+  require has_only_added(before, after, made),
+    every product in made { before.has(product) or fresh.has(product) }
+  claim after.size - before.size <= fresh.size
+
+  added = after.items()[before.size..].map(entry => entry.key)
+  prove every n, product in added { product == after.key_at(before.size + n) }
+  prove every product in added { not before.has(product) }
+  pigeonhole(added, product => product, fresh)
+}
+
 // Nothing has changed, apart from what one round added at the end.
 internal spec fn Catalog.grew_from(self, before: Catalog, round: Int) -> Bool {
   only_grew(before.assemblies, @assemblies)
