@@ -91,6 +91,24 @@ spec fn total(assemblies: Set<Mixture>, ids: [Size], kind: Size) -> Int {
   ids.sum(id => count_in(assemblies, id, kind))
 }
 
+// A reaction has this rule, and these reactants and products in some order.
+internal spec fn describes(
+  assemblies: Set<Mixture>,
+  reaction: Reaction,
+  rule: Str,
+  reactants: [Size],
+  made: [Mixture],
+) -> Bool {
+  reaction.rule == rule and is_permutation(reaction.reactants, reactants) and any ids: List<Size> {
+    are_ids_of(assemblies, ids, made) and is_permutation(reaction.products, ids)
+  }
+}
+
+internal spec fn are_ids_of(assemblies: Set<Mixture>, ids: [Size], made: [Mixture]) -> Bool {
+  ids.size == made.size
+    and every n, id in ids { id < assemblies.size and assemblies.key_at(id) == made[n] }
+}
+
 // Some of `steps` make an assembly from the starting ones, in at most a number of rounds.
 internal spec fn Catalog.is_made_within(self, steps: [Reaction], id: Int, rounds: Int) -> Bool {
   decreases rounds
@@ -248,6 +266,10 @@ internal fn Catalog.record(
   claim every reaction in seen { @reactions.has(reaction) }
   claim @grew_from(old self, round)
   claim has_only_added(old @assemblies, @assemblies, old made)
+  claim every reaction in @reactions {
+    (old @reactions).has(reaction)
+      or describes(@assemblies, reaction, rule, old reactants, old made)
+  }
 
   origin = Origin { round, reaction: @reactions.size }
   var products = List<Size>()
@@ -259,6 +281,7 @@ internal fn Catalog.record(
     }
 
     invariant only_grew(old @assemblies, @assemblies)
+    invariant are_ids_of(@assemblies, products, (old made)[..at])
     invariant every id in products { id < @assemblies.size }
     invariant every kind: Size {
       total(@assemblies, reactants, kind) == total(old @assemblies, reactants, kind)
@@ -272,10 +295,18 @@ internal fn Catalog.record(
   }
 
   proof totals_are_kept(old @assemblies, @assemblies, @reactions)
+  prove are_ids_of(@assemblies, products, old made)
   reactants.sort()
   products.sort()
   prove if @assemblies.size > old @assemblies.size { products.has(old @assemblies.size) }
   prove every earlier in @reactions { not earlier.products.has(old @assemblies.size) }
+  prove describes(
+    @assemblies,
+    Reaction { rule, reactants, products },
+    rule,
+    old reactants,
+    old made,
+  )
   if products == reactants { return }
   reaction = Reaction { rule, reactants, products }
   if seen.add(reaction) { @reactions.push(reaction) }

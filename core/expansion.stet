@@ -4,6 +4,7 @@
 part proofs/rounds
 
 import ./catalog { Catalog, Limit, Reaction, growth_is_limited, has_only_added }
+import ./meaning { follows }
 import ./mixture { Mixture }
 import ./model { Model }
 import ./rule { Match, Rule }
@@ -45,6 +46,7 @@ pub spec fn is_within(found: Catalog, limits: Limits) -> Bool {
 pub fn expand(source: Model, limits: Limits) -> Catalog {
   claim if succeeds { has_starts(result, source.starts) }
   claim if succeeds { is_within(result, limits) }
+  claim if succeeds { follows(result, source.rules) }
   claim fails
     == (source.starts.any(start => start.parts.size > limits.max_parts)
       or (limits.max_assemblies is some(most) and Set.of(source.starts).size > most))
@@ -60,6 +62,7 @@ pub fn expand(source: Model, limits: Limits) -> Catalog {
 
   var expansion = Expansion {
     limits,
+    rules: proof_only(source.rules),
     found,
     pools: source.rules.map(each => each.reactants.map(_ => Pool {})),
   }
@@ -77,6 +80,7 @@ type Pool { tried: List<Match> = [], fresh: List<Match> = [] }
 
 type Expansion {
   limits: Limits,
+  rules: ProofOnly<List<Rule>>,
   found: Catalog,
   // For each rule, a pool for each of its reactants.
   pools: List<List<Pool>>,
@@ -88,6 +92,7 @@ type Expansion {
   claim every id in 0..@found.size() { @found.round_of(id) <= @round }
   claim if @limits.max_rounds is some(most) { @round <= most }
   claim is_within(@found, @limits)
+  claim follows(@found, @rules)
 
 // A limit ended the expansion before a round had added nothing.
 data Stopped { limit: Limit }
@@ -191,7 +196,7 @@ fn Pool.advance(edit self, take fresh: List<Match>) {
 
 // Tries each combination of matches that has a fresh one, since earlier rounds tried the rest.
 fn Expansion.run_rule(edit self, applied: Rule, pools: [Pool]) {
-  proved require are_pools(pools, @found, applied, @round)
+  proved require @rules.has(applied), are_pools(pools, @found, applied, @round)
   claim @found.grew_from(old @found, @round)
 
   if pools.any(pool => pool.tried.is_empty() and pool.fresh.is_empty()) { return }
@@ -221,7 +226,7 @@ fn Expansion.combine(
   edit seen: Set<Reaction>,
 ) {
   proved require are_pools(pools, @found, applied, @round), first_fresh < pools.size
-  proved require are_chosen(chosen, pools, first_fresh)
+  proved require @rules.has(applied), are_chosen(chosen, pools, first_fresh)
   proved require every reaction in seen { @found.reactions.has(reaction) }
   claim every reaction in seen { @found.reactions.has(reaction) }
   claim @found.grew_from(old @found, @round)
@@ -257,7 +262,7 @@ fn Expansion.can_skip(self, product_size: Int) -> Bool {
 }
 
 fn Expansion.react(edit self, applied: Rule, chosen: [Match], edit seen: Set<Reaction>) {
-  proved require applied.applies(@found.assemblies, chosen)
+  proved require @rules.has(applied), applied.applies(@found.assemblies, chosen)
   proved require every each in chosen { @found.round_of(each.assembly) < @round }
   proved require any each in chosen { @found.round_of(each.assembly) + 1 == @round }
   proved require every reaction in seen { @found.reactions.has(reaction) }
@@ -273,7 +278,11 @@ fn Expansion.react(edit self, applied: Rule, chosen: [Match], edit seen: Set<Rea
   // Going on without this reaction could reach its products later, by a longer derivation.
   if not @has_room_for(made) { fail Stopped { limit: :max_assemblies } }
 
+  spec before = @found
+  spec products = made
   @found.record(applied.name, chosen.map(each => each.assembly), made, @round, edit seen)
+  proof meaning.reaction_is_real(before.assemblies, @found.assemblies, applied, chosen, products)
+  proof meaning.still_follows(before, @found, @rules, applied)
 }
 
 fn Expansion.has_room_for(self, made: [Mixture]) -> Bool {

@@ -15,7 +15,8 @@ spec fn keeps_starts(before: Catalog, after: Catalog) -> Bool {
 
 // The pools cover each assembly but those that the last round found.
 spec fn Expansion.is_between_rounds(self, rules: [Rule]) -> Bool {
-  @pooled <= @found.size()
+  @rules == rules
+    and @pooled <= @found.size()
     and (every id in 0..@found.size() { (id < @pooled) == (@found.round_of(id) < @round) })
     and @pools.size == rules.size
     and every n, pools in @pools { are_pools(pools, @found, rules[n], @round) }

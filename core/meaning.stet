@@ -1,0 +1,103 @@
+// What a catalog's reactions have to do with a model's rules, for proofs. There's no code here.
+
+import ./catalog { Catalog, Reaction, describes, only_grew }
+import ./effect { yields }
+import ./mixture { Mixture }
+import ./rule { Match, Rule, reactants_of }
+
+// `reaction` is what a rule's actions do at `matches`.
+pub spec fn gives(
+  assemblies: Set<Mixture>,
+  applied: Rule,
+  matches: [Match],
+  reaction: Reaction,
+) -> Bool {
+  opaque
+
+  reactants = reactants_of(assemblies, matches)
+  (every each in matches { each.assembly < assemblies.size }) and any made: List<Mixture> {
+    yields(reactants, applied.steps(reactants, matches), made)
+      and describes(assemblies, reaction, applied.name, matches.map(each => each.assembly), made)
+  }
+}
+
+// The rule's context is found somewhere that gives this reaction.
+pub spec fn is_real(assemblies: Set<Mixture>, applied: Rule, reaction: Reaction) -> Bool {
+  any matches: List<Match> {
+    applied.applies(assemblies, matches) and gives(assemblies, applied, matches, reaction)
+  }
+}
+
+// Each reaction comes from one of the rules.
+pub spec fn follows(found: Catalog, rules: [Rule]) -> Bool {
+  every reaction in found.reactions {
+    any each in rules { is_real(found.assemblies, each, reaction) }
+  }
+}
+
+// Recording the products that a rule yields gives a real reaction.
+pub proof fn reaction_is_real(
+  before: Set<Mixture>,
+  after: Set<Mixture>,
+  applied: Rule,
+  matches: [Match],
+  made: List<Mixture>,
+) {
+  spec reactants = reactants_of(before, matches)
+
+  require only_grew(before, after), applied.applies(before, matches)
+  require yields(reactants, applied.steps(reactants, matches), made)
+
+  claim applied.applies(after, matches)
+  claim every reaction: Reaction {
+    if describes(after, reaction, applied.name, matches.map(each => each.assembly), made) {
+      gives(after, applied, matches, reaction)
+    }
+  }
+
+  prove reactants_of(after, matches) == reactants
+}
+
+pub proof fn reactions_stay_real(
+  before: Set<Mixture>,
+  after: Set<Mixture>,
+  applied: Rule,
+  matches: [Match],
+  reaction: Reaction,
+) {
+  require only_grew(before, after), gives(before, applied, matches, reaction)
+  claim gives(after, applied, matches, reaction)
+  claim if applied.applies(before, matches) { applied.applies(after, matches) }
+
+  prove reactants_of(after, matches) == reactants_of(before, matches)
+
+  ids = matches.map(each => each.assembly)
+  prove every made: List<Mixture> {
+    if describes(before, reaction, applied.name, ids, made) {
+      describes(after, reaction, applied.name, ids, made)
+    }
+  }
+}
+
+pub proof fn still_follows(before: Catalog, after: Catalog, rules: [Rule], applied: Rule) {
+  require follows(before, rules), rules.has(applied), only_grew(before.assemblies, after.assemblies)
+  require every reaction in after.reactions {
+    before.reactions.has(reaction) or is_real(after.assemblies, applied, reaction)
+  }
+
+  claim follows(after, rules)
+
+  prove every each in rules {
+    every reaction in before.reactions {
+      every matches: List<Match> {
+        if each.applies(before.assemblies, matches)
+            and gives(before.assemblies, each, matches, reaction) {
+          each.applies(after.assemblies, matches)
+            and gives(after.assemblies, each, matches, reaction)
+        }
+      }
+    }
+  } by {
+    reactions_stay_real(before.assemblies, after.assemblies, each, matches, reaction)
+  }
+}
