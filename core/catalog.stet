@@ -109,6 +109,11 @@ internal spec fn are_ids_of(assemblies: Set<Mixture>, ids: [Size], made: [Mixtur
     and every n, id in ids { id < assemblies.size and assemblies.key_at(id) == made[n] }
 }
 
+// A reaction is in the catalog, or is left out because it changes nothing.
+internal spec fn Catalog.accounts_for(self, reaction: Reaction) -> Bool {
+  @reactions.has(reaction) or reaction.products == reaction.reactants
+}
+
 // Some of `steps` make an assembly from the starting ones, in at most a number of rounds.
 internal spec fn Catalog.is_made_within(self, steps: [Reaction], id: Int, rounds: Int) -> Bool {
   decreases rounds
@@ -266,6 +271,10 @@ internal fn Catalog.record(
   claim every reaction in seen { @reactions.has(reaction) }
   claim @grew_from(old self, round)
   claim has_only_added(old @assemblies, @assemblies, old made)
+  claim any reaction: Reaction {
+    describes(@assemblies, reaction, rule, old reactants, old made) and @accounts_for(reaction)
+  }
+
   claim every reaction in @reactions {
     (old @reactions).has(reaction)
       or describes(@assemblies, reaction, rule, old reactants, old made)

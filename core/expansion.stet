@@ -1,10 +1,10 @@
 // Applies a model's rules round by round. A round tries every rule on the assemblies that were
 // known when it began, so what it finds can only react in the next one.
 
-part proofs/rounds
+part proofs/rounds, proofs/closure
 
 import ./catalog { Catalog, Limit, Reaction, growth_is_limited, has_only_added }
-import ./meaning { follows }
+import ./meaning { follows, is_closed, is_listed }
 import ./mixture { Mixture }
 import ./model { Model }
 import ./rule { Match, Rule }
@@ -47,6 +47,7 @@ pub fn expand(source: Model, limits: Limits) -> Catalog {
   claim if succeeds { has_starts(result, source.starts) }
   claim if succeeds { is_within(result, limits) }
   claim if succeeds { follows(result, source.rules) }
+  claim if succeeds and result.outcome is :complete { is_closed(result, source.rules) }
   claim fails
     == (source.starts.any(start => start.parts.size > limits.max_parts)
       or (limits.max_assemblies is some(most) and Set.of(source.starts).size > most))
@@ -70,7 +71,9 @@ pub fn expand(source: Model, limits: Limits) -> Catalog {
   expansion.run(source.rules) catch Stopped { limit } { expansion.limits_reached.push(limit) }
 
   reached = expansion.limits_reached
+  spec unfinished = expansion.found
   expansion.found.finish(if reached.is_empty() { :complete } else { :incomplete(reached) })
+  proof meaning.stays_listed(unfinished, expansion.found)
   expansion.found
 }
 
@@ -99,10 +102,13 @@ data Stopped { limit: Limit }
 
 fn Expansion.run(edit self, rules: [Rule]) {
   proved require @is_between_rounds(rules)
+  proved require @round == 0, rules.all(each => not each.reactants.is_empty())
   claim keeps_starts(old @found, @found)
+  claim if succeeds and @limits_reached.is_empty() { is_closed(@found, rules) }
 
   loop {
     invariant @is_between_rounds(rules) and keeps_starts(old @found, @found)
+    invariant every each in rules { @has_tried(each, @round) }
 
     if @limits.max_rounds == @round { fail Stopped { limit: :max_rounds } }
     if not @run_round(rules) { return }
@@ -113,7 +119,14 @@ fn Expansion.run(edit self, rules: [Rule]) {
 fn Expansion.run_round(edit self, rules: [Rule]) -> Bool {
   proved require @is_between_rounds(rules), @limits.max_rounds != @round
   claim @round == old @round + 1 and @found.grew_from(old @found, @round)
-  claim if succeeds { @is_between_rounds(rules) }
+  proved require every each in rules { @has_tried(each, @round) }
+  claim if succeeds {
+    @is_between_rounds(rules) and every each in rules { @has_tried(each, @round) }
+  }
+
+  claim if succeeds and not result {
+    every id in 0..@found.size() { @found.round_of(id) < @round }
+  }
 
   @round += 1
   reaction_count = @found.reactions.size
@@ -123,6 +136,10 @@ fn Expansion.run_round(edit self, rules: [Rule]) -> Bool {
       and @pooled == old @pooled
       and @found.grew_from(old @found, @round)
     invariant @pools.size == rules.size
+    invariant every n, other in rules {
+      @has_tried(other, if n < index { @round } else { @round - 1 })
+    }
+
     invariant every n in 0..rules.size {
       are_pools(@pools[n], @found, rules[n], if n < index { @round } else { @round - 1 })
     }
@@ -176,6 +193,14 @@ fn Expansion.run_round(edit self, rules: [Rule]) -> Bool {
       )
     }
 
+    prove every n, other in rules {
+      if n != index {
+        @has_tried(other, if n < index { @round } else { @round - 1 })
+      }
+    } by {
+      tries_are_kept(before, self, other, if n < index { @round } else { @round - 1 })
+    }
+
     @pools[index] = pools
   }
 
@@ -197,7 +222,9 @@ fn Pool.advance(edit self, take fresh: List<Match>) {
 // Tries each combination of matches that has a fresh one, since earlier rounds tried the rest.
 fn Expansion.run_rule(edit self, applied: Rule, pools: [Pool]) {
   proved require @rules.has(applied), are_pools(pools, @found, applied, @round)
-  claim @found.grew_from(old @found, @round)
+  proved require @has_tried(applied, @round - 1)
+  claim @found.grew_from(old @found, @round) and @keeps_settled(old self)
+  claim if succeeds { @has_tried(applied, @round) }
 
   if pools.any(pool => pool.tried.is_empty() and pool.fresh.is_empty()) { return }
 
@@ -205,7 +232,10 @@ fn Expansion.run_rule(edit self, applied: Rule, pools: [Pool]) {
   // matches in an assembly are fresh together.
   var seen = Set<Reaction>(), chosen = List<Match>()
   for first_fresh, pool in pools {
-    invariant @found.grew_from(old @found, @round) and chosen.is_empty()
+    invariant @found.grew_from(old @found, @round)
+      and @keeps_settled(old self)
+      and chosen.is_empty()
+    invariant every earlier in 0..first_fresh { @has_combined(applied, pools, earlier, []) }
     invariant every reaction in seen { @found.reactions.has(reaction) }
 
     proof pools_are_kept(pools, old @found, @found, applied, @round, @round)
@@ -213,6 +243,8 @@ fn Expansion.run_rule(edit self, applied: Rule, pools: [Pool]) {
       @combine(applied, pools, first_fresh, edit chosen, edit seen)
     }
   }
+
+  proof round_is_tried(old self, self, applied, pools)
 }
 
 // Tries each way to extend `chosen` whose first fresh match is for the reactant `first_fresh`.
@@ -229,8 +261,10 @@ fn Expansion.combine(
   proved require @rules.has(applied), are_chosen(chosen, pools, first_fresh)
   proved require every reaction in seen { @found.reactions.has(reaction) }
   claim every reaction in seen { @found.reactions.has(reaction) }
-  claim @found.grew_from(old @found, @round)
-  claim if succeeds { chosen == old chosen }
+  claim @found.grew_from(old @found, @round) and @keeps_settled(old self)
+  claim if succeeds {
+    chosen == old chosen and @has_combined(applied, pools, first_fresh, chosen)
+  }
 
   reactant = chosen.size
   if reactant == pools.size { return @react(applied, chosen, edit seen) }
@@ -238,12 +272,25 @@ fn Expansion.combine(
   tried = if reactant != first_fresh { pools[reactant].tried[..] } else { [] }
   fresh = if reactant >= first_fresh { pools[reactant].fresh[..] } else { [] }
   linked_size = chosen.sum(each => each.linked_size)
-  for candidates in [tried, fresh] {
-    invariant @found.grew_from(old @found, @round) and chosen == old chosen
+  for list, candidates in [tried, fresh] {
+    invariant @found.grew_from(old @found, @round)
+      and @keeps_settled(old self)
+      and chosen == old chosen
+    invariant list < 1
+      or every done in tried { @has_combined(applied, pools, first_fresh, chosen + [done]) }
+    invariant list < 2
+      or every done in fresh { @has_combined(applied, pools, first_fresh, chosen + [done]) }
     invariant every reaction in seen { @found.reactions.has(reaction) }
 
-    for candidate in candidates {
-      invariant @found.grew_from(old @found, @round) and chosen == old chosen
+    spec before = self
+    for at, candidate in candidates {
+      invariant @found.grew_from(old @found, @round)
+        and @keeps_settled(before)
+        and chosen == old chosen
+      invariant every done in candidates[..at] {
+        @has_combined(applied, pools, first_fresh, chosen + [done])
+      }
+
       invariant every reaction in seen { @found.reactions.has(reaction) }
 
       proof pools_are_kept(pools, old @found, @found, applied, @round, @round)
@@ -253,6 +300,8 @@ fn Expansion.combine(
       _ = chosen.pop()
     }
   }
+
+  proof all_are_combined(self, applied, pools, first_fresh, chosen)
 }
 
 // Nearly all the pairs in a large catalog are too large to join. They can go untried once a real
@@ -267,7 +316,12 @@ fn Expansion.react(edit self, applied: Rule, chosen: [Match], edit seen: Set<Rea
   proved require any each in chosen { @found.round_of(each.assembly) + 1 == @round }
   proved require every reaction in seen { @found.reactions.has(reaction) }
   claim every reaction in seen { @found.reactions.has(reaction) }
-  claim @found.grew_from(old @found, @round)
+  claim @found.grew_from(old @found, @round) and @keeps_settled(old self)
+  claim if succeeds {
+    every matches: List<Match> {
+      if applied.are_all_alike(chosen, matches) { @has_settled(applied, matches) }
+    }
+  }
 
   made = applied.apply(@found.assemblies, chosen)
   if made.any(product => product.parts.size > @limits.max_parts) {
@@ -283,6 +337,12 @@ fn Expansion.react(edit self, applied: Rule, chosen: [Match], edit seen: Set<Rea
   @found.record(applied.name, chosen.map(each => each.assembly), made, @round, edit seen)
   proof meaning.reaction_is_real(before.assemblies, @found.assemblies, applied, chosen, products)
   proof meaning.still_follows(before, @found, @rules, applied)
+  proof meaning.stays_listed(before, @found)
+  prove every matches: List<Match> {
+    if applied.are_all_alike(chosen, matches) { is_listed(@found, applied, matches) }
+  } by {
+    meaning.alike_is_listed(@found, applied, chosen, matches)
+  }
 }
 
 fn Expansion.has_room_for(self, made: [Mixture]) -> Bool {

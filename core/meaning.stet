@@ -35,6 +35,22 @@ pub spec fn follows(found: Catalog, rules: [Rule]) -> Bool {
   }
 }
 
+// The catalog has what the rule does at `matches`, unless that gives back the same assemblies.
+pub spec fn is_listed(found: Catalog, applied: Rule, matches: [Match]) -> Bool {
+  any reaction: Reaction {
+    gives(found.assemblies, applied, matches, reaction) and found.accounts_for(reaction)
+  }
+}
+
+// Wherever a rule applies to the catalog's assemblies, the catalog has the result.
+pub spec fn is_closed(found: Catalog, rules: [Rule]) -> Bool {
+  every each in rules {
+    every matches: List<Match> {
+      if each.applies(found.assemblies, matches) { is_listed(found, each, matches) }
+    }
+  }
+}
+
 // Recording the products that a rule yields gives a real reaction.
 pub proof fn reaction_is_real(
   before: Set<Mixture>,
@@ -99,5 +115,42 @@ pub proof fn still_follows(before: Catalog, after: Catalog, rules: [Rule], appli
     }
   } by {
     reactions_stay_real(before.assemblies, after.assemblies, each, matches, reaction)
+  }
+}
+
+pub proof fn stays_listed(before: Catalog, after: Catalog) {
+  require only_grew(before.assemblies, after.assemblies),
+    before.reactions.is_prefix_of(after.reactions)
+  claim every each: Rule {
+    every matches: List<Match> {
+      if is_listed(before, each, matches) { is_listed(after, each, matches) }
+    }
+  }
+
+  prove every each: Rule {
+    every matches: List<Match> {
+      every reaction: Reaction {
+        if gives(before.assemblies, each, matches, reaction) {
+          gives(after.assemblies, each, matches, reaction)
+        }
+      }
+    }
+  } by {
+    reactions_stay_real(before.assemblies, after.assemblies, each, matches, reaction)
+  }
+}
+
+pub proof fn alike_is_listed(found: Catalog, applied: Rule, chosen: [Match], matches: [Match]) {
+  require applied.are_all_alike(chosen, matches), is_listed(found, applied, chosen)
+  claim is_listed(found, applied, matches)
+
+  prove reactants_of(found.assemblies, matches) == reactants_of(found.assemblies, chosen)
+  prove matches.map(each => each.assembly) == chosen.map(each => each.assembly)
+
+  rule.context_is_ignored(applied, reactants_of(found.assemblies, chosen), chosen, matches)
+  prove every reaction: Reaction {
+    if gives(found.assemblies, applied, chosen, reaction) {
+      gives(found.assemblies, applied, matches, reaction)
+    }
   }
 }

@@ -13,6 +13,7 @@ pub type Model {
   internal readonly rules: List<Rule>,
 }
   claim every start in @starts { is_canonical(start.parts) }
+  claim every each in @rules { not each.reactants.is_empty() }
 
 pub fn parse(text: Str) -> Model {
   var input = notation.scanner(text), model = Model { kinds: [], starts: [], rules: [] }

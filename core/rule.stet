@@ -243,9 +243,13 @@ pub spec fn Rule.are_alike(self, reactant: Int, a: Match, b: Match) -> Bool {
     and @reactants[reactant].acts_alike(a.positions, b.positions)
 }
 
+pub spec fn Rule.are_all_alike(self, a: [Match], b: [Match]) -> Bool {
+  a.size == b.size
+    and every reactant in 0..a.size { @are_alike(reactant, a[reactant], b[reactant]) }
+}
+
 pub proof fn context_is_ignored(rule: Rule, reactants: [List<Part>], a: [Match], b: [Match]) {
-  require a.size == b.size,
-    every reactant in 0..a.size { rule.are_alike(reactant, a[reactant], b[reactant]) }
+  require rule.are_all_alike(a, b)
   claim rule.steps(reactants, a) == rule.steps(reactants, b)
 
   prove every action in rule.actions {

@@ -33,10 +33,25 @@ spec fn is_pool(pool: Pool, found: Catalog, applied: Rule, reactant: Int, round:
   (every each in pool.tried {
     applied.is_match(found.assemblies, reactant, each) and found.round_of(each.assembly) + 1 < round
   })
-    and every each in pool.fresh {
+    and (every each in pool.fresh {
       applied.is_match(found.assemblies, reactant, each)
         and found.round_of(each.assembly) + 1 == round
+    })
+    and every wanted: Match {
+      if applied.is_match(found.assemblies, reactant, wanted)
+          and found.round_of(wanted.assembly) < round {
+        has_alike(
+          if found.round_of(wanted.assembly) + 1 == round { pool.fresh } else { pool.tried },
+          applied,
+          reactant,
+          wanted,
+        )
+      }
     }
+}
+
+spec fn has_alike(matches: [Match], applied: Rule, reactant: Int, wanted: Match) -> Bool {
+  any each in matches { applied.are_alike(reactant, each, wanted) }
 }
 
 // `matches` are a reactant's matches in the assemblies whose ids are in `from..to`.
@@ -48,9 +63,14 @@ spec fn has_matches(
   from: Int,
   to: Int,
 ) -> Bool {
-  every each in matches {
+  (every each in matches {
     applied.is_match(assemblies, reactant, each) and from <= each.assembly < to
-  }
+  })
+    and every wanted: Match {
+      if applied.is_match(assemblies, reactant, wanted) and from <= wanted.assembly < to {
+        has_alike(matches, applied, reactant, wanted)
+      }
+    }
 }
 
 spec fn has_advanced(before: Pool, after: Pool, fresh: [Match]) -> Bool {

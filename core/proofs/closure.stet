@@ -1,0 +1,120 @@
+// The terms and the lemmas that show that the rounds leave no combination of matches out.
+
+part of expansion
+
+spec fn Expansion.has_settled(self, applied: Rule, matches: [Match]) -> Bool {
+  is_listed(@found, applied, matches) or @limits_reached.has(:max_parts)
+}
+
+spec fn Expansion.keeps_settled(self, before: Expansion) -> Bool {
+  every each: Rule {
+    every matches: List<Match> {
+      if before.has_settled(each, matches) { @has_settled(each, matches) }
+    }
+  }
+}
+
+// The rule applies at `matches`, in assemblies that were known when a round began.
+spec fn is_due(found: Catalog, applied: Rule, matches: [Match], round: Int) -> Bool {
+  applied.applies(found.assemblies, matches)
+    and every each in matches { found.round_of(each.assembly) < round }
+}
+
+spec fn Expansion.has_tried(self, applied: Rule, round: Int) -> Bool {
+  every matches: List<Match> {
+    if is_due(@found, applied, matches, round) { @has_settled(applied, matches) }
+  }
+}
+
+proof fn tries_are_kept(before: Expansion, after: Expansion, applied: Rule, round: Int) {
+  require before.has_tried(applied, round), round <= after.round
+  require after.found.grew_from(before.found, after.round), after.keeps_settled(before)
+  claim after.has_tried(applied, round)
+
+  prove every matches: List<Match> {
+    if is_due(after.found, applied, matches, round) {
+      is_due(before.found, applied, matches, round)
+    }
+  }
+}
+
+// `matches` is like one of the ways to extend `chosen` that `combine` has to try.
+spec fn is_extension(
+  matches: [Match],
+  applied: Rule,
+  pools: [Pool],
+  first_fresh: Int,
+  chosen: [Match],
+) -> Bool {
+  matches.size == pools.size and every reactant, wanted in matches {
+    if reactant < chosen.size {
+      applied.are_alike(reactant, chosen[reactant], wanted)
+    } else {
+      (reactant != first_fresh and has_alike(pools[reactant].tried, applied, reactant, wanted))
+        or (reactant >= first_fresh and has_alike(pools[reactant].fresh, applied, reactant, wanted))
+    }
+  }
+}
+
+spec fn Expansion.has_combined(
+  self,
+  applied: Rule,
+  pools: [Pool],
+  first_fresh: Int,
+  chosen: [Match],
+) -> Bool {
+  every matches: List<Match> {
+    if is_extension(matches, applied, pools, first_fresh, chosen) { @has_settled(applied, matches) }
+  }
+}
+
+proof fn all_are_combined(
+  state: Expansion,
+  applied: Rule,
+  pools: [Pool],
+  first_fresh: Int,
+  chosen: [Match],
+) {
+  require chosen.size < pools.size
+  require chosen.size == first_fresh or every next in pools[chosen.size].tried {
+    state.has_combined(applied, pools, first_fresh, chosen + [next])
+  }
+
+  require chosen.size < first_fresh or every next in pools[chosen.size].fresh {
+    state.has_combined(applied, pools, first_fresh, chosen + [next])
+  }
+
+  claim state.has_combined(applied, pools, first_fresh, chosen)
+
+  prove every matches: List<Match> {
+    every next: Match {
+      if is_extension(matches, applied, pools, first_fresh, chosen)
+          and applied.are_alike(chosen.size, next, matches[chosen.size]) {
+        is_extension(matches, applied, pools, first_fresh, chosen + [next])
+      }
+    }
+  }
+}
+
+// Matches that are due either have a first fresh one, or were due in the round before.
+proof fn round_is_tried(before: Expansion, after: Expansion, applied: Rule, pools: [Pool]) {
+  require before.has_tried(applied, after.round - 1),
+    are_pools(pools, before.found, applied, after.round)
+  require after.found.grew_from(before.found, after.round), after.keeps_settled(before)
+  require every first_fresh in 0..pools.size { after.has_combined(applied, pools, first_fresh, []) }
+  claim after.has_tried(applied, after.round)
+
+  tries_are_kept(before, after, applied, after.round - 1)
+  pools_are_kept(pools, before.found, after.found, applied, after.round, after.round)
+  prove every matches: List<Match> {
+    if is_due(after.found, applied, matches, after.round) { after.has_settled(applied, matches) }
+  } by {
+    if matches.find_where(each => after.found.round_of(each.assembly) + 1 == after.round)
+        is some(first_fresh) {
+      prove is_extension(matches, applied, pools, first_fresh, [])
+      prove after.has_combined(applied, pools, first_fresh, [])
+    } else {
+      prove is_due(after.found, applied, matches, after.round - 1)
+    }
+  }
+}
