@@ -95,6 +95,8 @@ pub fn first_part(parts: [Part], member: Size) -> Size {
 
 // Counts the parts of an assembly, given any one of them.
 pub fn assembly_size(parts: [Part], member: Size) -> Size {
+  claim member < parts.size and result == view_from(parts, member).size
+
   var view = View(parts.size)
   view.members(parts, member).size
 }

@@ -1,7 +1,10 @@
 // What it means to run a rule's actions on some reactants, for proofs. There's no code here.
 
+part proofs/product_size
+
 import ./canonical { is_canonical }
-import ./mixture { End, Mixture, Part, is_split }
+import ./mixture { End, Layout, Mixture, Part, are_separate_copies, is_copy, is_laid_out, is_split }
+import ./walk { Exit }
 
 // A site, with all the reactants' parts numbered one after another.
 pub spec data Spot { part: Int, site: Int }
@@ -17,6 +20,17 @@ pub spec fn yields(reactants: [List<Part>], steps: [Step], products: [Mixture]) 
   (every product in products { is_canonical(product.parts) }) and any before: Mixture {
     is_side_by_side(reactants, before.parts) and any after: Mixture {
       is_changed_by(before.parts, steps, after.parts) and is_split(after.parts, products)
+    }
+  }
+}
+
+// The steps can't run without making a product of more than `most` parts.
+pub spec fn is_too_large(reactants: [List<Part>], steps: [Step], most: Int) -> Bool {
+  opaque
+
+  every made: List<Mixture> {
+    if yields(reactants, steps, made) {
+      any product in made { product.parts.size > most }
     }
   }
 }

@@ -3,9 +3,14 @@
 // What an action needs, such as a free site to bind, is added to the patterns as the rule is built.
 // So a rule applies to every match, and never has to stop halfway.
 
+part proofs/linked_size
+
 import ./canonical
-import ./effect { Spot, Step, is_changed_by, is_side_by_side, offset_of, yields }
+import ./effect {
+  Spot, Step, bond_after, bond_at, is_changed_by, is_side_by_side, offset_of, yields,
+}
 import ./mixture { End, Mixture, Part, count_in, parts_in }
+import ./walk { Exit }
 import ./pattern { BondTest, Pattern, SiteTest }
 
 // A site in one of a rule's patterns.
@@ -21,6 +26,20 @@ pub type Rule {
   // Matches only list the ways to place the parts that are acted on, so no action may use another.
   claim every action in @actions {
     every target in targets_of(action) { is_acted_on(@reactants, target) }
+  }
+  // A bond is only made at a site that's free or released, and no later action touches it.
+  claim every at, action in @actions {
+    every target in targets_of(action) {
+      if action is :bind(_, _) {
+        (test_of(@reactants, target) == :free or is_freed(@reactants, @actions, target))
+          and every later in at + 1..@actions.size {
+            @actions[later] is :set(_, _) or not targets_of(@actions[later]).has(target)
+          }
+      }
+    }
+  }
+  claim every action in @actions {
+    every target in targets_of(action) { test_of(@reactants, target) is not none }
   }
 
 spec fn targets_of(action: Action) -> [Target] {
@@ -107,17 +126,17 @@ pub fn Rule.add(edit self, action: Action) {
 // What an action needs of one of its sites, before any action has run. This is README.md's table.
 spec fn Rule.need_of(self, action: Action, target: Target) -> BondTest {
   match action {
-    :bind(_, _) => if @has_freed(target) { :unmentioned } else { :free }
+    :bind(_, _) => if is_freed(@reactants, @actions, target) { :unmentioned } else { :free }
     :release(_) => :bound
     :set(_, _) => :unmentioned
   }
 }
 
-spec fn Rule.has_freed(self, target: Target) -> Bool {
-  any action in @actions {
+spec fn is_freed(reactants: [Pattern], actions: [Action], target: Target) -> Bool {
+  any action in actions {
     action is :release(released)
       and released.reactant == target.reactant
-      and (released.end == target.end or test_of(@reactants, target) == :to(released.end))
+      and (released.end == target.end or test_of(reactants, target) == :to(released.end))
   }
 }
 
@@ -139,9 +158,15 @@ fn Rule.act_on(edit self, target: Target, need: BondTest) {
   claim @actions == old @actions
     and @reactants.size == old @reactants.size
     and is_acted_on(@reactants, target)
+    and test_of(@reactants, target) is not none
   claim every other: Target {
     (is_acted_on(@reactants, other) or not is_acted_on(old @reactants, other))
-      and (other == target or test_of(@reactants, other) == test_of(old @reactants, other))
+      and test_of(@reactants, other)
+        == if other == target and test_of(old @reactants, other) == :unmentioned {
+          need
+        } else {
+          test_of(old @reactants, other)
+        }
   }
 
   claim if test_of(old @reactants, target) is some(test)
@@ -267,6 +292,8 @@ pub fn Rule.matches(self, reactant: Size, assemblies: Set<Mixture>, id: Size) ->
     found.assembly == id and @is_match(assemblies, reactant, found)
   }
 
+  claim every found in result { @has_linked_size(assemblies, reactant, found) }
+
   claim every wanted: Match {
     if wanted.assembly == id and @is_match(assemblies, reactant, wanted) {
       any found in result { @are_alike(reactant, found, wanted) }
@@ -280,18 +307,31 @@ pub fn Rule.matches(self, reactant: Size, assemblies: Set<Mixture>, id: Size) ->
 }
 
 fn Rule.linked_size(self, reactant: Size, assembly: Mixture, positions: [Size]) -> Size {
+  claim @is_linked_size(reactant, assembly.parts, positions, result)
+
   link = @actions.first_where(action => action is :bind(a, b) and a.reactant != b.reactant)
   some(:bind(a, b)) = link else return 0
   linked = if a.reactant == reactant { a } else if b.reactant == reactant { b } else { return 0 }
 
   var released = copy assembly
-  for action in @actions {
+  for at, action in @actions {
+    invariant is_what_is_left(released.parts, assembly.parts, @actions[..at], reactant, positions)
+
     if action is :release(target) and target.reactant == reactant {
       released.release(End { part: positions[target.end.part], site: target.end.site })
     }
   }
 
-  canonical.assembly_size(released.parts, positions[linked.end.part])
+  size = canonical.assembly_size(released.parts, positions[linked.end.part])
+  proof view_holds_together(
+    self,
+    released,
+    assembly,
+    reactant,
+    positions,
+    positions[linked.end.part],
+  )
+  size
 }
 
 // Applies the rule to a copy of each matched assembly, and returns the assemblies that result.
