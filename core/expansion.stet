@@ -4,7 +4,7 @@
 part proofs/rounds, proofs/closure
 
 import ./catalog { Catalog, Limit, Reaction, growth_is_limited, has_only_added }
-import ./meaning { follows, is_closed, is_listed }
+import ./meaning { follows, is_closed, is_closed_up_to, is_due, is_listed, is_over }
 import ./mixture { Mixture }
 import ./model { Model }
 import ./rule { Match, Rule }
@@ -48,6 +48,21 @@ pub fn expand(source: Model, limits: Limits) -> Catalog {
   claim if succeeds { is_within(result, limits) }
   claim if succeeds { follows(result, source.rules) }
   claim if succeeds and result.outcome is :complete { is_closed(result, source.rules) }
+
+  // If only `max_parts` cut it short, it lacks just the reactions that have too large a product.
+  claim if succeeds and result.outcome is :incomplete([:max_parts]) {
+    every round: Size {
+      is_closed_up_to(result, source.rules, limits.max_parts, round)
+    }
+  }
+
+  // Whatever cut it short, the rounds before an assembly's own left nothing else out.
+  claim if succeeds {
+    every id in 0..result.size() {
+      is_closed_up_to(result, source.rules, limits.max_parts, result.round_of(id) - 1)
+    }
+  }
+
   claim fails
     == (source.starts.any(start => start.parts.size > limits.max_parts)
       or (limits.max_assemblies is some(most) and Set.of(source.starts).size > most))
@@ -80,6 +95,7 @@ pub fn expand(source: Model, limits: Limits) -> Catalog {
 // Where one reactant's pattern matches. The fresh matches are in the assemblies that no earlier
 // round has tried. Both lists are in order of linked size.
 type Pool { tried: List<Match> = [], fresh: List<Match> = [] }
+  claim is_by_linked_size(@tried) and is_by_linked_size(@fresh)
 
 type Expansion {
   limits: Limits,
@@ -98,13 +114,15 @@ type Expansion {
   claim follows(@found, @rules)
 
 // A limit ended the expansion before a round had added nothing.
-data Stopped { limit: Limit }
+type Stopped { limit: Limit }
+  claim @limit is not :max_parts
 
 fn Expansion.run(edit self, rules: [Rule]) {
   proved require @is_between_rounds(rules)
   proved require @round == 0, rules.all(each => not each.reactants.is_empty())
   claim keeps_starts(old @found, @found)
-  claim if succeeds and @limits_reached.is_empty() { is_closed(@found, rules) }
+  claim every each in rules { @has_tried(each, @round - 1) }
+  claim if succeeds { @has_finished(rules) }
 
   loop {
     invariant @is_between_rounds(rules) and keeps_starts(old @found, @found)
@@ -118,8 +136,10 @@ fn Expansion.run(edit self, rules: [Rule]) {
 // Returns whether the round added anything. Every new assembly comes with a new reaction.
 fn Expansion.run_round(edit self, rules: [Rule]) -> Bool {
   proved require @is_between_rounds(rules), @limits.max_rounds != @round
-  claim @round == old @round + 1 and @found.grew_from(old @found, @round)
   proved require every each in rules { @has_tried(each, @round) }
+  claim @round == old @round + 1
+    and @found.grew_from(old @found, @round)
+    and @keeps_settled(old self)
   claim if succeeds {
     @is_between_rounds(rules) and every each in rules { @has_tried(each, @round) }
   }
@@ -134,6 +154,7 @@ fn Expansion.run_round(edit self, rules: [Rule]) -> Bool {
   for index, each in rules {
     invariant @round == old @round + 1
       and @pooled == old @pooled
+      and @keeps_settled(old self)
       and @found.grew_from(old @found, @round)
     invariant @pools.size == rules.size
     invariant every n, other in rules {
@@ -294,6 +315,7 @@ fn Expansion.combine(
       invariant every reaction in seen { @found.reactions.has(reaction) }
 
       proof pools_are_kept(pools, old @found, @found, applied, @round, @round)
+      proof rest_are_too_large(self, applied, pools, first_fresh, chosen, candidates, at)
       if @can_skip(linked_size + candidate.linked_size) { break }
       chosen.push(candidate)
       @combine(applied, pools, first_fresh, edit chosen, edit seen)
@@ -325,6 +347,7 @@ fn Expansion.react(edit self, applied: Rule, chosen: [Match], edit seen: Set<Rea
 
   made = applied.apply(@found.assemblies, chosen)
   if made.any(product => product.parts.size > @limits.max_parts) {
+    proof meaning.alike_is_over(@found.assemblies, applied, chosen, made, @limits.max_parts)
     @limits_reached.push_unique(:max_parts)
     return
   }
@@ -338,6 +361,7 @@ fn Expansion.react(edit self, applied: Rule, chosen: [Match], edit seen: Set<Rea
   proof meaning.reaction_is_real(before.assemblies, @found.assemblies, applied, chosen, products)
   proof meaning.still_follows(before, @found, @rules, applied)
   proof meaning.stays_listed(before, @found)
+  proof meaning.stays_over(before.assemblies, @found.assemblies, @limits.max_parts)
   prove every matches: List<Match> {
     if applied.are_all_alike(chosen, matches) { is_listed(@found, applied, matches) }
   } by {

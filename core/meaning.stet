@@ -1,7 +1,7 @@
 // What a catalog's reactions have to do with a model's rules, for proofs. There's no code here.
 
 import ./catalog { Catalog, Reaction, describes, only_grew }
-import ./effect { yields }
+import ./effect { is_too_large, yields }
 import ./mixture { Mixture }
 import ./rule { Match, Rule, reactants_of }
 
@@ -47,6 +47,38 @@ pub spec fn is_closed(found: Catalog, rules: [Rule]) -> Bool {
   every each in rules {
     every matches: List<Match> {
       if each.applies(found.assemblies, matches) { is_listed(found, each, matches) }
+    }
+  }
+}
+
+// If the rule applies at `matches`, one of its products has more than `max_parts` parts.
+pub spec fn is_over(
+  assemblies: Set<Mixture>,
+  applied: Rule,
+  matches: [Match],
+  max_parts: Int,
+) -> Bool {
+  opaque
+
+  reactants = reactants_of(assemblies, matches)
+  (every each in matches { each.assembly < assemblies.size })
+    and (not applied.applies(assemblies, matches)
+      or is_too_large(reactants, applied.steps(reactants, matches), max_parts))
+}
+
+// The rule applies at `matches`, in assemblies that were known when a round began.
+pub spec fn is_due(found: Catalog, applied: Rule, matches: [Match], round: Int) -> Bool {
+  applied.applies(found.assemblies, matches)
+    and every each in matches { found.round_of(each.assembly) < round }
+}
+
+// The catalog has all that the rules could do up to some round, apart from what's too large.
+pub spec fn is_closed_up_to(found: Catalog, rules: [Rule], max_parts: Int, round: Int) -> Bool {
+  every each in rules {
+    every matches: List<Match> {
+      if is_due(found, each, matches, round) {
+        is_listed(found, each, matches) or is_over(found.assemblies, each, matches, max_parts)
+      }
     }
   }
 }
@@ -152,5 +184,39 @@ pub proof fn alike_is_listed(found: Catalog, applied: Rule, chosen: [Match], mat
     if gives(found.assemblies, applied, chosen, reaction) {
       gives(found.assemblies, applied, matches, reaction)
     }
+  }
+}
+
+pub proof fn stays_over(before: Set<Mixture>, after: Set<Mixture>, max_parts: Int) {
+  require only_grew(before, after)
+  claim every each: Rule {
+    every matches: List<Match> {
+      if is_over(before, each, matches, max_parts) { is_over(after, each, matches, max_parts) }
+    }
+  } by {
+    prove reactants_of(after, matches) == reactants_of(before, matches)
+    prove each.applies(after, matches) == each.applies(before, matches)
+  }
+}
+
+pub proof fn alike_is_over(
+  assemblies: Set<Mixture>,
+  applied: Rule,
+  chosen: [Match],
+  made: [Mixture],
+  max_parts: Int,
+) {
+  spec reactants = reactants_of(assemblies, chosen)
+
+  require applied.applies(assemblies, chosen),
+    yields(reactants, applied.steps(reactants, chosen), made)
+  require any product in made { product.parts.size > max_parts }
+
+  claim every matches: List<Match> {
+    if applied.are_all_alike(chosen, matches) { is_over(assemblies, applied, matches, max_parts) }
+  } by {
+    effect.large_is_always_large(reactants, applied.steps(reactants, chosen), made, max_parts)
+    prove reactants_of(assemblies, matches) == reactants
+    rule.context_is_ignored(applied, reactants, chosen, matches)
   }
 }

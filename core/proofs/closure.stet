@@ -3,7 +3,9 @@
 part of expansion
 
 spec fn Expansion.has_settled(self, applied: Rule, matches: [Match]) -> Bool {
-  is_listed(@found, applied, matches) or @limits_reached.has(:max_parts)
+  is_listed(@found, applied, matches)
+    or (@limits_reached.has(:max_parts)
+      and is_over(@found.assemblies, applied, matches, @limits.max_parts))
 }
 
 spec fn Expansion.keeps_settled(self, before: Expansion) -> Bool {
@@ -14,16 +16,16 @@ spec fn Expansion.keeps_settled(self, before: Expansion) -> Bool {
   }
 }
 
-// The rule applies at `matches`, in assemblies that were known when a round began.
-spec fn is_due(found: Catalog, applied: Rule, matches: [Match], round: Int) -> Bool {
-  applied.applies(found.assemblies, matches)
-    and every each in matches { found.round_of(each.assembly) < round }
-}
-
 spec fn Expansion.has_tried(self, applied: Rule, round: Int) -> Bool {
   every matches: List<Match> {
     if is_due(@found, applied, matches, round) { @has_settled(applied, matches) }
   }
+}
+
+// The last round found no assembly, so every one has been tried.
+spec fn Expansion.has_finished(self, rules: [Rule]) -> Bool {
+  (every each in rules { @has_tried(each, @round) })
+    and every id in 0..@found.size() { @found.round_of(id) < @round }
 }
 
 proof fn tries_are_kept(before: Expansion, after: Expansion, applied: Rule, round: Int) {
@@ -115,6 +117,50 @@ proof fn round_is_tried(before: Expansion, after: Expansion, applied: Rule, pool
       prove after.has_combined(applied, pools, first_fresh, [])
     } else {
       prove is_due(after.found, applied, matches, after.round - 1)
+    }
+  }
+}
+
+// The candidates are in order of linked size, so once one is too large, the rest are too.
+proof fn rest_are_too_large(
+  state: Expansion,
+  applied: Rule,
+  pools: [Pool],
+  first_fresh: Int,
+  chosen: [Match],
+  candidates: [Match],
+  at: Int,
+) {
+  require are_pools(pools, state.found, applied, state.round),
+    are_chosen(chosen, pools, first_fresh)
+  require chosen.size < pools.size, 0 <= at < candidates.size
+  require candidates == pools[chosen.size].tried or candidates == pools[chosen.size].fresh
+
+  spec is_skipped = state.limits_reached.has(:max_parts)
+    and chosen.sum(each => each.linked_size) + candidates[at].linked_size > state.limits.max_parts
+  claim every later in at..candidates.size {
+    if is_skipped {
+      state.has_combined(applied, pools, first_fresh, chosen + [candidates[later]])
+    }
+  } by {
+    longer = chosen + [candidates[later]]
+    prove candidates[later].linked_size >= candidates[at].linked_size
+    prove every reactant, each in longer {
+      applied.has_linked_size(state.found.assemblies, reactant, each)
+        and each.assembly < state.found.size()
+    }
+
+    prove every matches: List<Match> {
+      if is_extension(matches, applied, pools, first_fresh, longer) {
+        is_over(state.found.assemblies, applied, matches, state.limits.max_parts)
+      }
+    } by {
+      prove every each in matches { each.assembly < state.found.size() }
+      if applied.applies(state.found.assemblies, matches) {
+        rule.linked_sizes_add_up(
+          applied, state.found.assemblies, matches, longer, state.limits.max_parts,
+        )
+      }
     }
   }
 }

@@ -31,10 +31,11 @@ spec fn are_pools(pools: [Pool], found: Catalog, applied: Rule, round: Int) -> B
 // what was found before that.
 spec fn is_pool(pool: Pool, found: Catalog, applied: Rule, reactant: Int, round: Int) -> Bool {
   (every each in pool.tried {
-    applied.is_match(found.assemblies, reactant, each) and found.round_of(each.assembly) + 1 < round
+    is_pooled(found.assemblies, applied, reactant, each)
+      and found.round_of(each.assembly) + 1 < round
   })
     and (every each in pool.fresh {
-      applied.is_match(found.assemblies, reactant, each)
+      is_pooled(found.assemblies, applied, reactant, each)
         and found.round_of(each.assembly) + 1 == round
     })
     and every wanted: Match {
@@ -48,6 +49,17 @@ spec fn is_pool(pool: Pool, found: Catalog, applied: Rule, reactant: Int, round:
         )
       }
     }
+}
+
+spec fn is_pooled(assemblies: Set<Mixture>, applied: Rule, reactant: Int, each: Match) -> Bool {
+  applied.is_match(assemblies, reactant, each)
+    and applied.has_linked_size(assemblies, reactant, each)
+}
+
+spec fn is_by_linked_size(matches: [Match]) -> Bool {
+  every later, each in matches {
+    every earlier in 0..later { matches[earlier].linked_size <= each.linked_size }
+  }
 }
 
 spec fn has_alike(matches: [Match], applied: Rule, reactant: Int, wanted: Match) -> Bool {
@@ -64,7 +76,7 @@ spec fn has_matches(
   to: Int,
 ) -> Bool {
   (every each in matches {
-    applied.is_match(assemblies, reactant, each) and from <= each.assembly < to
+    is_pooled(assemblies, applied, reactant, each) and from <= each.assembly < to
   })
     and every wanted: Match {
       if applied.is_match(assemblies, reactant, wanted) and from <= wanted.assembly < to {
