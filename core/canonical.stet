@@ -25,7 +25,6 @@ pub proof fn numbering_is_unique(a: Mixture, b: Mixture, places: [Size]) {
   claim a == b
 
   pigeonhole_in_range(places, place => place, 0, b.parts.size)
-  prove places.has(0)
   if places.find(0) is some(first) { order_agrees(a.parts, b.parts, places, 0, first) }
   prove is_no_later(b.parts, places[0], 0) and is_no_later(b.parts, 0, places[0])
   prove every key: Key { detail(b.parts, 0, key) == detail(b.parts, places[0], key) }
@@ -41,12 +40,6 @@ pub proof fn numbering_is_unique(a: Mixture, b: Mixture, places: [Size]) {
 pub proof fn canonical_is_connected(parts: [Part]) {
   require is_canonical(parts)
   claim is_connected(parts)
-
-  prove every n in 1..parts.size {
-    any exit: Exit { exit.at < n and neighbor(parts, exit.at, exit.site) == n }
-  } by {
-    prove is_step(parts, range_list(0, parts.size), n, :depth_first)
-  }
 }
 
 pub spec fn is_connected(parts: [Part]) -> Bool {
@@ -67,14 +60,11 @@ pub fn first_part(parts: [Part], member: Size) -> Size {
   // comparisons stop at once.
   var best = member
   for part in members {
-    invariant members.has(best)
-
     if compare_alone(parts[part], parts[best]) < 0 { best = part }
   }
 
   for at, part in members {
     invariant members.has(best)
-    invariant view.positions.size == parts.size and best_view.positions.size == parts.size
     invariant every done in members[..at] { is_no_later(parts, best, done) }
 
     proof parts_decide(parts, part, best, 0)
@@ -141,14 +131,7 @@ fn View.members(edit self, parts: [Part], member: Size) -> List<Size> {
   @restart(member)
   var at = 0
   while at < @order.size {
-    invariant at <= @order.size and @positions.size == parts.size
-    invariant has_viewed(parts, member, @order, Exit { at, site: 0 })
-
-    spec current = @order[at]
     for index, site in parts[@order[at]].sites {
-      invariant at < @order.size and @order[at] == current and @positions.size == parts.size
-      invariant has_viewed(parts, member, @order, Exit { at, site: index })
-
       spec before = @order
       if site.bond is some(end) { _ = @meet(end.part) }
       proof view_goes_on(parts, member, before, @order, Exit { at, site: index })
@@ -173,10 +156,7 @@ fn is_less(parts: [Part], edit a: View, edit b: View) -> Bool {
   var at = 0
   while at < a.order.size {
     invariant a.positions.size == parts.size and b.positions.size == parts.size
-    invariant at <= a.order.size and a.order.size == b.order.size
     invariant has_viewed(parts, root_a, a.order, Exit { at, site: 0 })
-    invariant has_viewed(parts, root_b, b.order, Exit { at, site: 0 })
-    invariant tie_before(parts, root_a, root_b, Key { at, field: :kind, site: 0 })
 
     part_a = parts[a.order[at]]
     part_b = parts[b.order[at]]
@@ -184,7 +164,6 @@ fn is_less(parts: [Part], edit a: View, edit b: View) -> Bool {
     proof parts_decide(parts, root_a, root_b, at)
     if difference != 0 { return difference < 0 }
     for index, site in part_a.sites {
-      invariant a.positions.size == parts.size and b.positions.size == parts.size
       invariant at < a.order.size and a.order.size == b.order.size
       invariant has_viewed(parts, root_a, a.order, Exit { at, site: index })
       invariant has_viewed(parts, root_b, b.order, Exit { at, site: index })
@@ -228,18 +207,12 @@ fn compare_alone(a: Part, b: Part) -> Int {
   prove if a.sites.size != b.sites.size { differ_at(a, b, :site_count, 0) }
   if a.sites.size != b.sites.size { return a.sites.size - b.sites.size }
   for index, site in a.sites {
-    invariant every earlier in 0..index {
-      a.sites[earlier].bond?.site == b.sites[earlier].bond?.site
-    }
-
     difference = far_site(site) - far_site(b.sites[index])
     prove if difference != 0 { differ_at(a, b, :far_site, index) }
     if difference != 0 { return difference }
   }
 
   for index, site in a.sites {
-    invariant every earlier in 0..index { a.sites[earlier].state == b.sites[earlier].state }
-
     prove if site.state != b.sites[index].state { differ_at(a, b, :state, index) }
     if site.state != b.sites[index].state { return site.state - b.sites[index].state }
   }

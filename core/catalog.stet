@@ -144,6 +144,7 @@ internal proof fn assemblies_are_connected(catalog: Catalog, id: Size) {
   require id < catalog.size()
   claim canonical.is_connected(parts_in(catalog.assemblies, id))
 
+  // The catalog's own claim says that each one is canonical.
   canonical.canonical_is_connected(parts_in(catalog.assemblies, id))
 }
 
@@ -285,11 +286,7 @@ internal fn Catalog.record(
   for at, product in take made {
     invariant @origins.size == @assemblies.size
       and are_added(old @origins, @origins, origin, products)
-    invariant every id in old @assemblies.size..@assemblies.size {
-      (old made).has(@assemblies.key_at(id))
-    }
 
-    invariant only_grew(old @assemblies, @assemblies)
     invariant are_ids_of(@assemblies, products, (old made)[..at])
     invariant every id in products { id < @assemblies.size }
     invariant every kind: Size {
@@ -304,7 +301,6 @@ internal fn Catalog.record(
   }
 
   proof totals_are_kept(old @assemblies, @assemblies, @reactions)
-  prove are_ids_of(@assemblies, products, old made)
   reactants.sort()
   products.sort()
   prove if @assemblies.size > old @assemblies.size { products.has(old @assemblies.size) }

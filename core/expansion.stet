@@ -152,11 +152,6 @@ fn Expansion.run_round(edit self, rules: [Rule]) -> Bool {
   reaction_count = @found.reactions.size
   known = @found.size()
   for index, each in rules {
-    invariant @round == old @round + 1
-      and @pooled == old @pooled
-      and @keeps_settled(old self)
-      and @found.grew_from(old @found, @round)
-    invariant @pools.size == rules.size
     invariant every n, other in rules {
       @has_tried(other, if n < index { @round } else { @round - 1 })
     }
@@ -166,19 +161,13 @@ fn Expansion.run_round(edit self, rules: [Rule]) -> Bool {
     }
 
     var pools = replace(edit @pools[index], [])
-    spec last_pools = pools
     for reactant in 0..pools.size {
-      invariant pools.size == last_pools.size
       invariant every n, pool in pools {
         is_pool(pool, @found, each, n, if n < reactant { @round } else { @round - 1 })
       }
 
       var fresh = List<Match>()
-      for id in @pooled..known {
-        invariant has_matches(fresh, @found.assemblies, each, reactant, @pooled, id)
-
-        fresh.append(each.matches(reactant, @found.assemblies, id))
-      }
+      for id in @pooled..known { fresh.append(each.matches(reactant, @found.assemblies, id)) }
 
       spec last = pools[reactant]
       spec added = fresh
@@ -257,7 +246,6 @@ fn Expansion.run_rule(edit self, applied: Rule, pools: [Pool]) {
       and @keeps_settled(old self)
       and chosen.is_empty()
     invariant every earlier in 0..first_fresh { @has_combined(applied, pools, earlier, []) }
-    invariant every reaction in seen { @found.reactions.has(reaction) }
 
     proof pools_are_kept(pools, old @found, @found, applied, @round, @round)
     if not pool.fresh.is_empty() {

@@ -118,13 +118,6 @@ pub proof fn reactions_stay_real(
   claim if applied.applies(before, matches) { applied.applies(after, matches) }
 
   prove reactants_of(after, matches) == reactants_of(before, matches)
-
-  ids = matches.map(each => each.assembly)
-  prove every made: List<Mixture> {
-    if describes(before, reaction, applied.name, ids, made) {
-      describes(after, reaction, applied.name, ids, made)
-    }
-  }
 }
 
 pub proof fn still_follows(before: Catalog, after: Catalog, rules: [Rule], applied: Rule) {
@@ -167,8 +160,6 @@ pub proof fn stays_listed(before: Catalog, after: Catalog) {
         }
       }
     }
-  } by {
-    reactions_stay_real(before.assemblies, after.assemblies, each, matches, reaction)
   }
 }
 
@@ -177,14 +168,8 @@ pub proof fn alike_is_listed(found: Catalog, applied: Rule, chosen: [Match], mat
   claim is_listed(found, applied, matches)
 
   prove reactants_of(found.assemblies, matches) == reactants_of(found.assemblies, chosen)
-  prove matches.map(each => each.assembly) == chosen.map(each => each.assembly)
 
   rule.context_is_ignored(applied, reactants_of(found.assemblies, chosen), chosen, matches)
-  prove every reaction: Reaction {
-    if gives(found.assemblies, applied, chosen, reaction) {
-      gives(found.assemblies, applied, matches, reaction)
-    }
-  }
 }
 
 pub proof fn stays_over(before: Set<Mixture>, after: Set<Mixture>, max_parts: Int) {
@@ -193,9 +178,6 @@ pub proof fn stays_over(before: Set<Mixture>, after: Set<Mixture>, max_parts: In
     every matches: List<Match> {
       if is_over(before, each, matches, max_parts) { is_over(after, each, matches, max_parts) }
     }
-  } by {
-    prove reactants_of(after, matches) == reactants_of(before, matches)
-    prove each.applies(after, matches) == each.applies(before, matches)
   }
 }
 
@@ -216,7 +198,6 @@ pub proof fn alike_is_over(
     if applied.are_all_alike(chosen, matches) { is_over(assemblies, applied, matches, max_parts) }
   } by {
     effect.large_is_always_large(reactants, applied.steps(reactants, chosen), made, max_parts)
-    prove reactants_of(assemblies, matches) == reactants
     rule.context_is_ignored(applied, reactants, chosen, matches)
   }
 }

@@ -207,9 +207,6 @@ pub fn Mixture.split(self) -> List<Mixture> {
     }
 
     invariant numbers.size == @parts.size and is_closed(@parts, numbers)
-    invariant are_separate_copies(assemblies, @parts, layout.places)
-    invariant every assembly in assemblies { is_canonical(assembly.parts) }
-    invariant are_laid_out(layout.places, numbers)
 
     // One pass is always enough. With a loop, it needn't be proved that the walk reaches `part`.
     while numbers[part] is none {

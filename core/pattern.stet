@@ -107,14 +107,12 @@ fn Pattern.collect(self, assembly: Mixture, placement: Placement, edit found: Li
   }
 
   for part, test in @parts {
-    invariant found == old found
     invariant every earlier in 0..part {
       not @parts[earlier].is_acted_on or placement[earlier] is not none
     }
 
     if not test.is_acted_on or placement[part] is not none { continue }
     for position in 0..assembly.parts.size {
-      invariant every positions in found { @is_found_at(assembly.parts, positions) }
       invariant every positions: List<Size> {
         if @is_listed(old found, positions)
             or (@finishes(assembly.parts, placement, positions) and positions[part] < position) {
@@ -156,7 +154,6 @@ fn Pattern.complete(
 
   if @seat_rest(assembly, placement) is not none {
     for position in 0..assembly.parts.size {
-      invariant every known in dead_ends { @is_dead_end(assembly.parts, known) }
       invariant every positions: List<Size> {
         if @finishes(assembly.parts, placement, positions) { positions[part] >= position }
       }
@@ -201,9 +198,7 @@ fn taken_by(placement: Placement, part_count: Size) -> List<Bool> {
   claim marks_taken(result, placement, part_count)
 
   var is_taken = List.filled(part_count, false)
-  for part, entry in placement {
-    invariant marks_taken(is_taken, placement[..part], part_count)
-
+  for entry in placement {
     if entry is some(position) { is_taken[position] = true }
   }
 
@@ -262,10 +257,6 @@ fn Pattern.seat(
 
   for position, candidate in assembly.parts {
     invariant seats == old seats and only_marked(old is_tried, is_tried)
-    invariant @holders_are_stuck(assembly.parts, seats, old is_tried, is_tried)
-    invariant every earlier in 0..position {
-      if @parts[part].is_met_by(assembly.parts[earlier]) { is_tried[earlier] }
-    }
 
     if is_tried[position] or not @parts[part].accepts(candidate) { continue }
     is_tried[position] = true
@@ -301,7 +292,6 @@ fn Pattern.place(
 
   var extended = copy placement, pending: List<(Size, Size)> = [(first_part, first_position)]
   while pending.pop() is some((part, position)) {
-    invariant @is_seating(assembly.parts, extended) and is_kept(placement, extended)
     invariant every placed in 0..@parts.size {
       @has_followed(assembly.parts, extended, pending, placed, @parts[placed].sites.size)
     }

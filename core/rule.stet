@@ -276,14 +276,6 @@ pub spec fn Rule.are_all_alike(self, a: [Match], b: [Match]) -> Bool {
 pub proof fn context_is_ignored(rule: Rule, reactants: [List<Part>], a: [Match], b: [Match]) {
   require rule.are_all_alike(a, b)
   claim rule.steps(reactants, a) == rule.steps(reactants, b)
-
-  prove every action in rule.actions {
-    step_of(action, reactants, a) == step_of(action, reactants, b)
-  } by {
-    prove every target in targets_of(action) {
-      spot_of(target, reactants, a) == spot_of(target, reactants, b)
-    }
-  }
 }
 
 // Returns the matches of one reactant's pattern in one assembly.
@@ -367,7 +359,6 @@ pub fn Rule.apply(self, assemblies: Set<Mixture>, matches: [Match]) -> List<Mixt
   prove is_side_by_side(reactants, before.parts)
   for at, action in @actions {
     invariant is_changed_by(before.parts, steps[..at], mixture.parts)
-    invariant every kind: Size { mixture.count(kind) == before.count(kind) }
 
     prove steps[..at + 1][..at] == steps[..at] and steps[at] == step_of(action, reactants, matches)
     match action {

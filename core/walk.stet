@@ -73,26 +73,6 @@ pub spec fn is_whole(parts: [Part], order: [Int]) -> Bool {
 pub proof fn walk_goes_on(parts: [Part], order: [Int], exit: Exit, style: Style) {
   require is_walk(parts, order, style), exit.is_next(parts, order, order.size, style)
   claim is_walk(parts, order + [exit.target(parts, order)], style)
-
-  longer = order + [exit.target(parts, order)]
-  prove every other: Exit {
-    if other.at < order.size { other.target(parts, longer) == other.target(parts, order) }
-  }
-
-  prove every other: Exit {
-    every count in 0..=order.size {
-      other.leaves(parts, longer, count) == other.leaves(parts, order, count)
-    }
-  }
-
-  prove exit.is_next(parts, longer, order.size, style)
-  prove is_step(parts, longer, order.size, style)
-  prove every n in 1..order.size { is_step(parts, longer, n, style) } by {
-    prove is_step(parts, order, n, style)
-    prove every other: Exit {
-      if other.is_next(parts, order, n, style) { other.is_next(parts, longer, n, style) }
-    }
-  }
 }
 
 // A walk never leaves a set of parts that no bond leads out of.
@@ -102,7 +82,6 @@ pub proof fn walk_stays_in(parts: [Part], order: [Int], style: Style, inside: [I
 
   prove every n in 0..order.size { inside.has(order[n]) } by {
     if n > 0 {
-      prove is_step(parts, order, n, style)
       prove every exit: Exit {
         if exit.leaves(parts, order, n) { inside.has(exit.target(parts, order)) }
       } by {
@@ -143,10 +122,6 @@ pub proof fn exits_agree(
   claim if exit.leaves(piece, order, count) {
     places[exit.target(piece, order)] == exit.target(whole, original)
   }
-
-  if 0 <= exit.at < count {
-    neighbors_agree(piece, whole, places, order[exit.at], exit.site)
-  }
 }
 
 // Two whole walks from the same part are the same, whatever the numbering.
@@ -176,8 +151,6 @@ pub proof fn walks_agree(
   } by {
     exits_agree(piece, whole, places, order, original, shorter, exit)
   }
-
-  prove not is_step(piece, order, shorter, style) and not is_step(whole, original, shorter, style)
 }
 
 proof fn steps_agree(
@@ -192,21 +165,4 @@ proof fn steps_agree(
   require is_copy(piece, whole, places), is_copy_of_walk(order, original, places, n)
   require is_step(piece, order, n, style), is_step(whole, original, n, style)
   claim is_copy_of_walk(order, original, places, n + 1)
-
-  prove every exit: Exit {
-    exit.leaves(piece, order, n) == exit.leaves(whole, original, n)
-      and if exit.leaves(piece, order, n) {
-        places[exit.target(piece, order)] == exit.target(whole, original)
-      } else {
-        true
-      }
-  } by {
-    exits_agree(piece, whole, places, order, original, n, exit)
-  }
-
-  prove every a: Exit {
-    every b: Exit {
-      if a.is_next(piece, order, n, style) and b.is_next(whole, original, n, style) { a == b }
-    }
-  }
 }

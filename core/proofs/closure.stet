@@ -32,12 +32,6 @@ proof fn tries_are_kept(before: Expansion, after: Expansion, applied: Rule, roun
   require before.has_tried(applied, round), round <= after.round
   require after.found.grew_from(before.found, after.round), after.keeps_settled(before)
   claim after.has_tried(applied, round)
-
-  prove every matches: List<Match> {
-    if is_due(after.found, applied, matches, round) {
-      is_due(before.found, applied, matches, round)
-    }
-  }
 }
 
 // `matches` is like one of the ways to extend `chosen` that `combine` has to try.
@@ -87,15 +81,6 @@ proof fn all_are_combined(
   }
 
   claim state.has_combined(applied, pools, first_fresh, chosen)
-
-  prove every matches: List<Match> {
-    every next: Match {
-      if is_extension(matches, applied, pools, first_fresh, chosen)
-          and applied.are_alike(chosen.size, next, matches[chosen.size]) {
-        is_extension(matches, applied, pools, first_fresh, chosen + [next])
-      }
-    }
-  }
 }
 
 // Matches that are due either have a first fresh one, or were due in the round before.
@@ -106,7 +91,6 @@ proof fn round_is_tried(before: Expansion, after: Expansion, applied: Rule, pool
   require every first_fresh in 0..pools.size { after.has_combined(applied, pools, first_fresh, []) }
   claim after.has_tried(applied, after.round)
 
-  tries_are_kept(before, after, applied, after.round - 1)
   pools_are_kept(pools, before.found, after.found, applied, after.round, after.round)
   prove every matches: List<Match> {
     if is_due(after.found, applied, matches, after.round) { after.has_settled(applied, matches) }
@@ -114,9 +98,6 @@ proof fn round_is_tried(before: Expansion, after: Expansion, applied: Rule, pool
     if matches.find_where(each => after.found.round_of(each.assembly) + 1 == after.round)
         is some(first_fresh) {
       prove is_extension(matches, applied, pools, first_fresh, [])
-      prove after.has_combined(applied, pools, first_fresh, [])
-    } else {
-      prove is_due(after.found, applied, matches, after.round - 1)
     }
   }
 }
@@ -144,7 +125,6 @@ proof fn rest_are_too_large(
     }
   } by {
     longer = chosen + [candidates[later]]
-    prove candidates[later].linked_size >= candidates[at].linked_size
     prove every reactant, each in longer {
       applied.has_linked_size(state.found.assemblies, reactant, each)
         and each.assembly < state.found.size()
@@ -155,7 +135,6 @@ proof fn rest_are_too_large(
         is_over(state.found.assemblies, applied, matches, state.limits.max_parts)
       }
     } by {
-      prove every each in matches { each.assembly < state.found.size() }
       if applied.applies(state.found.assemblies, matches) {
         rule.linked_sizes_add_up(
           applied, state.found.assemblies, matches, longer, state.limits.max_parts,

@@ -50,7 +50,6 @@ proof fn plan_works(catalog: Catalog, order: [Size], id: Size) {
   claim catalog.is_made_within(steps, id, catalog.round_of(id))
   claim catalog.is_in_working_order(steps)
 
-  prove every step in order { steps.has(catalog.reactions[step]) }
   plan_is_on_time(catalog, order, steps, id, catalog.round_of(id))
 }
 

@@ -149,12 +149,6 @@ proof fn view_holds_together(
   } by {
     prove bond_at(left.parts, Spot { part: view[exit.at], site: exit.site }) is not none
   }
-
-  prove every n in 1..view.size { rule.is_held(reactant, assembly.parts, positions, view, n) } by {
-    prove walk.is_step(left.parts, view, n, :breadth_first)
-  }
-
-  prove rule.holds_together(reactant, assembly.parts, positions, Group { members: view }.members)
 }
 
 // `before` is the reactants of a rule that applies, and `after` is what its actions make of them.
@@ -193,10 +187,6 @@ proof fn spot_is_in_reactant(
     == (0
       <= spot_of(target, reactants, matches).part - offset_of(reactants, reactant)
       < reactants[reactant].size)
-
-  prove matches[target.reactant].positions[target.end.part] < reactants[target.reactant].size
-  if target.reactant < reactant { offsets_rise(reactants, target.reactant, reactant) }
-  if reactant < target.reactant { offsets_rise(reactants, reactant, target.reactant) }
 }
 
 spec fn touches(step: Step, a: Spot, b: Spot) -> Bool {
@@ -212,10 +202,6 @@ proof fn bond_is_kept(parts: [Part], steps: [Step], count: Int, a: Spot, b: Spot
   require 0 <= count <= steps.size, bond_after(parts, steps[..count], a) == b
   require every later in count..steps.size { not touches(steps[later], a, b) }
   claim bond_after(parts, steps, a) == b
-
-  prove every n in count..=steps.size { bond_after(parts, steps[..n], a) == b } by {
-    if n > count { prove steps[..n][..n - 1] == steps[..n - 1] }
-  }
 }
 
 proof fn lasting_bond_is_kept(
@@ -273,17 +259,9 @@ proof fn lasting_bond_is_kept(
       }
     }
 
-    prove every n, action in rule.actions { not touches(steps[n], a, b) } by {
-      prove steps[n] == step_of(action, reactants, matches)
-      if action is :bind(first, second) {
-        prove targets_of(action)[0] == first and targets_of(action)[1] == second
-      }
-
-      if action is :release(target) { prove targets_of(action)[0] == target }
-    }
+    prove every n, action in rule.actions { not touches(steps[n], a, b) }
 
     bond_is_kept(before.parts, steps, 0, a, b)
-    prove bond_at(after.parts, a) == b
   }
 }
 
@@ -319,14 +297,6 @@ proof fn new_bond_is_kept(
 
   prove every n in at + 1..steps.size {
     not touches(steps[n], spot_of(a, reactants, matches), spot_of(b, reactants, matches))
-  } by {
-    action = rule.actions[n]
-    prove steps[n] == step_of(action, reactants, matches)
-    if action is :bind(first, second) {
-      prove targets_of(action)[0] == first and targets_of(action)[1] == second
-    }
-
-    if action is :release(target) { prove targets_of(action)[0] == target }
   }
 
   bond_is_kept(
@@ -352,9 +322,6 @@ proof fn spots_differ(
     is_acted_on(rule.reactants, b)
 
   claim a == b or spot_of(a, reactants, matches) != spot_of(b, reactants, matches)
-
-  spot_is_in_reactant(rule, assemblies, matches, a, a.reactant)
-  spot_is_in_reactant(rule, assemblies, matches, b, a.reactant)
 }
 
 proof fn group_is_joined(
@@ -375,7 +342,6 @@ proof fn group_is_joined(
 
   moved = shifted(members, offset_of(reactants, reactant))
   prove every n in 1..members.size { effect.is_reached(after.parts, moved, n) } by {
-    prove rule.is_held(reactant, reactants[reactant], matches[reactant].positions, members, n)
     prove every exit: Exit {
       if 0 <= exit.at < n
           and exit.target(reactants[reactant], members) == members[n]
@@ -474,12 +440,6 @@ proof fn alike_has_group(
     Group { members: [found.positions[target.end.part]] }.members,
   )
   if chosen.get(target.reactant) is some(like) {
-    prove every action in rule.actions {
-      if action is :release(released) { is_acted_on(rule.reactants, released) }
-    } by {
-      prove targets_of(action).size > 0 and is_acted_on(rule.reactants, targets_of(action)[0])
-    }
-
     prove every spot: Spot {
       is_released(rule.actions, target.reactant, like.positions, spot)
         == is_released(rule.actions, target.reactant, found.positions, spot)
@@ -519,18 +479,9 @@ pub proof fn linked_sizes_add_up(
 
   claim effect.is_too_large(reactants, rule.steps(reactants, matches), most)
 
-  prove any found in chosen { found.linked_size > 0 }
-  prove rule.link() is some(:bind(_, _))
   if rule.link() is some(link) and link is :bind(a, b) {
-    prove rule.actions.has(link) and targets_of(link)[0] == a and targets_of(link)[1] == b
     size_a = chosen.get(a.reactant)?.linked_size else 0
     size_b = chosen.get(b.reactant)?.linked_size else 0
-    prove every n, found in chosen { n == a.reactant or n == b.reactant or found.linked_size == 0 }
-    prove every count in 0..=chosen.size {
-      chosen[..count].sum(found => found.linked_size)
-        == (if a.reactant < count { size_a } else { 0 })
-          + (if b.reactant < count { size_b } else { 0 })
-    }
 
     prove size_a + size_b > most
     alike_has_group(rule, assemblies, matches, chosen, link, a)

@@ -198,7 +198,6 @@ proof fn too_few_seats(
     held = stuck.map(other => if seats[other] is some(position) { Int(position) } else { -1 })
     prove stuck.has(part)
     wanted = stuck.map(other => Int(positions[other]))
-    prove wanted.all_distinct(position => position)
     prove every other in stuck { held.has(Int(positions[other])) } by {
       prove is_tried[positions[other]] and not is_taken[positions[other]]
       prove every holder in 0..seats.size {
@@ -208,8 +207,8 @@ proof fn too_few_seats(
       }
     }
 
+    // `part` itself holds nothing, so nothing that's wanted can be its entry.
     prove held.has(-1)
-    prove every position in wanted { held.has(position) }
     pigeonhole(wanted, position => position, held)
   }
 }

@@ -28,12 +28,6 @@ pub proof fn joined_is_in_one_piece(whole: Mixture, pieces: [Mixture], members: 
       }
     }
   } by {
-    prove every exit: Exit { not exit.leaves(whole.parts, places, places.size) } by {
-      if 0 <= exit.at < places.size {
-        walk.neighbors_agree(pieces[n].parts, whole.parts, places, exit.at, exit.site)
-      }
-    }
-
     closed_has_all(whole, places, members)
   }
 
@@ -127,7 +121,6 @@ proof fn side_by_side_is_unique(reactants: [List<Part>], a: Mixture, b: Mixture)
   } by {
     if count > 0 and position >= offset_of(reactants, count - 1) {
       offset = offset_of(reactants, count - 1)
-      prove offset_of(reactants, count) == offset + reactants[count - 1].size
       part = reactants[count - 1][position - offset]
       prove is_part_shifted(part, a.parts[position], offset)
         and is_part_shifted(part, b.parts[position], offset)
@@ -158,22 +151,11 @@ proof fn splits_agree(whole: Mixture, made: [Mixture], other: [Mixture], product
     is_canonical(product.parts)
   claim any piece in other { piece.parts.size >= product.parts.size }
 
-  canonical.canonical_is_connected(product.parts)
   prove every places: List<Size> {
     if is_copy(product.parts, whole.parts, places) {
       any piece in other { piece.parts.size >= product.parts.size }
     }
   } by {
-    prove every n in 1..places.size { is_reached(whole.parts, places, n) } by {
-      prove every exit: Exit {
-        if walk.neighbor(product.parts, exit.at, exit.site) == n {
-          exit.target(whole.parts, places) == places[n]
-        }
-      } by {
-        walk.neighbors_agree(product.parts, whole.parts, places, exit.at, exit.site)
-      }
-    }
-
     joined_is_in_one_piece(whole, other, places)
   }
 }
@@ -188,13 +170,7 @@ pub proof fn linked_are_joined(parts: [Part], first: [Int], second: [Int], site:
   both = first + second
   prove Exit { at: 0, site }.target(parts, both) == both[first.size]
   prove every n in 1..both.size { is_reached(parts, both, n) } by {
-    if n < first.size {
-      prove is_reached(parts, first, n)
-      prove every exit: Exit {
-        if exit.at < n { exit.target(parts, both) == exit.target(parts, first) }
-      }
-    } else if n > first.size {
-      prove is_reached(parts, second, n - first.size)
+    if n > first.size {
       prove every exit: Exit {
         if exit.at < n - first.size and exit.target(parts, second) == both[n] {
           is_reached(parts, both, n)

@@ -25,8 +25,6 @@ internal proof fn growth_is_limited(
   claim after.size - before.size <= fresh.size
 
   added = after.items()[before.size..].map(entry => entry.key)
-  prove every n, product in added { product == after.key_at(before.size + n) }
-  prove every product in added { not before.has(product) }
   pigeonhole(added, product => product, fresh)
 }
 

@@ -79,16 +79,6 @@ proof fn layout_grows(
   require is_copy(piece.parts, parts, order), was_numbered(order, before, after)
   claim are_separate_copies(pieces + [piece], parts, places + [order])
   claim are_laid_out(places + [order], after)
-
-  prove every place in order { not is_laid_out(places, place) }
-  prove every list in places {
-    every place in order { not list.has(place) }
-  }
-
-  prove every position in 0..after.size {
-    is_laid_out(places + [order], position)
-      == (is_laid_out(places, position) or any place in order { place == position })
-  }
 }
 
 // An assembly is numbered all at once, so if one part has no number, none that it reaches has.
@@ -98,7 +88,6 @@ proof fn view_is_unnumbered(parts: [Part], numbers: [Size?], member: Size) {
   claim every part in canonical.view_from(parts, member) { numbers[part] is none }
 
   rest = range_list(0, parts.size).filter(part => numbers[part] is none)
-  prove every part in rest { 0 <= part < parts.size and numbers[part] is none }
   prove every part in 0..parts.size {
     if numbers[part] is none { rest.has(part) }
   }
@@ -106,8 +95,6 @@ proof fn view_is_unnumbered(parts: [Part], numbers: [Size?], member: Size) {
   prove every exit: Exit { not exit.leaves(parts, rest, rest.size) } by {
     if exit.target(parts, rest) >= 0 {
       neighbor_is_unnumbered(parts, numbers, rest[exit.at], exit.site)
-      prove range_list(0, parts.size)[exit.target(parts, rest)] == exit.target(parts, rest)
-      prove rest.has(exit.target(parts, rest))
     }
   }
 
@@ -160,33 +147,6 @@ proof fn trail_is_popped(
       and is_trail(parts, order + [part], exits[..exits.size - 1], pending, end)
   } else {
     is_trail(parts, order, exits[..exits.size - 1], pending, end)
-  }
-
-  last = exits[exits.size - 1]
-  rest = exits[..exits.size - 1]
-  prove last.target(parts, order) == part
-  neighbor_is_unnumbered(parts, before, order[last.at], last.site)
-  prove last.leaves(parts, order, order.size) == (numbers[part] is none)
-  prove every exit: Exit {
-    if exit.is_before(end) and exit.leaves(parts, order, order.size) and exit != last {
-      rest.has(exit)
-    }
-  }
-
-  if numbers[part] is none {
-    prove last.is_next(parts, order, order.size, :depth_first)
-    walk.walk_goes_on(parts, order, last, :depth_first)
-    prove every exit: Exit {
-      if exit.at < order.size {
-        exit.target(parts, order + [part]) == exit.target(parts, order)
-      }
-    }
-
-    prove every exit: Exit {
-      if exit.is_before(end) and exit.leaves(parts, order + [part], order.size + 1) {
-        exit.leaves(parts, order, order.size) and exit != last
-      }
-    }
   }
 }
 

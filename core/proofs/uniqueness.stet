@@ -10,17 +10,6 @@ proof fn details_agree(piece: [Part], whole: [Part], places: [Size], root: Int, 
   view = view_from(piece, root)
   original = view_from(whole, places[root])
   walk.walks_agree(piece, whole, places, view, original, :breadth_first)
-  if 0 <= key.at < view.size {
-    prove is_renumbered(piece[view[key.at]], whole[original[key.at]], places)
-    walk.neighbors_agree(piece, whole, places, view[key.at], key.site)
-    prove every n in 0..view.size {
-      (view[n] == neighbor(piece, view[key.at], key.site))
-        == (original[n] == neighbor(whole, original[key.at], key.site))
-    }
-
-    prove view.find(neighbor(piece, view[key.at], key.site))
-      == original.find(neighbor(whole, original[key.at], key.site))
-  }
 }
 
 proof fn order_agrees(piece: [Part], whole: [Part], places: [Size], a: Int, b: Int) {
@@ -32,11 +21,6 @@ proof fn order_agrees(piece: [Part], whole: [Part], places: [Size], a: Int, b: I
       and detail(piece, b, key) == detail(whole, places[b], key)
   } by {
     details_agree(piece, whole, places, a, key)
-    details_agree(piece, whole, places, b, key)
-  }
-
-  prove every key: Key {
-    tie_before(piece, a, b, key) == tie_before(whole, places[a], places[b], key)
   }
 }
 
@@ -48,19 +32,10 @@ pub proof fn walk_is_canonical(piece: [Part], whole: [Part], order: [Size]) {
 
   numbers = range_list(0, piece.size)
   prove every n in 1..piece.size { is_step(piece, numbers, n, :depth_first) } by {
-    prove is_step(whole, order, n, :depth_first)
     prove every exit: Exit {
       exit.leaves(piece, numbers, n) == exit.leaves(whole, order, n)
         and (not exit.leaves(piece, numbers, n)
           or order[exit.target(piece, numbers)] == exit.target(whole, order))
-    } by {
-      walk.exits_agree(piece, whole, order, numbers, order, n, exit)
-    }
-
-    prove every exit: Exit {
-      if exit.is_next(whole, order, n, :depth_first) and exit.target(whole, order) == order[n] {
-        exit.is_next(piece, numbers, n, :depth_first) and exit.target(piece, numbers) == n
-      }
     }
   }
 
@@ -75,7 +50,6 @@ proof fn view_has_all(parts: [Part]) {
   claim every part in 0..parts.size { view_from(parts, 0).has(part) }
 
   walk.walk_stays_in(parts, range_list(0, parts.size), :depth_first, view_from(parts, 0))
-  prove every part in 0..parts.size { view_from(parts, 0).has(range_list(0, parts.size)[part]) }
 }
 
 // Two parts at the same position in equal views are copies, if `places` pairs those views up.
@@ -97,7 +71,6 @@ proof fn parts_are_copies(a: [Part], b: [Part], places: [Size], at: Int) {
     == detail(b, 0, Key { at, field: :kind, site: 0 })
   prove detail(a, 0, Key { at, field: :site_count, site: 0 })
     == detail(b, 0, Key { at, field: :site_count, site: 0 })
-  prove part.kind == original.kind and part.sites.size == original.sites.size
   prove every site in 0..part.sites.size {
     part.sites[site].state == original.sites[site].state
   } by {
@@ -120,7 +93,6 @@ proof fn parts_are_copies(a: [Part], b: [Part], places: [Size], at: Int) {
     prove detail(a, 0, Key { at, field: :position, site })
       == detail(b, 0, Key { at, field: :position, site })
     prove view_a.has(neighbor(a, view_a[at], site))
-    prove view_a.find(neighbor(a, view_a[at], site)) == view_b.find(neighbor(b, view_b[at], site))
   }
 }
 
@@ -136,26 +108,17 @@ proof fn equal_views_are_equal(a: Mixture, b: Mixture) {
   view_has_all(a.parts)
   last = Key { at: min(view_a.size, view_b.size), field: :kind, site: 0 }
   prove detail(a.parts, 0, last) == detail(b.parts, 0, last)
-  prove view_a.size == view_b.size
   numbers = range_list(0, a.parts.size)
   places = numbers.map(part => paired(view_a, view_b, part))
   prove every at, part in view_a { places[part] == view_b[at] }
-  prove walk.is_copy_of_walk(view_a, view_b, places, view_a.size)
   prove every part in 0..a.parts.size {
     places[part] < b.parts.size and is_renumbered(a.parts[part], b.parts[places[part]], places)
   } by {
-    prove view_a.has(part)
     if view_a.find(part) is some(at) { parts_are_copies(a.parts, b.parts, places, at) }
   }
 
-  prove places.all_distinct(place => place)
   prove is_copy(a.parts, b.parts, places)
   walk.walks_agree(a.parts, b.parts, places, numbers, numbers, :depth_first)
-  prove every part in 0..a.parts.size { places[part] == part } by { prove numbers[part] == part }
-  prove every part in 0..a.parts.size { a.parts[part] == b.parts[part] } by {
-    prove is_renumbered(a.parts[part], b.parts[part], places)
-    prove every index, site in a.parts[part].sites { site == b.parts[part].sites[index] }
-  }
 }
 
 // The part of `other` that's where `part` is in `view`.

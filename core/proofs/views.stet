@@ -68,7 +68,6 @@ proof fn walk_finishes(parts: [Part], order: [Int]) {
   }
 
   if order.size < parts.size and first_exit(parts, order) is some(exit) {
-    walk.walk_goes_on(parts, order, exit, :breadth_first)
     walk_finishes(parts, order + [exit.target(parts, order)])
   }
 }
@@ -100,27 +99,6 @@ proof fn view_goes_on(parts: [Part], root: Int, order: [Int], longer: [Int], exi
         and other.target(parts, longer) == other.target(parts, order)
     }
   }
-
-  prove every other: Exit {
-    other.leaves(parts, view, order.size) == other.leaves(parts, order, order.size)
-  }
-
-  if exit.leaves(parts, order, order.size) {
-    prove exit.leaves(parts, view, order.size)
-    prove order.size < view.size
-    prove is_step(parts, view, order.size, :breadth_first)
-    prove every other: Exit {
-      if other.is_next(parts, view, order.size, :breadth_first) { other == exit }
-    }
-
-    prove view[order.size] == exit.target(parts, order)
-  }
-
-  prove every other: Exit {
-    if other.at < order.size and other.leaves(parts, longer, longer.size) {
-      other.leaves(parts, order, order.size) and other != exit
-    }
-  }
 }
 
 proof fn view_ends(parts: [Part], root: Int, order: [Int]) {
@@ -131,8 +109,6 @@ proof fn view_ends(parts: [Part], root: Int, order: [Int]) {
   prove every other: Exit {
     if other.leaves(parts, view, order.size) { other.leaves(parts, order, order.size) }
   }
-
-  prove not is_step(parts, view, order.size, :breadth_first)
 }
 
 // What views are compared by, in order. The last is where in the view a bond leads.
@@ -235,18 +211,5 @@ proof fn parts_decide(parts: [Part], a: Int, b: Int, at: Int) {
     if is_less_at(part_a, part_b, end) or is_less_at(part_b, part_a, end) {
       tie_before(parts, a, b, Key { ..end, at })
     }
-  }
-
-  prove every end: Key {
-    if is_less_at(part_a, part_b, end) { is_no_later(parts, a, b) }
-  } by {
-    prove detail(parts, a, Key { ..end, at }) < detail(parts, b, Key { ..end, at })
-  }
-
-  prove every end: Key {
-    if is_less_at(part_b, part_a, end) { is_no_later(parts, b, a) }
-  } by {
-    prove detail(parts, b, Key { ..end, at }) < detail(parts, a, Key { ..end, at })
-      and tie_before(parts, b, a, Key { ..end, at })
   }
 }
