@@ -41,5 +41,7 @@ pub fn parse(text: Str) -> Model fails ParseError { model.parse(text) }
 // Applies the rules until a round adds nothing. Look at the catalog's `outcome` to see whether a
 // limit kept anything out.
 pub fn expand(source: Model, limits: Limits) -> Catalog fails StartsOverLimit {
+  claim same as expansion.expand
+
   expansion.expand(source, limits)
 }

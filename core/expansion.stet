@@ -152,18 +152,12 @@ fn Expansion.run_round(edit self, rules: [Rule]) -> Bool {
   reaction_count = @found.reactions.size
   known = @found.size()
   for index, each in rules {
-    invariant every n, other in rules {
-      @has_tried(other, if n < index { @round } else { @round - 1 })
-    }
-
-    invariant every n in 0..rules.size {
-      are_pools(@pools[n], @found, rules[n], if n < index { @round } else { @round - 1 })
-    }
+    invariant every n in 0..rules.size { @is_up_to_date(rules, n, round_for(n, index, @round)) }
 
     var pools = replace(edit @pools[index], [])
     for reactant in 0..pools.size {
       invariant every n, pool in pools {
-        is_pool(pool, @found, each, n, if n < reactant { @round } else { @round - 1 })
+        is_pool(pool, @found, each, n, round_for(n, reactant, @round))
       }
 
       var fresh = List<Match>()
@@ -172,45 +166,13 @@ fn Expansion.run_round(edit self, rules: [Rule]) -> Bool {
       spec last = pools[reactant]
       spec added = fresh
       pools[reactant].advance(fresh)
-      proof pool_advances(
-        last,
-        pools[reactant],
-        added,
-        @found,
-        each,
-        reactant,
-        @round,
-        @pooled,
-        known,
-      )
+      proof pool_advances(self, last, pools[reactant], added, each, reactant, known)
     }
 
     spec before = self
     @run_rule(each, pools)
     proof pools_are_kept(pools, before.found, @found, each, @round, @round)
-    prove every n in 0..rules.size {
-      if n != index {
-        are_pools(@pools[n], @found, rules[n], if n < index { @round } else { @round - 1 })
-      }
-    } by {
-      pools_are_kept(
-        @pools[n],
-        before.found,
-        @found,
-        rules[n],
-        if n < index { @round } else { @round - 1 },
-        @round,
-      )
-    }
-
-    prove every n, other in rules {
-      if n != index {
-        @has_tried(other, if n < index { @round } else { @round - 1 })
-      }
-    } by {
-      tries_are_kept(before, self, other, if n < index { @round } else { @round - 1 })
-    }
-
+    proof others_are_kept(before, self, rules, index)
     @pools[index] = pools
   }
 
@@ -350,11 +312,7 @@ fn Expansion.react(edit self, applied: Rule, chosen: [Match], edit seen: Set<Rea
   proof meaning.still_follows(before, @found, @rules, applied)
   proof meaning.stays_listed(before, @found)
   proof meaning.stays_over(before.assemblies, @found.assemblies, @limits.max_parts)
-  prove every matches: List<Match> {
-    if applied.are_all_alike(chosen, matches) { is_listed(@found, applied, matches) }
-  } by {
-    meaning.alike_is_listed(@found, applied, chosen, matches)
-  }
+  proof meaning.alike_is_listed(@found, applied, chosen)
 }
 
 fn Expansion.has_room_for(self, made: [Mixture]) -> Bool {
@@ -364,21 +322,7 @@ fn Expansion.has_room_for(self, made: [Mixture]) -> Bool {
     }
   }
 
-  prove every after: Set<Mixture> {
-    if has_only_added(@found.assemblies, after, made) { after.size - @found.size() <= made.size }
-  } by {
-    growth_is_limited(@found.assemblies, after, made, made)
-  }
-
+  proof growth_is_limited(@found.assemblies, made)
   room = (@limits.max_assemblies else return true) - @found.size()
-  if made.size <= room { return true }
-  distinct = Set.of(made)
-  spec fresh = distinct.keys().filter(product => not @found.assemblies.has(product))
-  prove every after: Set<Mixture> {
-    if has_only_added(@found.assemblies, after, made) { after.size - @found.size() <= fresh.size }
-  } by {
-    growth_is_limited(@found.assemblies, after, made, fresh)
-  }
-
-  distinct.count(product => not @found.assemblies.has(product)) <= room
+  made.size <= room or Set.of(made).count(product => not @found.assemblies.has(product)) <= room
 }

@@ -163,13 +163,14 @@ pub proof fn stays_listed(before: Catalog, after: Catalog) {
   }
 }
 
-pub proof fn alike_is_listed(found: Catalog, applied: Rule, chosen: [Match], matches: [Match]) {
-  require applied.are_all_alike(chosen, matches), is_listed(found, applied, chosen)
-  claim is_listed(found, applied, matches)
-
-  prove reactants_of(found.assemblies, matches) == reactants_of(found.assemblies, chosen)
-
-  rule.context_is_ignored(applied, reactants_of(found.assemblies, chosen), chosen, matches)
+pub proof fn alike_is_listed(found: Catalog, applied: Rule, chosen: [Match]) {
+  require is_listed(found, applied, chosen)
+  claim every matches: List<Match> {
+    if applied.are_all_alike(chosen, matches) { is_listed(found, applied, matches) }
+  } by {
+    prove reactants_of(found.assemblies, matches) == reactants_of(found.assemblies, chosen)
+    rule.context_is_ignored(applied, reactants_of(found.assemblies, chosen), chosen, matches)
+  }
 }
 
 pub proof fn stays_over(before: Set<Mixture>, after: Set<Mixture>, max_parts: Int) {

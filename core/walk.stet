@@ -70,11 +70,6 @@ pub spec fn is_whole(parts: [Part], order: [Int]) -> Bool {
   every exit: Exit { not exit.leaves(parts, order, order.size) }
 }
 
-pub proof fn walk_goes_on(parts: [Part], order: [Int], exit: Exit, style: Style) {
-  require is_walk(parts, order, style), exit.is_next(parts, order, order.size, style)
-  claim is_walk(parts, order + [exit.target(parts, order)], style)
-}
-
 // A walk never leaves a set of parts that no bond leads out of.
 pub proof fn walk_stays_in(parts: [Part], order: [Int], style: Style, inside: [Int]) {
   require is_walk(parts, order, style), is_whole(parts, inside), inside.has(order[0])
@@ -92,13 +87,6 @@ pub proof fn walk_stays_in(parts: [Part], order: [Int], style: Style, inside: [I
       }
     }
   }
-}
-
-// A bond in a copy leads to the copy of the part that the original bond leads to.
-pub proof fn neighbors_agree(piece: [Part], whole: [Part], places: [Size], part: Int, site: Int) {
-  require is_copy(piece, whole, places), 0 <= part < piece.size
-  claim neighbor(whole, places[part], site)
-    == if neighbor(piece, part, site) < 0 { -1 } else { places[neighbor(piece, part, site)] }
 }
 
 // The first `count` parts of `order` are copies of those of `original`.

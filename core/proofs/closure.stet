@@ -34,6 +34,38 @@ proof fn tries_are_kept(before: Expansion, after: Expansion, applied: Rule, roun
   claim after.has_tried(applied, round)
 }
 
+// Partway through a round, the first `done` items are in it and the rest are still a round behind.
+spec fn round_for(item: Int, done: Int, round: Int) -> Int {
+  if item < done { round } else { round - 1 }
+}
+
+// A rule's pools are those of some round, and it has been tried on them.
+spec fn Expansion.is_up_to_date(self, rules: [Rule], n: Int, round: Int) -> Bool {
+  0 <= n < min(rules.size, @pools.size)
+    and are_pools(@pools[n], @found, rules[n], round)
+    and @has_tried(rules[n], round)
+}
+
+// Running one rule leaves the others as up to date as they were.
+proof fn others_are_kept(before: Expansion, after: Expansion, rules: [Rule], index: Int) {
+  require after.found.grew_from(before.found, after.round),
+    after.keeps_settled(before),
+    after.pools == before.pools
+  require every n in 0..rules.size {
+    n == index or before.is_up_to_date(rules, n, round_for(n, index, after.round))
+  }
+
+  claim every n in 0..rules.size {
+    if n != index {
+      after.is_up_to_date(rules, n, round_for(n, index, after.round))
+    }
+  } by {
+    round = round_for(n, index, after.round)
+    pools_are_kept(after.pools[n], before.found, after.found, rules[n], round, after.round)
+    tries_are_kept(before, after, rules[n], round)
+  }
+}
+
 // `matches` is like one of the ways to extend `chosen` that `combine` has to try.
 spec fn is_extension(
   matches: [Match],

@@ -14,7 +14,31 @@ internal spec fn has_only_added(
   only_grew(before, after) and every id in before.size..after.size { made.has(after.key_at(id)) }
 }
 
-internal proof fn growth_is_limited(
+// Recording some products adds at most one assembly for each distinct one that's new.
+internal proof fn growth_is_limited(before: Set<Mixture>, made: [Mixture]) {
+  claim every after: Set<Mixture> {
+    if has_only_added(before, after, made) { after.size - before.size <= made.size }
+  } by {
+    added_are_among(before, after, made, made)
+  }
+
+  claim every after: Set<Mixture> {
+    every distinct: Set<Mixture> {
+      if has_only_added(before, after, made) and made.all(product => distinct.has(product)) {
+        after.size - before.size <= distinct.count(product => not before.has(product))
+      }
+    }
+  } by {
+    added_are_among(
+      before,
+      after,
+      made,
+      distinct.items().map(entry => entry.key).filter(product => not before.has(product)),
+    )
+  }
+}
+
+proof fn added_are_among(
   before: Set<Mixture>,
   after: Set<Mixture>,
   made: [Mixture],

@@ -93,20 +93,24 @@ spec fn has_advanced(before: Pool, after: Pool, fresh: [Match]) -> Bool {
 }
 
 proof fn pool_advances(
+  state: Expansion,
   before: Pool,
   after: Pool,
   fresh: [Match],
-  found: Catalog,
   applied: Rule,
   reactant: Int,
-  round: Int,
-  from: Int,
-  to: Int,
+  known: Int,
 ) {
-  require is_pool(before, found, applied, reactant, round - 1), has_advanced(before, after, fresh)
-  require has_matches(fresh, found.assemblies, applied, reactant, from, to)
-  require every id in 0..found.size() { (from <= id < to) == (found.round_of(id) + 1 == round) }
-  claim is_pool(after, found, applied, reactant, round)
+  spec found = state.found
+
+  require is_pool(before, found, applied, reactant, state.round - 1),
+    has_advanced(before, after, fresh)
+  require has_matches(fresh, found.assemblies, applied, reactant, state.pooled, known)
+  require every id in 0..found.size() {
+    (state.pooled <= id < known) == (found.round_of(id) + 1 == state.round)
+  }
+
+  claim is_pool(after, found, applied, reactant, state.round)
 }
 
 // What a round finds has no place in its own pools, or in an earlier round's.
