@@ -122,7 +122,9 @@ fn Expansion.run(edit self, rules: [Rule]) {
   proved require @round == 0, rules.all(each => not each.reactants.is_empty())
   claim keeps_starts(old @found, @found)
   claim every each in rules { @has_tried(each, @round - 1) }
-  claim if succeeds { @has_finished(rules) }
+  claim if succeeds {
+    @has_finished(rules) and last Expansion.run_round returned false
+  }
 
   loop {
     invariant @is_between_rounds(rules) and keeps_starts(old @found, @found)
@@ -142,6 +144,10 @@ fn Expansion.run_round(edit self, rules: [Rule]) -> Bool {
     and @keeps_settled(old self)
   claim if succeeds {
     @is_between_rounds(rules) and every each in rules { @has_tried(each, @round) }
+  }
+
+  claim if succeeds {
+    result == (@found.reactions.size > old @found.reactions.size)
   }
 
   claim if succeeds and not result {
