@@ -11,6 +11,7 @@
 4. A rule applies wherever the context that it mentions is found, and nowhere else.
 5. A catalog is called complete only when a full round added nothing and no limit kept anything out. It then has every reachable assembly and reaction.
 6. Each assembly's derivation really makes it from the starting assemblies, and none takes fewer rounds.
+7. Each assembly in a catalog is connected, and the catalog is within all its limits.
 
 ## Other rules
 - A reaction is its rule, its reactants and its products. Matches that give the same three are one reaction, and how many there were isn't kept. Two rules with the same effect each have their own.

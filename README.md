@@ -89,16 +89,35 @@ The products are the connected pieces that are left. `parse` refuses an action t
 ## Speed
 bench/main.stet times a few shapes of model. The 8,989 two-color chains and rings of up to 12 parts, with their 180,032 reactions, take about a quarter of a second. Time grows with the number of matches times the size of their assemblies, so the 599 one-color chains and rings of up to 300 parts take about two seconds. A rule with three or more reactants is much slower than that, since only its first bond between two of them is used to rule out products that are too large.
 
+Parts that are only context don't multiply the matches, and placing them takes no search unless they have labeled bonds. Many separate bonded groups still take exponential time where they nearly fit: twelve like pairs in a chain of 25 take over a second. Parts that a rule acts on are tried in every order that fits.
+
 ## What's proved, and what's tested
-Proved, for every model:
-- Each bond joins two different sites, and both ends agree about it, so a site holds at most one bond. That holds for every assembly as it's stored.
-- Every reaction in a catalog has the same number of each kind of part among its products as among its reactants.
+The proofs begin with a model that has been read, and end with the catalog as it's stored, its `reactions` and `outcome`, and the answers of `round` and `derivation`. They cover every model and all limits, for calls that return.
 
-Checked at run time, with a panic if the package has a bug: that a bond is only made between free sites, and that each index is in range. Passing an id that isn't in the catalog panics too. It isn't proved that a call ends, or that it never panics.
+| Proved | The claims are on |
+|-|-|
+| Each bond joins two different sites, and both ends agree about it, so a site holds at most one bond. | `Mixture` |
+| Every reaction has the same number of each kind of part among its products as among its reactants. | `Catalog` |
+| Each assembly is connected, and no two differ only in numbering. | `assemblies_are_connected`, `assemblies_appear_once` |
+| A product is only renumbered before it's stored or looked up, so different ones are never merged. | `Mixture.split`, `Catalog.record` |
+| An action narrows where its rule applies by just what the table of actions says. | `Rule.add` |
+| Every reaction is what one of the rules does at a place where its context is found: its products are the pieces that are left when the actions have run in order. | `expand` |
+| A catalog is only called complete after a round that added nothing. It then has the reaction and the products for every place where a rule applies to its assemblies, apart from reactions that change nothing. | `expand`, `Expansion.run` |
+| One that only `max_parts` cut short has all those too, apart from reactions with too large a product. | `expand` |
+| A catalog is within all its limits, and its assemblies of round 0 are just the starts. `expand` fails only when the starts are over a limit. | `expand` |
+| Every other assembly is made by a reaction of assemblies from earlier rounds. | `Catalog` |
+| A derivation has only the catalog's reactions, in an order that works, and makes its assembly in `round(id)` rounds. | `Catalog.derivation` |
+| No choice of the catalog's reactions makes an assembly in fewer rounds. Whichever limit cut the catalog short, the rounds before an assembly's own left out only reactions that are too large or change nothing. | `Catalog.round`, `expand` |
 
-Only tested, by comparing hundreds of small random models with a brute-force expansion, and larger ones with the known counts of necklaces and trees:
-- Assemblies that differ only in numbering appear once, and no others are merged.
-- A rule applies just where its context is found, and does what its actions say.
-- A catalog that's called complete has every reachable assembly and reaction.
-- Each derivation works, and takes the fewest rounds.
-- The notation is read correctly, and `text` and `parts` show what's stored.
+Those rest on a few definitions, which you have to read to trust: `is_found_at` in core/pattern.stet for a context, `is_copy` in core/mixture.stet for a renumbering, and core/effect.stet and core/meaning.stet for what a rule does. The prover also assumes that std's `Set.key_at` returns.
+
+Checked at run time, with a panic if the package has a bug: that a bond is only made between free sites, that a pattern's labeled bonds have both their ends, and that each index is in range. Passing an id that isn't in the catalog panics too. It isn't proved that a call ends, or that it never panics.
+
+Only tested:
+- `parse` reads the starts, contexts and actions as they're written, and refuses just the actions that contradict their rule.
+- `text`, `parts` and `reaction_text` show what's stored, and `find` finds it.
+- A catalog is only called incomplete when a limit kept something out or stopped the rounds, and it names the right limits. So does StartsOverLimit.
+- A reaction is listed once, and one that changes nothing isn't listed.
+- Like parts in a context aren't tried in every order.
+
+The tests compare about a thousand random models with a brute-force expansion that shares no code with the package. Those have assemblies of up to 8 parts, states on several sites, and actions in any order. Larger models are compared with the known counts of necklaces and trees.
