@@ -156,7 +156,6 @@ fn is_less(parts: [Part], edit a: View, edit b: View) -> Bool {
   var at = 0
   while at < a.order.size {
     invariant a.positions.size == parts.size and b.positions.size == parts.size
-    invariant has_viewed(parts, root_a, a.order, Exit { at, site: 0 })
 
     part_a = parts[a.order[at]]
     part_b = parts[b.order[at]]

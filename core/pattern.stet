@@ -107,10 +107,6 @@ fn Pattern.collect(self, assembly: Mixture, placement: Placement, edit found: Li
   }
 
   for part, test in @parts {
-    invariant every earlier in 0..part {
-      not @parts[earlier].is_acted_on or placement[earlier] is not none
-    }
-
     if not test.is_acted_on or placement[part] is not none { continue }
     for position in 0..assembly.parts.size {
       invariant every positions: List<Size> {

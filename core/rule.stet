@@ -368,7 +368,6 @@ pub fn Rule.apply(self, assemblies: Set<Mixture>, matches: [Match]) -> List<Mixt
     }
   }
 
-  prove steps[..@actions.size] == steps
   mixture.split()
 }
 

@@ -28,12 +28,6 @@ spec fn Expansion.has_finished(self, rules: [Rule]) -> Bool {
     and every id in 0..@found.size() { @found.round_of(id) < @round }
 }
 
-proof fn tries_are_kept(before: Expansion, after: Expansion, applied: Rule, round: Int) {
-  require before.has_tried(applied, round), round <= after.round
-  require after.found.grew_from(before.found, after.round), after.keeps_settled(before)
-  claim after.has_tried(applied, round)
-}
-
 // Partway through a round, the first `done` items are in it and the rest are still a round behind.
 spec fn round_for(item: Int, done: Int, round: Int) -> Int {
   if item < done { round } else { round - 1 }
@@ -62,7 +56,6 @@ proof fn others_are_kept(before: Expansion, after: Expansion, rules: [Rule], ind
   } by {
     round = round_for(n, index, after.round)
     pools_are_kept(after.pools[n], before.found, after.found, rules[n], round, after.round)
-    tries_are_kept(before, after, rules[n], round)
   }
 }
 

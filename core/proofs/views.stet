@@ -91,14 +91,6 @@ proof fn view_goes_on(parts: [Part], root: Int, order: [Int], longer: [Int], exi
     }
 
   claim has_viewed(parts, root, longer, Exit { at: exit.at, site: exit.site + 1 })
-
-  view = view_from(parts, root)
-  prove every other: Exit {
-    if other.at < order.size {
-      other.target(parts, view) == other.target(parts, order)
-        and other.target(parts, longer) == other.target(parts, order)
-    }
-  }
 }
 
 proof fn view_ends(parts: [Part], root: Int, order: [Int]) {
@@ -198,13 +190,6 @@ proof fn parts_decide(parts: [Part], a: Int, b: Int, at: Int) {
   claim if is_less_alone(part_b, part_a) { is_no_later(parts, b, a) }
   claim if are_alike(part_a, part_b) {
     tie_before(parts, a, b, Key { at, field: :position, site: 0 })
-  }
-
-  prove every key: Key {
-    if key.at == at and key.field is not :position {
-      detail(parts, a, key) == own_detail(part_a, key.field, key.site)
-        and detail(parts, b, key) == own_detail(part_b, key.field, key.site)
-    }
   }
 
   prove every end: Key {
