@@ -42,3 +42,18 @@ test "a derivation makes its catalyst too" {
   text = stages + "part T(y = off | on) start T rule lit: S(x=c) + T t -> set t.y = on"
   expect rules_for(expand(parse(text), Limits { max_parts: 1 }), "T(y=on)") == ["ab", "bc", "lit"]
 }
+
+test "a derivation doesn't make what another of its reactions gives anyway" {
+  model = parse("""
+    part A(x = off | on, y)
+    part D(y)
+    start A
+    start A(x=on, y[1]), D(y[1])
+    rule light: A a(y[free]) -> set a.x = on
+    rule split: D d -> release d.y
+    rule join: A a(x=on) + D d -> bind a.x d.y
+    """)
+
+  catalog = expand(model, Limits { max_parts: 2 })
+  expect rules_for(catalog, "A(x=on[1]), D(y[1])") == ["split", "join"]
+}
