@@ -1,4 +1,6 @@
 import assemblies { Catalog, Limits, expand, parse }
+import random
+import ./replay { expect_shortest_derivations }
 
 fn rules_for(catalog: Catalog, text: Str) -> List<Text> {
   id = catalog.find(text) else panic("{text} should be in the catalog")
@@ -56,4 +58,24 @@ test "a derivation doesn't make what another of its reactions gives anyway" {
 
   catalog = expand(model, Limits { max_parts: 2 })
   expect rules_for(catalog, "A(x=on[1]), D(y[1])") == ["split", "join"]
+}
+
+// Each state of a lone part is an assembly, so these rules can make any network of reactions. Most
+// have side products, which gives an assembly several sources.
+test "each derivation in a random network works, and needs all its reactions" (seed: u64) {
+  var rng = random.new(seed)
+  for _ in 0..10 {
+    count = 4 + rng.below(20)
+    states = List.filled_by(count, n => "v{n}").join(" | ")
+    var text = "part T(x = {states}) start T start T(x=v1)\n"
+    for n in 0..2 * count {
+      size = 1 + rng.below(3)
+      newest = min(2 + n, count - 1)
+      context = List.filled_by(size, at => "T p{at}(x=v{rng.below(newest)})")
+      actions = List.filled_by(size, at => "set p{at}.x = v{rng.below(newest + 1)}")
+      text.add("rule r{n}: {context.join(" + ")} -> {actions.join(", ")}\n")
+    }
+
+    expect_shortest_derivations(expand(parse(text), Limits { max_parts: 1 }))
+  }
 }

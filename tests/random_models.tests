@@ -3,6 +3,7 @@
 import assemblies { Catalog, Limit, Limits }
 import random { Rng }
 import ./plain { Action, Graph, Network, Rule, Spot, Wanted, partner, sorted_graphs }
+import ./replay { expect_shortest_derivations }
 
 const declarations = """
   part P0(s0 = v0 | v1, s1 = v0 | v1 | v2)
@@ -186,21 +187,6 @@ fn expect_same_network(catalog: Catalog, network: Network) {
   }
 }
 
-// Replays each derivation from the starts, and counts the rounds that it takes.
-fn expect_working_derivations(catalog: Catalog) {
-  starts = List.filled_by(catalog.size(), id => Size(id)).filter(id => catalog.round(id) == 0)
-  for id in 0..catalog.size() {
-    var ready = Map.of(starts, start => (start, 0))
-    for step in catalog.derivation(id) {
-      expect catalog.reactions.has(step) and step.reactants.all(reactant => ready.has(reactant))
-      round = 1 + (step.reactants.map(reactant => ready[reactant]).max() else 0)
-      for product in step.products { ready[product] = min(ready.get(product) else round, round) }
-    }
-
-    expect ready.get(id) == catalog.round(id)
-  }
-}
-
 // A catalog that runs out of room says so, and what it has is right as far as it goes.
 fn expect_honest_when_full(whole: Catalog, cut: Catalog, room: Size) {
   expect cut.size() <= room
@@ -255,7 +241,7 @@ fn compare(seed: u64, is_large: Bool) -> Catalog {
   limits = Limits { max_parts, max_rounds: rounds }
   catalog = assemblies.expand(model, limits)
   expect_same_network(catalog, network)
-  expect_working_derivations(catalog)
+  expect_shortest_derivations(catalog)
 
   room = starts.size + rng.below(catalog.size())
   cut = assemblies.expand(model, Limits { ..limits, max_assemblies: room })
