@@ -82,7 +82,7 @@ The products are the connected pieces that are left. `parse` refuses an action t
 | `catalog.reactions` | Each reaction's rule, and the ids of its reactants and products |
 | `catalog.reaction_text(reaction)` | A reaction, for people to read |
 | `catalog.round(id)` | The fewest rounds that make an assembly |
-| `catalog.derivation(id)` | Reactions that make it in that many rounds, in an order that works |
+| `catalog.derivation(id)` | Reactions that make it in that many rounds, in an order that works. None of them can be left out, but a different choice may have fewer |
 
 `Limits` needs `max_parts`, the most parts in one assembly. It may also have `max_assemblies` and `max_rounds`. Catalogs often grow exponentially with `max_parts`, so set `max_assemblies` while you explore. A catalog is complete only if a full round added nothing and no limit kept anything out. In one that's incomplete, a derivation is the shortest that stays within `max_parts`.
 
@@ -117,6 +117,7 @@ Only tested:
 - `parse` reads the starts, contexts and actions as they're written, and refuses just the actions that contradict their rule.
 - `text`, `parts` and `reaction_text` show what's stored, and `find` finds it.
 - A catalog is only called incomplete when a limit kept something out or stopped the rounds, and it names the right limits. So does StartsOverLimit.
+- No reaction can be left out of a derivation.
 - A reaction is listed once, and one that changes nothing isn't listed.
 - Like parts in a context aren't tried in every order.
 

@@ -1,6 +1,6 @@
 // The assemblies and reactions that an expansion found.
 
-part proofs/record, proofs/derivation
+part trimming, proofs/record, proofs/derivation
 
 import scan
 import ./canonical { is_canonical }
@@ -201,11 +201,20 @@ pub fn Catalog.round(self, id: Size) -> Size {
 
 // Returns reactions that make an assembly in the fewest rounds. Each one's reactants are starting
 // assemblies or products of earlier ones, and it's listed once, however many copies are needed.
+// Without any one of them, the rest wouldn't make the assembly in as few rounds.
 pub fn Catalog.derivation(self, id: Size) -> List<Reaction> {
   require id < @size()
   claim every step in result { @reactions.has(step) }
   claim @is_made_within(result, id, @round_of(id))
   claim @is_in_working_order(result)
+
+  @trimmed(@first_reactions(id), id)
+}
+
+// Returns the reaction that first made an assembly, and so on for each of its reactants.
+fn Catalog.first_reactions(self, id: Size) -> List<Reaction> {
+  require id < @size()
+  claim @is_derivation(result, id)
 
   var steps = Set<Size>(), needed: List<Size> = [id]
   while needed.pop() is some(next) {

@@ -60,6 +60,22 @@ test "a derivation doesn't make what another of its reactions gives anyway" {
   expect rules_for(catalog, "A(x=on[1]), D(y[1])") == ["split", "join"]
 }
 
+test "a reaction waits for a side product, if that costs no round" {
+  model = parse("""
+    part T(x = raw | a | b | c | d | e | goal)
+    start T
+    rule early: T t(x=raw) -> set t.x = a
+    rule use: T t(x=a) -> set t.x = b
+    rule first: T t(x=raw) -> set t.x = c
+    rule second: T t(x=c) + T u(x=raw) -> set t.x = d, set u.x = a
+    rule third: T t(x=d) -> set t.x = e
+    rule last: T t(x=b) + T(x=e) -> set t.x = goal
+    """)
+
+  expect rules_for(expand(model, Limits { max_parts: 1 }), "T(x=goal)")
+    == ["first", "second", "use", "third", "last"]
+}
+
 // Each state of a lone part is an assembly, so these rules can make any network of reactions. Most
 // have side products, which gives an assembly several sources.
 test "each derivation in a random network works, and needs all its reactions" (seed: u64) {

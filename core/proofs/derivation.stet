@@ -2,6 +2,13 @@
 
 part of catalog
 
+// All that `derivation` claims of its result.
+spec fn Catalog.is_derivation(self, steps: [Reaction], id: Int) -> Bool {
+  (every step in steps { @reactions.has(step) })
+    and @is_made_within(steps, id, @round_of(id))
+    and @is_in_working_order(steps)
+}
+
 proof fn none_is_sooner(catalog: Catalog, id: Int, rounds: Int) {
   require 0 <= rounds < catalog.round_of(id)
   decreases rounds
@@ -71,6 +78,66 @@ proof fn plan_is_on_time(
       catalog.is_made_within(steps, reactant, rounds - 1)
     } by {
       plan_is_on_time(catalog, order, steps, reactant, rounds - 1)
+    }
+  }
+}
+
+// The steps in `order` work, and have made all of `made` within some rounds.
+spec fn Catalog.is_run(self, order: [Reaction], made: Set<Size>, rounds: Int) -> Bool {
+  (every step in order { @reactions.has(step) })
+    and @is_in_working_order(order)
+    and every id in made {
+      @is_made_within(order, id, rounds) and any step in order { step.products.has(id) }
+    }
+}
+
+proof fn run_goes_on(
+  catalog: Catalog,
+  order: [Reaction],
+  made: Set<Size>,
+  rounds: Int,
+  ready: [Reaction],
+) {
+  require catalog.is_run(order, made, rounds), rounds >= 0
+  require every step in ready {
+    every reactant in step.reactants { catalog.round_of(reactant) == 0 or made.has(reactant) }
+  }
+
+  claim catalog.is_in_working_order(order + ready)
+  claim every id in made { catalog.is_made_within(order + ready, id, rounds + 1) } by {
+    more_is_no_worse(catalog, order, order + ready, id, rounds, rounds + 1)
+  }
+
+  claim every step in ready {
+    every id in step.products { catalog.is_made_within(order + ready, id, rounds + 1) }
+  }
+
+  prove every id in made { catalog.is_made_within(order + ready, id, rounds) } by {
+    more_is_no_worse(catalog, order, order + ready, id, rounds, rounds)
+  }
+}
+
+// What some steps make is also made by more steps, or in more rounds.
+proof fn more_is_no_worse(
+  catalog: Catalog,
+  steps: [Reaction],
+  more: [Reaction],
+  id: Int,
+  rounds: Int,
+  later: Int,
+) {
+  require catalog.is_made_within(steps, id, rounds), rounds <= later
+  require every step in steps { more.has(step) }
+  decreases rounds
+  claim catalog.is_made_within(more, id, later)
+
+  if rounds > 0 {
+    prove every other: Size {
+      if catalog.is_made_within(steps, other, rounds - 1) {
+        catalog.is_made_within(more, other, later - 1)
+      }
+    } by {
+      more_is_no_worse(catalog, steps, more, other, rounds - 1, later - 1)
     }
   }
 }
