@@ -224,3 +224,15 @@ test "a bind can't use a site that's only free because its unlabeled bond was re
   expect up_to(2, start + "A a, A b" + actions).reactions.is_empty()
   expect up_to(2, start + "A a(x[1]), A b(x[1])" + actions).reactions.size == 1
 }
+
+// Each chain has an odd number of beads, in either color.
+test "a rule that joins three reactants doesn't try all that are too large" {
+  catalog = up_to(13, """
+    part B(l, r, c = red | blue)
+    start B
+    start B(c=blue)
+    rule join: B a + B b + B c -> bind a.r b.l, bind b.r c.l
+    """)
+
+  expect catalog.size() == 2 + 8 + 32 + 128 + 512 + 2048 + 8192
+}
