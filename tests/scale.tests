@@ -1,0 +1,33 @@
+// Models that take little work, unless the expansion spends it on what can't be in the catalog.
+// They set no time limit, so that a test's own limit on steps stops them on any machine.
+
+import assemblies { Limits, expand, parse }
+import random
+
+fn numbered(prefix: Str, count: Size) -> List<Text> { List.filled_by(count, n => "{prefix}{n}") }
+
+// The reactants are joined in any tree, by either of their two parts, with the bonds in any order.
+// There are millions of ways to choose them, and each makes a product with one part too many.
+test "reactants that one rule joins aren't tried if they're too large together" {
+  var rng = random.new(u64(each(0..12)))
+  (count, variety) = [(Size(3), Size(500)), (4, 100)][rng.below(2)]
+  states = numbered("v", variety)
+  sites = numbered("s", count).join(", ")
+  var text = "part H(core, {sites}, x = {states.join(" | ")}) part T(core, {sites})\n"
+  for state in states { text.add("start H(core[1], x={state}), T(core[1])\n") }
+
+  var order = List.filled_by(count, n => n), actions = List<Text>()
+  rng.shuffle(edit order)
+  for n in 1..count {
+    var ends = [order[n], order[rng.below(n)]].map(at => "{["h", "t"][rng.below(2)]}{at}.s{n}")
+    rng.shuffle(edit ends)
+    actions.push("bind {ends.join(" ")}")
+  }
+
+  rng.shuffle(edit actions)
+  context = List.filled_by(count, n => "H h{n}, T t{n}")
+  text.add("rule join: {context.join(" + ")} -> {actions.join(", ")}")
+
+  catalog = expand(parse(text), Limits { max_parts: 2 * count - 1 })
+  expect catalog.reactions.is_empty() and catalog.outcome == :incomplete([:max_parts])
+}
