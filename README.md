@@ -87,7 +87,7 @@ The products are the connected pieces that are left. `parse` refuses an action t
 `Limits` needs `max_parts`, the most parts in one assembly. It may also have `max_assemblies` and `max_rounds`. Catalogs often grow exponentially with `max_parts`, so set `max_assemblies` while you explore. A catalog is complete only if a full round added nothing and no limit kept anything out. In one that's incomplete, a derivation is the shortest that stays within `max_parts`.
 
 ## Speed
-bench/main.stet times a few shapes of model. The 8,989 two-color chains and rings of up to 12 parts, with their 180,032 reactions, take about a quarter of a second. Time grows with the number of matches times the size of their assemblies, so the 599 one-color chains and rings of up to 300 parts take about two seconds. A rule with three or more reactants is much slower than that, since only its first bond between two of them is used to rule out products that are too large.
+bench/main.stet times a few shapes of model. The 8,989 two-color chains and rings of up to 12 parts, with their 180,032 reactions, take about a quarter of a second. Time grows with the number of matches times the size of their assemblies, so the 599 one-color chains and rings of up to 300 parts take about two seconds. Reactants aren't tried together if the product that has the rule's first bond between two of them is sure to be too large. A rule's other products are only measured once they're built.
 
 Parts that are only context don't multiply the matches, and placing them takes no search unless they have labeled bonds. Many separate bonded groups still take exponential time where they nearly fit: twelve like pairs in a chain of 25 take over a second. Parts that a rule acts on are tried in every order that fits.
 

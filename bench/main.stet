@@ -24,6 +24,13 @@ const swaps = """
     -> release a.right, bind c.right b.left
   """
 
+const triples = """
+  part Bead(left, right, color = red | blue)
+  start Bead
+  start Bead(color=blue)
+  rule join: Bead a + Bead b + Bead c -> bind a.right b.left, bind b.right c.left
+  """
+
 fn time(name: Str, text: Str, max_parts: Size) {
   start = Clock.monotonic()
   catalog = assemblies.expand(assemblies.parse(text), Limits { max_parts })
@@ -37,4 +44,5 @@ fn main() {
   time("one color, up to 300 parts", beads, 300)
   time("trees, up to 10 parts", trees, 10)
   time("swapped tails, up to 7 parts", beads + swaps, 7)
+  time("three at a time, up to 13 parts", triples, 13)
 }

@@ -3,6 +3,7 @@
 
 part proofs/rounds, proofs/closure
 
+import ./canonical
 import ./catalog { Catalog, Limit, Reaction, growth_is_limited, has_only_added }
 import ./meaning { follows, is_closed, is_closed_up_to, is_due, is_listed, is_over }
 import ./mixture { Mixture }

@@ -7,7 +7,7 @@ part proofs/linked_size
 
 import ./canonical
 import ./effect {
-  Spot, Step, bond_after, bond_at, is_changed_by, is_side_by_side, offset_of, yields,
+  Group, Spot, Step, bond_after, bond_at, is_changed_by, is_side_by_side, offset_of, yields,
 }
 import ./mixture { End, Mixture, Part, count_in, parts_in }
 import ./walk { Exit }
@@ -216,8 +216,8 @@ fn Rule.can_bind(self, target: Target) -> Bool {
 pub data Match {
   assembly: Size,
   positions: List<Size>,
-  // How many parts the match brings to the rule's first bond between two reactants. One product
-  // has at least the sum of these over all the reactants.
+  // How many parts the match is sure to bring to the product that has the rule's first bond between
+  // two reactants. That product has at least the sum of these over all the reactants.
   linked_size: Size,
 }
 
@@ -293,18 +293,57 @@ pub fn Rule.matches(self, reactant: Size, assemblies: Set<Mixture>, id: Size) ->
   }
 
   assembly = assemblies.key_at(id)
-  @reactants[reactant].matches(assembly).map(positions => {
-    Match { assembly: id, linked_size: @linked_size(reactant, assembly, positions), positions }
+  found = @reactants[reactant].matches(assembly)
+  if found.is_empty() { return [] }
+
+  linked = @linked_targets().first_where(target => target.reactant == reactant)
+  found.map(positions => {
+    linked_size = if linked is some(target) { @linked_size(target, assembly, positions) } else { 0 }
+    Match { assembly: id, linked_size, positions }
   })
 }
 
-fn Rule.linked_size(self, reactant: Size, assembly: Mixture, positions: [Size]) -> Size {
-  claim @is_linked_size(reactant, assembly.parts, positions, result)
+// Returns ends of the rule's new bonds that are sure to be in one product with its first bond
+// between two reactants.
+fn Rule.linked_targets(self) -> List<Target> {
+  claim @are_linked(result)
 
   link = @actions.first_where(action => action is :bind(a, b) and a.reactant != b.reactant)
-  some(:bind(a, b)) = link else return 0
-  linked = if a.reactant == reactant { a } else if b.reactant == reactant { b } else { return 0 }
+  some(:bind(first, _)) = link else return []
 
+  var linked: List<Target> = [first], at = 0
+  while at < linked.size {
+    invariant @are_linked(linked)
+
+    for action in @actions {
+      invariant @are_linked(linked) and at < linked.size
+
+      :bind(a, b) = action else continue
+      if @keeps_together(linked[at], a) or @keeps_together(linked[at], b) {
+        linked.push_unique(a)
+        linked.push_unique(b)
+      }
+    }
+
+    at += 1
+  }
+
+  linked
+}
+
+// Whether two sites are on one part, or in a reactant that loses no bond.
+fn Rule.keeps_together(self, a: Target, b: Target) -> Bool {
+  a.reactant == b.reactant
+    and (a.end.part == b.end.part
+      or not @actions.any(action => action is :release(target) and target.reactant == a.reactant))
+}
+
+// Counts the parts of a reactant that are still joined to a target when its releases have run.
+fn Rule.linked_size(self, linked: Target, assembly: Mixture, positions: [Size]) -> Size {
+  claim positions.get(linked.end.part) is some(position)
+    and @has_group(linked.reactant, assembly.parts, positions, position, result)
+
+  reactant = linked.reactant
   var released = copy assembly
   for at, action in @actions {
     invariant is_what_is_left(released.parts, assembly.parts, @actions[..at], reactant, positions)

@@ -150,6 +150,12 @@ proof fn rest_are_too_large(
     }
   } by {
     longer = chosen + [candidates[later]]
+    prove every id in 0..state.found.size() {
+      canonical.is_connected(mixture.parts_in(state.found.assemblies, id))
+    } by {
+      catalog.assemblies_are_connected(state.found, id)
+    }
+
     prove every reactant, each in longer {
       applied.has_linked_size(state.found.assemblies, reactant, each)
         and each.assembly < state.found.size()

@@ -8,6 +8,24 @@ spec fn Rule.link(self) -> Action? {
   @actions.first_where(action => action is :bind(a, b) and a.reactant != b.reactant)
 }
 
+// Each target is the first end of the rule's link, or is tied to an earlier one.
+spec fn Rule.are_linked(self, targets: [Target]) -> Bool {
+  every n, target in targets {
+    is_acted_on(@reactants, target)
+      and ((@link() is some(:bind(first, _)) and target == first)
+        or any earlier in 0..n { @ties(targets[earlier], target) })
+  }
+}
+
+// `end` is on a new bond that has one of its ends kept together with `known`.
+spec fn Rule.ties(self, known: Target, end: Target) -> Bool {
+  any action in @actions {
+    action is :bind(a, b)
+      and (end == a or end == b)
+      and (@keeps_together(known, a) or @keeps_together(known, b))
+  }
+}
+
 // One of the actions releases this site of a reactant by name.
 spec fn is_released(actions: [Action], reactant: Int, positions: [Size], spot: Spot) -> Bool {
   any action in actions {
@@ -45,8 +63,6 @@ spec fn is_what_is_left(
         and lasts(parts, actions, reactant, positions, spot))
   }
 }
-
-spec data Group { members: List<Int> }
 
 // Each of `members` but the first has a bond that lasts from an earlier one.
 spec fn Rule.holds_together(
@@ -103,12 +119,13 @@ spec fn Rule.is_linked_size(
   positions: [Size],
   size: Int,
 ) -> Bool {
-  size == 0
-    or (@link() is some(link) and any target in targets_of(link) {
+  size == 0 or any linked: List<Target> {
+    @are_linked(linked) and any target in linked {
       target.reactant == reactant
         and positions.get(target.end.part) is some(position)
         and @has_group(reactant, parts, positions, position, size)
-    })
+    }
+  }
 }
 
 pub spec fn Rule.has_linked_size(
@@ -324,24 +341,186 @@ proof fn spots_differ(
   claim a == b or spot_of(a, reactants, matches) != spot_of(b, reactants, matches)
 }
 
-proof fn group_is_joined(
+// `places` has the parts of the product that the rule's link is in.
+spec fn Rule.is_linked_product(
+  self,
+  assemblies: Set<Mixture>,
+  matches: [Match],
+  after: Mixture,
+  places: [Int],
+) -> Bool {
+  walk.is_whole(after.parts, places)
+    and @link() is some(:bind(first, _))
+    and places.has(spot_of(first, reactants_of(assemblies, matches), matches).part)
+}
+
+proof fn all_follow_the_first(flags: [Bool]) {
+  require every n in 1..flags.size {
+    any earlier in 0..n { flags[earlier] == flags[n] }
+  }
+
+  claim every n in 0..flags.size { flags[n] == flags[0] }
+}
+
+proof fn lasting_bond_is_inside(
   rule: Rule,
   assemblies: Set<Mixture>,
   matches: [Match],
   before: Mixture,
   after: Mixture,
+  places: [Int],
+  reactant: Int,
+  spot: Spot,
+) {
+  spec reactants = reactants_of(assemblies, matches)
+  spec offset = offset_of(reactants, reactant)
+
+  require rule.has_run(assemblies, matches, before, after), 0 <= reactant < matches.size
+  require lasts(reactants[reactant], rule.actions, reactant, matches[reactant].positions, spot)
+  require walk.is_whole(after.parts, places)
+
+  claim places.has(offset + spot.part)
+    == places.has(offset + walk.neighbor(reactants[reactant], spot.part, spot.site))
+
+  lasting_bond_is_kept(rule, assemblies, matches, before, after, reactant, spot)
+  effect.bond_is_inside(after, places, offset + spot.part, spot.site)
+}
+
+// A reactant that loses no bond is all in one product, since it's connected.
+proof fn reactant_is_inside(
+  rule: Rule,
+  assemblies: Set<Mixture>,
+  matches: [Match],
+  before: Mixture,
+  after: Mixture,
+  places: [Int],
+  reactant: Int,
+) {
+  spec reactants = reactants_of(assemblies, matches)
+  spec offset = offset_of(reactants, reactant)
+
+  require rule.has_run(assemblies, matches, before, after), 0 <= reactant < matches.size
+  require walk.is_whole(after.parts, places), canonical.is_connected(reactants[reactant])
+  require not rule.actions.any(action => action is :release(target) and target.reactant == reactant)
+
+  claim every n in 0..reactants[reactant].size { places.has(offset + n) == places.has(offset) } by {
+    if n > 0 {
+      prove every exit: Exit {
+        if exit.at < n and walk.neighbor(reactants[reactant], exit.at, exit.site) == n {
+          places.has(offset + n) == places.has(offset + exit.at)
+        }
+      } by {
+        spot = Spot { part: exit.at, site: exit.site }
+        lasting_bond_is_inside(rule, assemblies, matches, before, after, places, reactant, spot)
+      }
+    }
+  }
+}
+
+proof fn tied_is_inside(
+  rule: Rule,
+  assemblies: Set<Mixture>,
+  matches: [Match],
+  before: Mixture,
+  after: Mixture,
+  places: [Int],
+  known: Target,
+  end: Target,
+) {
+  spec reactants = reactants_of(assemblies, matches)
+
+  require rule.has_run(assemblies, matches, before, after), are_connected(assemblies)
+  require walk.is_whole(after.parts, places), rule.ties(known, end)
+  require is_acted_on(rule.reactants, known)
+
+  claim places.has(spot_of(known, reactants, matches).part)
+    == places.has(spot_of(end, reactants, matches).part)
+
+  prove every target: Target {
+    if is_acted_on(rule.reactants, target) and rule.keeps_together(known, target) {
+      places.has(spot_of(known, reactants, matches).part)
+        == places.has(spot_of(target, reactants, matches).part)
+    }
+  } by {
+    if known.end.part != target.end.part {
+      reactant_is_inside(rule, assemblies, matches, before, after, places, known.reactant)
+    }
+  }
+
+  prove every at, action in rule.actions {
+    if action is :bind(a, b) {
+      is_acted_on(rule.reactants, a)
+        and is_acted_on(rule.reactants, b)
+        and places.has(spot_of(a, reactants, matches).part)
+          == places.has(spot_of(b, reactants, matches).part)
+    }
+  } by {
+    if action is :bind(x, y) {
+      prove targets_of(action)[0] == x and targets_of(action)[1] == y
+      spot = spot_of(x, reactants, matches)
+      new_bond_is_kept(rule, assemblies, matches, before, after, at, x, y)
+      effect.bond_is_inside(after, places, spot.part, spot.site)
+    }
+  }
+}
+
+proof fn linked_are_inside(
+  rule: Rule,
+  assemblies: Set<Mixture>,
+  matches: [Match],
+  before: Mixture,
+  after: Mixture,
+  places: [Int],
+  linked: [Target],
+) {
+  spec reactants = reactants_of(assemblies, matches)
+
+  require rule.has_run(assemblies, matches, before, after), are_connected(assemblies)
+  require rule.is_linked_product(assemblies, matches, after, places), rule.are_linked(linked)
+
+  claim every n in 0..linked.size { places.has(spot_of(linked[n], reactants, matches).part) } by {
+    prove every earlier in 0..n {
+      if rule.ties(linked[earlier], linked[n]) {
+        places.has(spot_of(linked[earlier], reactants, matches).part)
+          == places.has(spot_of(linked[n], reactants, matches).part)
+      }
+    } by {
+      tied_is_inside(rule, assemblies, matches, before, after, places, linked[earlier], linked[n])
+    }
+  }
+}
+
+// How many of `places` are parts of one reactant.
+spec fn share_of(places: [Int], reactants: [List<Part>], reactant: Int) -> Int {
+  places.count(
+    place => offset_of(reactants, reactant) <= place < offset_of(reactants, reactant + 1)
+  )
+}
+
+proof fn group_is_inside(
+  rule: Rule,
+  assemblies: Set<Mixture>,
+  matches: [Match],
+  before: Mixture,
+  after: Mixture,
+  places: [Int],
   reactant: Int,
   members: [Int],
 ) {
   spec reactants = reactants_of(assemblies, matches)
+  spec offset = offset_of(reactants, reactant)
 
   require rule.has_run(assemblies, matches, before, after), 0 <= reactant < matches.size
   require rule.holds_together(reactant, reactants[reactant], matches[reactant].positions, members)
+  require walk.is_whole(after.parts, places), places.has(offset + members[0])
 
-  claim effect.is_joined(after.parts, shifted(members, offset_of(reactants, reactant)))
+  claim share_of(places, reactants, reactant) >= members.size
 
-  moved = shifted(members, offset_of(reactants, reactant))
-  prove every n in 1..members.size { effect.is_reached(after.parts, moved, n) } by {
+  is_inside = members.map(member => places.has(offset + member))
+  prove every n in 1..members.size {
+    any earlier in 0..n { is_inside[earlier] == is_inside[n] }
+  } by {
+    prove rule.is_held(reactant, reactants[reactant], matches[reactant].positions, members, n)
     prove every exit: Exit {
       if 0 <= exit.at < n
           and exit.target(reactants[reactant], members) == members[n]
@@ -349,108 +528,109 @@ proof fn group_is_joined(
             part: members[exit.at],
             site: exit.site,
           }) {
-        exit.target(after.parts, moved) == moved[n]
+        is_inside[exit.at] == is_inside[n]
       }
     } by {
-      lasting_bond_is_kept(rule, assemblies, matches, before, after, reactant, Spot {
-        part: members[exit.at],
-        site: exit.site,
-      })
+      spot = Spot { part: members[exit.at], site: exit.site }
+      lasting_bond_is_inside(rule, assemblies, matches, before, after, places, reactant, spot)
+    }
+  }
+
+  all_follow_the_first(is_inside)
+  prove every n in 0..members.size { is_inside[n] and places.has(offset + members[n]) }
+  prove offset_of(reactants, reactant + 1) == offset + reactants[reactant].size
+  own = places.filter(place => offset <= place < offset_of(reactants, reactant + 1))
+  pigeonhole(members, member => offset + member, own)
+}
+
+// A linked size doesn't depend on where the parts that are only context were put.
+proof fn alike_has_linked_size(
+  rule: Rule,
+  parts: [Part],
+  reactant: Int,
+  like: Match,
+  found: Match,
+) {
+  require rule.are_alike(reactant, like, found)
+  require rule.is_linked_size(reactant, parts, like.positions, like.linked_size)
+
+  claim rule.is_linked_size(reactant, parts, found.positions, like.linked_size)
+
+  prove every spot: Spot {
+    is_released(rule.actions, reactant, like.positions, spot)
+      == is_released(rule.actions, reactant, found.positions, spot)
+  }
+
+  prove every group: Group {
+    if rule.holds_together(reactant, parts, like.positions, group.members) {
+      rule.holds_together(reactant, parts, found.positions, group.members)
     }
   }
 }
 
-spec fn shifted(members: [Int], offset: Int) -> [Int] { members.map(member => member + offset) }
-
-proof fn groups_are_in_one_product(
+proof fn linked_size_is_inside(
   rule: Rule,
   assemblies: Set<Mixture>,
   matches: [Match],
   before: Mixture,
   after: Mixture,
-  made: [Mixture],
-  a: Target,
-  b: Target,
-  first: [Int],
-  second: [Int],
+  places: [Int],
+  reactant: Int,
+  size: Int,
 ) {
   spec reactants = reactants_of(assemblies, matches)
 
-  require rule.has_run(assemblies, matches, before, after), mixture.is_split(after.parts, made)
-  require rule.actions.has(:bind(a, b)),
-    a.reactant != b.reactant,
-    is_acted_on(rule.reactants, a),
-    is_acted_on(rule.reactants, b)
-  require rule.holds_together(
-    a.reactant,
-    reactants[a.reactant],
-    matches[a.reactant].positions,
-    first,
-  )
-  require rule.holds_together(
-    b.reactant,
-    reactants[b.reactant],
-    matches[b.reactant].positions,
-    second,
-  )
-  require first[0] == matches[a.reactant].positions[a.end.part],
-    second[0] == matches[b.reactant].positions[b.end.part]
+  require rule.has_run(assemblies, matches, before, after), are_connected(assemblies)
+  require rule.is_linked_product(assemblies, matches, after, places), 0 <= reactant < matches.size
+  require rule.is_linked_size(reactant, reactants[reactant], matches[reactant].positions, size)
 
-  claim any product in made { product.parts.size >= first.size + second.size }
+  claim share_of(places, reactants, reactant) >= size
 
-  group_is_joined(rule, assemblies, matches, before, after, a.reactant, first)
-  group_is_joined(rule, assemblies, matches, before, after, b.reactant, second)
-  if rule.actions.find(:bind(a, b)) is some(at) {
-    new_bond_is_kept(rule, assemblies, matches, before, after, at, a, b)
+  prove every linked: List<Target> {
+    if rule.are_linked(linked) {
+      every target in linked { places.has(spot_of(target, reactants, matches).part) }
+    }
+  } by {
+    linked_are_inside(rule, assemblies, matches, before, after, places, linked)
   }
 
-  offsets_rise(reactants, min(a.reactant, b.reactant), max(a.reactant, b.reactant))
-  moved_a = shifted(first, offset_of(reactants, a.reactant))
-  moved_b = shifted(second, offset_of(reactants, b.reactant))
-  effect.linked_are_joined(after.parts, moved_a, moved_b, a.end.site)
-  effect.joined_is_in_one_piece(after, made, moved_a + moved_b)
+  prove every group: Group {
+    if rule.holds_together(
+      reactant,
+      reactants[reactant],
+      matches[reactant].positions,
+      group.members,
+    ) and places.has(offset_of(reactants, reactant) + group.members[0]) {
+      share_of(places, reactants, reactant) >= group.members.size
+    }
+  } by {
+    group_is_inside(rule, assemblies, matches, before, after, places, reactant, group.members)
+  }
 }
 
-// A match that's like `found` has a group as large as the linked size of `found`.
-proof fn alike_has_group(
-  rule: Rule,
-  assemblies: Set<Mixture>,
-  matches: [Match],
-  chosen: [Match],
-  link: Action,
-  target: Target,
-) {
-  require rule.applies(assemblies, matches), rule.starts_like(assemblies, matches, chosen)
-  require rule.link() == link, targets_of(link).has(target), is_acted_on(rule.reactants, target)
+proof fn shares_add_up(places: [Int], reactants: [List<Part>], chosen: [Match]) {
+  require chosen.size <= reactants.size
+  require every n, found in chosen { share_of(places, reactants, n) >= found.linked_size }
 
-  spec found = matches[target.reactant]
-  claim rule.has_group(
-    target.reactant,
-    parts_in(assemblies, found.assembly),
-    found.positions,
-    found.positions[target.end.part],
-    chosen.get(target.reactant)?.linked_size else 0,
-  )
+  claim places.size >= chosen.sum(found => found.linked_size)
 
-  parts = parts_in(assemblies, found.assembly)
-  prove rule.holds_together(
-    target.reactant,
-    parts,
-    found.positions,
-    Group { members: [found.positions[target.end.part]] }.members,
-  )
-  if chosen.get(target.reactant) is some(like) {
-    prove every spot: Spot {
-      is_released(rule.actions, target.reactant, like.positions, spot)
-        == is_released(rule.actions, target.reactant, found.positions, spot)
-    }
-
-    prove every group: Group {
-      if rule.holds_together(target.reactant, parts, like.positions, group.members) {
-        rule.holds_together(target.reactant, parts, found.positions, group.members)
-      }
+  prove every n in 0..=chosen.size {
+    places.count(place => place < offset_of(reactants, n))
+      >= chosen[..n].sum(found => found.linked_size)
+  } by {
+    if n > 0 {
+      offsets_rise(reactants, n - 1, n)
+      prove places.count(place => place < offset_of(reactants, n))
+        == places.count(place => place < offset_of(reactants, n - 1))
+          + share_of(places, reactants, n - 1)
     }
   }
+
+  prove chosen[..chosen.size] == chosen
+}
+
+pub spec fn are_connected(assemblies: Set<Mixture>) -> Bool {
+  every id in 0..assemblies.size { canonical.is_connected(parts_in(assemblies, id)) }
 }
 
 // `chosen` is like the first few of `matches`, and has true linked sizes.
@@ -465,6 +645,31 @@ pub spec fn Rule.starts_like(
   }
 }
 
+proof fn linked_product_is_large(
+  rule: Rule,
+  assemblies: Set<Mixture>,
+  matches: [Match],
+  before: Mixture,
+  after: Mixture,
+  places: [Int],
+  chosen: [Match],
+) {
+  spec reactants = reactants_of(assemblies, matches)
+
+  require rule.has_run(assemblies, matches, before, after), are_connected(assemblies)
+  require rule.is_linked_product(assemblies, matches, after, places)
+  require rule.starts_like(assemblies, matches, chosen)
+
+  claim places.size >= chosen.sum(found => found.linked_size)
+
+  prove every n, like in chosen { share_of(places, reactants, n) >= like.linked_size } by {
+    alike_has_linked_size(rule, reactants[n], n, like, matches[n])
+    linked_size_is_inside(rule, assemblies, matches, before, after, places, n, like.linked_size)
+  }
+
+  shares_add_up(places, reactants, chosen)
+}
+
 pub proof fn linked_sizes_add_up(
   rule: Rule,
   assemblies: Set<Mixture>,
@@ -475,17 +680,17 @@ pub proof fn linked_sizes_add_up(
   spec reactants = reactants_of(assemblies, matches)
 
   require rule.applies(assemblies, matches), rule.starts_like(assemblies, matches, chosen)
-  require chosen.sum(found => found.linked_size) > most
+  require are_connected(assemblies), chosen.sum(found => found.linked_size) > most
 
   claim effect.is_too_large(reactants, rule.steps(reactants, matches), most)
 
-  if rule.link() is some(link) and link is :bind(a, b) {
-    size_a = chosen.get(a.reactant)?.linked_size else 0
-    size_b = chosen.get(b.reactant)?.linked_size else 0
-
-    prove size_a + size_b > most
-    alike_has_group(rule, assemblies, matches, chosen, link, a)
-    alike_has_group(rule, assemblies, matches, chosen, link, b)
+  prove any found in chosen { found.linked_size > 0 }
+  prove rule.link() is some(:bind(_, _))
+  if rule.link() is some(:bind(first, _)) {
+    part = spot_of(first, reactants, matches).part
+    prove is_acted_on(rule.reactants, first)
+    spot_is_in_reactant(rule, assemblies, matches, first, first.reactant)
+    offsets_rise(reactants, first.reactant, reactants.size)
     prove every before: Mixture {
       every after: Mixture {
         every made: List<Mixture> {
@@ -496,32 +701,15 @@ pub proof fn linked_sizes_add_up(
         }
       }
     } by {
-      prove every first: Group {
-        every second: Group {
-          if rule.holds_together(
-            a.reactant,
-            reactants[a.reactant],
-            matches[a.reactant].positions,
-            first.members,
-          )
-              and rule.holds_together(
-                b.reactant,
-                reactants[b.reactant],
-                matches[b.reactant].positions,
-                second.members,
-              )
-              and first.members[0] == matches[a.reactant].positions[a.end.part]
-              and second.members[0] == matches[b.reactant].positions[b.end.part] {
-            any product in made {
-              product.parts.size >= first.members.size + second.members.size
-            }
-          }
+      prove every group: Group {
+        if walk.is_whole(after.parts, group.members) and group.members.has(part) {
+          group.members.size > most
         }
       } by {
-        groups_are_in_one_product(
-          rule, assemblies, matches, before, after, made, a, b, first.members, second.members,
-        )
+        linked_product_is_large(rule, assemblies, matches, before, after, group.members, chosen)
       }
+
+      effect.piece_is_large(after, made, part, most + 1)
     }
   }
 }

@@ -3,40 +3,81 @@
 part of effect
 
 // Each of `members` but the first has a bond from an earlier one.
-pub spec fn is_joined(parts: [Part], members: [Int]) -> Bool {
+spec fn is_joined(parts: [Part], members: [Int]) -> Bool {
   members.size > 0
     and members.all_distinct(member => member)
     and (every member in members { 0 <= member < parts.size })
     and every n in 1..members.size { is_reached(parts, members, n) }
 }
 
-pub spec fn is_reached(parts: [Part], members: [Int], n: Int) -> Bool {
+spec fn is_reached(parts: [Part], members: [Int], n: Int) -> Bool {
   0 <= n < members.size
     and any exit: Exit { exit.at < n and exit.target(parts, members) == members[n] }
 }
 
-pub proof fn joined_is_in_one_piece(whole: Mixture, pieces: [Mixture], members: [Int]) {
-  require is_split(whole.parts, pieces), is_joined(whole.parts, members)
-  claim any piece in pieces { piece.parts.size >= members.size }
+pub spec data Group { members: List<Int> }
+
+// Parts that no bond leads out of have both ends of a bond, or neither.
+pub proof fn bond_is_inside(whole: Mixture, places: [Int], part: Int, site: Int) {
+  spec other = walk.neighbor(whole.parts, part, site)
+
+  require walk.is_whole(whole.parts, places), other >= 0
+
+  claim places.has(part) == places.has(other)
+
+  if places.find(part) is some(at) {
+    prove not Exit { at, site }.leaves(whole.parts, places, places.size)
+  }
+
+  if places.find(other) is some(at) and bond_at(whole.parts, Spot { part, site }) is some(far) {
+    prove not Exit { at, site: far.site }.leaves(whole.parts, places, places.size)
+  }
+}
+
+// No bond leads out of a piece, so it's as large as the least such group that has one of its parts.
+pub proof fn piece_is_large(whole: Mixture, pieces: [Mixture], part: Int, size: Int) {
+  require is_split(whole.parts, pieces), 0 <= part < whole.parts.size
+  require every group: Group {
+    if walk.is_whole(whole.parts, group.members) and group.members.has(part) {
+      group.members.size >= size
+    }
+  }
+
+  claim any piece in pieces { piece.parts.size >= size }
 
   prove every layout: Layout {
     every n, places in layout.places {
       if n < pieces.size
           and is_copy(pieces[n].parts, whole.parts, places)
-          and (any place in places { place == members[0] }) {
-        pieces[n].parts.size >= members.size
+          and (any place in places { place == part }) {
+        pieces[n].parts.size >= size
       }
     }
   } by {
-    closed_has_all(whole, places, members)
+    prove walk.is_whole(whole.parts, Group { members: places }.members)
   }
 
   prove every layout: Layout {
     if are_separate_copies(pieces, whole.parts, layout.places)
-        and is_laid_out(layout.places, members[0]) {
-      any piece in pieces { piece.parts.size >= members.size }
+        and is_laid_out(layout.places, part) {
+      any piece in pieces { piece.parts.size >= size }
     }
   }
+}
+
+proof fn joined_is_in_one_piece(whole: Mixture, pieces: [Mixture], members: [Int]) {
+  require is_split(whole.parts, pieces), is_joined(whole.parts, members)
+  claim any piece in pieces { piece.parts.size >= members.size }
+
+  prove every group: Group {
+    if walk.is_whole(whole.parts, group.members) and group.members.has(members[0]) {
+      group.members.size >= members.size
+    }
+  } by {
+    closed_has_all(whole, group.members, members)
+  }
+
+  piece_is_large(whole, pieces, members[0], members.size)
 }
 
 proof fn closed_has_all(whole: Mixture, places: [Int], members: [Int]) {
@@ -157,27 +198,5 @@ proof fn splits_agree(whole: Mixture, made: [Mixture], other: [Mixture], product
     }
   } by {
     joined_is_in_one_piece(whole, other, places)
-  }
-}
-
-pub proof fn linked_are_joined(parts: [Part], first: [Int], second: [Int], site: Int) {
-  require is_joined(parts, first),
-    is_joined(parts, second),
-    every member in first { not second.has(member) }
-  require walk.neighbor(parts, first[0], site) == second[0]
-  claim is_joined(parts, first + second)
-
-  both = first + second
-  prove Exit { at: 0, site }.target(parts, both) == both[first.size]
-  prove every n in 1..both.size { is_reached(parts, both, n) } by {
-    if n > first.size {
-      prove every exit: Exit {
-        if exit.at < n - first.size and exit.target(parts, second) == both[n] {
-          is_reached(parts, both, n)
-        }
-      } by {
-        prove Exit { ..exit, at: exit.at + first.size }.target(parts, both) == both[n]
-      }
-    }
   }
 }
