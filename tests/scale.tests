@@ -31,3 +31,22 @@ test "reactants that one rule joins aren't tried if they're too large together" 
   catalog = expand(parse(text), Limits { max_parts: 2 * count - 1 })
   expect catalog.reactions.is_empty() and catalog.outcome == :incomplete([:max_parts])
 }
+
+// A binary counter, which makes one new assembly in each round.
+fn counter(bits: Size) -> Text {
+  sites = numbered("b", bits)
+  var text = "part C(dock, {sites.map(site => "{site} = off | on").join(", ")}) start C\n"
+  for n, site in sites {
+    tests = sites[..n].map(lower => "{lower}=on") + ["{site}=off"]
+    actions = sites[..n].map(lower => "set c.{lower} = off") + ["set c.{site} = on"]
+    text.add("rule carry{n}: C c({tests.join(", ")}) -> {actions.join(", ")}\n")
+  }
+
+  text
+}
+
+test "a round doesn't take longer for each one before it" {
+  catalog = expand(parse(counter(19)), Limits { max_parts: 1 })
+  expect catalog.outcome == :complete and catalog.size() == 1 << 19
+  expect catalog.derivation(catalog.size() - 1).size == catalog.size() - 1
+}
