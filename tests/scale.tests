@@ -32,10 +32,10 @@ test "reactants that one rule joins aren't tried if they're too large together" 
   expect catalog.reactions.is_empty() and catalog.outcome == :incomplete([:max_parts])
 }
 
-// A binary counter, which makes one new assembly in each round.
+// The part and the rules of a binary counter, which makes one new assembly in each round.
 fn counter(bits: Size) -> Text {
   sites = numbered("b", bits)
-  var text = "part C(dock, {sites.map(site => "{site} = off | on").join(", ")}) start C\n"
+  var text = "part C(dock, {sites.map(site => "{site} = off | on").join(", ")})\n"
   for n, site in sites {
     tests = sites[..n].map(lower => "{lower}=on") + ["{site}=off"]
     actions = sites[..n].map(lower => "set c.{lower} = off") + ["set c.{site} = on"]
@@ -46,7 +46,29 @@ fn counter(bits: Size) -> Text {
 }
 
 test "a round doesn't take longer for each one before it" {
-  catalog = expand(parse(counter(19)), Limits { max_parts: 1 })
+  catalog = expand(parse(counter(19) + "start C"), Limits { max_parts: 1 })
   expect catalog.outcome == :complete and catalog.size() == 1 << 19
   expect catalog.derivation(catalog.size() - 1).size == catalog.size() - 1
+}
+
+// The counter has a tail, where another rule finds 30 matches in each round, whose linked sizes may
+// differ. The rest of what that rule needs is missing, or is a start that's too large to join.
+test "matches from earlier rounds cost nothing while they have no new partner" {
+  rule = each(
+    "T a, T b + Missing -> release a.l, release b.l",
+    "Missing m + T a, T b -> release a.l, bind b.up m.up",
+    "T a, T b + Big x -> release a.l, bind b.up x.up",
+    "T a, T b + C + Missing m -> release a.l, bind b.up m.up",
+  )
+
+  tail = List.filled_by(5, n => "T(l[{n}], r[{n + 1}])").join(", ")
+  filler = List.filled_by(5, n => "F(l[{n}], r[{n + 1}])").join(", ")
+  text = counter(15) + """
+    part T(l, r, up) part F(l, r) part Big(r, up) part Missing(up)
+    start C(dock[0]), {tail}, T(l[5])
+    start Big(r[0]), {filler}, F(l[5])
+    rule watch: {rule}
+    """
+
+  expect expand(parse(text), Limits { max_parts: 7 }).size() == (1 << 15) + 1
 }
