@@ -94,9 +94,9 @@ pub fn expand(source: Model, limits: Limits) -> Catalog {
 }
 
 // Where one reactant's pattern matches. The fresh matches are in the assemblies that no earlier
-// round has tried. Both lists are in order of linked size.
+// round has tried. They're in order of linked size, and `sort_tried` does the same for the rest.
 type Pool { tried: List<Match> = [], fresh: List<Match> = [] }
-  claim is_by_linked_size(@tried) and is_by_linked_size(@fresh)
+  claim is_by_linked_size(@fresh)
 
 type Expansion {
   limits: Limits,
@@ -177,7 +177,7 @@ fn Expansion.run_round(edit self, rules: [Rule]) -> Bool {
     }
 
     spec before = self
-    @run_rule(each, pools)
+    @run_rule(each, edit pools)
     proof pools_are_kept(pools, before.found, @found, each, @round, @round)
     proof others_are_kept(before, self, rules, index)
     @pools[index] = pools
@@ -193,19 +193,39 @@ fn Pool.advance(edit self, take fresh: List<Match>) {
 
   fresh.sort_by_int(each => each.linked_size)
   last = replace(edit @fresh, fresh)
-  if last.is_empty() { return }
   @tried.append(last)
-  @tried.sort_by_int(each => each.linked_size)
+}
+
+// Sorts the tried matches that have another reactant's fresh ones to combine with. Sorting them all
+// would make each round slower than the last.
+fn sort_tried(edit pools: List<Pool>) {
+  claim has_same_matches(old pools, pools)
+  claim every first_fresh, pool in pools { pool.fresh.is_empty() or are_sorted(pools, first_fresh) }
+
+  has_fresh = pools.map(pool => not pool.fresh.is_empty())
+  for reactant in 0..pools.size {
+    invariant has_same_matches(old pools, pools)
+    invariant every done in 0..reactant {
+      is_by_linked_size(pools[done].tried)
+        or every other, is_fresh in has_fresh { other == done or not is_fresh }
+    }
+
+    if has_fresh[..reactant].has(true) or has_fresh[reactant + 1..].has(true) {
+      pools[reactant].tried.sort_by_int(each => each.linked_size)
+    }
+  }
 }
 
 // Tries each combination of matches that has a fresh one, since earlier rounds tried the rest.
-fn Expansion.run_rule(edit self, applied: Rule, pools: [Pool]) {
+fn Expansion.run_rule(edit self, applied: Rule, edit pools: List<Pool>) {
   proved require @rules.has(applied), are_pools(pools, @found, applied, @round)
   proved require @has_tried(applied, @round - 1)
   claim @found.grew_from(old @found, @round) and @keeps_settled(old self)
   claim if succeeds { @has_tried(applied, @round) }
+  claim are_pools(pools, old @found, applied, @round)
 
   if pools.any(pool => pool.tried.is_empty() and pool.fresh.is_empty()) { return }
+  sort_tried(edit pools)
 
   // Symmetric matches give the same reaction. It can't come up in another round, since all the
   // matches in an assembly are fresh together.
@@ -237,6 +257,7 @@ fn Expansion.combine(
 ) {
   proved require are_pools(pools, @found, applied, @round), first_fresh < pools.size
   proved require @rules.has(applied), are_chosen(chosen, pools, first_fresh)
+  proved require are_sorted(pools, first_fresh)
   proved require every reaction in seen { @found.reactions.has(reaction) }
   claim every reaction in seen { @found.reactions.has(reaction) }
   claim @found.grew_from(old @found, @round) and @keeps_settled(old self)

@@ -139,7 +139,7 @@ proof fn rest_are_too_large(
 ) {
   require are_pools(pools, state.found, applied, state.round),
     are_chosen(chosen, pools, first_fresh)
-  require chosen.size < pools.size, 0 <= at < candidates.size
+  require chosen.size < pools.size, 0 <= at < candidates.size, is_by_linked_size(candidates)
   require candidates == pools[chosen.size].tried or candidates == pools[chosen.size].fresh
 
   spec is_skipped = state.limits_reached.has(:max_parts)

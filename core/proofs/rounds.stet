@@ -62,6 +62,18 @@ spec fn is_by_linked_size(matches: [Match]) -> Bool {
   }
 }
 
+// The tried matches that go with one reactant's fresh ones are in order.
+spec fn are_sorted(pools: [Pool], first_fresh: Int) -> Bool {
+  every reactant, pool in pools { reactant == first_fresh or is_by_linked_size(pool.tried) }
+}
+
+spec fn has_same_matches(before: [Pool], after: [Pool]) -> Bool {
+  before.size == after.size and every n, pool in after {
+    pool.fresh == before[n].fresh
+      and every each: Match { pool.tried.has(each) == before[n].tried.has(each) }
+  }
+}
+
 spec fn has_alike(matches: [Match], applied: Rule, reactant: Int, wanted: Match) -> Bool {
   any each in matches { applied.are_alike(reactant, each, wanted) }
 }
