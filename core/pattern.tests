@@ -97,3 +97,9 @@ test "like pairs aren't tried in every order" {
   colors = List<Str>.filled_by(19, n => if n == blue_at { "blue" } else { "red" })
   expect positions("B(c=blue), {pairs}", chain(colors)).size == if blue_at == 8 { 1 } else { 0 }
 }
+
+test "a pattern that needs two blue neighbors is given up at once where they're apart" {
+  colors = List<Str>.filled_by(80, n => if n % 10 == 5 { "blue" } else { "red" })
+  expect positions("B, ".repeat(5) + "B(r[1], c=blue), B(l[1], c=blue)", chain(colors), 5)
+    .is_empty()
+}
