@@ -103,3 +103,20 @@ test "a pattern that needs two blue neighbors is given up at once where they're 
   expect positions("B, ".repeat(5) + "B(r[1], c=blue), B(l[1], c=blue)", chain(colors), 5)
     .is_empty()
 }
+
+// Each of the group's parts has somewhere to go, but the group doesn't.
+test "a missing group ends the search, wherever it's written and whatever comes with it" {
+  missing = each(
+    "B(l[x], r[y]), B(l[y], r[x])",
+    "B(l[x], r[x])",
+    "B(r[x], c=blue), B(l[x], r[y]), B(l[y], c=blue)",
+    "B(r[x], l[free]), B(l[x], r[free])",
+  )
+
+  has_pairs = each(false, true)
+  others = List.filled_by(8, n => if has_pairs { "B(r[{n}]), B(l[{n}])" } else { "B" })
+  at = each(0, 4, 8)
+  pattern = (others[..at] + ["{missing}"] + others[at..]).join(", ")
+  colors = List<Str>.filled_by(80, n => if n % 10 == 5 { "blue" } else { "red" })
+  expect positions(pattern, chain(colors), each(Size(0), 1, 8)).is_empty()
+}
