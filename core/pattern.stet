@@ -77,9 +77,49 @@ pub fn Pattern.matches(self, assembly: Mixture) -> List<List<Size>> {
   var found = List<List<Size>>()
   empty = List<Size?>.filled(@parts.size, none)
 
-  // Without this, a rule that acts on 20 like parts would try every order of an assembly's 19.
-  if @seat_rest(assembly, empty) is not none { @collect(assembly, empty, edit found) }
+  // Without these tests, a rule that acts on 20 like parts would try every order of an assembly's
+  // 19, or of its 20 if some bonded group is missing.
+  if @seat_rest(assembly, empty) is not none and @has_each_group(assembly) {
+    @collect(assembly, empty, edit found)
+  }
+
   found
+}
+
+// Whether each group of parts that labeled bonds tie together fits somewhere on its own.
+fn Pattern.has_each_group(self, assembly: Mixture) -> Bool {
+  claim every positions: List<Size> {
+    if @is_found_at(assembly.parts, positions) { result }
+  }
+
+  var placed = List<Size?>.filled(@parts.size, none)
+  while @next_bonded(placed) is some(first) {
+    group = @place_alone(assembly, first) else return false
+    for part, position in group {
+      if position is not none { placed[part] = position }
+    }
+  }
+
+  true
+}
+
+// Returns the first way to place one part's group, with no regard to the pattern's other parts.
+fn Pattern.place_alone(self, assembly: Mixture, part: Size) -> Placement? {
+  proved require part < @parts.size
+  claim every positions: List<Size> {
+    if @is_found_at(assembly.parts, positions) { result is not none }
+  }
+
+  empty = List<Size?>.filled(@parts.size, none)
+  for position in 0..assembly.parts.size {
+    invariant every positions: List<Size> {
+      if @finishes(assembly.parts, empty, positions) { positions[part] >= position }
+    }
+
+    if @place(assembly, empty, part, position) is some(group) { return group }
+  }
+
+  none
 }
 
 // The notation gives each labeled bond to both of its ends.
