@@ -137,7 +137,12 @@ internal spec fn Catalog.is_in_working_order(self, steps: [Reaction]) -> Bool {
 }
 
 // How many assemblies there are. Their ids go from 0 to one less than this.
-pub fn Catalog.size(self) -> Size { @assemblies.size }
+pub fn Catalog.size(self) -> Size {
+  // Other claims range over `0..size()`, so they'd cover less if this were too small.
+  claim result == @assemblies.size
+
+  @assemblies.size
+}
 
 // Each assembly is in one piece.
 internal proof fn assemblies_are_connected(catalog: Catalog, id: Size) {

@@ -182,6 +182,7 @@ fn expect_same_network(catalog: Catalog, network: Network) {
   })
 
   expect Set.of(reactions) == network.reactions and reactions.size == network.reactions.size
+  expect catalog.reactions.all(each => each.reactants.is_sorted() and each.products.is_sorted())
   for id, graph in graphs {
     expect catalog.find(catalog.text(id)) == id and catalog.find(graph_text(graph)) == id
   }
@@ -193,7 +194,12 @@ fn expect_honest_when_full(whole: Catalog, cut: Catalog, room: Size) {
   if whole.size() <= room {
     expect cut.outcome == whole.outcome and cut.reactions == whole.reactions
   } else {
-    expect cut.outcome is :incomplete(limits) and limits.has(:max_assemblies)
+    could_be_too_large = whole.outcome is :incomplete(limits) and limits.has(:max_parts)
+    expect cut.outcome == :incomplete([:max_assemblies])
+      or (could_be_too_large and cut.outcome == :incomplete([:max_parts, :max_assemblies]))
+
+    // It stopped no sooner than it had to.
+    expect whole.reactions[cut.reactions.size].products.any(id => id >= room)
   }
 
   expect cut.reactions == whole.reactions.first_items(cut.reactions.size)
