@@ -3,6 +3,7 @@
 ## Open questions
 - **What makes a derivation shortest?** The spec applies rules round by round, so here it's the fewest rounds: the longest chain of reactions that have to wait for each other. Another derivation may have fewer reactions, even in the same number of rounds. With just `join`, a chain of 12 beads gets 6 reactions where 4 would do (1+1, 2+2, 4+4, 4+8), and a chain of 40 gets 11 where 6 would. Finding the fewest is NP-hard, so it would take a search that can be very slow, or a better guess with no guarantee.
 - **What is the size limit a limit on?** The caller has to limit the parts in one assembly, and may also limit the number of assemblies and of rounds. A catalog that any of them cut short is incomplete.
+- **Should there be a limit on work?** The spec only has a size limit, so a small catalog can still take all the time or memory there is. README.md's section on speed lists how. A limit on matches would end such an expansion as incomplete, which matters if models come from people you don't trust.
 
 ## What must always hold
 1. A site holds at most one bond, and both ends of a bond agree about it.

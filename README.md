@@ -75,7 +75,7 @@ The products are the connected pieces that are left. `parse` refuses an action t
 |-|-|
 | `parse(text)` | A Model, or it fails with ParseError |
 | `expand(model, limits)` | A Catalog, or it fails with StartsOverLimit |
-| `catalog.outcome` | `:complete`, or `:incomplete` with the limits that kept something out |
+| `catalog.outcome` | `:complete`, or `:incomplete` with the limits that kept something out or stopped the rounds |
 | `catalog.size()` | The number of assemblies. Their ids count from 0, with the starts first |
 | `catalog.text(id)`, `catalog.parts(id)` | An assembly in the notation, or as records of kinds, sites, states and bonds |
 | `catalog.find(text)` | The id of an assembly that's written in any order, or none. It fails with ParseError |
@@ -87,9 +87,17 @@ The products are the connected pieces that are left. `parse` refuses an action t
 `Limits` needs `max_parts`, the most parts in one assembly. It may also have `max_assemblies` and `max_rounds`. Catalogs often grow exponentially with `max_parts`, so set `max_assemblies` while you explore. A catalog is complete only if a full round added nothing and no limit kept anything out. In one that's incomplete, a derivation is the shortest that stays within `max_parts`.
 
 ## Speed
-bench/main.stet times a few shapes of model. The 8,989 two-color chains and rings of up to 12 parts, with their 180,032 reactions, take about a quarter of a second. Time grows with the number of matches times the size of their assemblies, so the 599 one-color chains and rings of up to 300 parts take about two seconds. Reactants aren't tried together if the product that has the rule's first bond between two of them is sure to be too large. A rule's other products are only measured once they're built.
+bench/main.stet times a few shapes of model. The 8,989 two-color chains and rings of up to 12 parts, with their 180,032 reactions, take about a quarter of a second. Time usually grows with the number of matches times the size of their assemblies, so the 599 one-color chains and rings of up to 300 parts take about two seconds. Reactants aren't tried together if the product that has the rule's first bond between two of them is sure to be too large. Parts that are only context don't multiply the matches, and placing them takes no search unless they have labeled bonds.
 
-Parts that are only context don't multiply the matches, and placing them takes no search unless they have labeled bonds. Many separate bonded groups still take exponential time where they nearly fit: twelve like pairs in a chain of 25 take over a second. Parts that a rule acts on are tried in every order that fits.
+The limits bound the catalog, and not the time or the memory that it takes. These cost much more:
+
+| What | Why | For example |
+|-|-|-|
+| Many like parts that one rule acts on | Each order that fits is stored and tried. Label the bonds between them to avoid it. | Setting all 10 parts of a ring takes 10 seconds and 800 MB, and each further part multiplies both by over 10. |
+| Many like reactants in one rule | Each order is tried. | 21 reactants that each match two assemblies take 5 seconds. |
+| Many separate bonded groups in one context | The search is exponential where they nearly fit. | Twelve like pairs in a chain of 25 take about a second. |
+| Large rings whose parts are nearly all alike | Numbering one takes the square of its size. | A rule that applies at each part of a ring of 1,000 and leaves it whole takes 20 seconds, and 0.05 for a chain. |
+| A rule that joins reactants into several products | All but the first are only measured once they're built. | Two chains that swap tails. |
 
 ## What's proved, and what's tested
 The proofs begin with a model that has been read, and end with the catalog as it's stored, its `reactions` and `outcome`, and the answers of `round` and `derivation`. They cover every model and all limits, for calls that return.
@@ -111,14 +119,16 @@ The proofs begin with a model that has been read, and end with the catalog as it
 
 Those rest on a few definitions, which you have to read to trust: `is_found_at` in core/pattern.stet for a context, `is_copy` in core/mixture.stet for a renumbering, and core/effect.stet and core/meaning.stet for what a rule does. The prover also assumes that std's `Set.key_at` returns.
 
-Checked at run time, with a panic if the package has a bug: that a bond is only made between free sites, that a pattern's labeled bonds have both their ends, and that each index is in range. Passing an id that isn't in the catalog panics too. It isn't proved that a call ends, or that it never panics.
+Checked at run time, with a panic if the package has a bug: that a bond is only made between free sites, that a pattern's labeled bonds have both their ends, and that each index is in range. Passing an id that isn't in the catalog panics too. It isn't proved that a call ends, or that it never panics. A rule with 200,000 reactants runs out of stack.
 
 Only tested:
 - `parse` reads the starts, contexts and actions as they're written, and refuses just the actions that contradict their rule.
 - `text`, `parts` and `reaction_text` show what's stored, and `find` finds it.
 - A catalog is only called incomplete when a limit kept something out or stopped the rounds, and it names the right limits. So does StartsOverLimit.
 - No reaction can be left out of a derivation.
-- A reaction is listed once, and one that changes nothing isn't listed.
-- Like parts in a context aren't tried in every order.
+- An expansion only stops for `max_assemblies` at a reaction that has no room.
+- A reaction is listed once with its ids in rising order, and one that changes nothing isn't listed.
+- Like parts in a context aren't tried in every order, and nor is a context that has a missing group.
+- Reactants that are too large to join are skipped, and old matches cost nothing until they have a new partner.
 
 The tests compare about a thousand random models with a brute-force expansion that shares no code with the package. Those have assemblies of up to 8 parts, states on several sites, and actions in any order. Larger models are compared with the known counts of necklaces and trees.
