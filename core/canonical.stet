@@ -184,7 +184,6 @@ fn is_less(parts: [Part], edit a: View, edit b: View) -> Bool {
     at += 1
   }
 
-  proof view_ends(parts, root_a, a.order)
   proof view_ends(parts, root_b, b.order)
   false
 }

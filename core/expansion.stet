@@ -204,7 +204,6 @@ fn sort_tried(edit pools: List<Pool>) {
 
   has_fresh = pools.map(pool => not pool.fresh.is_empty())
   for reactant in 0..pools.size {
-    invariant has_same_matches(old pools, pools)
     invariant every done in 0..reactant {
       is_by_linked_size(pools[done].tried)
         or every other, is_fresh in has_fresh { other == done or not is_fresh }
@@ -272,14 +271,10 @@ fn Expansion.combine(
   fresh = if reactant >= first_fresh { pools[reactant].fresh[..] } else { [] }
   linked_size = chosen.sum(each => each.linked_size)
   for list, candidates in [tried, fresh] {
-    invariant @found.grew_from(old @found, @round)
-      and @keeps_settled(old self)
-      and chosen == old chosen
     invariant list < 1
       or every done in tried { @has_combined(applied, pools, first_fresh, chosen + [done]) }
     invariant list < 2
       or every done in fresh { @has_combined(applied, pools, first_fresh, chosen + [done]) }
-    invariant every reaction in seen { @found.reactions.has(reaction) }
 
     spec before = self
     for at, candidate in candidates {

@@ -12,8 +12,6 @@ fn Catalog.trimmed(self, plan: [Reaction], id: Size) -> List<Reaction> {
   makers = steps_by(plan, step => step.products.filter(made => not step.reactants.has(made)))
   var kept = copy plan, needed = Set.of([id])
   for at, step in reverse plan {
-    invariant @is_derivation(kept, id)
-
     // Most steps are the only source of something that's needed. Trying to do without those too
     // would make a long derivation take quadratic time.
     is_only_source = step.products.any(made => {

@@ -182,11 +182,6 @@ spec fn Rule.has_run(
     and is_changed_by(before.parts, @steps(reactants, matches), after.parts)
 }
 
-proof fn offsets_rise(reactants: [List<Part>], a: Int, b: Int) {
-  require 0 <= a < b <= reactants.size
-  claim offset_of(reactants, a) + reactants[a].size <= offset_of(reactants, b)
-}
-
 // A target's spot is a part of its own reactant, and of no other.
 proof fn spot_is_in_reactant(
   rule: Rule,
@@ -456,7 +451,6 @@ proof fn tied_is_inside(
     }
   } by {
     if action is :bind(x, y) {
-      prove targets_of(action)[0] == x and targets_of(action)[1] == y
       spot = spot_of(x, reactants, matches)
       new_bond_is_kept(rule, assemblies, matches, before, after, at, x, y)
       effect.bond_is_inside(after, places, spot.part, spot.site)
@@ -520,7 +514,6 @@ proof fn group_is_inside(
   prove every n in 1..members.size {
     any earlier in 0..n { is_inside[earlier] == is_inside[n] }
   } by {
-    prove rule.is_held(reactant, reactants[reactant], matches[reactant].positions, members, n)
     prove every exit: Exit {
       if 0 <= exit.at < n
           and exit.target(reactants[reactant], members) == members[n]
@@ -538,7 +531,6 @@ proof fn group_is_inside(
 
   all_follow_the_first(is_inside)
   prove every n in 0..members.size { is_inside[n] and places.has(offset + members[n]) }
-  prove offset_of(reactants, reactant + 1) == offset + reactants[reactant].size
   own = places.filter(place => offset <= place < offset_of(reactants, reactant + 1))
   pigeonhole(members, member => offset + member, own)
 }
@@ -559,12 +551,6 @@ proof fn alike_has_linked_size(
   prove every spot: Spot {
     is_released(rule.actions, reactant, like.positions, spot)
       == is_released(rule.actions, reactant, found.positions, spot)
-  }
-
-  prove every group: Group {
-    if rule.holds_together(reactant, parts, like.positions, group.members) {
-      rule.holds_together(reactant, parts, found.positions, group.members)
-    }
   }
 }
 
@@ -617,16 +603,7 @@ proof fn shares_add_up(places: [Int], reactants: [List<Part>], chosen: [Match]) 
   prove every n in 0..=chosen.size {
     places.count(place => place < offset_of(reactants, n))
       >= chosen[..n].sum(found => found.linked_size)
-  } by {
-    if n > 0 {
-      offsets_rise(reactants, n - 1, n)
-      prove places.count(place => place < offset_of(reactants, n))
-        == places.count(place => place < offset_of(reactants, n - 1))
-          + share_of(places, reactants, n - 1)
-    }
   }
-
-  prove chosen[..chosen.size] == chosen
 }
 
 pub spec fn are_connected(assemblies: Set<Mixture>) -> Bool {
@@ -689,8 +666,6 @@ pub proof fn linked_sizes_add_up(
   if rule.link() is some(:bind(first, _)) {
     part = spot_of(first, reactants, matches).part
     prove is_acted_on(rule.reactants, first)
-    spot_is_in_reactant(rule, assemblies, matches, first, first.reactant)
-    offsets_rise(reactants, first.reactant, reactants.size)
     prove every before: Mixture {
       every after: Mixture {
         every made: List<Mixture> {

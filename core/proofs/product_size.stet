@@ -56,13 +56,6 @@ pub proof fn piece_is_large(whole: Mixture, pieces: [Mixture], part: Int, size: 
   } by {
     prove walk.is_whole(whole.parts, Group { members: places }.members)
   }
-
-  prove every layout: Layout {
-    if are_separate_copies(pieces, whole.parts, layout.places)
-        and is_laid_out(layout.places, part) {
-      any piece in pieces { piece.parts.size >= size }
-    }
-  }
 }
 
 proof fn joined_is_in_one_piece(whole: Mixture, pieces: [Mixture], members: [Int]) {
