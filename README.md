@@ -95,8 +95,8 @@ The limits bound the catalog, and not the time or the memory that it takes. Thes
 |-|-|-|
 | Many like parts that one rule acts on | Each order that fits is stored and tried. Label the bonds between them to avoid it. | Setting all 10 parts of a ring takes 10 seconds and 800 MB, and each further part multiplies both by over 10. |
 | Many like reactants in one rule | Each order is tried. | 21 reactants that each match two assemblies take 5 seconds. |
-| Many separate bonded groups in one context | The search is exponential where they nearly fit. | Twelve like pairs in a chain of 25 take about a second. |
-| Large rings whose parts are nearly all alike | Numbering one takes the square of its size. | A rule that applies at each part of a ring of 1,000 and leaves it whole takes 20 seconds, and 0.05 for a chain. |
+| Many separate bonded groups in one context | The search is exponential where they nearly fit. | Thirteen like pairs in a chain of 27 take about a second, and each further pair triples that. |
+| Large rings whose parts are nearly all alike | Numbering one takes the square of its size. | A rule that applies at each part of a ring of 1,000 and leaves it whole takes over 10 seconds, and 0.05 for a chain. |
 | A rule that joins reactants into several products | All but the first are only measured once they're built. | Two chains that swap tails. |
 
 ## What's proved, and what's tested
