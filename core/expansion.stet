@@ -271,6 +271,11 @@ fn Expansion.combine(
   fresh = if reactant >= first_fresh { pools[reactant].fresh[..] } else { [] }
   linked_size = chosen.sum(each => each.linked_size)
   for list, candidates in [tried, fresh] {
+    // Each list starts from the same choices, and keeps all that was found before it.
+    invariant @found.grew_from(old @found, @round)
+      and @keeps_settled(old self)
+      and chosen == old chosen
+      and every reaction in seen { @found.reactions.has(reaction) }
     invariant list < 1
       or every done in tried { @has_combined(applied, pools, first_fresh, chosen + [done]) }
     invariant list < 2
