@@ -1,9 +1,7 @@
 # Notes
 
 ## Open questions
-- **What makes a derivation shortest?** The spec applies rules round by round, so here it's the fewest rounds: the longest chain of reactions that have to wait for each other. Another derivation may have fewer reactions, even in the same number of rounds. With just `join`, a chain of 12 beads gets 6 reactions where 4 would do (1+1, 2+2, 4+4, 4+8), and a chain of 40 gets 11 where 6 would. Finding the fewest is NP-hard, so it would take a search that can be very slow, or a better guess with no guarantee.
-- **What is the size limit a limit on?** The caller has to limit the parts in one assembly, and may also limit the number of assemblies and of rounds. A catalog that any of them cut short is incomplete.
-- **Should there be a limit on work?** The spec only has a size limit, so a small catalog can still take all the time or memory there is. README.md's section on speed lists how. A limit on matches would end such an expansion as incomplete, which matters if models come from people you don't trust.
+None.
 
 ## What must always hold
 1. A site holds at most one bond, and both ends of a bond agree about it.
@@ -13,9 +11,14 @@
 5. A catalog is called complete only when a full round added nothing and no limit kept anything out. It then has every reachable assembly and reaction.
 6. Each assembly's derivation really makes it from the starting assemblies, and none takes fewer rounds. It has no reaction that it could do without in that many rounds.
 7. Each assembly in a catalog is connected, and the catalog is within all its limits.
+8. A listed reaction has all its ways, each counted once, whatever the numbering, the order in which the rule is written, or the limit that cut the catalog short. Its ways are the different results that have its products, when its reactants are separate copies with all their parts told apart and any copy may take any role.
+9. The rates of change conserve each kind of part, apart from rounding.
+10. Rates and observables never alter a catalog's assemblies, ids, reactions, derivations or outcome.
 
 ## Other rules
-- A reaction is its rule, its reactants and its products. Matches that give the same three are one reaction, and how many there were isn't kept. Two rules with the same effect each have their own.
+- A shortest derivation is one with the fewest rounds, though another may have fewer reactions.
+- The limits are on the parts in one assembly, the assemblies and the rounds. There's no limit on work.
+- A reaction is its rule, its reactants and its products. Matches that give the same three are one reaction, and each different result among them is one of its ways. Two rules with the same effect each have their own.
 - A reaction whose products are the same assemblies as its reactants is left out.
 - A reaction that a limit keeps out is left out whole, with any of its products that would have fit.
 - A round that adds only a reaction has added something, so it takes one more to be complete.
@@ -25,3 +28,8 @@
 - A site may bind to another site of the same part. Two labels are never the same part, so that takes a rule of its own.
 - A bare site name in a start or a rule, as in `Bead(left)`, is refused, since other notations take it to mean free.
 - The same model and limits always give the same ids, in the same order.
+- A rate has digits on both sides of any point and no sign, so `.5`, `2.`, `+2` and `-0` are refused. Its exponent may have a sign, and `e` or `E`. A rate that's too small to hold is 0.
+- A reaction's constant is its rule's rate times its ways, divided by n! for each assembly that is n of its reactants. The ways are exact however many there are, and a constant that's too large to hold is infinite.
+- An observable's count in an assembly is how many parts can be its pattern's first part. Observables have names of their own, apart from the rules'.
+- Amounts are taken as they are, even if they're negative or not finite. Only the wrong number of them is a failure.
+- A copy that a reaction gives back, such as a catalyst, neither loses nor gains its flow, so it picks up no rounding from it.
