@@ -3,7 +3,7 @@
 import scan { Scanner }
 import ./canonical { is_canonical }
 import ./mixture { End, Mixture }
-import ./notation { Kind, name_bytes, read_name }
+import ./notation { Kind, Rate, name_bytes, read_name }
 import ./pattern { Pattern }
 import ./rule { Action, Rule, Target }
 
@@ -11,19 +11,25 @@ pub type Model {
   internal readonly kinds: List<Kind>,
   internal readonly starts: List<Mixture>,
   internal readonly rules: List<Rule>,
+  // Each rule's rate, by its name. The rounds only work with Rules, so a rate can't affect them.
+  internal readonly rates: Map<Text, Rate>,
 }
   claim every start in @starts { is_canonical(start.parts) }
   claim every each in @rules { not each.reactants.is_empty() }
 
 pub fn parse(text: Str) -> Model {
-  var input = notation.scanner(text), model = Model { kinds: [], starts: [], rules: [] }
+  var input = notation.scanner(text)
+  var model = Model { kinds: [], starts: [], rules: [], rates: Map() }
   while input.skip_to_token() is not none {
     if input.eat_keyword("part", name_bytes) {
       model.kinds.push(notation.read_kind(edit input, model.kinds))
     } else if input.eat_keyword("start", name_bytes) {
       model.starts.push(notation.read_assembly(edit input, model.kinds))
     } else if input.eat_keyword("rule", name_bytes) {
-      model.rules.push(read_rule(edit input, model))
+      new_rule = read_rule(edit input, model)
+      rate = if input.eat_token("@") { notation.read_rate(edit input) } else { 1.0 }
+      model.rates[new_rule.name] = rate
+      model.rules.push(new_rule)
     } else {
       fail input.error("expected part, start or rule")
     }

@@ -17,6 +17,18 @@ test "a model has parts, starts and rules, laid out freely" {
     == [[false], [true, true]]
 }
 
+test "a rule may end with a rate, which is 1 otherwise" {
+  model = parse("""
+    part B(l, r)
+    rule cut: B a -> release a.r@2.5e-1# A comment
+    rule join: B a + B b -> bind a.r b.l
+    rule curl: B a -> bind a.r a.l @
+      0 start B
+    """)
+
+  expect model.rates == Map.of_pairs([("cut", 0.25), ("join", 1.0), ("curl", 0.0)])
+}
+
 test "an empty model is allowed" { expect parse(" # Nothing yet\n").rules.is_empty() }
 
 fn refusal(line: Str) -> Text {
@@ -26,6 +38,8 @@ fn refusal(line: Str) -> Text {
 
   "accepted"
 }
+
+const not_a_rate = "expected a rate of 0 or more, such as 2, 0.5 or 2.5e-1"
 
 test refusal {
   "parts C"                                    => "3:1: expected part, start or rule"
@@ -39,4 +53,10 @@ test refusal {
   "rule x: B a -> set a.l = red"               => "3:26: l has no state called red"
   "rule x: B a(l[free]) -> release a.l"        => "3:25: this site is already free"
   "rule x: B a(r[1]) + B(l[1]) -> release a.r" => "3:15: bond 1 must have two ends in the same assembly"
+  "rule x: B a -> release a.l @"               => "3:29: {not_a_rate}"
+  "rule x: B a -> release a.l @\nstart B"      => "4:1: {not_a_rate}"
+  "rule x: B a -> release a.l @ -1"            => "3:30: {not_a_rate}"
+  "rule x: B a -> release a.l @ fast"          => "3:30: {not_a_rate}"
+  "rule x: B a -> release a.l @ 1e999"         => "3:30: this rate is too large"
+  "rule x: B a -> release a.l @ 1 @ 2"         => "3:32: expected part, start or rule"
 }

@@ -1,4 +1,5 @@
-// Reads and writes kinds of parts, patterns and assemblies. README.md describes the notation.
+// Reads and writes kinds of parts, rates, patterns and assemblies. README.md describes the
+// notation.
 
 import scan { Scanner }
 import ./canonical { is_canonical }
@@ -78,6 +79,36 @@ pub fn read_state(edit input: Scanner, site: SiteKind) -> Size {
   name = read_name(edit input, "a state")
   site.states.find(name.text)
     else fail input.error_at(name.offset, "{site.name} has no state called {name.text}")
+}
+
+pub type Rate = F64 where it.is_finite() and it >= 0.0
+
+// A rate is read along with whatever touches it, so that `2x` and `1.5.2` are refused whole.
+const rate_bytes = ascii_set_where(c => name_bytes.has(c) or c is '.' | '+' | '-')
+
+// Reads digits with an optional fraction and exponent, such as `2`, `0.5` or `2.5e-1`.
+pub fn read_rate(edit input: Scanner) -> Rate {
+  text: Text = input.eat_word(rate_bytes)
+  start = input.offset() - text.size
+  if not is_rate(text) {
+    fail input.error_at(start, "expected a rate of 0 or more, such as 2, 0.5 or 2.5e-1")
+  }
+
+  text.to_float() else fail input.error_at(start, "this rate is too large")
+}
+
+const digits = ascii_set("0123456789")
+
+fn is_rate(text: Str) -> Bool {
+  var input = scan.new(text)
+  if input.eat_while(digits).is_empty() { return false }
+  if input.eat(".") and input.eat_while(digits).is_empty() { return false }
+  if input.eat("e") or input.eat("E") {
+    _ = input.eat("+") or input.eat("-")
+    if input.eat_while(digits).is_empty() { return false }
+  }
+
+  input.is_at_end()
 }
 
 // The sites that carry one bond's label, and where the label was first written.

@@ -61,3 +61,39 @@ test assembly_refusal {
   "Bead(left[bound])"                     => "1: an assembly needs a label on each bond, not [bound]"
   "Bead, Cap"                             => "1: these parts aren't all connected"
 }
+
+fn rate(text: Str) -> F64 {
+  var input = scanner(text)
+  read_rate(edit input)
+}
+
+test "a rate is digits, with an optional fraction and exponent" {
+  expect rate("2") == 2.0 and rate("007") == 7.0 and rate("0.5") == 0.5
+  expect rate("2.5e-1") == 0.25 and rate("3E+2") == 300.0 and rate("1e308") == 1e308
+  expect rate("1e-999") == 0.0 and rate("0e99999999999999999999") == 0.0
+}
+
+test "a malformed rate is refused where it begins" {
+  text = each(
+    "",
+    "-0",
+    "+2",
+    ".5",
+    "2.",
+    "2.e1",
+    "1e",
+    "1e+-2",
+    "1e2.5",
+    "1.5.2",
+    "2x",
+    "1_000",
+    "inf",
+    "nan",
+  )
+  expect rate(" {text}") fails scan.ParseError { column: 2, .. }
+}
+
+test "a rate that's too large to hold is refused" {
+  text = each("1.8e308", "1e99999999999999999999", "9".repeat(400))
+  expect rate(text) fails scan.ParseError { message: "this rate is too large", .. }
+}
