@@ -15,6 +15,7 @@ pub module
 import scan
 import ./core/catalog
 import ./core/expansion
+import ./core/kinetics
 import ./core/mixture
 import ./core/model
 import ./core/notation
@@ -29,6 +30,8 @@ pub type Catalog = catalog.Catalog
 pub type Reaction = catalog.Reaction
 pub type Outcome = catalog.Outcome
 pub type Limit = catalog.Limit
+
+pub type Kinetics = kinetics.Kinetics
 
 pub type Part = notation.NamedPart
 pub type Site = notation.NamedSite

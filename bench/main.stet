@@ -36,6 +36,10 @@ fn time(name: Str, text: Str, max_parts: Size) {
   catalog = assemblies.expand(assemblies.parse(text), Limits { max_parts })
   counts = "{catalog.size()} assemblies, {catalog.reactions.size} reactions"
   Console.print("{name}: {counts}, in {Clock.monotonic() - start}")
+
+  expanded = Clock.monotonic()
+  kinetics = catalog.kinetics()
+  Console.print("  {kinetics.ways.size} counts of ways, in {Clock.monotonic() - expanded}")
   _ = Stdout.flush()
 }
 

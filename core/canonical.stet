@@ -91,6 +91,21 @@ pub fn assembly_size(parts: [Part], member: Size) -> Size {
   view.members(parts, member).size
 }
 
+// Counts the ways to renumber a canonical assembly that leave it as it is. There's one for each
+// part whose view ties with the first part's, which is the least.
+pub fn symmetry_count(parts: [Part]) -> Size {
+  var count = Size(1)
+  for part in 1..parts.size {
+    if compare_alone(parts[part], parts[0]) != 0 { continue }
+    var first_view = View(parts.size), view = View(parts.size)
+    first_view.restart(0)
+    view.restart(part)
+    if not is_less(parts, edit first_view, edit view) { count += 1 }
+  }
+
+  count
+}
+
 // The parts that a breadth-first walk has met so far, and the position of each in that order.
 type View { order: List<Size>, positions: List<Size?> }
   claim every position, part in @order { part < @positions.size and @positions[part] == position }

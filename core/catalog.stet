@@ -4,8 +4,10 @@ part trimming, proofs/record, proofs/derivation
 
 import scan
 import ./canonical { is_canonical }
+import ./kinetics { Kinetics }
 import ./mixture { Mixture, count_in, parts_in }
-import ./notation { Kind, NamedPart }
+import ./model { Model }
+import ./notation { NamedPart }
 
 // The reactants and products are assemblies' ids, in rising order, and an id is repeated for each
 // copy. An assembly that's only context is on both sides.
@@ -30,7 +32,7 @@ data Origin { round: Size, reaction: Size }
 
 // An assembly's id is its position in the order of discovery, so the starting ones come first.
 pub type Catalog {
-  kinds: List<Kind>,
+  internal readonly source: Model,
   internal readonly assemblies: Set<Mixture>,
   // There's an entry for each assembly, which is none for a starting one.
   origins: List<Origin?>,
@@ -172,21 +174,21 @@ internal proof fn assemblies_appear_once(catalog: Catalog, a: Size, b: Size, pla
 pub fn Catalog.text(self, id: Size) -> Text {
   require id < @size()
 
-  notation.write_assembly(@assemblies.key_at(id), @kinds)
+  notation.write_assembly(@assemblies.key_at(id), @source.kinds)
 }
 
 // Returns an assembly's parts, in the order that `text` writes them.
 pub fn Catalog.parts(self, id: Size) -> List<NamedPart> {
   require id < @size()
 
-  notation.name_parts(@assemblies.key_at(id), @kinds)
+  notation.name_parts(@assemblies.key_at(id), @source.kinds)
 }
 
 // Returns the id of an assembly, whose parts may be written in any order, or none if it isn't in
 // the catalog. It fails if the text isn't an assembly of this model's parts.
 pub fn Catalog.find(self, text: Str) -> Size? fails scan.ParseError {
   var input = notation.scanner(text)
-  assembly = notation.read_assembly(edit input, @kinds)
+  assembly = notation.read_assembly(edit input, @source.kinds)
   input.expect_end()
   Size(try @assemblies.position(assembly))
 }
@@ -250,17 +252,20 @@ pub fn Catalog.reaction_text(self, reaction: Reaction) -> Text {
   "{reaction.rule}: {reactants} -> {products}"
 }
 
-internal fn Catalog.of_starts(kinds: [Kind], starts: [Mixture]) -> Catalog {
-  proved require every start in starts { is_canonical(start.parts) }
+// Works out each reaction's ways. This matches the rules again, so keep the result.
+pub fn Catalog.kinetics(self) -> Kinetics { Kinetics.of_catalog(self) }
+
+internal fn Catalog.of_starts(source: Model) -> Catalog {
+  spec starts = source.starts
   claim result.reactions.is_empty() and result.size() == Set.of(starts).size
   claim every start in starts { result.assemblies.has(start) }
   claim every id in 0..result.size() {
     starts.has(result.assemblies.key_at(id)) and result.round_of(id) == 0
   }
 
-  assemblies = Set.of(starts)
+  assemblies = Set.of(source.starts)
   origins = List<Origin?>.filled(assemblies.size, none)
-  Catalog { kinds, assemblies, origins, reactions: [], outcome: :incomplete([]) }
+  Catalog { source, assemblies, origins, reactions: [], outcome: :incomplete([]) }
 }
 
 // Adds a reaction and its new products, unless it changes nothing or is in `seen`. A reaction with

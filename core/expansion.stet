@@ -72,7 +72,7 @@ pub fn expand(source: Model, limits: Limits) -> Catalog {
     fail StartsOverLimit { limit: :max_parts }
   }
 
-  found = Catalog.of_starts(source.kinds, source.starts)
+  found = Catalog.of_starts(source)
   if limits.max_assemblies is some(most) and found.size() > most {
     fail StartsOverLimit { limit: :max_assemblies }
   }

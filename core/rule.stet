@@ -374,9 +374,26 @@ pub fn Rule.apply(self, assemblies: Set<Mixture>, matches: [Match]) -> List<Mixt
   }
 
   spec reactants = reactants_of(assemblies, matches)
-  spec steps = @steps(reactants, matches)
-  claim yields(reactants, steps, result)
+  claim yields(reactants, @steps(reactants, matches), result)
   claim every product in result { canonical.is_canonical(product.parts) }
+
+  @run(assemblies, matches).split()
+}
+
+// Lays out a copy of each matched assembly, one after another, and runs the actions on them. Each
+// part keeps its place.
+pub fn Rule.run(self, assemblies: Set<Mixture>, matches: [Match]) -> Mixture {
+  require matches.size == @reactants.size
+  claim every kind: Size {
+    result.count(kind) == matches.sum(found => count_in(assemblies, found.assembly, kind))
+  }
+
+  spec reactants = reactants_of(assemblies, matches)
+  spec steps = @steps(reactants, matches)
+  claim any laid_out: Mixture {
+    is_side_by_side(reactants, laid_out.parts)
+      and is_changed_by(laid_out.parts, steps, result.parts)
+  }
 
   var mixture = Mixture(), offsets = List<Size>()
   for at, found in matches {
@@ -407,7 +424,7 @@ pub fn Rule.apply(self, assemblies: Set<Mixture>, matches: [Match]) -> List<Mixt
     }
   }
 
-  mixture.split()
+  mixture
 }
 
 // Finds a target in the mixture of all the reactants. `offsets` says where each of them starts.
