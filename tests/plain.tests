@@ -154,8 +154,9 @@ fn Graph.run(edit self, action: Action, places: [Int]) {
   }
 }
 
-// The products of each way that a rule fits some reactants.
-fn Rule.outcomes(self, reactants: [Graph]) -> List<List<Graph>> {
+// What each placement of a rule leaves of some reactants, whose parts keep their numbers. `cast`
+// says which of them takes each of the rule's roles.
+fn Rule.results(self, reactants: [Graph], cast: [Int]) -> List<Graph> {
   var all = Graph { kinds: [], states: [], bonds: [] }, members = List<List<Int>>()
   for reactant in reactants {
     places = numbers(reactant.kinds.size).map(n => all.kinds.size + n)
@@ -165,12 +166,24 @@ fn Rule.outcomes(self, reactants: [Graph]) -> List<List<Graph>> {
     members.push(places)
   }
 
-  choices = @parts.map(part => members[part.reactant].filter(n => all.kinds[n] == part.kind))
+  choices = @parts.map(part => members[cast[part.reactant]].filter(n => all.kinds[n] == part.kind))
   arrangements(choices).filter_map(places => {
     if not @fits(all, places) { return none }
     var after = copy all
     for action in @actions { after.run(action, places) }
-    after.pieces()
+    after.select(numbers(all.kinds.size))
+  })
+}
+
+// The different results that have a reaction's products, with any copy in any role.
+pub fn Rule.ways(self, reaction: Reaction) -> Size {
+  casts = arrangements(List.filled(@reactant_count, numbers(@reactant_count)))
+  results = Set.of(casts.flat_map(cast => @results(reaction.reactants, cast)))
+  sizes = reaction.products.map(product => product.kinds.size).sorted()
+  results.keys().count(result => {
+    pieces = result.pieces()
+    pieces.map(piece => piece.kinds.size).sorted() == sizes
+      and sorted_graphs(pieces.map(piece => piece.least())) == reaction.products
   })
 }
 
@@ -185,7 +198,8 @@ pub fn Network.run_round(edit self, rules: [Rule], max_parts: Int, round: Int) -
   for rule in rules {
     for picks in combinations(List.filled(rule.reactant_count, numbers(known.size))) {
       reactants = picks.map(pick => known[pick])
-      for pieces in rule.outcomes(reactants) {
+      for result in rule.results(reactants, numbers(reactants.size)) {
+        pieces = result.pieces()
         if pieces.any(piece => piece.kinds.size > max_parts) {
           @was_too_large = true
           continue

@@ -149,6 +149,12 @@ fn graph_text(graph: Graph) -> Text {
   List.filled_by(parts.size, n => "P{parts[n].kind}{sites_text(context, n)}").join(", ")
 }
 
+fn model_text(starts: [Graph], rules: [Rule]) -> Text {
+  declarations
+    + starts.map(start => "start {graph_text(start)}\n").join("")
+    + rules.map(rule => rule_text(rule)).join("")
+}
+
 fn state_number(name: Str) -> Int { name[1..].to_int() else panic("{name} isn't a state") }
 
 // Reads an assembly out of the catalog, and checks that the ends of each bond agree.
@@ -169,22 +175,35 @@ fn graph_of(catalog: Catalog, id: Size) -> Graph {
   graph.least()
 }
 
+fn plain_reactions(catalog: Catalog, graphs: [Graph]) -> List<plain.Reaction> {
+  catalog.reactions.map(reaction => plain.Reaction {
+    rule: reaction.rule,
+    reactants: sorted_graphs(reaction.reactants.map(id => graphs[id])),
+    products: sorted_graphs(reaction.products.map(id => graphs[id])),
+  })
+}
+
 fn expect_same_network(catalog: Catalog, network: Network) {
   graphs = List.filled_by(catalog.size(), id => graph_of(catalog, id))
   expect Map.of_pairs(List.filled_by(graphs.size, id => (graphs[id], Int(catalog.round(id)))))
     == network.rounds
   expect graphs.size == network.rounds.size
 
-  reactions = catalog.reactions.map(reaction => plain.Reaction {
-    rule: reaction.rule,
-    reactants: sorted_graphs(reaction.reactants.map(id => graphs[id])),
-    products: sorted_graphs(reaction.products.map(id => graphs[id])),
-  })
-
+  reactions = plain_reactions(catalog, graphs)
   expect Set.of(reactions) == network.reactions and reactions.size == network.reactions.size
   expect catalog.reactions.all(each => each.reactants.is_sorted() and each.products.is_sorted())
   for id, graph in graphs {
     expect catalog.find(catalog.text(id)) == id and catalog.find(graph_text(graph)) == id
+  }
+}
+
+fn expect_same_kinetics(catalog: Catalog, rules: [Rule]) {
+  kinetics = catalog.kinetics()
+  graphs = List.filled_by(catalog.size(), id => graph_of(catalog, id))
+  expect kinetics.ways.size == catalog.reactions.size
+  for at, reaction in plain_reactions(catalog, graphs) {
+    rule = rules.first_where(each => each.name == reaction.rule) else panic("no such rule")
+    expect kinetics.ways[at].to_int() == rule.ways(reaction)
   }
 }
 
@@ -203,6 +222,7 @@ fn expect_honest_when_full(whole: Catalog, cut: Catalog, room: Size) {
   }
 
   expect cut.reactions == whole.reactions.first_items(cut.reactions.size)
+  expect cut.kinetics().ways == whole.kinetics().ways.first_items(cut.reactions.size)
   for id in 0..cut.size() {
     expect cut.text(id) == whole.text(id) and cut.derivation(id) == whole.derivation(id)
   }
@@ -239,15 +259,12 @@ fn compare(seed: u64, is_large: Bool) -> Catalog {
     is_finished = not network.run_round(rules, max_parts, rounds)
   }
 
-  text = declarations
-    + starts.map(start => "start {graph_text(start)}\n").join("")
-    + rules.map(rule => rule_text(rule)).join("")
-
-  model = assemblies.parse(text)
+  model = assemblies.parse(model_text(starts, rules))
   limits = Limits { max_parts, max_rounds: rounds }
   catalog = assemblies.expand(model, limits)
   expect_same_network(catalog, network)
   expect_shortest_derivations(catalog)
+  expect_same_kinetics(catalog, rules)
 
   room = starts.size + rng.below(catalog.size())
   cut = assemblies.expand(model, Limits { ..limits, max_assemblies: room })
@@ -285,6 +302,59 @@ test "a fixed run of larger models agrees, and builds assemblies of five to eigh
   }
 
   for size in 5..=8 { expect built_sizes.count(built => built == size) >= 100 }
+}
+
+// A rule whose two to five reactants are in like groups. Each action is repeated in every group,
+// and a bond may lead on to the next one, so many of its results are symmetric.
+fn random_symmetric_rule(edit rng: Rng) -> Rule {
+  shapes: List<(Size, Size)> = [(2, 1), (3, 1), (4, 1), (5, 1), (2, 2)]
+  (groups, width) = shapes[rng.below(shapes.size)]
+  count = groups * width
+  parts = List.filled_by(count, reactant => Wanted { reactant, kind: 1 })
+  var rule = Rule { name: "r", reactant_count: count, parts }
+  for _ in 0..2 + rng.below(3) {
+    first = random_action(edit rng, rule)
+    for group in 0..if rng.below(4) == 0 { 1 } else { groups } {
+      by = group * width
+      action: Action = match first {
+        :bind(a, b) => :bind(((a.0 + by) % count, a.1), ((b.0 + by) % count, b.1))
+        :release(spot) => :release(((spot.0 + by) % count, spot.1))
+        :set(spot, state) => :set(((spot.0 + by) % count, spot.1), state)
+      }
+
+      if rule.allows(action) { rule.actions.push(action) }
+    }
+  }
+
+  if rule.actions.is_empty() { random_symmetric_rule(edit rng) } else { rule }
+}
+
+// Compares the ways in one round of a symmetric rule, and returns how many reactions there were.
+fn compare_symmetric(seed: u64) -> Size {
+  var rng = random.new(seed)
+  rule = random_symmetric_rule(edit rng)
+  lone = Graph { kinds: [1], states: [[0, 0, 0]], bonds: [] }
+  site = Int(rng.below(3))
+  dimer = Graph { kinds: [1, 1], states: [[0, 0, 0], [0, 0, 0]], bonds: [((0, site), (1, site))] }
+  other = if rng.below(2) == 0 { dimer } else { random_start(edit rng, 2, true) }
+
+  // The plain version tries every order of the copies, so it needs few reactions if there are many.
+  starts: List<Graph> = if rule.reactant_count < 5 { [lone, other] } else { [lone] }
+  max_parts = rule.reactant_count + rng.below(3)
+  limits = Limits { max_parts, max_rounds: 1, max_assemblies: 12 }
+  catalog = assemblies.expand(assemblies.parse(model_text(starts, [rule])), limits)
+  expect_same_kinetics(catalog, [rule])
+  catalog.reactions.size
+}
+
+test "a symmetric rule of many reactants has the plain version's ways" (seed: u64) {
+  set_time_limit(120s)
+  _ = compare_symmetric(seed)
+}
+
+test "a fixed run of symmetric rules agrees too, and has many reactions" {
+  set_time_limit(120s)
+  expect List.filled_by(600, seed => compare_symmetric(u64(seed))).sum() >= 500
 }
 
 test "an action is refused just where it contradicts its rule" (seed: u64) {
