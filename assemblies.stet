@@ -13,6 +13,7 @@
 pub module
 
 import scan
+import ./core/amounts
 import ./core/catalog
 import ./core/expansion
 import ./core/kinetics
@@ -32,6 +33,7 @@ pub type Outcome = catalog.Outcome
 pub type Limit = catalog.Limit
 
 pub type Kinetics = kinetics.Kinetics
+pub type WrongAmountCount = amounts.WrongAmountCount
 
 pub type Part = notation.NamedPart
 pub type Site = notation.NamedSite

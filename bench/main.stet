@@ -39,7 +39,12 @@ fn time(name: Str, text: Str, max_parts: Size) {
 
   expanded = Clock.monotonic()
   kinetics = catalog.kinetics()
-  Console.print("  {kinetics.ways.size} counts of ways, in {Clock.monotonic() - expanded}")
+  Console.print("  their constants in {Clock.monotonic() - expanded}")
+
+  amounts = List.filled(catalog.size(), 1.0)
+  solving = Clock.monotonic()
+  for _ in 0..100 { _ = kinetics.rates_of_change(amounts) }
+  Console.print("  their rates of change in {(Clock.monotonic() - solving) / 100}")
   _ = Stdout.flush()
 }
 

@@ -252,7 +252,8 @@ pub fn Catalog.reaction_text(self, reaction: Reaction) -> Text {
   "{reaction.rule}: {reactants} -> {products}"
 }
 
-// Works out each reaction's ways. This matches the rules again, so keep the result.
+// Works out each reaction's ways and constant. This matches the rules again, so keep the result,
+// and ask that for the rates of change.
 pub fn Catalog.kinetics(self) -> Kinetics { Kinetics.of_catalog(self) }
 
 internal fn Catalog.of_starts(source: Model) -> Catalog {

@@ -1,15 +1,67 @@
-// How fast a catalog's reactions run.
+// How fast a catalog's reactions run, by mass action.
 
 import big { Integer }
-import ./catalog { Catalog }
+import ./amounts { WrongAmountCount, check_amounts }
+import ./catalog { Catalog, Reaction }
+import ./notation { Rate }
+import ./outline { like_orders }
 import ./ways
 
+// The lists are in the order of the catalog's reactions.
 pub type Kinetics {
-  // Each reaction's number of ways, in the order of the catalog's reactions. An Int wouldn't do,
-  // since 21 like reactants can already be joined in more ways than it holds.
+  // An Int wouldn't do, since 21 like reactants can already be joined in more ways than it holds.
   pub readonly ways: List<Integer>,
+  // The rule's rate times the ways, divided by n! for each assembly that is n of the reactants.
+  pub readonly constants: List<F64>,
+  transfers: List<Transfer>,
+  assembly_count: Size,
 }
 
+// The copies that drive a reaction's flow, and those that lose and gain it. A copy that's given
+// back does neither, or a catalyst's own slow change would be lost in the rounding of a fast flow.
+data Transfer { reactants: List<Size>, lost: List<Size>, gained: List<Size> }
+
 internal fn Kinetics.of_catalog(found: Catalog) -> Kinetics {
-  Kinetics { ways: ways.count_all(found) }
+  counts = ways.count_all(found)
+  constants = List.filled_by(counts.size, at => {
+    reaction = found.reactions[at]
+    constant_of(found.source.rates[reaction.rule], counts[at], like_orders(reaction.reactants))
+  })
+
+  transfers = found.reactions.map(reaction => transfer_of(reaction))
+  Kinetics { ways: counts, constants, transfers, assembly_count: found.size() }
+}
+
+// Returns rate * count / orders, which is infinite if it's too large to hold. It's worked out in
+// whole numbers, since any step of it could overflow a float even though the answer doesn't.
+fn constant_of(rate: Rate, count: Integer, orders: Integer) -> F64 {
+  // The rate is exactly `significand` times 2 to the power `shift`.
+  (fraction, exponent) = rate.frexp()
+  significand = Integer.from_float(fraction.ldexp(53)) else panic("a rate is finite")
+  shift = exponent - 53
+  numerator = count.mul(significand).shl(max(shift, 0))
+  numerator.divide_to_float(orders.shl(max(-shift, 0))) else F64.infinity()
+}
+
+fn transfer_of(reaction: Reaction) -> Transfer {
+  var lost = copy reaction.reactants, gained = List<Size>()
+  for product in reaction.products {
+    if lost.find(product) is some(at) { _ = lost.remove(at) } else { gained.push(product) }
+  }
+
+  Transfer { reactants: reaction.reactants, lost, gained }
+}
+
+// Returns how fast each assembly's amount changes. Both lists are in order of id.
+pub fn Kinetics.rates_of_change(self, amounts: [F64]) -> List<F64> fails WrongAmountCount {
+  check_amounts(amounts, @assembly_count)
+  var rates = List.filled(amounts.size, 0.0)
+  for at, transfer in @transfers {
+    var flow = @constants[at]
+    for id in transfer.reactants { flow *= amounts[id] }
+    for id in transfer.lost { rates[id] -= flow }
+    for id in transfer.gained { rates[id] += flow }
+  }
+
+  rates
 }

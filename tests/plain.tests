@@ -22,6 +22,7 @@ pub data Rule {
   bound: List<Spot> = [],
   bonds: List<(Spot, Spot)> = [],
   actions: List<Action> = [],
+  rate: F64 = 1.0,
 }
 
 // The reactants and products are in the order of `sorted_graphs`.
@@ -185,6 +186,15 @@ pub fn Rule.ways(self, reaction: Reaction) -> Size {
     pieces.map(piece => piece.kinds.size).sorted() == sizes
       and sorted_graphs(pieces.map(piece => piece.least())) == reaction.products
   })
+}
+
+pub fn Rule.constant(self, reaction: Reaction, ways: Size) -> F64 {
+  var divisor = 1
+  for graph in Set.of(reaction.reactants) {
+    for n in 1..=reaction.reactants.count(other => other == graph) { divisor *= n }
+  }
+
+  @rate * F64(ways) / F64(divisor)
 }
 
 pub fn Network.new(starts: [Graph]) -> Network {

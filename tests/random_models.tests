@@ -136,7 +136,9 @@ fn rule_text(rule: Rule) -> Text {
     :set(spot, state) => "set p{spot.0}.s{spot.1} = v{state}"
   })
 
-  "rule {rule.name}: {reactants.map(parts => parts.join(", ")).join(" + ")} -> {actions.join(", ")}\n"
+  context = reactants.map(parts => parts.join(", ")).join(" + ")
+  rate = if rule.rate == 1.0 { "" } else { " @ {rule.rate}" }
+  "rule {rule.name}: {context} -> {actions.join(", ")}{rate}\n"
 }
 
 fn graph_text(graph: Graph) -> Text {
@@ -197,13 +199,46 @@ fn expect_same_network(catalog: Catalog, network: Network) {
   }
 }
 
-fn expect_same_kinetics(catalog: Catalog, rules: [Rule]) {
+fn with_random_rates(edit rng: Rng, rules: [Rule]) -> List<Rule> {
+  rules.map(rule => Rule { ..rule, rate: F64(rng.below(9)) / 4.0 })
+}
+
+fn expect_same_kinetics(edit rng: Rng, catalog: Catalog, rules: [Rule]) {
   kinetics = catalog.kinetics()
   graphs = List.filled_by(catalog.size(), id => graph_of(catalog, id))
+  amounts = graphs.map(_ => 4.0 * rng.float() - 1.0)
   expect kinetics.ways.size == catalog.reactions.size
+
+  var expected = Map.of(graphs, graph => (graph, 0.0)), rounding = 0.0
   for at, reaction in plain_reactions(catalog, graphs) {
     rule = rules.first_where(each => each.name == reaction.rule) else panic("no such rule")
-    expect kinetics.ways[at].to_int() == rule.ways(reaction)
+    ways = rule.ways(reaction)
+    var flow = rule.constant(reaction, ways)
+    expect kinetics.ways[at].to_int() == ways and kinetics.constants[at] == flow
+
+    for id in catalog.reactions[at].reactants { flow *= amounts[id] }
+    for graph in reaction.reactants { expected[graph] -= flow }
+    for graph in reaction.products { expected[graph] += flow }
+    rounding += 1e-12 * flow.abs()
+  }
+
+  rates = kinetics.rates_of_change(amounts)
+  expect rates.size == graphs.size
+  for id, graph in graphs { expect (rates[id] - expected[graph]).abs() <= rounding }
+  for kind in 0..2 {
+    var change = 0.0
+    for id, graph in graphs {
+      change += rates[id] * F64(graph.kinds.count(each => each == kind))
+    }
+
+    expect change.abs() <= rounding
+  }
+}
+
+fn expect_same_catalog(a: Catalog, b: Catalog) {
+  expect a.size() == b.size() and a.reactions == b.reactions and a.outcome == b.outcome
+  for id in 0..a.size() {
+    expect a.text(id) == b.text(id) and a.derivation(id) == b.derivation(id)
   }
 }
 
@@ -264,11 +299,15 @@ fn compare(seed: u64, is_large: Bool) -> Catalog {
   catalog = assemblies.expand(model, limits)
   expect_same_network(catalog, network)
   expect_shortest_derivations(catalog)
-  expect_same_kinetics(catalog, rules)
 
   room = starts.size + rng.below(catalog.size())
   cut = assemblies.expand(model, Limits { ..limits, max_assemblies: room })
   expect_honest_when_full(catalog, cut, room)
+
+  rated = with_random_rates(edit rng, rules)
+  measured = assemblies.expand(assemblies.parse(model_text(starts, rated)), limits)
+  expect_same_catalog(catalog, measured)
+  expect_same_kinetics(edit rng, measured, rated)
 
   var reached = List<Limit>()
   if network.was_too_large { reached.push(:max_parts) }
@@ -343,7 +382,7 @@ fn compare_symmetric(seed: u64) -> Size {
   max_parts = rule.reactant_count + rng.below(3)
   limits = Limits { max_parts, max_rounds: 1, max_assemblies: 12 }
   catalog = assemblies.expand(assemblies.parse(model_text(starts, [rule])), limits)
-  expect_same_kinetics(catalog, [rule])
+  expect_same_kinetics(edit rng, catalog, [rule])
   catalog.reactions.size
 }
 
