@@ -20,6 +20,7 @@ import ./core/kinetics
 import ./core/mixture
 import ./core/model
 import ./core/notation
+import ./core/observables
 
 pub type Model = model.Model
 pub type ParseError = scan.ParseError
@@ -33,14 +34,15 @@ pub type Outcome = catalog.Outcome
 pub type Limit = catalog.Limit
 
 pub type Kinetics = kinetics.Kinetics
+pub type Observables = observables.Observables
 pub type WrongAmountCount = amounts.WrongAmountCount
 
 pub type Part = notation.NamedPart
 pub type Site = notation.NamedSite
 pub type End = mixture.End
 
-// Reads a model's parts, starting assemblies and rules. A failure has the line and the column of
-// the first mistake.
+// Reads a model's parts, starting assemblies, rules and observables. A failure has the line and the
+// column of the first mistake.
 pub fn parse(text: Str) -> Model fails ParseError { model.parse(text) }
 
 // Applies the rules until a round adds nothing. Look at the catalog's `outcome` to see whether a

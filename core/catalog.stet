@@ -8,6 +8,7 @@ import ./kinetics { Kinetics }
 import ./mixture { Mixture, count_in, parts_in }
 import ./model { Model }
 import ./notation { NamedPart }
+import ./observables { Observables }
 
 // The reactants and products are assemblies' ids, in rising order, and an id is repeated for each
 // copy. An assembly that's only context is on both sides.
@@ -255,6 +256,10 @@ pub fn Catalog.reaction_text(self, reaction: Reaction) -> Text {
 // Works out each reaction's ways and constant. This matches the rules again, so keep the result,
 // and ask that for the rates of change.
 pub fn Catalog.kinetics(self) -> Kinetics { Kinetics.of_catalog(self) }
+
+// Counts each observable in each assembly. This searches them all, so keep the result, and ask that
+// for the totals.
+pub fn Catalog.observables(self) -> Observables { Observables.of_catalog(self) }
 
 internal fn Catalog.of_starts(source: Model) -> Catalog {
   spec starts = source.starts

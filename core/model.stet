@@ -1,4 +1,4 @@
-// Reads a whole model: its kinds of parts, its starting assemblies and its rules.
+// Reads a whole model: its kinds of parts, its starting assemblies, its rules and its observables.
 
 import scan { Scanner }
 import ./canonical { is_canonical }
@@ -13,13 +13,15 @@ pub type Model {
   internal readonly rules: List<Rule>,
   // Each rule's rate, by its name. The rounds only work with Rules, so a rate can't affect them.
   internal readonly rates: Map<Text, Rate>,
+  // In the order written.
+  internal readonly observables: Map<Text, Pattern>,
 }
   claim every start in @starts { is_canonical(start.parts) }
   claim every each in @rules { not each.reactants.is_empty() }
 
 pub fn parse(text: Str) -> Model {
   var input = notation.scanner(text)
-  var model = Model { kinds: [], starts: [], rules: [], rates: Map() }
+  var model = Model { kinds: [], starts: [], rules: [], rates: Map(), observables: Map() }
   while input.skip_to_token() is not none {
     if input.eat_keyword("part", name_bytes) {
       model.kinds.push(notation.read_kind(edit input, model.kinds))
@@ -30,12 +32,26 @@ pub fn parse(text: Str) -> Model {
       rate = if input.eat_token("@") { notation.read_rate(edit input) } else { 1.0 }
       model.rates[new_rule.name] = rate
       model.rules.push(new_rule)
+    } else if input.eat_keyword("observe", name_bytes) {
+      (name, observed) = read_observable(edit input, model)
+      model.observables[name] = observed
     } else {
-      fail input.error("expected part, start or rule")
+      fail input.error("expected part, start, rule or observe")
     }
   }
 
   model
+}
+
+// Reads an observable such as `ends: Bead(right[free])`.
+fn read_observable(edit input: Scanner, model: Model) -> (Text, Pattern) {
+  name = read_name(edit input, "a name for the observable")
+  if model.observables.has(name.text) {
+    fail input.error_at(name.offset, "there's already an observable called {name.text}")
+  }
+
+  input.expect_token(":")
+  (name.text, notation.read_pattern(edit input, model.kinds, (_, _) => {}))
 }
 
 // A rule's patterns, and the reactant and the part that each of its labels stands for.

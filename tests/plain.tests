@@ -188,6 +188,12 @@ pub fn Rule.ways(self, reaction: Reaction) -> Size {
   })
 }
 
+// How many of a graph's parts can be the first part of a context that has one reactant.
+pub fn Rule.count_in(self, graph: Graph) -> Size {
+  choices = @parts.map(part => numbers(graph.kinds.size).filter(n => graph.kinds[n] == part.kind))
+  Set.of(arrangements(choices).filter(places => @fits(graph, places)).map(places => places[0])).size
+}
+
 pub fn Rule.constant(self, reaction: Reaction, ways: Size) -> F64 {
   var divisor = 1
   for graph in Set.of(reaction.reactants) {

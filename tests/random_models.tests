@@ -73,6 +73,13 @@ fn random_context(edit rng: Rng, name: Str) -> Rule {
   rule
 }
 
+fn random_observable(edit rng: Rng, name: Str) -> Rule {
+  loop {
+    context = random_context(edit rng, name)
+    if context.reactant_count == 1 { return context }
+  }
+}
+
 // The action may contradict the rule.
 fn random_action(edit rng: Rng, rule: Rule) -> Action {
   spots = spots_of(rule.parts.map(part => part.kind))
@@ -122,6 +129,12 @@ fn sites_text(rule: Rule, part: Int) -> Text {
   }
 
   "({sites.join(", ")})"
+}
+
+fn observable_text(context: Rule) -> Text {
+  parts =
+    List.filled_by(context.parts.size, n => "P{context.parts[n].kind}{sites_text(context, n)}")
+  "observe {context.name}: {parts.join(", ")}\n"
 }
 
 fn rule_text(rule: Rule) -> Text {
@@ -235,6 +248,23 @@ fn expect_same_kinetics(edit rng: Rng, catalog: Catalog, rules: [Rule]) {
   }
 }
 
+fn expect_same_counts(catalog: Catalog, contexts: [Rule]) {
+  observables = catalog.observables()
+  expect observables.names() == contexts.map(context => context.name)
+  var totals = contexts.map(_ => 0.0)
+  amounts = List.filled_by(catalog.size(), id => F64(id) - 1.5)
+  for id, amount in amounts {
+    graph = graph_of(catalog, id)
+    for n, context in contexts {
+      count = context.count_in(graph)
+      expect observables.count(context.name, id) == count
+      totals[n] += F64(count) * amount
+    }
+  }
+
+  expect observables.totals(amounts) == totals
+}
+
 fn expect_same_catalog(a: Catalog, b: Catalog) {
   expect a.size() == b.size() and a.reactions == b.reactions and a.outcome == b.outcome
   for id in 0..a.size() {
@@ -305,9 +335,12 @@ fn compare(seed: u64, is_large: Bool) -> Catalog {
   expect_honest_when_full(catalog, cut, room)
 
   rated = with_random_rates(edit rng, rules)
-  measured = assemblies.expand(assemblies.parse(model_text(starts, rated)), limits)
+  observed = List.filled_by(3, n => random_observable(edit rng, "r{2 - n}"))
+  text = model_text(starts, rated) + observed.map(context => observable_text(context)).join("")
+  measured = assemblies.expand(assemblies.parse(text), limits)
   expect_same_catalog(catalog, measured)
   expect_same_kinetics(edit rng, measured, rated)
+  expect_same_counts(measured, observed)
 
   var reached = List<Limit>()
   if network.was_too_large { reached.push(:max_parts) }

@@ -1,0 +1,78 @@
+import assemblies { Catalog, Limits, WrongAmountCount, expand, parse }
+
+const beads = """
+  part Bead(left, right)
+  start Bead
+  rule join: Bead a + Bead b -> bind a.right b.left @ 2
+  rule close: Bead a, Bead b -> bind a.right b.left @ 0.5
+  rule cut: Bead a -> release a.right @ 3
+  observe ends: Bead(right[free])
+  observe linked: Bead(right[1]), Bead(left[1])
+  observe in_three: Bead, Bead, Bead
+
+  """
+
+fn up_to(max_parts: Size, text: Str) -> Catalog { expand(parse(text), Limits { max_parts }) }
+
+fn counts(catalog: Catalog, name: Str) -> List<Size> {
+  observables = catalog.observables()
+  List.filled_by(catalog.size(), id => observables.count(name, id) else panic("no {name}"))
+}
+
+// The assemblies are a bead, the chains of 2 and 3, and the rings of 2 and 3.
+test "an observable counts the parts that can be its first" {
+  catalog = up_to(3, beads)
+  expect catalog.observables().names() == ["ends", "linked", "in_three"]
+  expect counts(catalog, "ends") == [1, 1, 1, 0, 0]
+  expect counts(catalog, "linked") == [0, 1, 2, 2, 3]
+  expect counts(catalog, "in_three") == [0, 0, 3, 0, 3]
+}
+
+test "it matters which part is written first" {
+  catalog = up_to(
+    3,
+    beads + """
+      observe in_chain: Bead, Bead(left[free])
+      observe heads: Bead(left[free]), Bead
+      """,
+  )
+
+  expect counts(catalog, "in_chain") == [0, 1, 2, 0, 0]
+  expect counts(catalog, "heads") == [0, 1, 1, 0, 0]
+}
+
+test "an unknown name has no count" {
+  expect up_to(3, beads).observables().count(each("", "end", "join"), 0) is none
+}
+
+test "a total is the sum of count times amount" {
+  observables = up_to(3, beads).observables()
+  expect observables.totals([4.0, 2.0, 6.0, 1.0, 1.0]) == [12.0, 19.0, 21.0]
+  expect observables.totals([-4.0, 2.0, 0.5, 1.0, -1.0]) == [-1.5, 2.0, -1.5]
+}
+
+test "the wrong number of amounts is a failure, even with nothing to observe" {
+  observables = up_to(3, each(beads, beads.cut_text("observe").0)).observables()
+  expect observables.totals([1.0; 4]) fails WrongAmountCount { expected: 5, given: 4 }
+  expect observables.totals([1.0; 6]) fails WrongAmountCount { expected: 5, given: 6 }
+}
+
+test "a symmetric observable counts both of its ends, and may have a rule's name" {
+  catalog = up_to(2, """
+    part A(x)
+    start A
+    rule pair: A a + A b -> bind a.x b.x @ 4
+    rule split: A a -> release a.x @ 3
+    observe pair: A(x[1]), A(x[1])
+    """)
+
+  expect catalog.observables().totals([10.0, 5.0]) == [10.0]
+}
+
+test "like parts in an observable aren't tried in every order" {
+  catalog = up_to(31, beads + "observe large: Bead" + ", Bead".repeat(29))
+  for id, count in counts(catalog, "large") {
+    size = catalog.parts(id).size
+    expect count == if size >= 30 { size } else { 0 }
+  }
+}
