@@ -1,4 +1,4 @@
-// Models that take little work, unless the expansion spends it on what can't be in the catalog.
+// Models that take little work, unless it's spent on what can't be in the catalog.
 // They set no time limit, so that a test's own limit on steps stops them on any machine.
 
 import assemblies { Limits, expand, parse }
@@ -71,4 +71,34 @@ test "matches from earlier rounds cost nothing while they have no new partner" {
     """
 
   expect expand(parse(text), Limits { max_parts: 7 }).size() == (1 << 15) + 1
+}
+
+// The rule fits four copies of the start in billions of ways. The product is only small enough if
+// it takes the bead that hangs from each ring.
+test "counting ways doesn't try the placements that are too large" {
+  ring = List.filled_by(299, n => "B(l[{n}], r[{n + 1}])").join(", ")
+  model = parse("""
+    part B(l, r, up, down, hook)
+    start {ring}, B(l[299], r[0], hook[x]), B(r[x])
+    rule gather: B a + B b + B c + B d -> release a.r, release b.r, release c.r, release d.r,
+      bind a.up b.down, bind b.up c.down, bind c.up d.down
+    """)
+
+  catalog = expand(model, Limits { max_parts: 301, max_rounds: 1 })
+  expect catalog.kinetics().ways.map(count => "{count}") == ["24"]
+}
+
+// Any E can take the first 30 roles, but the later ones need an E in each state. The one reaction
+// that has room takes 31 in the first state, and marks any of them.
+test "counting ways doesn't try every order of the copies that later roles need" {
+  states = numbered("v", 30)
+  model = parse("""
+    part E(x = {states.join(" | ")}, y = plain | marked)
+    {states.map(state => "start E(x={state})").join(" ")}
+    rule mark: {"E + ".repeat(29)}E e + {states.map(state => "E(x={state})").join(" + ")}
+      -> set e.y = marked
+    """)
+
+  catalog = expand(model, Limits { max_parts: 1, max_assemblies: 31 })
+  expect catalog.kinetics().ways.map(count => "{count}") == ["31"]
 }
