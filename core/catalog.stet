@@ -90,7 +90,7 @@ spec fn is_balanced(assemblies: Set<Mixture>, reaction: Reaction) -> Bool {
 }
 
 // How many parts of a kind some assemblies have between them.
-spec fn total(assemblies: Set<Mixture>, ids: [Size], kind: Size) -> Int {
+internal spec fn total(assemblies: Set<Mixture>, ids: [Size], kind: Size) -> Int {
   ids.sum(id => count_in(assemblies, id, kind))
 }
 

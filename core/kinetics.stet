@@ -2,7 +2,8 @@
 
 import big { Integer }
 import ./amounts { WrongAmountCount, check_amounts }
-import ./catalog { Catalog, Reaction }
+import ./catalog { Catalog, Reaction, total }
+import ./mixture { Mixture }
 import ./notation { Rate }
 import ./outline { like_orders }
 import ./ways
@@ -22,6 +23,15 @@ pub type Kinetics {
 data Transfer { reactants: List<Size>, lost: List<Size>, gained: List<Size> }
 
 internal fn Kinetics.of_catalog(found: Catalog) -> Kinetics {
+  claim result.assembly_count == found.size() and result.transfers.size == found.reactions.size
+
+  // Each flow is taken from as many parts of each kind as it's given to.
+  claim every transfer in result.transfers {
+    every kind: Size {
+      total(found.assemblies, transfer.lost, kind) == total(found.assemblies, transfer.gained, kind)
+    }
+  }
+
   counts = ways.count_all(found)
   constants = List.filled_by(counts.size, at => {
     reaction = found.reactions[at]
@@ -44,8 +54,23 @@ fn constant_of(rate: Rate, count: Integer, orders: Integer) -> F64 {
 }
 
 fn transfer_of(reaction: Reaction) -> Transfer {
+  claim every assemblies: Set<Mixture> {
+    every kind: Size {
+      total(assemblies, result.gained, kind) - total(assemblies, result.lost, kind)
+        == total(assemblies, reaction.products, kind) - total(assemblies, reaction.reactants, kind)
+    }
+  }
+
   var lost = copy reaction.reactants, gained = List<Size>()
-  for product in reaction.products {
+  for done, product in reaction.products {
+    invariant every assemblies: Set<Mixture> {
+      every kind: Size {
+        total(assemblies, gained, kind) - total(assemblies, lost, kind)
+          == total(assemblies, reaction.products[..done], kind)
+            - total(assemblies, reaction.reactants, kind)
+      }
+    }
+
     if lost.find(product) is some(at) { _ = lost.remove(at) } else { gained.push(product) }
   }
 
@@ -54,6 +79,9 @@ fn transfer_of(reaction: Reaction) -> Transfer {
 
 // Returns how fast each assembly's amount changes. Both lists are in order of id.
 pub fn Kinetics.rates_of_change(self, amounts: [F64]) -> List<F64> fails WrongAmountCount {
+  claim fails == (amounts.size != @assembly_count)
+  claim if succeeds { result.size == amounts.size }
+
   check_amounts(amounts, @assembly_count)
   var rates = List.filled(amounts.size, 0.0)
   for at, transfer in @transfers {

@@ -12,6 +12,8 @@ pub type Observables {
 }
 
 internal fn Observables.of_catalog(found: Catalog) -> Observables {
+  claim result.assembly_count == found.size()
+
   var counts = Map<Text, List<Size>>()
   for name, wanted in found.source.observables {
     counts[name] = found.assemblies.map(assembly => first_positions(wanted, assembly).size)
@@ -22,6 +24,12 @@ internal fn Observables.of_catalog(found: Catalog) -> Observables {
 
 // Returns the parts of an assembly that can be a pattern's first part, with the rest found too.
 fn first_positions(wanted: Pattern, assembly: Mixture) -> Set<Size> {
+  claim every first: Size {
+    result.has(first) == any positions: List<Size> {
+      wanted.is_found_at(assembly.parts, positions) and positions.first() == first
+    }
+  }
+
   // This is the search for a rule that only acts on the first part, so the rest is mere context.
   var anchored = copy wanted
   anchored.parts[0].is_acted_on = true
@@ -42,6 +50,8 @@ pub fn Observables.count(self, name: Str, id: Size) -> Size? {
 // Returns each observable's sum of count times amount, in the order of `names`. The amounts are in
 // order of id.
 pub fn Observables.totals(self, amounts: [F64]) -> List<F64> fails WrongAmountCount {
+  claim fails == (amounts.size != @assembly_count)
+
   check_amounts(amounts, @assembly_count)
   @counts.map((_, counts) => {
     var total = 0.0
