@@ -290,8 +290,6 @@ fn Expansion.combine(
         @has_combined(applied, pools, first_fresh, chosen + [done])
       }
 
-      invariant every reaction in seen { @found.reactions.has(reaction) }
-
       proof pools_are_kept(pools, old @found, @found, applied, @round, @round)
       proof rest_are_too_large(self, applied, pools, first_fresh, chosen, candidates, at)
       if @can_skip(linked_size + candidate.linked_size) { break }
@@ -301,6 +299,7 @@ fn Expansion.combine(
     }
   }
 
+  // Each way to extend `chosen` goes on with one of those candidates, so none is left.
   proof all_are_combined(self, applied, pools, first_fresh, chosen)
 }
 

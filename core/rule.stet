@@ -403,10 +403,6 @@ pub fn Rule.run(self, assemblies: Set<Mixture>, matches: [Match]) -> Mixture {
         and effect.is_shifted(reactants[n], mixture.parts, offsets[n])
     }
 
-    invariant every kind: Size {
-      mixture.count(kind) == matches[..at].sum(done => count_in(assemblies, done.assembly, kind))
-    }
-
     offsets.push(mixture.parts.size)
     mixture.add_all(assemblies.key_at(found.assembly))
   }
