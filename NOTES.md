@@ -1,7 +1,7 @@
 # Notes
 
 ## Open questions
-None.
+- **May the constants take much longer than an expansion that `max_assemblies` stopped early?** A listed reaction has to have all its ways (rule 8), and that takes placements that the expansion never reached. Rule 8 wins here over "a few times as long as the expansion". README.md's section on speed has an example.
 
 ## What must always hold
 1. A site holds at most one bond, and both ends of a bond agree about it.

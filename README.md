@@ -1,5 +1,5 @@
 # assemblies
-A Stet package that expands local rules for joining and changing parts into every reachable assembly and reaction. It recognizes the same assembly however it was built, and gives a shortest derivation for each.
+A Stet package that expands local rules for joining and changing parts into every reachable assembly and reaction. It recognizes the same assembly however it was built, and gives a shortest derivation for each. With rates on the rules, a catalog can feed a simulation.
 
 Add it to your program with `stet add PATH_TO_THIS_FOLDER lab/assemblies`, and then:
 
@@ -32,8 +32,56 @@ Bead(left[1], right[2]), Bead(left[2], right[3]), Bead(left[3], right[1]) is mad
 ```
 demo/main.stet is a longer example, with states and a catalyst. `stet run demo/main.stet` runs it.
 
+## From rules to a time course
+```stet
+import lab/assemblies
+
+fn main() {
+  // 1. Give the rules their rates, and say what to measure.
+  model = assemblies.parse("""
+    part A(x)
+    start A
+    rule pair: A a + A b -> bind a.x b.x @ 4
+    rule split: A a -> release a.x @ 3
+    observe single: A(x[free])
+    observe paired: A(x[bound])
+    """)
+
+  // 2. Expand them, and work out the constants and the counts once.
+  catalog = assemblies.expand(model, assemblies.Limits { max_parts: 2 })
+  kinetics = catalog.kinetics()
+  observables = catalog.observables()
+
+  // 3. Give each assembly an amount to begin with.
+  var amounts = List.filled(catalog.size(), 0.0)
+  amounts[catalog.find("A") else panic("A is a start")] = 10.0
+
+  // 4. Take small steps in time, and measure along the way.
+  step = 0.0001
+  Console.print("time {observables.names().join(" ")}")
+  for n in 0..=4000 {
+    if n % 1000 == 0 {
+      totals = observables.totals(amounts).map(total => total.to_fixed(2))
+      Console.print("{(F64(n) * step).to_fixed(1)} {totals.join(" ")}")
+    }
+
+    rates = kinetics.rates_of_change(amounts)
+    for id, rate in rates { amounts[id] += step * rate }
+  }
+}
+```
+```text
+time single paired
+0.0 10.00 0.00
+0.1 2.76 7.24
+0.2 2.43 7.57
+0.3 2.39 7.61
+0.4 2.39 7.61
+```
+That's demo/time_course.stet. Its steps are Euler's, which have to be small beside the fastest reaction, so give `rates_of_change` to a real solver for anything larger. Look at `catalog.outcome` too, since an incomplete catalog uses just the reactions that it lists.
+
 ## The notation
-A model is a series of `part`, `start` and `rule` statements. Line breaks don't matter, and `#` begins a comment. Names have ASCII letters, digits and underscores. Declare a part before you use it.
+A model is a series of `part`, `start`, `rule` and `observe` statements. Line breaks don't matter, and `#` begins a comment. Names have ASCII letters, digits and underscores. Declare a part before you use it.
 
 ```text
 part Kinase(dock)
@@ -70,6 +118,24 @@ The actions then run in order, and a `release` does nothing if an earlier one ha
 
 The products are the connected pieces that are left. `parse` refuses an action that contradicts its rule, such as binding a site that's `[bound]`, and gives the line and column of any mistake.
 
+## Rates and observables
+**A rule's rate** comes last, after `@`. It's digits, with an optional fraction and exponent, such as `2`, `0.5` or `2.5e-1`. Without one, the rate is 1. A rule with rate 0 still lists its reactions.
+
+**A reaction's ways** are the different results that have its products, when its reactants are separate copies, all their parts are told apart, and any copy may take any role. Two placements are one way if they leave every part with the same states and bonds. So neither a symmetric rule nor more matches of mere context adds a way.
+
+**A reaction's constant** is its rule's rate times its ways, divided by n! for each assembly that is n of its reactants. Its flow is that constant times the amount of each reactant, once for each copy. Each reactant copy loses the flow, and each product copy gains it.
+
+| Rule | Reactants | Ways | Constant |
+|-|-|-|-|
+| `Bead a -> release a.right @ 3` | a ring of three | 3 | 9 |
+| `Bead a + Bead b -> bind a.right b.left @ 2` | two beads | 2 | 2 |
+| `A a + A b -> bind a.x b.x @ 4` | two of A | 1 | 2 |
+| `E + S s -> set s.y = p @ 0.25` | a dimer of E, and an S | 1 | 0.25 |
+
+**An observable** is `observe NAME: PATTERN`. The pattern is written like one reactant of a rule, without labels on its parts. Its count in an assembly is how many of the assembly's parts can be the pattern's first part, with the rest of the pattern found too. So `observe in_three: Bead, Bead, Bead` counts 3 in a chain of three, and `observe pair: A(x[1]), A(x[1])` counts 2 in a dimer. Two observables can't have one name, but one may share a rule's.
+
+**Other tools may count symmetric rules and repeated context differently.** One that counts every match would give the last two rows 2 ways each, and `in_three` a count of 6. Check the constants and the counts of a small catalog when you bring rates over from another tool.
+
 ## The calls
 | Call | What it gives |
 |-|-|
@@ -83,11 +149,22 @@ The products are the connected pieces that are left. `parse` refuses an action t
 | `catalog.reaction_text(reaction)` | A reaction, for people to read |
 | `catalog.round(id)` | The fewest rounds that make an assembly |
 | `catalog.derivation(id)` | Reactions that make it in that many rounds, in an order that works. None of them can be left out, but a different choice may have fewer |
+| `catalog.kinetics()` | A Kinetics. This does the matching, so call it once |
+| `kinetics.ways`, `kinetics.constants` | Lists in the order of `catalog.reactions`. Ways can outgrow an Int, so each is a `big.Integer`, which prints as a number and has `to_int()` |
+| `kinetics.rates_of_change(amounts)` | Each assembly's rate of change. It fails with WrongAmountCount |
+| `catalog.observables()` | An Observables. This does the matching, so call it once |
+| `observables.names()` | The names, in the order written |
+| `observables.count(name, id)` | An observable's count in an assembly, or none if there's no such name |
+| `observables.totals(amounts)` | Each one's sum of count times amount, in the order of the names. It fails with WrongAmountCount |
+
+`amounts` has an F64 for each assembly, in order of id. Negative ones are taken as they are.
 
 `Limits` needs `max_parts`, the most parts in one assembly. It may also have `max_assemblies` and `max_rounds`. Catalogs often grow exponentially with `max_parts`, so set `max_assemblies` while you explore. A catalog is complete only if a full round added nothing and no limit kept anything out. In one that's incomplete, a derivation is the shortest that stays within `max_parts`.
 
 ## Speed
 bench/main.stet times a few shapes of model. The 8,989 two-color chains and rings of up to 12 parts, with their 180,032 reactions, take about a quarter of a second. Time usually grows with the number of matches times the size of their assemblies, so the 599 one-color chains and rings of up to 300 parts take about two seconds. Reactants aren't tried together if the product that has the rule's first bond between two of them is sure to be too large. Parts that are only context don't multiply the matches, and placing them takes no search unless they have labeled bonds.
+
+`kinetics()` usually takes one to two times as long as the expansion, and `observables()` searches as a rule would that acts on the pattern's first part. After that, `rates_of_change` is one pass over the reactions, which takes 2 ms for those 180,032, and `totals` is one pass over the assemblies for each observable.
 
 The limits bound the catalog, and not the time or the memory that it takes. These cost much more:
 
@@ -98,9 +175,10 @@ The limits bound the catalog, and not the time or the memory that it takes. Thes
 | Many separate bonded groups in one context | The search is exponential where they nearly fit. | Thirteen like pairs in a chain of 27 take about a second, and each further pair triples that. |
 | Large rings whose parts are nearly all alike | Numbering one takes the square of its size. | A rule that applies at each part of a ring of 1,000 and leaves it whole takes over 10 seconds, and 0.05 for a chain. |
 | A rule that joins reactants into several products | All but the first are only measured once they're built. | Two chains that swap tails. |
+| The constants of a catalog that `max_assemblies` stopped early | A reaction's ways need every placement on its reactants, even those that the expansion never reached. | Joining two chains of 200 at any two parts stops after a millisecond if there's room for one product, and its constant takes half a second. |
 
 ## What's proved, and what's tested
-The proofs begin with a model that has been read, and end with the catalog as it's stored, its `reactions` and `outcome`, and the answers of `round` and `derivation`. They cover every model and all limits, for calls that return.
+The proofs begin with a model that has been read, and end with the catalog as it's stored, its `reactions` and `outcome`, and the answers of `round` and `derivation`. The last three rows are about single steps on the way to a time course. They cover every model and all limits, for calls that return.
 
 | Proved | The claims are on |
 |-|-|
@@ -116,13 +194,16 @@ The proofs begin with a model that has been read, and end with the catalog as it
 | Every other assembly is made by a reaction of assemblies from earlier rounds. | `Catalog` |
 | A derivation has only the catalog's reactions, in an order that works, and makes its assembly in `round(id)` rounds. | `Catalog.derivation` |
 | No choice of the catalog's reactions makes an assembly in fewer rounds. Whichever limit cut the catalog short, the rounds before an assembly's own left out only reactions that are too large or change nothing. | `Catalog.round`, `expand` |
+| The copies that are listed to lose a reaction's flow have as many parts of each kind as those that are listed to gain it. | `Kinetics.of_catalog` |
+| The search for an observable in an assembly finds just the parts that can be its first part. | `first_positions` |
+| `rates_of_change` and `totals` fail just when the number of amounts is wrong. | Those two, and each `of_catalog` |
 
 Those rest on a few definitions, which you have to read to trust: `is_found_at` in core/pattern.stet for a context, `is_copy` in core/mixture.stet for a renumbering, and core/effect.stet and core/meaning.stet for what a rule does. The prover also assumes that std's `Set.key_at` returns.
 
 Checked at run time, with a panic if the package has a bug: that a bond is only made between free sites, that a pattern's labeled bonds have both their ends, and that each index is in range. Passing an id that isn't in the catalog panics too. It isn't proved that a call ends, or that it never panics. A rule with 200,000 reactants runs out of stack.
 
 Only tested:
-- `parse` reads the starts, contexts and actions as they're written, and refuses just the actions that contradict their rule.
+- `parse` reads the starts, contexts, actions, rates and observables as they're written, and refuses just the actions that contradict their rule.
 - `text`, `parts` and `reaction_text` show what's stored, and `find` finds it.
 - A catalog is only called incomplete when a limit kept something out or stopped the rounds, and it names the right limits. So does StartsOverLimit.
 - No reaction can be left out of a derivation.
@@ -130,5 +211,9 @@ Only tested:
 - A reaction is listed once with its ids in rising order, and one that changes nothing isn't listed.
 - Like parts in a context aren't tried in every order, and nor is a context that has a missing group.
 - Reactants that are too large to join are skipped, and old matches cost nothing until they have a new partner.
+- A reaction has all its ways, each counted once, and its constant follows from them. Like reactants aren't tried in every order for that.
+- The arithmetic of `rates_of_change` and `totals` is right, so the rates conserve each kind of part, apart from rounding.
+- `count` gives what was found for that name and that assembly, and `names` are in the order written.
+- Rates and observables don't alter a catalog.
 
-The tests compare about a thousand random models with a brute-force expansion that shares no code with the package. Those have assemblies of up to 8 parts, states on several sites, and actions in any order. Larger models are compared with the known counts of necklaces and trees.
+The tests compare about a thousand random models with a brute-force expansion that shares no code with the package. Those have assemblies of up to 8 parts, states on several sites, and actions in any order. It also counts their ways and observables by trying every placement, and the ways of 600 symmetric rules of up to five reactants by trying every order of the copies. Larger models are compared with the known counts of necklaces and trees.
