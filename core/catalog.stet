@@ -263,6 +263,7 @@ pub fn Catalog.observables(self) -> Observables { Observables.of_catalog(self) }
 
 internal fn Catalog.of_starts(source: Model) -> Catalog {
   spec starts = source.starts
+  proved require every start in starts { is_canonical(start.parts) }
   claim result.reactions.is_empty() and result.size() == Set.of(starts).size
   claim every start in starts { result.assemblies.has(start) }
   claim every id in 0..result.size() {
