@@ -1,6 +1,7 @@
 # Notes
 
 ## Open questions
+- **When an assembly runs out in a step, should its products still gain all that their rates of change say?** Read word for word, the ticket stops that one amount at 0 and leaves the others alone. That makes parts from nothing: in its case 4, a step of 4 would turn 7 of S into 13. Rule 2 wins, so the reactions that use the assembly are cut short, and that step gives 2, 0 and 7. Steps in which nothing would fall below 0 aren't affected.
 - **May the constants take much longer than an expansion that `max_assemblies` stopped early?** A listed reaction has to have all its ways (rule 8), and that takes placements that the expansion never reached. Rule 8 wins here over "a few times as long as the expansion". README.md's section on speed has an example.
 
 ## What must always hold
@@ -12,8 +13,10 @@
 6. Each assembly's derivation really makes it from the starting assemblies, and none takes fewer rounds. It has no reaction that it could do without in that many rounds.
 7. Each assembly in a catalog is connected, and the catalog is within all its limits.
 8. A listed reaction has all its ways, each counted once, whatever the numbering, the order in which the rule is written, or the limit that cut the catalog short. Its ways are the different results that have its products, when its reactants are separate copies with all their parts told apart and any copy may take any role.
-9. The rates of change conserve each kind of part, apart from rounding.
+9. The rates of change conserve each kind of part, apart from rounding. So does a step, however long it is.
 10. Rates and observables never alter a catalog's assemblies, ids, reactions, derivations or outcome.
+11. Every amount that a step gives is finite and at least 0.
+12. A step in which no amount would fall below 0 gives each amount plus the length times its rate of change, apart from rounding.
 
 ## Other rules
 - A shortest derivation is one with the fewest rounds, though another may have fewer reactions.
@@ -31,5 +34,9 @@
 - A rate has digits on both sides of any point and no sign, so `.5`, `2.`, `+2` and `-0` are refused. Its exponent may have a sign, and `e` or `E`. A rate that's too small to hold is 0.
 - A reaction's constant is its rule's rate times its ways, divided by n! for each assembly that is n of its reactants. The ways are exact however many there are, and a constant that's too large to hold is infinite.
 - An observable's count in an assembly is how many parts can be its pattern's first part. Observables have names of their own, apart from the rules'.
-- Amounts are taken as they are, even if they're negative or not finite. Only the wrong number of them is a failure.
+- Totals and rates of change take amounts as they are, even if they're negative or not finite. Only the wrong number of them is a failure.
 - A copy that a reaction gives back, such as a catalyst, neither loses nor gains its flow, so it picks up no rounding from it.
+- A step checks the number of amounts, then each amount, and then the length. `-0.0` counts as 0.
+- A step of length 0 needs no rates of change, so it gives valid amounts back even if their rates are too large to hold. Any other step fails if `rates_of_change` gives one that isn't finite, as an infinite constant does even with amounts of 0.
+- An assembly that would fall below 0 runs out, and the reactions that use it up all run for the same shorter time, unless another of their reactants runs out sooner. Their products gain that much less, and their other reactants lose that much less.
+- For that, reactions with the same or the opposite effect count as one, by their net flow.
