@@ -36,6 +36,7 @@ pub type Limit = catalog.Limit
 pub type Kinetics = kinetics.Kinetics
 pub type Observables = observables.Observables
 pub type WrongAmountCount = amounts.WrongAmountCount
+pub type StepError = amounts.StepError
 
 pub type Part = notation.NamedPart
 pub type Site = notation.NamedSite

@@ -1,11 +1,12 @@
 // How fast a catalog's reactions run, by mass action.
 
 import big { Integer }
-import ./amounts { WrongAmountCount, check_amounts }
+import ./amounts { StepError, WrongAmountCount, check_amounts, check_held, check_step }
 import ./catalog { Catalog, Reaction, total }
 import ./mixture { Mixture }
 import ./notation { Rate }
 import ./outline { like_orders }
+import ./rationing { Exchange, ration }
 import ./ways
 
 // The lists are in the order of the catalog's reactions.
@@ -85,11 +86,38 @@ pub fn Kinetics.rates_of_change(self, amounts: [F64]) -> List<F64> fails WrongAm
   check_amounts(amounts, @assembly_count)
   var rates = List.filled(amounts.size, 0.0)
   for at, transfer in @transfers {
-    var flow = @constants[at]
-    for id in transfer.reactants { flow *= amounts[id] }
+    flow = @flow(at, amounts)
     for id in transfer.lost { rates[id] -= flow }
     for id in transfer.gained { rates[id] += flow }
   }
 
   rates
+}
+
+inline fn Kinetics.flow(self, at: Size, amounts: [F64]) -> F64 {
+  var flow = @constants[at]
+  for id in @transfers[at].reactants { flow *= amounts[id] }
+  flow
+}
+
+// Returns the amounts after a step in time. Each is the old one plus the length times its rate of
+// change, unless some would fall below 0. Those run out, and the reactions that use them up are cut
+// short, so no part is created or lost. Both lists are in order of id.
+pub fn Kinetics.step(self, amounts: [F64], length: F64) -> List<F64>
+    fails WrongAmountCount | StepError {
+  check_amounts(amounts, @assembly_count)
+  check_step(amounts, length)
+  if length == 0.0 { return amounts }
+
+  var next = @rates_of_change(amounts)
+  check_held(next)
+  for id, amount in amounts { next[id] = amount + length * next[id] }
+  if next.any(amount => amount < 0.0) {
+    exchanges = @transfers.map(each => Exchange { lost: each.lost, gained: each.gained })
+    flows = List.filled_by(@transfers.size, at => @flow(at, amounts))
+    next = ration(exchanges, flows, amounts, length)
+  }
+
+  check_held(next)
+  next
 }

@@ -1,6 +1,6 @@
 import assemblies { Catalog, Limits, WrongAmountCount, expand, parse }
 
-const beads = """
+pub const beads = """
   part Bead(left, right)
   start Bead
   rule join: Bead a + Bead b -> bind a.right b.left @ 2
@@ -9,7 +9,7 @@ const beads = """
 
   """
 
-fn up_to(max_parts: Size, text: Str) -> Catalog { expand(parse(text), Limits { max_parts }) }
+pub fn up_to(max_parts: Size, text: Str) -> Catalog { expand(parse(text), Limits { max_parts }) }
 
 // A line for each reaction, with its rule, its reactants' ids, its ways and its constant.
 fn listing(catalog: Catalog) -> List<Text> {
@@ -56,7 +56,7 @@ test "the wrong number of amounts is a failure" {
     == "expected 5 amounts, one for each assembly, but got 4"
 }
 
-const dimers = """
+pub const dimers = """
   part A(x)
   start A
   rule pair: A a + A b -> bind a.x b.x @ 4

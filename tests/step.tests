@@ -1,0 +1,83 @@
+import assemblies { Limits, StepError, WrongAmountCount, expand, parse }
+import ./kinetics { beads, dimers, up_to }
+
+const marking = """
+  part E
+  part S(y = u | p)
+  start E
+  start S
+  rule mark: E + S s(y=u) -> set s.y = p @ 0.25
+  """
+
+test "a step adds its length times each rate of change" {
+  expect up_to(3, beads).kinetics().step([4.0, 2.0, 6.0, 1.0, 1.0], 0.0625)
+    == [1.0, 4.1875, 6.125, 0.6875, 0.625]
+
+  kinetics = up_to(2, dimers).kinetics()
+  expect kinetics.step([10.0, 5.0], 0.015625) == [4.21875, 7.890625]
+  expect kinetics.step([0.0, 0.0], 100.0) == [0.0, 0.0]
+}
+
+test "a step of 0 gives the same amounts back, whatever their rates of change" {
+  kinetics = up_to(2, dimers).kinetics()
+  expect kinetics.step([10.0, 5.0], each(0.0, -0.0)) == [10.0, 5.0]
+  expect kinetics.step([1e200, -0.0], 0.0) == [1e200, 0.0]
+}
+
+test "many short steps follow the exact solution" {
+  kinetics = up_to(2, dimers).kinetics()
+  var amounts: List<F64> = [10.0, 0.0]
+  for n in 1..=4000 {
+    amounts = kinetics.step(amounts, 0.0001)
+    if n == 1000 { expect amounts[0].to_fixed(2) == "2.76" }
+  }
+
+  expect amounts[0].to_fixed(2) == "2.39"
+}
+
+test "an assembly runs out, and its product gains no more than it had" {
+  kinetics = up_to(1, marking).kinetics()
+  expect kinetics.step([2.0, 6.0, 1.0], 1.0) == [2.0, 3.0, 4.0]
+  expect kinetics.step([2.0, 6.0, 1.0], 2.0) == [2.0, 0.0, 7.0]
+  expect kinetics.step([2.0, 6.0, 1.0], each(2.5, 4.0, 1e9, 1e308)) == [2.0, 0.0, 7.0]
+  expect up_to(2, dimers).kinetics().step([10.0, 0.0], 1.0) == [0.0, 5.0]
+}
+
+test "a step in an incomplete catalog uses just the reactions that it lists" {
+  expect up_to(1, dimers).kinetics().step([10.0], 5.0) == [10.0]
+  expect up_to(0, "").kinetics().step([], 5.0).is_empty()
+
+  unsplit = expand(parse(dimers), Limits { max_parts: 2, max_rounds: 1 })
+  expect unsplit.kinetics().step([10.0, 5.0], 0.015625) == [3.75, 8.125]
+}
+
+test "a step refuses the wrong number of amounts" {
+  kinetics = up_to(2, dimers).kinetics()
+  length = each(0.0, 1.0, -1.0)
+  expect kinetics.step([1.0], length) fails WrongAmountCount { expected: 2, given: 1 }
+  expect kinetics.step([-1.0; 3], length) fails WrongAmountCount { expected: 2, given: 3 }
+}
+
+test "a step refuses an amount or a length that's negative or not finite" {
+  kinetics = up_to(2, dimers).kinetics()
+  bad = each(-1.0, -0.5, -5e-324, F64.infinity(), -F64.infinity(), 0.0 / 0.0)
+  expect kinetics.step([bad, 5.0], 1.0) fails StepError.bad_amount(0)
+  expect kinetics.step([5.0, bad], 0.0) fails StepError.bad_amount(1)
+  expect kinetics.step([10.0, 5.0], bad) fails StepError.bad_length
+}
+
+test "a step fails if a rate of change or a new amount is too large to hold" {
+  expect up_to(2, dimers).kinetics().step([1e200, 0.0], 1.0) fails StepError.too_large(0)
+
+  // The rates of change are finite here, and the longer step uses up S(y=u).
+  kinetics = up_to(1, marking).kinetics()
+  expect kinetics.step([2.0, 1e308, 1.5e308], each(1.0, 8.0)) fails StepError.too_large(2)
+  expect kinetics.step([2.0, 1e308, 0.0], 1e10) == [2.0, 0.0, 1e308]
+}
+
+test "a step's failures say what's wrong" {
+  expect "{StepError.bad_amount(3)}" == "the amount of assembly 3 is negative or not finite"
+  expect "{StepError.bad_length}" == "the step's length is negative or not finite"
+  expect "{StepError.too_large(3)}"
+    == "the rate of change or the new amount of assembly 3 is too large to hold"
+}
