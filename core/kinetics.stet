@@ -3,10 +3,11 @@
 import big { Integer }
 import ./amounts { StepError, WrongAmountCount, check_amounts, check_held, check_step }
 import ./catalog { Catalog, Reaction, total }
+import ./exchanges { Exchanges }
 import ./mixture { Mixture }
 import ./notation { Rate }
 import ./outline { like_orders }
-import ./rationing { Exchange, ration }
+import ./rationing { ration }
 import ./ways
 
 // The lists are in the order of the catalog's reactions.
@@ -16,6 +17,7 @@ pub type Kinetics {
   // The rule's rate times the ways, divided by n! for each assembly that is n of the reactants.
   pub readonly constants: List<F64>,
   transfers: List<Transfer>,
+  exchanges: Exchanges,
   assembly_count: Size,
 }
 
@@ -40,7 +42,9 @@ internal fn Kinetics.of_catalog(found: Catalog) -> Kinetics {
   })
 
   transfers = found.reactions.map(reaction => transfer_of(reaction))
-  Kinetics { ways: counts, constants, transfers, assembly_count: found.size() }
+  var exchanges = Exchanges()
+  for transfer in transfers { exchanges.add(transfer.lost, transfer.gained) }
+  Kinetics { ways: counts, constants, transfers, exchanges, assembly_count: found.size() }
 }
 
 // Returns rate * count / orders, which is infinite if it's too large to hold. It's worked out in
@@ -113,9 +117,7 @@ pub fn Kinetics.step(self, amounts: [F64], length: F64) -> List<F64>
   check_held(next)
   for id, amount in amounts { next[id] = amount + length * next[id] }
   if next.any(amount => amount < 0.0) {
-    exchanges = @transfers.map(each => Exchange { lost: each.lost, gained: each.gained })
-    flows = List.filled_by(@transfers.size, at => @flow(at, amounts))
-    next = ration(exchanges, flows, amounts, length)
+    next = ration(@exchanges, @exchanges.net_flows(at => @flow(at, amounts)), amounts, length)
   }
 
   check_held(next)

@@ -1,4 +1,4 @@
-import assemblies { Limits, StepError, WrongAmountCount, expand, parse }
+import assemblies { Kinetics, Limits, StepError, WrongAmountCount, expand, parse }
 import ./kinetics { beads, dimers, up_to }
 
 const marking = """
@@ -8,6 +8,24 @@ const marking = """
   start S
   rule mark: E + S s(y=u) -> set s.y = p @ 0.25
   """
+
+// One part, whose states are the assemblies. Each move is from an id, to an id, at a rate.
+fn moves(count: Size, list: [(Int, Int, F64)]) -> Kinetics {
+  states = List.filled_by(count, id => "v{id}")
+  var text = "part P(x = {states.join(" | ")})\n"
+  for state in states { text.add("start P(x={state})\n") }
+  for n, (from, to, rate) in list {
+    text.add("rule r{n}: P p(x=v{from}) -> set p.x = v{to} @ {rate}\n")
+  }
+
+  up_to(1, text).kinetics()
+}
+
+// Allows for rounding, except that what has run out has to be exactly 0.
+fn expect_near(amounts: [F64], expected: [F64]) {
+  expect amounts.size == expected.size
+  for id, amount in amounts { expect (amount - expected[id]).abs() <= 1e-9 * expected[id] }
+}
 
 test "a step adds its length times each rate of change" {
   expect up_to(3, beads).kinetics().step([4.0, 2.0, 6.0, 1.0, 1.0], 0.0625)
@@ -41,6 +59,18 @@ test "an assembly runs out, and its product gains no more than it had" {
   expect kinetics.step([2.0, 6.0, 1.0], 2.0) == [2.0, 0.0, 7.0]
   expect kinetics.step([2.0, 6.0, 1.0], each(2.5, 4.0, 1e9, 1e308)) == [2.0, 0.0, 7.0]
   expect up_to(2, dimers).kinetics().step([10.0, 0.0], 1.0) == [0.0, 5.0]
+}
+
+test "an assembly that runs out stops at 0, though a reverse reaction makes it" {
+  kinetics = up_to(2, dimers).kinetics()
+  length = each(0.125, 1.0, 100.0, 1e20, 1e308)
+  expect_near(kinetics.step([10.0, 5.0], length), [0.0, 10.0])
+  expect_near(kinetics.step([1.0, 5.0], 4.0 + length / 2.0), [11.0, 0.0])
+}
+
+test "a fast equilibrium is left alone when something else runs out" {
+  kinetics = moves(4, [(0, 1, 1e9), (1, 0, 2e9), (2, 3, 1.0)])
+  expect_near(kinetics.step([2.0, 1.0, 3.0, 0.0], 4.0), [2.0, 1.0, 0.0, 3.0])
 }
 
 test "a step in an incomplete catalog uses just the reactions that it lists" {

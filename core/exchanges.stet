@@ -1,0 +1,44 @@
+// Reactions with the same or the opposite effect make one exchange, which has their net flow. So
+// a fast equilibrium doesn't look as if it used up the assemblies on both its sides.
+
+// The copies on each side, in rising order. A positive flow goes from left to right.
+pub data Exchange { left: List<Size>, right: List<Size> }
+
+// An exchange's position, and 1 for its direction from left to right or -1 for the other.
+pub data Direction { at: Size, sign: F64 }
+
+pub type Exchanges {
+  pub readonly sides: Set<Exchange> = Set(),
+  // What each reaction does, in the order that they were added.
+  reactions: List<Direction> = [],
+}
+
+pub fn Exchanges.new() -> Exchanges { Exchanges {} }
+
+// Adds the next reaction. Both lists are in rising order.
+pub fn Exchanges.add(edit self, lost: [Size], gained: [Size]) {
+  (exchange, sign) = if lost < gained {
+    (Exchange { left: lost, right: gained }, 1.0)
+  } else {
+    (Exchange { left: gained, right: lost }, -1.0)
+  }
+
+  at = @sides.position(exchange) else @sides.size
+  if at == @sides.size { @sides.put(exchange) }
+  @reactions.push(Direction { at, sign })
+}
+
+// Returns each exchange's flow, given the flow of the reaction at each position.
+pub fn Exchanges.net_flows(self, flow_of: fn(Size) -> F64) -> List<F64> {
+  var flows = List.filled(@sides.size, 0.0)
+  for position, reaction in @reactions { flows[reaction.at] += reaction.sign * flow_of(position) }
+  flows
+}
+
+pub fn Exchange.lost(self, flow: F64) -> [Size] {
+  if flow > 0.0 { @left } else { @right }
+}
+
+pub fn Exchange.gained(self, flow: F64) -> [Size] {
+  if flow > 0.0 { @right } else { @left }
+}
