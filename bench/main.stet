@@ -45,6 +45,14 @@ fn time(name: Str, text: Str, max_parts: Size) {
   solving = Clock.monotonic()
   for _ in 0..100 { _ = kinetics.rates_of_change(amounts) }
   Console.print("  their rates of change in {(Clock.monotonic() - solving) / 100}")
+
+  // Nothing runs out in the shortest step, and nearly everything does in the longest.
+  for length in [1e-9, 0.1, 100.0] {
+    stepping = Clock.monotonic()
+    for _ in 0..100 { _ = kinetics.step(amounts, length) }
+    Console.print("  a step of {length} in {(Clock.monotonic() - stepping) / 100}")
+  }
+
   _ = Stdout.flush()
 }
 

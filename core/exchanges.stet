@@ -9,11 +9,15 @@ pub data Direction { at: Size, sign: F64 }
 
 pub type Exchanges {
   pub readonly sides: Set<Exchange> = Set(),
+  // For each assembly, the direction that loses it in each of its exchanges, once for each copy.
+  pub readonly uses: List<List<Direction>>,
   // What each reaction does, in the order that they were added.
   reactions: List<Direction> = [],
 }
 
-pub fn Exchanges.new() -> Exchanges { Exchanges {} }
+pub fn Exchanges.new(assembly_count: Size) -> Exchanges {
+  Exchanges { uses: List.filled(assembly_count, List<Direction>()) }
+}
 
 // Adds the next reaction. Both lists are in rising order.
 pub fn Exchanges.add(edit self, lost: [Size], gained: [Size]) {
@@ -24,7 +28,12 @@ pub fn Exchanges.add(edit self, lost: [Size], gained: [Size]) {
   }
 
   at = @sides.position(exchange) else @sides.size
-  if at == @sides.size { @sides.put(exchange) }
+  if at == @sides.size {
+    for id in exchange.left { @uses[id].push(Direction { at, sign: 1.0 }) }
+    for id in exchange.right { @uses[id].push(Direction { at, sign: -1.0 }) }
+    @sides.put(exchange)
+  }
+
   @reactions.push(Direction { at, sign })
 }
 

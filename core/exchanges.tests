@@ -1,5 +1,5 @@
 test "reactions with the same or the opposite effect share an exchange" {
-  var exchanges = Exchanges()
+  var exchanges = Exchanges(4)
   exchanges.add([2], [0, 1])
   exchanges.add([0, 0], [3])
   exchanges.add([0, 1], [2])

@@ -42,7 +42,7 @@ internal fn Kinetics.of_catalog(found: Catalog) -> Kinetics {
   })
 
   transfers = found.reactions.map(reaction => transfer_of(reaction))
-  var exchanges = Exchanges()
+  var exchanges = Exchanges(found.size())
   for transfer in transfers { exchanges.add(transfer.lost, transfer.gained) }
   Kinetics { ways: counts, constants, transfers, exchanges, assembly_count: found.size() }
 }

@@ -1,25 +1,142 @@
 // Takes a step in which some assembly runs out. Stopping its amount at 0 wouldn't do, since its
-// products would gain parts that it never had. So the reactions that use it up are cut short.
+// products would gain parts that it never had. So the exchanges that use it up run for less time.
+//
+// Each exchange has one time for both its sides, so each kind of part is conserved whatever the
+// times are. The work is in finding times that leave no assembly short.
 
 import ./exchanges { Exchanges }
 
-// Returns the new amounts. An exchange stops when it and the others have used up all that one of
-// its assemblies began with.
+// No assembly loses more than this many times what it began with. Flows around a cycle could
+// otherwise be so large that their rounding swamps the amounts.
+const max_turnover = 1e4
+
+// Losses of up to this much can be added together without overflowing.
+const max_safe_loss = 1e300
+
+// Shortages can go around a cycle for ever, so they're followed for only as much work as this many
+// passes over all the assemblies, and a little more for the sake of small catalogs.
+const max_passes = 3
+const extra_work = 1000
+
+type Rationing {
+  exchanges: read Exchanges,
+  flows: [F64],
+  amounts: [F64],
+  length: F64,
+  // For each assembly, the sum of the flows that use it up, and the longest that they may run.
+  demands: List<F64>,
+  limits: List<F64>,
+  // How long each exchange runs, which is the least limit of the assemblies that it uses up.
+  times: List<F64>,
+}
+
+// What an assembly gains and is left with, and how far rounding may have moved the latter.
+data Balance { gained: F64, left: F64, rounding: F64 }
+
+fn Balance.is_short(self) -> Bool { @left < -@rounding }
+
+// Returns the new amounts, given each exchange's flow.
 pub fn ration(exchanges: Exchanges, flows: [F64], amounts: [F64], length: F64) -> List<F64> {
-  var losses = List.filled(amounts.size, 0.0)
-  for at, exchange in exchanges.sides {
-    for id in exchange.lost(flows[at]) { losses[id] += flows[at].abs() }
+  demands = exchanges.uses.map(uses => {
+    var demand = 0.0
+    for use in uses { demand += positive(use.sign * flows[use.at]) }
+    demand
+  })
+
+  limits = List.filled(amounts.size, length)
+  times = List.filled(flows.size, length)
+  var rationing = Rationing { exchanges, flows, amounts, length, demands, limits, times }
+
+  // The rest have enough for the whole step, even if they gain nothing.
+  var at_risk = List<Size>()
+  for id, demand in demands {
+    if demand * length > amounts[id] { at_risk.push(id) }
   }
 
-  var left = copy amounts
-  for at, exchange in exchanges.sides {
-    if flows[at] == 0.0 { continue }
-    var time = length
-    for id in exchange.lost(flows[at]) { time = min(time, amounts[id] / losses[id]) }
-    for id in exchange.lost(flows[at]) { left[id] -= time * flows[at].abs() }
-    for id in exchange.gained(flows[at]) { left[id] += time * flows[at].abs() }
+  for id in at_risk { rationing.lower_limit(id, rationing.longest(id)) }
+  if not rationing.follow_shortages(at_risk) { rationing.end_shortages(at_risk) }
+
+  List.filled_by(amounts.size, id => {
+    Balance { left, rounding, .. } = rationing.balance(id)
+    if left <= rounding { 0.0 } else { left }
+  })
+}
+
+inline fn positive(value: F64) -> F64 {
+  if value > 0.0 { value } else { 0.0 }
+}
+
+fn Rationing.balance(self, id: Size) -> Balance {
+  uses = @exchanges.uses[id]
+  var lost = 0.0, gained = 0.0
+  for use in uses {
+    moved = use.sign * @flows[use.at] * @times[use.at]
+    lost += positive(moved)
+    gained += positive(-moved)
   }
 
-  // Only rounding can have left one below 0.
-  left.map(amount => max(amount, 0.0))
+  rounding = F64(uses.size + 8) * F64.epsilon() * lost
+  Balance { gained, left: @amounts[id] - lost + gained, rounding }
+}
+
+// Returns the highest limit that `max_turnover` allows an assembly that's at risk.
+fn Rationing.longest(self, id: Size) -> F64 {
+  most = max(@amounts[id], min(max_turnover * @amounts[id], max_safe_loss))
+  min(@length, most / @demands[id])
+}
+
+// Lets each assembly that's short lose just what it has and gains. That may leave its products
+// short in turn, so it takes several passes. They go back and forth, since ids tend to rise along a
+// chain that builds assemblies, and fall along one that breaks them. Returns false if it gave up.
+fn Rationing.follow_shortages(edit self, take ids: List<Size>) -> Bool {
+  var work = max_passes * @exchanges.uses.sum(uses => uses.size) + extra_work
+  while work > 0 {
+    var is_settled = true
+    for id in ids {
+      work -= @exchanges.uses[id].size
+      balance = @balance(id)
+      if balance.is_short() {
+        @lower_limit(id, (@amounts[id] + balance.gained) / @demands[id])
+        is_settled = false
+      }
+    }
+
+    if is_settled { return true }
+    ids.reverse()
+  }
+
+  false
+}
+
+// Lets each assembly that's still short lose just what it began with, and likewise any that was
+// counting on it. Nothing can make those short again, so each is visited once.
+fn Rationing.end_shortages(edit self, ids: [Size]) {
+  var is_at_risk = List.filled(@amounts.size, false), pending = List<Size>()
+  for id in ids {
+    if @balance(id).is_short() { pending.push(id) } else { is_at_risk[id] = true }
+  }
+
+  while pending.pop() is some(id) {
+    limit = @amounts[id] / @demands[id]
+    for use in @exchanges.uses[id] {
+      flow = @flows[use.at]
+      if use.sign * flow <= 0.0 or @times[use.at] <= limit { continue }
+      for product in @exchanges.sides.key_at(use.at).gained(flow) {
+        if replace(edit is_at_risk[product], false) { pending.push(product) }
+      }
+    }
+
+    @lower_limit(id, limit)
+  }
+}
+
+fn Rationing.lower_limit(edit self, id: Size, limit: F64) {
+  if limit >= @limits[id] { return }
+
+  @limits[id] = limit
+  for use in @exchanges.uses[id] {
+    time = @times[use.at]
+    cap = if use.sign * @flows[use.at] > 0.0 { limit } else { time }
+    @times[use.at] = if cap < time { cap } else { time }
+  }
 }

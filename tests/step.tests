@@ -73,6 +73,49 @@ test "a fast equilibrium is left alone when something else runs out" {
   expect_near(kinetics.step([2.0, 1.0, 3.0, 0.0], 4.0), [2.0, 1.0, 0.0, 3.0])
 }
 
+test "an assembly that runs out passes on what it gains, and its supplier is left alone" {
+  kinetics = moves(3, [(0, 1, 0.25), (1, 2, 10.0)])
+  expect_near(kinetics.step([8.0, 1.0, 0.0], 1.0), [6.0, 0.0, 3.0])
+}
+
+test "an assembly that gains enough may lose more than it began with" {
+  kinetics = moves(5, [(0, 1, 0.5), (1, 2, 3.0), (3, 4, 2.0)])
+  expect_near(kinetics.step([8.0, 1.0, 0.0, 1.0, 0.0], 1.0), [4.0, 2.0, 3.0, 0.0, 1.0])
+}
+
+test "an assembly runs out if it counted on a supplier that has" {
+  kinetics = moves(3, [(0, 1, 10.0), (1, 2, 5.0)])
+  expect_near(kinetics.step([1.0, 1.0, 0.0], 1.0), [0.0, 0.0, 2.0])
+}
+
+test "reactions share an assembly that runs out in proportion to their flows" {
+  kinetics = moves(3, [(0, 1, 1.0), (0, 2, 3.0)])
+  expect_near(kinetics.step([8.0, 0.0, 0.0], each(0.5, 1e9, 1e308)), [0.0, 2.0, 6.0])
+}
+
+test "a long chain runs out all the way along, whichever way its ids run" {
+  ids = List.filled_by(300, id => Int(id))
+  order = if each(false, true) { ids.reversed() } else { ids }
+  kinetics = moves(300, List.filled_by(299, n => (order[n], order[n + 1], 1000.0 + F64(n))))
+  expected = ids.map(id => if id == order[299] { 300.0 } else { 0.0 })
+  expect_near(kinetics.step([1.0; 300], 1.0), expected)
+}
+
+test "a cycle that leaks is emptied" {
+  kinetics = moves(4, [(0, 1, 10.0), (1, 2, 10.0), (2, 0, 10.0), (2, 3, 10.0)])
+  expect_near(kinetics.step([1.0, 1.0, 1.0, 0.0], 1.0), [0.0, 0.0, 0.0, 3.0])
+}
+
+test "a cycle whose shortages take too long to follow loses just what it began with" {
+  kinetics = moves(4, [(0, 1, 999.0), (1, 2, 999.0), (2, 0, 999.0), (2, 3, 1.0)])
+  expect_near(kinetics.step([1.0, 1.0, 1.0, 0.0], 5.0), [0.999, 1.0, 1.0, 0.001])
+}
+
+test "a cycle's huge flows don't round its amounts away" {
+  kinetics = moves(4, [(0, 1, 1.0), (1, 2, 1.0), (2, 0, 1.0), (3, 0, 1.0)])
+  expect_near(kinetics.step([1.0; 4], each(2.0, 1e20, 1e308)), [2.0, 1.0, 1.0, 0.0])
+}
+
 test "a step in an incomplete catalog uses just the reactions that it lists" {
   expect up_to(1, dimers).kinetics().step([10.0], 5.0) == [10.0]
   expect up_to(0, "").kinetics().step([], 5.0).is_empty()
