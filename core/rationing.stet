@@ -34,6 +34,7 @@ type Rationing {
 data Balance { gained: F64, left: F64, rounding: F64 }
 
 fn Balance.is_short(self) -> Bool { @left < -@rounding }
+fn Balance.has_spare(self) -> Bool { @left > @rounding }
 
 // Returns the new amounts, given each exchange's flow.
 pub fn ration(exchanges: Exchanges, flows: [F64], amounts: [F64], length: F64) -> List<F64> {
@@ -86,17 +87,24 @@ fn Rationing.longest(self, id: Size) -> F64 {
 }
 
 // Lets each assembly that's short lose just what it has and gains. That may leave its products
-// short in turn, so it takes several passes. They go back and forth, since ids tend to rise along a
-// chain that builds assemblies, and fall along one that breaks them. Returns false if it gave up.
+// short in turn, or give something back to a reactant that was limited before it, so it takes
+// several passes. They go back and forth, since ids tend to rise along a chain that builds
+// assemblies, and fall along one that breaks them. Returns false if it gave up.
 fn Rationing.follow_shortages(edit self, take ids: List<Size>) -> Bool {
-  var work = max_passes * @exchanges.uses.sum(uses => uses.size) + extra_work
-  while work > 0 {
+  budget = max_passes * @exchanges.uses.sum(uses => uses.size) + extra_work
+  var work = 0
+  while work < budget {
+    // Raising a limit can cause a new shortage, so that stops while there's time to follow it.
+    may_raise = work < budget / 2
     var is_settled = true
     for id in ids {
-      work -= @exchanges.uses[id].size
+      work += @exchanges.uses[id].size
       balance = @balance(id)
       if balance.is_short() {
-        @lower_limit(id, (@amounts[id] + balance.gained) / @demands[id])
+        @lower_limit(id, @affordable_limit(id, balance.gained))
+        is_settled = false
+      } else if may_raise and balance.has_spare() and @limits[id] < @longest(id) {
+        @raise_limit(id, min(@affordable_limit(id, balance.gained), @longest(id)))
         is_settled = false
       }
     }
@@ -106,6 +114,21 @@ fn Rationing.follow_shortages(edit self, take ids: List<Size>) -> Bool {
   }
 
   false
+}
+
+// Returns a limit at which an assembly loses no more than it has and gains. It loses all of that,
+// unless the new limit changes which of its exchanges are stopped sooner by other reactants.
+fn Rationing.affordable_limit(self, id: Size, gained: F64) -> F64 {
+  var lost_to_stopped = 0.0, running_flow = 0.0
+  for use in @exchanges.uses[id] {
+    flow = positive(use.sign * @flows[use.at])
+    time = @times[use.at]
+    if time < @limits[id] { lost_to_stopped += flow * time } else { running_flow += flow }
+  }
+
+  supply = @amounts[id] + gained
+  spare = supply - lost_to_stopped
+  max(supply / @demands[id], if spare > 0.0 { spare / running_flow } else { 0.0 })
 }
 
 // Lets each assembly that's still short lose just what it began with, and likewise any that was
@@ -138,5 +161,17 @@ fn Rationing.lower_limit(edit self, id: Size, limit: F64) {
     time = @times[use.at]
     cap = if use.sign * @flows[use.at] > 0.0 { limit } else { time }
     @times[use.at] = if cap < time { cap } else { time }
+  }
+}
+
+fn Rationing.raise_limit(edit self, id: Size, limit: F64) {
+  before = replace(edit @limits[id], limit)
+  for use in @exchanges.uses[id] {
+    flow = @flows[use.at]
+    if use.sign * flow <= 0.0 or @times[use.at] < before { continue }
+
+    var time = limit
+    for other in @exchanges.sides.key_at(use.at).lost(flow) { time = min(time, @limits[other]) }
+    @times[use.at] = time
   }
 }

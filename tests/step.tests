@@ -93,6 +93,35 @@ test "reactions share an assembly that runs out in proportion to their flows" {
   expect_near(kinetics.step([8.0, 0.0, 0.0], each(0.5, 1e9, 1e308)), [0.0, 2.0, 6.0])
 }
 
+// The amounts are of A, B, A's other state and the pair, whichever of A and B has the first id.
+fn step_with_pairing(decay: F64, amounts: [F64], length: F64) -> List<F64> {
+  catalog = up_to(2, """
+    part A(x, y = u | p) part B(x)
+    {each("start A start B", "start B start A")}
+    rule pair: A a(y=u) + B b -> bind a.x b.x
+    rule decay: A a(x[free]) -> set a.y = p @ {decay}
+    """)
+
+  ids = ["A", "B", "A(y=p)", "A(x[1]), B(x[1])"].map(
+    text => catalog.find(text) else panic("{text}")
+  )
+  var given = List.filled(catalog.size(), 0.0)
+  for n, id in ids { given[id] = amounts[n] }
+  next = catalog.kinetics().step(given, length)
+  ids.map(id => next[id])
+}
+
+test "a reaction stops with its scarcest reactant, and the other keeps the rest" {
+  expect_near(step_with_pairing(0.0, [2.0, 1.0, 0.0, 0.0], 10.0), [1.0, 0.0, 0.0, 1.0])
+  expect_near(step_with_pairing(0.0, [1.0, 2.0, 0.0, 0.0], 10.0), [0.0, 1.0, 0.0, 1.0])
+  expect_near(step_with_pairing(0.0, [0.3, 0.3, 0.0, 0.0], 10.0), [0.0, 0.0, 0.0, 0.3])
+}
+
+test "what a stopped reaction doesn't take is left for the others, whatever the ids" {
+  expect_near(step_with_pairing(1.0, [10.0, 1.0, 0.0, 0.0], 10.0), [0.0, 0.0, 9.0, 1.0])
+  expect_near(step_with_pairing(1.0, [10.0, 1.0, 0.0, 0.0], 0.75), [1.5, 0.0, 7.5, 1.0])
+}
+
 test "a long chain runs out all the way along, whichever way its ids run" {
   ids = List.filled_by(300, id => Int(id))
   order = if each(false, true) { ids.reversed() } else { ids }
