@@ -248,6 +248,36 @@ fn expect_same_kinetics(edit rng: Rng, catalog: Catalog, rules: [Rule]) {
   }
 }
 
+// Takes steps of any length, each from the last one's amounts. The amounts span many powers of ten.
+fn expect_sound_steps(edit rng: Rng, catalog: Catalog) {
+  kinetics = catalog.kinetics()
+  kinds = List.filled_by(catalog.size(), id => catalog.parts(id).map(part => part.kind))
+  var amounts =
+    kinds.map(_ => if rng.below(5) == 0 { 0.0 } else { 10.0.pow(4.0 - 8.0 * rng.float()) })
+  for _ in 0..4 {
+    length = 10.0.pow([-12.0, -4.0, 2.0, 20.0, 300.0][rng.below(5)] * rng.float())
+    next = kinetics.step(amounts, length)
+    expect next.size == amounts.size and next.all(amount => amount.is_finite() and amount >= 0.0)
+
+    var looped = copy amounts
+    for id, rate in kinetics.rates_of_change(amounts) { looped[id] += length * rate }
+    if looped.all(amount => amount >= 0.0) { expect next == looped }
+
+    for kind in ["P0", "P1"] {
+      var before = 0.0, after = 0.0
+      for id, parts in kinds {
+        count = F64(parts.count(each => each == kind))
+        before += count * amounts[id]
+        after += count * next[id]
+      }
+
+      expect (after - before).abs() <= 1e-9 * before
+    }
+
+    amounts = next
+  }
+}
+
 fn expect_same_counts(catalog: Catalog, contexts: [Rule]) {
   observables = catalog.observables()
   expect observables.names() == contexts.map(context => context.name)
@@ -341,6 +371,7 @@ fn compare(seed: u64, is_large: Bool) -> Catalog {
   expect_same_catalog(catalog, measured)
   expect_same_kinetics(edit rng, measured, rated)
   expect_same_counts(measured, observed)
+  expect_sound_steps(edit rng, measured)
 
   var reached = List<Limit>()
   if network.was_too_large { reached.push(:max_parts) }
@@ -416,6 +447,7 @@ fn compare_symmetric(seed: u64) -> Size {
   limits = Limits { max_parts, max_rounds: 1, max_assemblies: 12 }
   catalog = assemblies.expand(assemblies.parse(model_text(starts, [rule])), limits)
   expect_same_kinetics(edit rng, catalog, [rule])
+  expect_sound_steps(edit rng, catalog)
   catalog.reactions.size
 }
 

@@ -102,3 +102,19 @@ test "counting ways doesn't try every order of the copies that later roles need"
   catalog = expand(model, Limits { max_parts: 1, max_assemblies: 31 })
   expect catalog.kinetics().ways.map(count => "{count}") == ["31"]
 }
+
+// Each count has a fast cycle, which leaks slowly to the next count's. A shortage takes thousands
+// of passes to settle in one cycle, and then moves on to the next.
+test "a step doesn't follow shortages for ever" {
+  text = counter(15).replace("dock", "phase = a | b | c") + """
+    start C
+    rule ab: C c(phase=a) -> set c.phase = b @ 1000
+    rule bc: C c(phase=b) -> set c.phase = c @ 1000
+    rule ca: C c(phase=c) -> set c.phase = a @ 1000
+    """
+
+  catalog = expand(parse(text), Limits { max_parts: 1 })
+  var total = 0.0
+  for left in catalog.kinetics().step(List.filled(catalog.size(), 1.0), 5.0) { total += left }
+  expect catalog.size() == 3 << 15 and (total - F64(3 << 15)).abs() <= 1e-6
+}

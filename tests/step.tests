@@ -1,4 +1,5 @@
 import assemblies { Kinetics, Limits, StepError, WrongAmountCount, expand, parse }
+import random
 import ./kinetics { beads, dimers, up_to }
 
 const marking = """
@@ -182,4 +183,54 @@ test "a step's failures say what's wrong" {
   expect "{StepError.bad_length}" == "the step's length is negative or not finite"
   expect "{StepError.too_large(3)}"
     == "the rate of change or the new amount of assembly 3 is too large to hold"
+}
+
+// With no cycle, each assembly can be worked out after all those that it's made from.
+test "assemblies run out as they do when each is taken in turn" (seed: u64) {
+  var rng = random.new(seed)
+  var order = List.filled_by(2 + rng.below(7), id => Int(id)), list = List<(Int, Int, F64)>()
+  rng.shuffle(edit order)
+  for n, from in order {
+    for to in order[n + 1..] {
+      if rng.below(2) == 0 { list.push((from, to, 10.0 * rng.float())) }
+    }
+  }
+
+  amounts = order.map(_ => F64(rng.below(10)))
+  length = 2.0 * rng.float()
+  var expected = copy amounts
+  for id in order {
+    wanted =
+      list.filter(move => move.0 == id).map(((_, to, rate)) => (to, length * rate * amounts[id]))
+    var total = 0.0
+    for (_, amount) in wanted { total += amount }
+    share = if total > expected[id] { expected[id] / total } else { 1.0 }
+    for (to, amount) in wanted { expected[to] += share * amount }
+    expected[id] = max(expected[id] - total, 0.0)
+  }
+
+  expect_near(moves(order.size, list).step(amounts, length), expected)
+}
+
+test "a step of any size conserves the parts, or has something that's too large" (seed: u64) {
+  kinetics = up_to(3, beads).kinetics()
+  sizes = [1.0, 2.0, 3.0, 2.0, 3.0]
+  var rng = random.new(seed)
+  for _ in 0..50 {
+    amounts = List.filled_by(5, _ => 10.0.pow([0.0, -320.0, 305.0][rng.below(3)] * rng.float()))
+    length = 10.0.pow(628.0 * rng.float() - 320.0)
+    if not kinetics.rates_of_change(amounts).all(rate => rate.is_finite()) {
+      expect kinetics.step(amounts, length) fails StepError.too_large(_)
+      continue
+    }
+
+    var before = 0.0, after = 0.0
+    for id, amount in kinetics.step(amounts, length) {
+      expect amount.is_finite() and amount >= 0.0
+      before += sizes[id] * amounts[id]
+      after += sizes[id] * amount
+    }
+
+    expect (after - before).abs() <= 1e-9 * before
+  }
 }
