@@ -2,6 +2,7 @@
 
 ## Open questions
 - **When an assembly runs out in a step, should its products still gain all that their rates of change say?** Read word for word, the ticket stops that one amount at 0 and leaves the others alone. That makes parts from nothing: in its case 4, a step of 4 would turn 7 of S into 13. Rule 2 wins, so the reactions that use the assembly are cut short, and that step gives 2, 0 and 7. Steps in which nothing would fall below 0 aren't affected.
+- **May an assembly that would fall below 0 end above it, in a step that's far too long?** Settling every shortage around a cycle can take any number of passes, and a step should only take a few times as long as the rates of change. Speed wins: after a few passes, an assembly that's still short loses just what it began with, and keeps what it gains. Rules 9, 11 and 12 hold either way.
 - **May the constants take much longer than an expansion that `max_assemblies` stopped early?** A listed reaction has to have all its ways (rule 8), and that takes placements that the expansion never reached. Rule 8 wins here over "a few times as long as the expansion". README.md's section on speed has an example.
 
 ## What must always hold
@@ -38,5 +39,5 @@
 - A copy that a reaction gives back, such as a catalyst, neither loses nor gains its flow, so it picks up no rounding from it.
 - A step checks the number of amounts, then each amount, and then the length. `-0.0` counts as 0.
 - A step of length 0 needs no rates of change, so it gives valid amounts back even if their rates are too large to hold. Any other step fails if `rates_of_change` gives one that isn't finite, as an infinite constant does even with amounts of 0.
-- An assembly that would fall below 0 runs out, and the reactions that use it up all run for the same shorter time, unless another of their reactants runs out sooner. Their products gain that much less, and their other reactants lose that much less.
-- For that, reactions with the same or the opposite effect count as one, by their net flow.
+- When an assembly runs out, the reactions that use it up all run for the same shorter time, unless another of their reactants runs out sooner. For that, reactions with the same or the opposite effect count as one, by their net flow.
+- In a step where anything runs out, no assembly's net flows take more than 10,000 times what it began with, since their rounding would swamp the amounts. One that gains more than that keeps the rest.

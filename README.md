@@ -57,16 +57,15 @@ fn main() {
   amounts[catalog.find("A") else panic("A is a start")] = 10.0
 
   // 4. Take small steps in time, and measure along the way.
-  step = 0.0001
+  length = 0.0001
   Console.print("time {observables.names().join(" ")}")
   for n in 0..=4000 {
     if n % 1000 == 0 {
       totals = observables.totals(amounts).map(total => total.to_fixed(2))
-      Console.print("{(F64(n) * step).to_fixed(1)} {totals.join(" ")}")
+      Console.print("{(F64(n) * length).to_fixed(1)} {totals.join(" ")}")
     }
 
-    rates = kinetics.rates_of_change(amounts)
-    for id, rate in rates { amounts[id] += step * rate }
+    amounts = kinetics.step(amounts, length)
   }
 }
 ```
@@ -78,7 +77,7 @@ time single paired
 0.3 2.39 7.61
 0.4 2.39 7.61
 ```
-That's demo/time_course.stet. Its steps are Euler's, which have to be small beside the fastest reaction, so give `rates_of_change` to a real solver for anything larger. Look at `catalog.outcome` too, since an incomplete catalog uses just the reactions that it lists.
+That's demo/time_course.stet. A step never gives an amount below 0, but shorter steps are still more accurate. They're Euler's, which should be short beside the fastest reaction, so halve the length and see whether the answer moves, or give `rates_of_change` to a real solver. Look at `catalog.outcome` too, since an incomplete catalog uses just the reactions that it lists.
 
 ## The notation
 A model is a series of `part`, `start`, `rule` and `observe` statements. Line breaks don't matter, and `#` begins a comment. Names have ASCII letters, digits and underscores. Declare a part before you use it.
@@ -136,6 +135,21 @@ The products are the connected pieces that are left. `parse` refuses an action t
 
 **Other tools may count symmetric rules and repeated context differently.** One that counts every match would give the last two rows 2 ways each, and `in_three` a count of 6. Check the constants and the counts of a small catalog when you bring rates over from another tool.
 
+## A step in time
+`kinetics.step(amounts, length)` gives each amount plus the length times its rate of change, so long as none would fall below 0.
+
+**An assembly that would fall below 0 runs out,** and stops at 0. The reactions that use it up are cut short to share what it had and what it gained, in proportion to their flows. So their products gain less and their other reactants lose less, and no part is created or lost. A reaction and its reverse count as one, by their net flow.
+
+| Rule | Amounts | Length | New amounts |
+|-|-|-|-|
+| `E + S s(y=u) -> set s.y = p @ 0.25` | 2 of E, 6 of `S(y=u)`, 1 of `S(y=p)` | 1 | 2, 3, 4 |
+| The same | The same | 2 or more | 2, 0, 7 |
+| `A a + B b -> bind a.x b.x` | 2 of A, 1 of B, no pairs | 0.5 or more | 1, 0, 1 |
+
+In the last row, A doesn't run out however long the step is, since B has run out first.
+
+**In a step that's far too long,** shortages can pass around cycles or through much of the catalog. The step only follows them for a few passes. An assembly that's still short then, and any that relies on it, loses no more than it began with and keeps what it gains, so it may end above 0. The parts are still conserved.
+
 ## The calls
 | Call | What it gives |
 |-|-|
@@ -152,12 +166,13 @@ The products are the connected pieces that are left. `parse` refuses an action t
 | `catalog.kinetics()` | A Kinetics. This does the matching, so call it once |
 | `kinetics.ways`, `kinetics.constants` | Lists in the order of `catalog.reactions`. Ways can outgrow an Int, so each is a `big.Integer`, which prints as a number and has `to_int()` |
 | `kinetics.rates_of_change(amounts)` | Each assembly's rate of change. It fails with WrongAmountCount |
+| `kinetics.step(amounts, length)` | The amounts after a step in time, each finite and at least 0. It fails with WrongAmountCount, or with a StepError: `:bad_amount(id)` or `:bad_length` for one that's negative or not finite, and `:too_large(id)` for a rate of change or a new amount that's too large to hold |
 | `catalog.observables()` | An Observables. This does the matching, so call it once |
 | `observables.names()` | The names, in the order written |
 | `observables.count(name, id)` | An observable's count in an assembly, or none if there's no such name |
 | `observables.totals(amounts)` | Each one's sum of count times amount, in the order of the names. It fails with WrongAmountCount |
 
-`amounts` has an F64 for each assembly, in order of id. Negative ones are taken as they are.
+`amounts` has an F64 for each assembly, in order of id. `rates_of_change` and `totals` take negative ones as they are.
 
 `Limits` needs `max_parts`, the most parts in one assembly. It may also have `max_assemblies` and `max_rounds`. Catalogs often grow exponentially with `max_parts`, so set `max_assemblies` while you explore. A catalog is complete only if a full round added nothing and no limit kept anything out. In one that's incomplete, a derivation is the shortest that stays within `max_parts`.
 

@@ -23,15 +23,14 @@ fn main() {
   amounts[catalog.find("A") else panic("A is a start")] = 10.0
 
   // 4. Take small steps in time, and measure along the way.
-  step = 0.0001
+  length = 0.0001
   Console.print("time {observables.names().join(" ")}")
   for n in 0..=4000 {
     if n % 1000 == 0 {
       totals = observables.totals(amounts).map(total => total.to_fixed(2))
-      Console.print("{(F64(n) * step).to_fixed(1)} {totals.join(" ")}")
+      Console.print("{(F64(n) * length).to_fixed(1)} {totals.join(" ")}")
     }
 
-    rates = kinetics.rates_of_change(amounts)
-    for id, rate in rates { amounts[id] += step * rate }
+    amounts = kinetics.step(amounts, length)
   }
 }
