@@ -109,13 +109,39 @@ inline fn Kinetics.flow(self, at: Size, amounts: [F64]) -> F64 {
 // short, so no part is created or lost. Both lists are in order of id.
 pub fn Kinetics.step(self, amounts: [F64], length: F64) -> List<F64>
     fails WrongAmountCount | StepError {
+  spec is_counted = amounts.size == @assembly_count
+  spec are_amounts_valid = every amount in amounts { amount.is_finite() and amount >= 0.0 }
+  spec is_length_valid = length.is_finite() and length >= 0.0
+  spec is_valid = is_counted and are_amounts_valid and is_length_valid
+
+  // The new amounts can go straight into the next step.
+  claim if succeeds {
+    result.size == amounts.size and every amount in result { amount.is_finite() and amount >= 0.0 }
+  }
+
+  claim (fails WrongAmountCount) == not is_counted
+  claim (fails StepError.bad_amount(_)) == (is_counted and not are_amounts_valid)
+  claim (fails StepError.bad_length) == (is_counted and are_amounts_valid and not is_length_valid)
+  claim if is_valid and length == 0.0 { succeeds and identical(result, amounts) }
+
+  // If nothing would fall below 0 or overflow, this is the plain step.
+  claim if is_valid and length > 0.0 and @rates_of_change(amounts) returns rates {
+    if every id, rate in rates {
+      rate.is_finite()
+        and (amounts[id] + length * rate).is_finite()
+        and amounts[id] + length * rate >= 0.0
+    } {
+      succeeds and every id, rate in rates { result[id] == amounts[id] + length * rate }
+    }
+  }
+
   check_amounts(amounts, @assembly_count)
   check_step(amounts, length)
   if length == 0.0 { return amounts }
 
-  var next = @rates_of_change(amounts)
-  check_held(next)
-  for id, amount in amounts { next[id] = amount + length * next[id] }
+  rates = @rates_of_change(amounts)
+  check_held(rates)
+  var next = List.filled_by(amounts.size, id => amounts[id] + length * rates[id])
   if next.any(amount => amount < 0.0) {
     next = ration(@exchanges, @exchanges.net_flows(at => @flow(at, amounts)), amounts, length)
   }

@@ -38,6 +38,8 @@ fn Balance.has_spare(self) -> Bool { @left > @rounding }
 
 // Returns the new amounts, given each exchange's flow.
 pub fn ration(exchanges: Exchanges, flows: [F64], amounts: [F64], length: F64) -> List<F64> {
+  claim result.size == amounts.size and every amount in result { not amount < 0.0 }
+
   demands = exchanges.uses.map(uses => {
     var demand = 0.0
     for use in uses { demand += positive(use.sign * flows[use.at]) }
@@ -57,9 +59,10 @@ pub fn ration(exchanges: Exchanges, flows: [F64], amounts: [F64], length: F64) -
   for id in at_risk { rationing.lower_limit(id, rationing.longest(id)) }
   if not rationing.follow_shortages(at_risk) { rationing.end_shortages(at_risk) }
 
+  // No assembly is short by more than rounding now. A NaN from an overflow is left to be reported.
   List.filled_by(amounts.size, id => {
     Balance { left, rounding, .. } = rationing.balance(id)
-    if left <= rounding { 0.0 } else { left }
+    if left < 0.0 or left <= rounding { 0.0 } else { left }
   })
 }
 
