@@ -141,6 +141,19 @@ test "a cycle whose shortages take too long to follow loses just what it began w
   expect_near(kinetics.step([1.0, 1.0, 1.0, 0.0], 5.0), [0.999, 1.0, 1.0, 0.001])
 }
 
+test "giving up on a cycle leaves the assemblies that don't rely on it alone" {
+  cycle = [(0, 1, 999.0), (1, 2, 999.0), (2, 0, 999.0), (2, 3, 1.0)]
+  kinetics = moves(8, cycle + [(3, 4, 2.0), (5, 6, 0.1), (6, 7, 2.0)])
+  expect_near(kinetics.step([1.0, 1.0, 1.0, 0.001, 0.0, 8.0, 1.0, 0.0], 5.0), [
+    0.999, 1.0, 1.0, 0.001, 0.001, 4.0, 0.0, 5.0,
+  ])
+}
+
+test "an assembly passes on at most 10,000 times what it began with" {
+  kinetics = moves(3, [(0, 1, 0.5), (1, 2, 1e9)])
+  expect_near(kinetics.step([1e5, 1.0, 0.0], 1.0), [5e4, 40_001.0, 1e4])
+}
+
 test "a cycle's huge flows don't round its amounts away" {
   kinetics = moves(4, [(0, 1, 1.0), (1, 2, 1.0), (2, 0, 1.0), (3, 0, 1.0)])
   expect_near(kinetics.step([1.0; 4], each(2.0, 1e20, 1e308)), [2.0, 1.0, 1.0, 0.0])
