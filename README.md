@@ -148,7 +148,7 @@ The products are the connected pieces that are left. `parse` refuses an action t
 
 In the last row, A doesn't run out however long the step is, since B has run out first.
 
-**In a step that's far too long,** shortages can pass around cycles or through much of the catalog. The step only follows them for a few passes. An assembly that's still short then, and any that relies on it, loses no more than it began with and keeps what it gains, so it may end above 0. The parts are still conserved.
+**In a step that's far too long,** shortages can pass around cycles or through much of the catalog. The step only follows them for a few passes. An assembly that's still short then, and any that relies on it, loses no more than it began with and keeps what it gains, so it may end above 0. The parts are still conserved. NOTES.md has one more bound, for an assembly that turns over thousands of times in one step.
 
 ## The calls
 | Call | What it gives |
@@ -179,7 +179,7 @@ In the last row, A doesn't run out however long the step is, since B has run out
 ## Speed
 bench/main.stet times a few shapes of model. The 8,989 two-color chains and rings of up to 12 parts, with their 180,032 reactions, take about a quarter of a second. Time usually grows with the number of matches times the size of their assemblies, so the 599 one-color chains and rings of up to 300 parts take about two seconds. Reactants aren't tried together if the product that has the rule's first bond between two of them is sure to be too large. Parts that are only context don't multiply the matches, and placing them takes no search unless they have labeled bonds.
 
-`kinetics()` usually takes one to two times as long as the expansion, and `observables()` searches as a rule would that acts on the pattern's first part. After that, `rates_of_change` is one pass over the reactions, which takes 2 ms for those 180,032, and `totals` is one pass over the assemblies for each observable.
+`kinetics()` usually takes one to two times as long as the expansion, and `observables()` searches as a rule would that acts on the pattern's first part. After that, `rates_of_change` is one pass over the reactions, which takes 2 ms for those 180,032, and `totals` is one pass over the assemblies for each observable. A `step` in which nothing runs out takes as long as `rates_of_change`. One in which something does usually takes two to six times as long, and up to about ten times if the step is far too long.
 
 The limits bound the catalog, and not the time or the memory that it takes. These cost much more:
 
@@ -193,7 +193,7 @@ The limits bound the catalog, and not the time or the memory that it takes. Thes
 | The constants of a catalog that `max_assemblies` stopped early | A reaction's ways need every placement on its reactants, even those that the expansion never reached. | Joining two chains of 200 at any two parts stops after a millisecond if there's room for one product, and its constant takes half a second. |
 
 ## What's proved, and what's tested
-The proofs begin with a model that has been read, and end with the catalog as it's stored, its `reactions` and `outcome`, and the answers of `round` and `derivation`. The last three rows are about single steps on the way to a time course. They cover every model and all limits, for calls that return.
+The proofs begin with a model that has been read, and end with the catalog as it's stored, its `reactions` and `outcome`, and the answers of `round` and `derivation`. The last six rows are about single calls on the way to a time course. They cover every model and all limits, for calls that return.
 
 | Proved | The claims are on |
 |-|-|
@@ -212,6 +212,9 @@ The proofs begin with a model that has been read, and end with the catalog as it
 | The copies that are listed to lose a reaction's flow have as many parts of each kind as those that are listed to gain it. | `Kinetics.of_catalog` |
 | The search for an observable in an assembly finds just the parts that can be its first part. | `first_positions` |
 | `rates_of_change` and `totals` fail just when the number of amounts is wrong. | Those two, and each `of_catalog` |
+| A step gives as many amounts as it was given, and each is finite and at least 0. That they're finite is checked on every call, and is otherwise the failure `:too_large`. | `Kinetics.step` |
+| A step fails with WrongAmountCount just when the number of amounts is wrong, and otherwise with `:bad_amount` just when one is negative or not finite, and otherwise with `:bad_length` just when the length is. Failing none of those, a length of 0 gives the same amounts back. | `Kinetics.step` |
+| If no amount would fall below 0 and nothing is too large to hold, a valid step gives exactly each amount plus the length times what `rates_of_change` gives for it. | `Kinetics.step` |
 
 Those rest on a few definitions, which you have to read to trust: `is_found_at` in core/pattern.stet for a context, `is_copy` in core/mixture.stet for a renumbering, and core/effect.stet and core/meaning.stet for what a rule does. The prover also assumes that std's `Set.key_at` returns.
 
@@ -228,7 +231,8 @@ Only tested:
 - Reactants that are too large to join are skipped, and old matches cost nothing until they have a new partner.
 - A reaction has all its ways, each counted once, and its constant follows from them. Like reactants aren't tried in every order for that.
 - The arithmetic of `rates_of_change` and `totals` is right, so the rates conserve each kind of part, apart from rounding.
+- A step in which something runs out conserves each kind of part, apart from rounding, and cuts the reactions short as described above. It only fails with `:too_large` if something overflows, and a failure names the right assembly.
 - `count` gives what was found for that name and that assembly, and `names` are in the order written.
 - Rates and observables don't alter a catalog.
 
-The tests compare about a thousand random models with a brute-force expansion that shares no code with the package. Those have assemblies of up to 8 parts, states on several sites, and actions in any order. It also counts their ways and observables by trying every placement, and the ways of 600 symmetric rules of up to five reactants by trying every order of the copies. Larger models are compared with the known counts of necklaces and trees.
+The tests compare about a thousand random models with a brute-force expansion that shares no code with the package. Those have assemblies of up to 8 parts, states on several sites, and actions in any order. It also counts their ways and observables by trying every placement, and the ways of 600 symmetric rules of up to five reactants by trying every order of the copies. Larger models are compared with the known counts of necklaces and trees. Each random model also takes steps with lengths from 1e-12 to 1e300, which have to conserve its parts to one in a billion, and a receptor model of 356 assemblies runs in steps that plain Euler can't take.
