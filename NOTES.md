@@ -2,7 +2,7 @@
 
 ## Open questions
 - **When an assembly runs out in a step, should its products still gain all that their rates of change say?** Read word for word, the ticket stops that one amount at 0 and leaves the others alone. That makes parts from nothing: in its case 4, a step of 4 would turn 7 of S into 13. Rule 2 wins, so the reactions that use the assembly are cut short, and that step gives 2, 0 and 7. Steps in which nothing would fall below 0 aren't affected.
-- **May an assembly that would fall below 0 end above it, in a step that's far too long?** Settling every shortage around a cycle can take any number of passes, and a step should only take a few times as long as the rates of change. Speed wins: after a few passes, an assembly that's still short loses just what it began with, and keeps what it gains. Rules 9, 11 and 12 hold either way.
+- **May an assembly that would fall below 0 end above it, if its shortage is slow to settle?** Settling every shortage around a cycle can take any number of passes, and a step should only take a few times as long as the rates of change. Speed wins: after a few passes, an assembly that's still short loses just what it began with, and keeps what it gains. That's likeliest in a step that's far too long, and rare otherwise. Rules 9, 11 and 12 hold either way.
 - **May the constants take much longer than an expansion that `max_assemblies` stopped early?** A listed reaction has to have all its ways (rule 8), and that takes placements that the expansion never reached. Rule 8 wins here over "a few times as long as the expansion". README.md's section on speed has an example.
 
 ## What must always hold

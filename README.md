@@ -148,7 +148,7 @@ The products are the connected pieces that are left. `parse` refuses an action t
 
 In the last row, A doesn't run out however long the step is, since B has run out first.
 
-**In a step that's far too long,** shortages can pass around cycles or through much of the catalog. The step only follows them for a few passes. An assembly that's still short then, and any that relies on it, loses no more than it began with and keeps what it gains, so it may end above 0. The parts are still conserved. NOTES.md has one more bound, for an assembly that turns over thousands of times in one step.
+**A step only follows shortages for a few passes,** though they can go around a cycle of reactions for ever, or through much of the catalog if the step is far too long. An assembly that's still short then, and any that relies on it, loses no more than it began with and keeps what it gains. What a stopped reaction didn't take may go unused too. So in such a step, an assembly that would have fallen below 0 may end above it. The parts are still conserved. NOTES.md has one more bound, for an assembly that turns over thousands of times in one step.
 
 ## The calls
 | Call | What it gives |
