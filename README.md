@@ -193,27 +193,29 @@ The limits bound the catalog, and not the time or the memory that it takes. Thes
 | The constants of a catalog that `max_assemblies` stopped early | A reaction's ways need every placement on its reactants, even those that the expansion never reached. | Joining two chains of 200 at any two parts stops after a millisecond if there's room for one product, and its constant takes half a second. |
 
 ## What's proved, and what's tested
-The proofs begin with a model that has been read, and end with the catalog as it's stored, its `reactions` and `outcome`, and the answers of `round` and `derivation`. The last six rows are about single calls on the way to a time course. They cover every model and all limits, for calls that return.
+The proofs cover every model and all limits, for calls that return. They're about the model and the catalog as they're stored, so reading and writing the notation are only tested. So are the numbers in a time course: the ways, constants, rates of change and totals, and how much each assembly gets when one runs out.
 
 | Proved | The claims are on |
 |-|-|
 | Each bond joins two different sites, and both ends agree about it, so a site holds at most one bond. | `Mixture` |
 | Every reaction has the same number of each kind of part among its products as among its reactants. | `Catalog` |
 | Each assembly is connected, and no two differ only in numbering. | `assemblies_are_connected`, `assemblies_appear_once` |
-| A product is only renumbered before it's stored or looked up, so different ones are never merged. | `Mixture.split`, `Catalog.record` |
-| An action narrows where its rule applies by just what the table of actions says. | `Rule.add` |
+| Products that differ in more than numbering are never merged. | `Mixture.split`, `Catalog.record` |
+| An action asks no more and no less of its sites than the table of actions says. | `Rule.add` |
 | Every reaction is what one of the rules does at a place where its context is found: its products are the pieces that are left when the actions have run in order. | `expand` |
-| A catalog is only called complete after a round that added nothing. It then has the reaction and the products for every place where a rule applies to its assemblies, apart from reactions that change nothing. | `expand`, `Expansion.run` |
-| One that only `max_parts` cut short has all those too, apart from reactions with too large a product. | `expand` |
+| A catalog is only called complete after a round that added nothing. It then has every reaction that the rules give on its assemblies, apart from those whose products are the same as their reactants. | `expand`, `Expansion.run` |
+| A catalog whose `outcome` names only `max_parts` has all those too, apart from reactions with too large a product. | `expand` |
 | A catalog is within all its limits, and its assemblies of round 0 are just the starts. `expand` fails only when the starts are over a limit. | `expand` |
 | Every other assembly is made by a reaction of assemblies from earlier rounds. | `Catalog` |
 | A derivation has only the catalog's reactions, in an order that works, and makes its assembly in `round(id)` rounds. | `Catalog.derivation` |
-| No choice of the catalog's reactions makes an assembly in fewer rounds. Whichever limit cut the catalog short, the rounds before an assembly's own left out only reactions that are too large or change nothing. | `Catalog.round`, `expand` |
-| The copies that are listed to lose a reaction's flow have as many parts of each kind as those that are listed to gain it. | `Kinetics.of_catalog` |
-| The search for an observable in an assembly finds just the parts that can be its first part. | `first_positions` |
+| No choice of the catalog's reactions makes an assembly in fewer rounds. | `Catalog.round` |
+| `max_assemblies` and `max_rounds` never hide a derivation with fewer rounds, since they keep nothing out of the rounds before an assembly's own. | `expand` |
+| The assemblies that lose a reaction's flow have as many parts of each kind as those that gain it. Adding up the flows is only tested. | `Kinetics.of_catalog` |
+| An observable finds just the parts that can be its pattern's first part. Storing and returning the count is only tested. | `first_positions` |
 | `rates_of_change` and `totals` fail just when the number of amounts is wrong. | Those two, and each `of_catalog` |
-| A step gives as many amounts as it was given, and each is finite and at least 0. That they're finite is checked on every call, and is otherwise the failure `:too_large`. | `Kinetics.step` |
-| A step fails with WrongAmountCount just when the number of amounts is wrong, and otherwise with `:bad_amount` just when one is negative or not finite, and otherwise with `:bad_length` just when the length is. Failing none of those, a length of 0 gives the same amounts back. | `Kinetics.step` |
+| A step gives an amount for each assembly, and each is finite and at least 0. Being finite is checked on every call, and the step fails with `:too_large` if one isn't. | `Kinetics.step` |
+| A step fails with WrongAmountCount, `:bad_amount` or `:bad_length` just when its input has that mistake. If it has several, the first in that order is given. | `Kinetics.step` |
+| With valid amounts, a length of 0 gives them back. | `Kinetics.step` |
 | If no amount would fall below 0 and nothing is too large to hold, a valid step gives exactly each amount plus the length times what `rates_of_change` gives for it. | `Kinetics.step` |
 
 Those rest on a few definitions, which you have to read to trust: `is_found_at` in core/pattern.stet for a context, `is_copy` in core/mixture.stet for a renumbering, and core/effect.stet and core/meaning.stet for what a rule does. The prover also assumes that std's `Set.key_at` returns.
@@ -230,8 +232,10 @@ Only tested:
 - Like parts in a context aren't tried in every order, and nor is a context that has a missing group.
 - Reactants that are too large to join are skipped, and old matches cost nothing until they have a new partner.
 - A reaction has all its ways, each counted once, and its constant follows from them. Like reactants aren't tried in every order for that.
-- The arithmetic of `rates_of_change` and `totals` is right, so the rates conserve each kind of part, apart from rounding.
-- A step in which something runs out conserves each kind of part, apart from rounding, and cuts the reactions short as described above. It only fails with `:too_large` if something overflows, and a failure names the right assembly.
+- The arithmetic of `rates_of_change` and `totals` is right.
+- The rates of change and a step conserve each kind of part, apart from rounding. A step multiplies the rates' rounding by its length, so one that's far too long can make or lose many parts near an equilibrium. REVIEWS.md has an example.
+- A step in which something runs out stops it at 0 and cuts the reactions short, as "A step in time" describes.
+- A step only fails with `:too_large` if something overflows, and a failure names the right assembly.
 - `count` gives what was found for that name and that assembly, and `names` are in the order written.
 - Rates and observables don't alter a catalog.
 
