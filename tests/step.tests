@@ -1,4 +1,5 @@
 import assemblies { Kinetics, Limits, StepError, WrongAmountCount, expand, parse }
+import math
 import random
 import ./kinetics { beads, dimers, up_to }
 
@@ -72,6 +73,25 @@ test "an assembly that runs out stops at 0, though a reverse reaction makes it" 
 test "a fast equilibrium is left alone when something else runs out" {
   kinetics = moves(4, [(0, 1, 1e9), (1, 0, 2e9), (2, 3, 1.0)])
   expect_near(kinetics.step([2.0, 1.0, 3.0, 0.0], 4.0), [2.0, 1.0, 0.0, 3.0])
+}
+
+test "a slow leak from a fast equilibrium is taken from it, in any order of the rules" {
+  var rules: List<(Int, Int, F64)> = [(0, 1, 1e9), (1, 0, 1e9)]
+  if each(false, true) { rules.reverse() }
+  rules.insert(each(0..3), (1, 2, 1e-9))
+  kinetics = moves(3, rules)
+  expect_near(kinetics.step([1.0, 1.0, 0.0], 1e8), [1.0, 0.9, 0.1])
+  expect_near(kinetics.step([1.0, 1.0, 0.0], 1e12), [1.0, 0.0, 1.0])
+}
+
+test "a step of any length from an equilibrium keeps every bead" {
+  kinetics = up_to(3, beads).kinetics()
+  var amounts: List<F64> = [10.0, 0.0, 0.0, 0.0, 0.0]
+  for _ in 0..200_000 { amounts = kinetics.step(amounts, 0.001) }
+  for power in 0..=300 {
+    next = kinetics.step(amounts, 10.0.powi(power))
+    expect (math.dot(next, [1.0, 2.0, 3.0, 2.0, 3.0]) - 10.0).abs() <= 1e-8
+  }
 }
 
 test "an assembly that runs out passes on what it gains, and its supplier is left alone" {
