@@ -12,7 +12,7 @@ const marking = """
   """
 
 // One part, whose states are the assemblies. Each move is from an id, to an id, at a rate.
-fn moves(count: Size, list: [(Int, Int, F64)]) -> Kinetics {
+pub fn moves(count: Size, list: [(Int, Int, F64)]) -> Kinetics {
   states = List.filled_by(count, id => "v{id}")
   var text = "part P(x = {states.join(" | ")})\n"
   for state in states { text.add("start P(x={state})\n") }
@@ -24,7 +24,7 @@ fn moves(count: Size, list: [(Int, Int, F64)]) -> Kinetics {
 }
 
 // Allows for rounding, except that what has run out has to be exactly 0.
-fn expect_near(amounts: [F64], expected: [F64]) {
+pub fn expect_near(amounts: [F64], expected: [F64]) {
   expect amounts.size == expected.size
   for id, amount in amounts { expect (amount - expected[id]).abs() <= 1e-9 * expected[id] }
 }

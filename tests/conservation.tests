@@ -1,0 +1,102 @@
+// Steps from amounts whose flows nearly cancel. Any rounding of the flows is then far larger than
+// the real change, and a long step multiplies it.
+
+import assemblies { Catalog }
+import math
+import random { Rng }
+import ./kinetics { up_to }
+import ./step { expect_near, moves }
+
+// Each kind of part is conserved to one in a billion, by a step of each of the lengths.
+fn expect_conserved(catalog: Catalog, kinds: [Str], amounts: [F64], lengths: [F64]) {
+  kinetics = catalog.kinetics()
+  for kind in kinds {
+    counts = List.filled_by(catalog.size(), id => {
+      F64(catalog.parts(id).count(part => part.kind == kind))
+    })
+
+    before = math.exact_dot(counts, amounts)
+    for length in lengths {
+      expect math.exact_dot(counts, kinetics.step(amounts, length)).is_near(before, 1e-9 * before)
+    }
+  }
+}
+
+fn any_size(edit rng: Rng, most_digits: F64) -> F64 {
+  10.0.pow(most_digits * (2.0 * rng.float() - 1.0))
+}
+
+// The amounts are powers of two, so each cycle has the very same flow all the way around.
+test "cycles that balance change nothing, whatever their speeds and their order" (seed: u64) {
+  var rng = random.new(seed)
+  amounts = List.filled_by(2 + rng.below(5), _ => 1.0.ldexp(rng.below(20) - 10))
+  digits = [3.0, 20.0, 150.0][rng.below(3)]
+  var ids = List.filled_by(amounts.size, id => Int(id)), rules = List<(Int, Int, F64)>()
+  rng.shuffle(edit ids)
+  leak = (ids[0], ids[1], any_size(edit rng, digits))
+
+  are_pairs = rng.below(2) == 0
+  for _ in 0..1 + rng.below(8) {
+    rng.shuffle(edit ids)
+    cycle = ids[..if are_pairs { 2 } else { 2 + rng.below(ids.size - 1) }]
+    flow = any_size(edit rng, digits)
+    for n, from in cycle {
+      rules.push((from, cycle[(n + 1) % cycle.size], flow / amounts[from]))
+    }
+  }
+
+  rules.push(leak)
+  rng.shuffle(edit rules)
+  kinetics = moves(amounts.size, rules)
+  alone = moves(amounts.size, [leak])
+  for power in -150..=300 {
+    length = 10.0.powi(power)
+    next = kinetics.step(amounts, length)
+    expect math.sum(next).is_near(math.sum(amounts), 1e-9 * math.sum(amounts))
+
+    // Once something runs out, a longer cycle is cut short too.
+    if are_pairs or length * leak.2 < 0.9 { expect_near(next, alone.step(amounts, length)) }
+  }
+}
+
+test "a step of any length conserves the parts, all the way to an equilibrium" (seed: u64) {
+  var rng = random.new(seed)
+  var rules = [
+    "join: A a + A b -> bind a.r b.l",
+    "close: A a, A b -> bind a.r b.l",
+    "cut: A a -> release a.r",
+    "cap: A a + B b -> bind a.l b.r",
+    "uncap: B b -> release b.r",
+  ].map(rule => "rule {rule} @ {0.5 + 2.0 * rng.float()}")
+
+  rng.shuffle(edit rules)
+  catalog = up_to(2 + rng.below(3), "part A(l, r) part B(r) start A start B {rules.join(" ")}")
+  kinetics = catalog.kinetics()
+  var amounts = List.filled_by(catalog.size(), _ => rng.float())
+  for _ in 0..5 {
+    for _ in 0..500 { amounts = kinetics.step(amounts, 0.02) }
+    expect_conserved(catalog, ["A", "B"], amounts, List.filled_by(20, n => 10.0.powi(n)) + [1e300])
+  }
+}
+
+// The carrier goes around a cycle 9,000 times in the step, by way of any of 8,000 loads. A leak
+// takes nearly all of it, or a little more than all, while the fuse runs out.
+test "an assembly with thousands of reactions isn't rounded away when something runs out" {
+  states = List.filled_by(20, n => "v{n}")
+  sites = ["a", "b", "c"].map(site => "{site} = {states.join(" | ")}")
+  loads = List.filled_by(8000, n => "start Load(a=v{n % 20}, b=v{n / 20 % 20}, c=v{n / 400})")
+  catalog = up_to(2, """
+    part Carrier(x, phase = ready | spent | lost) part Fuse(x = whole | blown)
+    part Load(x, {sites.join(", ")})
+    start Carrier start Carrier(phase=spent) start Fuse {loads.join(" ")}
+    rule lift: Carrier c(phase=ready) + Load l -> bind c.x l.x @ 9000
+    rule drop: Carrier c -> release c.x, set c.phase = spent @ 9000
+    rule reset: Carrier c(phase=spent) -> set c.phase = ready @ 9000
+    rule leak: Carrier c(x[free], phase=ready) -> set c.phase = lost
+    rule blow: Fuse f -> set f.x = blown @ 2
+    """)
+
+  amounts = List.filled_by(catalog.size(), id => if id < 3 { 1.0 } else { 1.0 / 8000.0 })
+  lengths = List.filled_by(6, n => 10.0.powi(-5 - n)).flat_map(gap => [1.0 - gap, 1.0 + gap])
+  expect_conserved(catalog, ["Carrier", "Load"], amounts, lengths)
+}
