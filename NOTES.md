@@ -14,7 +14,7 @@
 6. Each assembly's derivation really makes it from the starting assemblies, and none takes fewer rounds. It has no reaction that it could do without in that many rounds.
 7. Each assembly in a catalog is connected, and the catalog is within all its limits.
 8. A listed reaction has all its ways, each counted once, whatever the numbering, the order in which the rule is written, or the limit that cut the catalog short. Its ways are the different results that have its products, when its reactants are separate copies with all their parts told apart and any copy may take any role.
-9. The rates of change conserve each kind of part, apart from rounding. So does a step, however long it is.
+9. The rates of change conserve each kind of part, apart from rounding. A step conserves each kind to one in a billion, however long it is and in whatever order the rules are written, and is never refused for rounding.
 10. Rates and observables never alter a catalog's assemblies, ids, reactions, derivations or outcome.
 11. Every amount that a step gives is finite and at least 0.
 12. A step in which no amount would fall below 0 gives each amount plus the length times its rate of change, apart from rounding.

@@ -1,6 +1,8 @@
 // Reactions with the same or the opposite effect make one exchange, which has their net flow. So
 // a fast equilibrium doesn't look as if it used up the assemblies on both its sides.
 
+import ./sums { add_up }
+
 // The copies on each side, in rising order. A positive flow goes from left to right.
 pub data Exchange { left: List<Size>, right: List<Size> }
 
@@ -39,9 +41,9 @@ pub fn Exchanges.add(edit self, lost: [Size], gained: [Size]) {
 
 // Returns each exchange's flow, given the flow of the reaction at each position.
 pub fn Exchanges.net_flows(self, flow_of: fn(Size) -> F64) -> List<F64> {
-  var flows = List.filled(@sides.size, 0.0)
-  for position, reaction in @reactions { flows[reaction.at] += reaction.sign * flow_of(position) }
-  flows
+  add_up(@sides.size, add => {
+    for position, reaction in @reactions { add(reaction.at, reaction.sign * flow_of(position)) }
+  })
 }
 
 pub fn Exchange.lost(self, flow: F64) -> [Size] {

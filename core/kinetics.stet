@@ -8,6 +8,7 @@ import ./mixture { Mixture }
 import ./notation { Rate }
 import ./outline { like_orders }
 import ./rationing { ration }
+import ./sums { add_up }
 import ./ways
 
 // The lists are in the order of the catalog's reactions.
@@ -83,19 +84,21 @@ fn transfer_of(reaction: Reaction) -> Transfer {
 }
 
 // Returns how fast each assembly's amount changes. Both lists are in order of id.
+//
+// Both sides of a reaction get the very same flow, and each rate is only off by a share of itself.
+// So a step that multiplies the rates is only off by a share of the amounts that it moves.
 pub fn Kinetics.rates_of_change(self, amounts: [F64]) -> List<F64> fails WrongAmountCount {
   claim fails == (amounts.size != @assembly_count)
   claim if succeeds { result.size == amounts.size }
 
   check_amounts(amounts, @assembly_count)
-  var rates = List.filled(amounts.size, 0.0)
-  for at, transfer in @transfers {
-    flow = @flow(at, amounts)
-    for id in transfer.lost { rates[id] -= flow }
-    for id in transfer.gained { rates[id] += flow }
-  }
-
-  rates
+  add_up(amounts.size, add => {
+    for at, transfer in @transfers {
+      flow = @flow(at, amounts)
+      for id in transfer.lost { add(id, -flow) }
+      for id in transfer.gained { add(id, flow) }
+    }
+  })
 }
 
 inline fn Kinetics.flow(self, at: Size, amounts: [F64]) -> F64 {

@@ -4,11 +4,16 @@
 // Each exchange has one time for both its sides, so each kind of part is conserved whatever the
 // times are. The work is in finding times that leave no assembly short.
 
-import ./exchanges { Exchanges }
+import ./exchanges { Direction, Exchanges }
+import ./sums { Sum }
 
 // No assembly loses more than this many times what it began with. Flows around a cycle could
 // otherwise be so large that their rounding swamps the amounts.
 const max_turnover = 1e4
+
+// Rounding builds up over at most this many terms of a sum. Even at `max_turnover`, that's well
+// under one in a billion of what an assembly began with.
+const batch_size = 64
 
 // Losses of up to this much can be added together without overflowing.
 const max_safe_loss = 1e300
@@ -41,9 +46,7 @@ pub fn ration(exchanges: Exchanges, flows: [F64], amounts: [F64], length: F64) -
   claim result.size == amounts.size and every amount in result { not amount < 0.0 }
 
   demands = exchanges.uses.map(uses => {
-    var demand = 0.0
-    for use in uses { demand += positive(use.sign * flows[use.at]) }
-    demand
+    sum_pairs(uses, use => (positive(use.sign * flows[use.at]), 0.0)).0
   })
 
   limits = List.filled(amounts.size, length)
@@ -70,16 +73,34 @@ inline fn positive(value: F64) -> F64 {
   if value > 0.0 { value } else { 0.0 }
 }
 
-fn Rationing.balance(self, id: Size) -> Balance {
-  uses = @exchanges.uses[id]
-  var lost = 0.0, gained = 0.0
-  for use in uses {
-    moved = use.sign * @flows[use.at] * @times[use.at]
-    lost += positive(moved)
-    gained += positive(-moved)
+// Adds up two terms, each at least 0, for each of an assembly's uses. There can be any number of
+// those, so they're added in batches.
+inline fn sum_pairs(uses: [Direction], terms_of: fn(Direction) -> (F64, F64)) -> (F64, F64) {
+  var firsts = Sum(), seconds = Sum()
+  for batch in uses.chunks(batch_size) {
+    var first = 0.0, second = 0.0
+    for use in batch {
+      terms = terms_of(use)
+      first += terms.0
+      second += terms.1
+    }
+
+    if uses.size <= batch_size { return (first, second) }
+    firsts.add(first)
+    seconds.add(second)
   }
 
-  rounding = F64(uses.size + 8) * F64.epsilon() * lost
+  (firsts.value(), seconds.value())
+}
+
+fn Rationing.balance(self, id: Size) -> Balance {
+  uses = @exchanges.uses[id]
+  (lost, gained) = sum_pairs(uses, use => {
+    moved = use.sign * @flows[use.at] * @times[use.at]
+    (positive(moved), positive(-moved))
+  })
+
+  rounding = F64(min(uses.size, batch_size) + 8) * F64.epsilon() * lost
   Balance { gained, left: @amounts[id] - lost + gained, rounding }
 }
 
@@ -122,12 +143,11 @@ fn Rationing.follow_shortages(edit self, take ids: List<Size>) -> Bool {
 // Returns a limit at which an assembly loses no more than it has and gains. It loses all of that,
 // unless the new limit changes which of its exchanges are stopped sooner by other reactants.
 fn Rationing.affordable_limit(self, id: Size, gained: F64) -> F64 {
-  var lost_to_stopped = 0.0, running_flow = 0.0
-  for use in @exchanges.uses[id] {
+  (lost_to_stopped, running_flow) = sum_pairs(@exchanges.uses[id], use => {
     flow = positive(use.sign * @flows[use.at])
     time = @times[use.at]
-    if time < @limits[id] { lost_to_stopped += flow * time } else { running_flow += flow }
-  }
+    if time < @limits[id] { (flow * time, 0.0) } else { (0.0, flow) }
+  })
 
   supply = @amounts[id] + gained
   spare = supply - lost_to_stopped
