@@ -100,3 +100,10 @@ test "an assembly with thousands of reactions isn't rounded away when something 
   lengths = List.filled_by(6, n => 10.0.powi(-5 - n)).flat_map(gap => [1.0 - gap, 1.0 + gap])
   expect_conserved(catalog, ["Carrier", "Load"], amounts, lengths)
 }
+
+// The time in which A runs out is below 1e-308, where a float has few digits.
+test "a reactant that runs out at once gives no more than it had" {
+  catalog =
+    up_to(2, "part A(x) part B(x) start A start B rule r: A a + B b -> bind a.x b.x @ 1e300")
+  expect_conserved(catalog, ["A", "B"], [1e-30, 10.0.powi(each(8..26)), 0.0], [1e-9, 1.0, 1e300])
+}
