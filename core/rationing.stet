@@ -163,7 +163,10 @@ fn Rationing.end_shortages(edit self, ids: [Size]) {
   }
 
   while pending.pop() is some(id) {
-    limit = @amounts[id] / @demands[id]
+    // A time this short has so few digits that rounding it up would take far too much.
+    var limit = @amounts[id] / @demands[id]
+    if limit < F64.smallest_normal() { limit = limit.nextafter(0.0) }
+
     for use in @exchanges.uses[id] {
       flow = @flows[use.at]
       if use.sign * flow <= 0.0 or @times[use.at] <= limit { continue }
