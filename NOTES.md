@@ -18,6 +18,7 @@
 10. Rates and observables never alter a catalog's assemblies, ids, reactions, derivations or outcome.
 11. Every amount that a step gives is finite and at least 0.
 12. A step in which no amount would fall below 0 gives each amount plus the length times its rate of change, apart from rounding.
+13. A model, or an assembly that's looked up, means the same whichever way its lines end, with or without a byte-order mark at its start.
 
 ## Other rules
 - A shortest derivation is one with the fewest rounds, though another may have fewer reactions.
@@ -31,6 +32,7 @@
 - A derivation begins as the reactions that first made the assembly and its reactants, and then loses any that it can do without, last first. It lists each reaction once, however many copies of its products are needed.
 - A site may bind to another site of the same part. Two labels are never the same part, so that takes a rule of its own.
 - A bare site name in a start or a rule, as in `Bead(left)`, is refused, since other notations take it to mean free.
+- A byte-order mark at the start takes no column, and one anywhere else outside a comment is a mistake. A mistake's `offset` counts the bytes of the text as it was given, with the mark.
 - The same model and limits always give the same ids, in the same order.
 - A rate has digits on both sides of any point and no sign, so `.5`, `2.`, `+2` and `-0` are refused. Its exponent may have a sign, and `e` or `E`. A rate that's too small to hold is 0.
 - A reaction's constant is its rule's rate times its ways, divided by n! for each assembly that is n of its reactants. The ways are exact however many there are, and a constant that's too large to hold is infinite.

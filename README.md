@@ -80,7 +80,7 @@ time single paired
 That's demo/time_course.stet. A step never gives an amount below 0, but shorter steps are still more accurate. They're Euler's, which should be short beside the fastest reaction, so halve the length and see whether the answer moves, or give `rates_of_change` to a real solver. Look at `catalog.outcome` too, since an incomplete catalog uses just the reactions that it lists.
 
 ## The notation
-A model is a series of `part`, `start`, `rule` and `observe` statements. Line breaks don't matter, and `#` begins a comment. Names have ASCII letters, digits and underscores. Declare a part before you use it.
+A model is a series of `part`, `start`, `rule` and `observe` statements. Line breaks don't matter, and `#` begins a comment that ends with its line. A line ends with a line feed, a carriage return or the two together, and a byte-order mark at the very start is ignored. That goes for the text that `find` takes too. Names have ASCII letters, digits and underscores. Declare a part before you use it.
 
 ```text
 part Kinase(dock)

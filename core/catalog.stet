@@ -188,9 +188,9 @@ pub fn Catalog.parts(self, id: Size) -> List<NamedPart> {
 // Returns the id of an assembly, whose parts may be written in any order, or none if it isn't in
 // the catalog. It fails if the text isn't an assembly of this model's parts.
 pub fn Catalog.find(self, text: Str) -> Size? fails scan.ParseError {
-  var input = notation.scanner(text)
-  assembly = notation.read_assembly(edit input, @source.kinds)
-  input.expect_end()
+  assembly =
+    notation.read_text(text, (edit input) => { notation.read_assembly(edit input, @source.kinds) })
+
   Size(try @assemblies.position(assembly))
 }
 

@@ -19,8 +19,9 @@ pub type Model {
   claim every start in @starts { is_canonical(start.parts) }
   claim every each in @rules { not each.reactants.is_empty() }
 
-pub fn parse(text: Str) -> Model {
-  var input = notation.scanner(text)
+pub fn parse(text: Str) -> Model { notation.read_text(text, read_model) }
+
+fn read_model(edit input: Scanner) -> Model {
   var model = Model { kinds: [], starts: [], rules: [], rates: Map(), observables: Map() }
   while input.skip_to_token() is not none {
     if input.eat_keyword("part", name_bytes) {

@@ -13,7 +13,22 @@ pub data Kind { name: Text, sites: List<SiteKind> }
 
 pub const name_bytes = ascii_set_where(c => c is 'a'..='z' | 'A'..='Z' | '0'..='9' | '_')
 
-pub fn scanner(text: Str) -> Scanner { scan.new(text, scan.Comments { line: "#" }) }
+const byte_order_mark = "\u{FEFF}"
+
+// Reads all of a text with `read_all`, however its lines end, and without any byte-order mark at
+// its start. A mistake's offset still counts the bytes of the text as it was given.
+pub fn read_text<T: Owned>(text: Str, read_all: fn(edit Scanner) -> T fails scan.ParseError) -> T {
+  // A Scanner only ends a line at a line feed. Each new ending is as long as the old one.
+  plain = text.trim_prefix(byte_order_mark).replace("\r\n", " \n").replace("\r", "\n")
+  var input = scan.new(plain, scan.Comments { line: "#" })
+  {
+    found = read_all(edit input)
+    input.expect_end()
+    found
+  } catch mistake {
+    fail scan.ParseError { ..mistake, offset: mistake.offset + text.size - plain.size }
+  }
+}
 
 // A name, and where it is in the text, for an error to point at.
 pub data Name { text: Text, offset: Size }

@@ -1,14 +1,10 @@
 fn kind(text: Str, earlier: [Kind] = []) -> Kind {
-  var input = scanner(text)
-  read_kind(edit input, earlier)
+  read_text(text, (edit input) => read_kind(edit input, earlier))
 }
 
 fn rewritten(text: Str) -> Text {
   kinds = [kind("Bead(left, right, color = red | blue)"), kind("Cap(plug)")]
-  var input = scanner(text)
-  assembly = read_assembly(edit input, kinds)
-  input.expect_end()
-  write_assembly(assembly, kinds)
+  write_assembly(read_text(text, (edit input) => read_assembly(edit input, kinds)), kinds)
 }
 
 test "a kind has named sites, which may have states" {
@@ -62,10 +58,7 @@ test assembly_refusal {
   "Bead, Cap"                             => "1: these parts aren't all connected"
 }
 
-fn rate(text: Str) -> F64 {
-  var input = scanner(text)
-  read_rate(edit input)
-}
+fn rate(text: Str) -> F64 { read_text(text, read_rate) }
 
 test "a rate is digits, with an optional fraction and exponent" {
   expect rate("2") == 2.0 and rate("007") == 7.0 and rate("0.5") == 0.5

@@ -1,13 +1,14 @@
+import scan
 import ./notation
 
 // Returns the matches of a pattern, in which the first `acted_on` parts are acted on.
 fn positions(pattern: Str, assembly: Str, acted_on: Size = 1) -> List<List<Size>> {
-  var input = notation.scanner("B(l, r, c = red | blue)")
+  var input = scan.new("B(l, r, c = red | blue)")
   kinds = [notation.read_kind(edit input, [])]
-  input = notation.scanner(pattern)
+  input = scan.new(pattern)
   var wanted = notation.read_pattern(edit input, kinds, (_, _) => {})
   for part in 0..acted_on { wanted.parts[part].is_acted_on = true }
-  input = notation.scanner(assembly)
+  input = scan.new(assembly)
   wanted.matches(notation.read_assembly(edit input, kinds))
 }
 

@@ -1,7 +1,8 @@
+import scan
 import ./notation
 
 fn bead() -> List<notation.Kind> {
-  var input = notation.scanner("B(l, r, c = red | blue)")
+  var input = scan.new("B(l, r, c = red | blue)")
   [notation.read_kind(edit input, [])]
 }
 
@@ -17,7 +18,7 @@ fn color(reactant: Size) -> Target { Target { reactant, end: End { part: 0, site
 
 fn rule_of(patterns: [Str], actions: [Action]) -> Rule {
   var rule = Rule("test", patterns.map(text => {
-    var input = notation.scanner(text)
+    var input = scan.new(text)
     notation.read_pattern(edit input, bead(), (_, _) => {})
   }))
 
@@ -29,7 +30,7 @@ fn rule_of(patterns: [Str], actions: [Action]) -> Rule {
 fn products(rule: Rule, reactants: [Str]) -> Text? {
   var assemblies = Set<Mixture>(), matches = List<Match>()
   for index, text in reactants {
-    var input = notation.scanner(text)
+    var input = scan.new(text)
     reactant = notation.read_assembly(edit input, bead())
     assemblies.add(reactant)
     id = Size(try assemblies.position(reactant))
@@ -83,7 +84,7 @@ test "an action that could never apply is refused" {
 }
 
 test "a match's linked size leaves out what the rule releases" {
-  var input = notation.scanner("B(r[1]), B(l[1], r[2]), B(l[2])")
+  var input = scan.new("B(r[1]), B(l[1], r[2]), B(l[2])")
   assemblies = Set.of([notation.read_assembly(edit input, bead())])
   rule = rule_of(["B", "B", "B"], [:release(right(0)), :bind(right(0), left(2))])
   expect rule.matches(0, assemblies, 0).map(found => found.linked_size) == [1, 2]
