@@ -32,6 +32,42 @@ test "reactants that one rule joins aren't tried if they're too large together" 
   expect catalog.reactions.is_empty() and catalog.outcome == :incomplete([:max_parts])
 }
 
+// One chain is opened at any of its bonds, by either end of it, and takes one or two others in any
+// order, with the bonds made in any order. There are millions of ways to choose them, and each
+// makes a product with one part too many.
+test "a chain and those that are inserted into it aren't tried if they're too large together" {
+  var rng = random.new(u64(each(0..12)))
+  (guests, variety) = [(Size(1), Size(80)), (2, 20)][rng.below(2)]
+  is_single = rng.below(2) == 0
+  states = numbered("v", variety).join(" | ")
+  sites = "x = {states}, y = {states}"
+  var text = "part H(r, {sites}) part B(l, r) part G(l, r, {sites})\n"
+  for n in 0..variety * variety {
+    state = "x=v{n / variety}, y=v{n % variety}"
+    text.add("start H(r[1], {state}), B(l[1], r[2]), B(l[2], r[3]), B(l[3])\n")
+    text.add(if is_single { "start G({state})\n" } else { "start G(r[1], {state}), G(l[1])\n" })
+  }
+
+  var context: List<Text> = ["B a(r[1]), B b(l[1])"], binds = List<Text>(), last = "a"
+  for n in 0..guests {
+    context.push(if is_single { "G c{n}" } else { "G c{n}, G d{n}" })
+    var ends: List<Text> = ["{last}.r", "c{n}.l"]
+    rng.shuffle(edit ends)
+    binds.push("bind {ends.join(" ")}")
+    last = if is_single { "c{n}" } else { "d{n}" }
+  }
+
+  binds.push(["bind {last}.r b.l", "bind b.l {last}.r"][rng.below(2)])
+  rng.shuffle(edit binds)
+  rng.shuffle(edit context)
+  release = ["a.r", "b.l"][rng.below(2)]
+  text.add("rule insert: {context.join(" + ")} -> release {release}, {binds.join(", ")}")
+
+  max_parts = 3 + guests * if is_single { 1 } else { 2 }
+  catalog = expand(parse(text), Limits { max_parts })
+  expect catalog.reactions.is_empty() and catalog.outcome == :incomplete([:max_parts])
+}
+
 // The part and the rules of a binary counter, which makes one new assembly in each round.
 fn counter(bits: Size) -> Text {
   sites = numbered("b", bits)
