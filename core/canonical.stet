@@ -83,12 +83,12 @@ pub fn first_part(parts: [Part], member: Size) -> Size {
   best
 }
 
-// Counts the parts of an assembly, given any one of them.
-pub fn assembly_size(parts: [Part], member: Size) -> Size {
-  claim member < parts.size and result == view_from(parts, member).size
+// Returns the parts of an assembly, given any one of them.
+pub fn members_of(parts: [Part], member: Size) -> List<Size> {
+  claim member < parts.size and result == view_from(parts, member)
 
   var view = View(parts.size)
-  view.members(parts, member).size
+  view.members(parts, member)
 }
 
 // Counts the ways to renumber a canonical assembly that leave it as it is. There's one for each

@@ -296,9 +296,9 @@ pub fn Rule.matches(self, reactant: Size, assemblies: Set<Mixture>, id: Size) ->
   found = @reactants[reactant].matches(assembly)
   if found.is_empty() { return [] }
 
-  linked = @linked_targets().first_where(target => target.reactant == reactant)
+  linked = @linked_targets()
   found.map(positions => {
-    linked_size = if linked is some(target) { @linked_size(target, assembly, positions) } else { 0 }
+    linked_size = @linked_size(reactant, linked, assembly, positions)
     Match { assembly: id, linked_size, positions }
   })
 }
@@ -338,12 +338,20 @@ fn Rule.keeps_together(self, a: Target, b: Target) -> Bool {
       or not @actions.any(action => action is :release(target) and target.reactant == a.reactant))
 }
 
-// Counts the parts of a reactant that are still joined to a target when its releases have run.
-fn Rule.linked_size(self, linked: Target, assembly: Mixture, positions: [Size]) -> Size {
-  claim positions.get(linked.end.part) is some(position)
-    and @has_group(linked.reactant, assembly.parts, positions, position, result)
+// Counts the parts of a reactant that are still joined to a linked target when its releases have
+// run. They may be in several pieces, as when another reactant is inserted between them.
+fn Rule.linked_size(
+  self,
+  reactant: Size,
+  linked: [Target],
+  assembly: Mixture,
+  positions: [Size],
+) -> Size {
+  proved require @are_linked(linked)
+  claim @is_linked_size(reactant, assembly.parts, positions, result)
 
-  reactant = linked.reactant
+  if not linked.any(target => target.reactant == reactant) { return 0 }
+
   var released = copy assembly
   for at, action in @actions {
     invariant is_what_is_left(released.parts, assembly.parts, @actions[..at], reactant, positions)
@@ -353,16 +361,20 @@ fn Rule.linked_size(self, linked: Target, assembly: Mixture, positions: [Size]) 
     }
   }
 
-  size = canonical.assembly_size(released.parts, positions[linked.end.part])
-  proof view_holds_together(
-    self,
-    released,
-    assembly,
-    reactant,
-    positions,
-    positions[linked.end.part],
-  )
-  size
+  var members = List<Size>()
+  for target in linked {
+    invariant walk.is_whole(released.parts, members)
+    invariant @are_linked_parts(reactant, assembly.parts, positions, members)
+
+    if target.reactant != reactant { continue }
+    position = positions[target.end.part]
+    if members.has(position) { continue }
+    piece = canonical.members_of(released.parts, position)
+    proof piece_is_linked(self, released, assembly, linked, target, positions, members, piece)
+    members.append(piece)
+  }
+
+  members.size
 }
 
 // Applies the rule to a copy of each matched assembly, and returns the assemblies that result.

@@ -91,3 +91,14 @@ test "a match's linked size leaves out what the rule releases" {
   expect rule.matches(1, assemblies, 0).map(found => found.linked_size) == [0]  // Only context
   expect rule.matches(2, assemblies, 0).map(found => found.linked_size) == [3]
 }
+
+test "a match's linked size has each piece that the rule joins up again, once" {
+  var input =
+    scan.new(each("B(r[1]), B(l[1], r[2]), B(l[2])", "B(l[3], r[1]), B(l[1], r[2]), B(l[2], r[3])"))
+  assemblies = Set.of([notation.read_assembly(edit input, bead())])
+  insert = rule_of(
+    ["B(r[1]), B(l[1])", "B"],
+    [:release(right(0)), :bind(right(0), left(1)), :bind(right(1), left(0, 1))],
+  )
+  expect insert.matches(0, assemblies, 0).map(found => found.linked_size)[..2] == [3, 3]
+}

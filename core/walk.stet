@@ -4,7 +4,7 @@
 // however an assembly is numbered, a walk from the same part meets the same parts in the same
 // order. That's `walks_agree`, and it's why a walk gives a canonical numbering.
 
-import ./mixture { Part, is_copy }
+import ./mixture { Part, bonds_are_mutual, is_copy }
 
 // Of the bonds that lead to new parts, a breadth-first walk follows the first and a depth-first
 // walk follows the last.
@@ -86,6 +86,38 @@ pub proof fn walk_stays_in(parts: [Part], order: [Int], style: Style, inside: [I
         }
       }
     }
+  }
+}
+
+// Nor does a walk come into such a set from outside, since each bond leads both ways.
+pub proof fn walk_stays_out(parts: [Part], order: [Int], style: Style, others: [Int]) {
+  require bonds_are_mutual(parts), is_walk(parts, order, style)
+  require is_whole(parts, others), not others.has(order[0])
+  claim every part in order { not others.has(part) }
+
+  prove every n in 0..order.size { not others.has(order[n]) } by {
+    if n > 0 {
+      prove is_step(parts, order, n, style)
+      prove every exit: Exit {
+        if exit.leaves(parts, order, n) { not others.has(exit.target(parts, order)) }
+      } by {
+        prove not others.has(order[exit.at])
+        if others.find(exit.target(parts, order)) is some(at)
+            and parts[order[exit.at]].sites[exit.site].bond is some(far) {
+          prove not Exit { at, site: far.site }.leaves(parts, others, others.size)
+        }
+      }
+    }
+  }
+}
+
+pub proof fn wholes_join(parts: [Part], a: [Int], b: [Int]) {
+  require is_whole(parts, a), is_whole(parts, b)
+  claim is_whole(parts, a + b)
+
+  prove every exit: Exit { not exit.leaves(parts, a + b, a.size + b.size) } by {
+    prove not exit.leaves(parts, a, a.size)
+    prove not Exit { ..exit, at: exit.at - a.size }.leaves(parts, b, b.size)
   }
 }
 

@@ -96,20 +96,50 @@ spec fn Rule.is_held(
   }
 }
 
-// At least `size` parts stay joined to the part at some position.
-spec fn Rule.has_group(
+// A part stays joined to the one at some position.
+spec fn Rule.stays_joined(
   self,
   reactant: Int,
   parts: [Part],
   positions: [Size],
   position: Int,
-  size: Int,
+  part: Int,
 ) -> Bool {
   any group: Group {
     @holds_together(reactant, parts, positions, group.members)
       and group.members[0] == position
-      and group.members.size >= size
+      and group.members.has(part)
   }
+}
+
+// A part stays joined to one of its reactant's linked targets.
+spec fn Rule.is_linked_part(
+  self,
+  reactant: Int,
+  parts: [Part],
+  positions: [Size],
+  part: Int,
+) -> Bool {
+  opaque
+
+  0 <= part < parts.size and any linked: List<Target> {
+    @are_linked(linked) and any target in linked {
+      target.reactant == reactant
+        and positions.get(target.end.part) is some(position)
+        and @stays_joined(reactant, parts, positions, position, part)
+    }
+  }
+}
+
+spec fn Rule.are_linked_parts(
+  self,
+  reactant: Int,
+  parts: [Part],
+  positions: [Size],
+  members: [Int],
+) -> Bool {
+  members.all_distinct(member => member)
+    and every member in members { @is_linked_part(reactant, parts, positions, member) }
 }
 
 spec fn Rule.is_linked_size(
@@ -119,12 +149,8 @@ spec fn Rule.is_linked_size(
   positions: [Size],
   size: Int,
 ) -> Bool {
-  size == 0 or any linked: List<Target> {
-    @are_linked(linked) and any target in linked {
-      target.reactant == reactant
-        and positions.get(target.end.part) is some(position)
-        and @has_group(reactant, parts, positions, position, size)
-    }
+  size == 0 or any group: Group {
+    @are_linked_parts(reactant, parts, positions, group.members) and group.members.size >= size
   }
 }
 
@@ -154,7 +180,7 @@ proof fn view_holds_together(
     0 <= position < left.parts.size
 
   spec view = canonical.view_from(left.parts, position)
-  claim rule.has_group(reactant, assembly.parts, positions, position, view.size)
+  claim rule.holds_together(reactant, assembly.parts, positions, view)
 
   prove every exit: Exit {
     if exit.target(left.parts, view) >= 0 {
@@ -165,6 +191,43 @@ proof fn view_holds_together(
     }
   } by {
     prove bond_at(left.parts, Spot { part: view[exit.at], site: exit.site }) is not none
+  }
+}
+
+// The piece of a linked target that hasn't been counted has only parts that haven't been.
+proof fn piece_is_linked(
+  rule: Rule,
+  left: Mixture,
+  assembly: Mixture,
+  linked: [Target],
+  target: Target,
+  positions: [Size],
+  members: [Size],
+  piece: [Size],
+) {
+  spec reactant = target.reactant
+
+  require is_what_is_left(left.parts, assembly.parts, rule.actions, reactant, positions)
+  require rule.are_linked(linked), linked.has(target), target.end.part < positions.size
+  require positions[target.end.part] < left.parts.size, not members.has(positions[target.end.part])
+  require piece == canonical.view_from(left.parts, positions[target.end.part])
+  require walk.is_whole(left.parts, members)
+  require rule.are_linked_parts(reactant, assembly.parts, positions, members)
+
+  claim walk.is_whole(left.parts, members + piece)
+  claim rule.are_linked_parts(reactant, assembly.parts, positions, members + piece)
+
+  position = positions[target.end.part]
+  view_holds_together(rule, left, assembly, reactant, positions, position)
+  walk.walk_stays_out(left.parts, piece, :breadth_first, members)
+  walk.wholes_join(left.parts, members, piece)
+  prove rule.holds_together(reactant, assembly.parts, positions, Group { members: piece }.members)
+  prove every part in piece {
+    rule.stays_joined(reactant, assembly.parts, positions, position, part)
+  }
+
+  prove every part in piece {
+    rule.is_linked_part(reactant, assembly.parts, positions, part)
   }
 }
 
@@ -508,7 +571,7 @@ proof fn group_is_inside(
   require rule.holds_together(reactant, reactants[reactant], matches[reactant].positions, members)
   require walk.is_whole(after.parts, places), places.has(offset + members[0])
 
-  claim share_of(places, reactants, reactant) >= members.size
+  claim every member in members { places.has(offset + member) }
 
   is_inside = members.map(member => places.has(offset + member))
   prove every n in 1..members.size {
@@ -531,8 +594,6 @@ proof fn group_is_inside(
 
   all_follow_the_first(is_inside)
   prove every n in 0..members.size { is_inside[n] and places.has(offset + members[n]) }
-  own = places.filter(place => offset <= place < offset_of(reactants, reactant + 1))
-  pigeonhole(members, member => offset + member, own)
 }
 
 // A linked size doesn't depend on where the parts that are only context were put.
@@ -552,9 +613,15 @@ proof fn alike_has_linked_size(
     is_released(rule.actions, reactant, like.positions, spot)
       == is_released(rule.actions, reactant, found.positions, spot)
   }
+
+  prove every part: Int {
+    if rule.is_linked_part(reactant, parts, like.positions, part) {
+      rule.is_linked_part(reactant, parts, found.positions, part)
+    }
+  }
 }
 
-proof fn linked_size_is_inside(
+proof fn linked_part_is_inside(
   rule: Rule,
   assemblies: Set<Mixture>,
   matches: [Match],
@@ -562,15 +629,16 @@ proof fn linked_size_is_inside(
   after: Mixture,
   places: [Int],
   reactant: Int,
-  size: Int,
+  part: Int,
 ) {
   spec reactants = reactants_of(assemblies, matches)
+  spec offset = offset_of(reactants, reactant)
 
   require rule.has_run(assemblies, matches, before, after), are_connected(assemblies)
   require rule.is_linked_product(assemblies, matches, after, places), 0 <= reactant < matches.size
-  require rule.is_linked_size(reactant, reactants[reactant], matches[reactant].positions, size)
+  require rule.is_linked_part(reactant, reactants[reactant], matches[reactant].positions, part)
 
-  claim share_of(places, reactants, reactant) >= size
+  claim 0 <= part < reactants[reactant].size and places.has(offset + part)
 
   prove every linked: List<Target> {
     if rule.are_linked(linked) {
@@ -586,11 +654,47 @@ proof fn linked_size_is_inside(
       reactants[reactant],
       matches[reactant].positions,
       group.members,
-    ) and places.has(offset_of(reactants, reactant) + group.members[0]) {
-      share_of(places, reactants, reactant) >= group.members.size
+    )
+        and places.has(offset + group.members[0])
+        and group.members.has(part) {
+      places.has(offset + part)
     }
   } by {
     group_is_inside(rule, assemblies, matches, before, after, places, reactant, group.members)
+  }
+}
+
+proof fn linked_size_is_inside(
+  rule: Rule,
+  assemblies: Set<Mixture>,
+  matches: [Match],
+  before: Mixture,
+  after: Mixture,
+  places: [Int],
+  reactant: Int,
+  size: Int,
+) {
+  spec reactants = reactants_of(assemblies, matches)
+  spec offset = offset_of(reactants, reactant)
+  spec positions = matches[reactant].positions
+
+  require rule.has_run(assemblies, matches, before, after), are_connected(assemblies)
+  require rule.is_linked_product(assemblies, matches, after, places), 0 <= reactant < matches.size
+  require rule.is_linked_size(reactant, reactants[reactant], positions, size)
+
+  claim share_of(places, reactants, reactant) >= size
+
+  own = places.filter(place => offset <= place < offset_of(reactants, reactant + 1))
+  prove every group: Group {
+    if rule.are_linked_parts(reactant, reactants[reactant], positions, group.members) {
+      own.size >= group.members.size
+    }
+  } by {
+    prove every member in group.members { own.has(offset + member) } by {
+      linked_part_is_inside(rule, assemblies, matches, before, after, places, reactant, member)
+    }
+
+    pigeonhole(group.members, member => offset + member, own)
   }
 }
 
