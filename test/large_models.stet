@@ -36,9 +36,36 @@ fn insert_chains(max_parts: Size, size: Size, reactions: Size) {
   check("the outcome", catalog.outcome == :incomplete([:max_parts]))
 }
 
+const capped_chains = """
+  start Bead
+  start Cap(right[1]), Bead(left[1], right[2]), Cap(left[2])
+  rule grow: Bead a(right[1]), Cap c(left[1]) + Bead b
+    -> release a.right, bind a.right b.left, bind b.right c.left
+  rule shed: Bead a(right[1]), Bead b(left[1], right[2]), Bead c(left[2])
+    -> release a.right, release b.right, bind a.right c.left
+  """
+
+fn cap_chains(first: Str, second: Str) {
+  text = "part {first}(left, right) part {second}(left, right) {capped_chains}"
+  catalog = expanded("capped chains with {first} first", 500, text)
+  sizes = List.filled_by(catalog.size(), id => Int(catalog.parts(id).size))
+  check("the sizes", sizes == [1] + List.filled_by(498, n => n + 3))
+  check("the growth", catalog.reactions.count(reaction => reaction.rule == "grow") == 497)
+  check("the shedding", catalog.reactions.count(reaction => reaction.rule == "shed") == 496)
+
+  kinetics = timed("their constants", () => catalog.kinetics())
+  for at, reaction in catalog.reactions {
+    // All but the caps and the two beads beside them can be shed.
+    ways = if reaction.rule == "grow" { 1 } else { sizes[reaction.reactants[0]] - 4 }
+    check("the ways of reaction {at}", kinetics.ways[at].to_int() == ways)
+  }
+}
+
 fn main() {
   insert_chains(4, 30, 80)
   insert_chains(10, 2046, 55_184)
   insert_chains(12, 8190, 347_596)
   insert_chains(13, 16_382, 845_970)
+  cap_chains("Cap", "Bead")
+  cap_chains("Bead", "Cap")
 }
