@@ -103,3 +103,30 @@ test "renumbering a mixture doesn't change its assemblies" (seed: u64) {
     expect before.all(a => before.count(b => b == a) == after.count(b => b == a))
   }
 }
+
+// A short unit is repeated, perhaps with a side group on each part. The chain has a cap at each
+// end, or is closed into a ring by one odd part. Those differ from the rest in kind or in state,
+// and may come before or after them in order. Comparing the like parts' views would take minutes.
+test "a long assembly with an odd part is quick to number, however its parts are declared" {
+  var rng = random.new(u64(each(0..16)))
+  var looks = List.filled_by(6, n => (Size(n / 2), Size(n % 2))), mixture = Mixture()
+  rng.shuffle(edit looks)
+  (period, is_ring, has_sides) = (1 + rng.below(3), rng.below(2) == 0, rng.below(2) == 0)
+  length = Size(50_000)
+  for part in 0..length {
+    is_odd = part == 0 or (part == length - 1 and not is_ring)
+    (kind, state) = looks[if is_odd { 3 } else { part % period }]
+    mixture.add_part(kind, [0, 0, state])
+    if part > 0 { mixture.bind(at(part - 1, 1), at(part, 0)) }
+  }
+
+  if is_ring { mixture.bind(at(length - 1, 1), at(0, 0)) }
+  for part in 0..if has_sides { length } else { 0 } {
+    mixture.add_part(looks[4].0, [0, 0, looks[4].1])
+    mixture.bind(at(part, 2), at(length + part, 2))
+  }
+
+  assemblies = mixture.split()
+  expect assemblies.map(assembly => assembly.parts.size) == [mixture.parts.size]
+  expect assemblies[0].split() == assemblies
+}
