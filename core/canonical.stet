@@ -4,18 +4,21 @@
 // most one bond. So once a first part is chosen, following the bonds in the order of their sites
 // numbers all the others in just one way. It's enough to compare the views from each part and keep
 // the least. Parts whose views tie are symmetric, so it doesn't matter which of them is kept.
+//
+// Only the parts that look rarest up close are compared. Two like parts of a long chain have the
+// same view for most of its length, while its ends or its caps are few.
 
-part proofs/views, proofs/uniqueness
+part proofs/views, proofs/rarity, proofs/uniqueness
 
 import ./mixture { Mixture, Part, Site, bonds_are_mutual, is_copy, is_renumbered }
 import ./walk { Exit, is_step, is_walk, is_whole, neighbor }
 
-// The parts are numbered by a depth-first walk, from one whose view is least.
+// The parts are numbered by a depth-first walk, from the one of the rarest whose view is least.
 pub spec fn is_canonical(parts: [Part]) -> Bool {
   opaque
 
   is_walk(parts, range_list(0, parts.size), :depth_first)
-    and every other in 0..parts.size { is_no_later(parts, 0, other) }
+    and every other in 0..parts.size { is_preferred(parts, 0, other) }
 }
 
 // Two canonical assemblies that differ only in numbering are equal.
@@ -50,25 +53,33 @@ pub spec fn is_connected(parts: [Part]) -> Bool {
 
 // Returns the part to number an assembly from, given any one of its parts.
 pub fn first_part(parts: [Part], member: Size) -> Size {
+  proved require bonds_are_mutual(parts)
   claim view_from(parts, member).has(result)
-  claim every other in view_from(parts, member) { is_no_later(parts, result, other) }
+  claim every other in view_from(parts, member) { is_preferred(parts, result, other) }
 
-  var view = View(parts.size), best_view = View(parts.size)
+  var view = View(parts.size)
   members = view.members(parts, member)
+
+  candidates = rarest(parts, members)
+  prove every part in members { like_count(parts, part) == count_like(parts, members, part) } by {
+    like_count_is_shared(parts, member, part)
+  }
+
+  if candidates is [only] { return only }
 
   // Starting from a part that looks best up close, such as a chain's end, makes most of the full
   // comparisons stop at once.
-  var best = member
-  for part in members {
+  var best = candidates[0], best_view = View(parts.size)
+  for part in candidates {
     if compare_alone(parts[part], parts[best]) < 0 { best = part }
   }
 
-  for at, part in members {
-    invariant members.has(best)
-    invariant every done in members[..at] { is_no_later(parts, best, done) }
+  for at, part in candidates {
+    invariant candidates.has(best)
+    invariant every done in candidates[..at] { is_no_later(parts, best, done) }
 
     proof parts_decide(parts, part, best, 0)
-    prove every done in members[..at] {
+    prove every done in candidates[..at] {
       if is_no_later(parts, part, best) { is_no_later(parts, part, done) }
     } by {
       order_is_transitive(parts, part, best, done)
@@ -83,6 +94,82 @@ pub fn first_part(parts: [Part], member: Size) -> Size {
   best
 }
 
+// Returns the members that have the fewest others with the same look.
+fn rarest(parts: [Part], members: [Size]) -> List<Size> {
+  proved require members.size > 0, every part in members { part < parts.size }
+  claim result.size > 0 and every part in result { members.has(part) }
+  claim every part in result {
+    every other in members {
+      if result.has(other) {
+        count_like(parts, members, part) == count_like(parts, members, other)
+      } else {
+        count_like(parts, members, part) < count_like(parts, members, other)
+      }
+    }
+  }
+
+  // How many members have each look, and each member's entry in that.
+  var counts = Map<u64, Int>(), entries = List.filled(members.size, 0)
+  counts.reserve(min(members.size, 32))  // Growing it would slow a small assembly by a third.
+  for at, part in members {
+    invariant every look: u64 {
+      (counts.get(look) else 0) == members[..at].count(done => look_at(parts, done) == look)
+    }
+
+    invariant entries.size == members.size and every done in 0..at {
+      0 <= entries[done] < counts.size
+        and counts.key_at(entries[done]) == look_at(parts, members[done])
+    }
+
+    entries[at] = counts.position_or_insert(look_of(parts[part]), 0)
+    counts.value_at(entries[at]) += 1
+  }
+
+  var found = List<Size>(), fewest = Int.max_value()
+  for at, part in members {
+    invariant (at == 0) == found.is_empty() and (at > 0 or fewest == Int.max_value())
+    invariant every kept in found {
+      members.has(kept) and count_like(parts, members, kept) == fewest
+    }
+
+    invariant every done in members[..at] {
+      found.has(done) or count_like(parts, members, done) > fewest
+    }
+
+    count = counts.value_at(entries[at])
+    prove count == count_like(parts, members, part)
+    if count < fewest {
+      fewest = count
+      found.clear()
+    }
+
+    if count == fewest { found.push(part) }
+  }
+
+  found
+}
+
+const look_multiplier: u64 = 0x9E37_79B9_7F4A_7C15
+
+// A hash of all that `compare_alone` compares. It doesn't depend on the numbering, so if two unlike
+// parts share one, that only costs time.
+fn look_of(part: Part) -> u64 {
+  claim result == look_up_to(part, part.sites.size)
+
+  var look = u64(part.kind)
+  for index, site in part.sites {
+    invariant look == look_up_to(part, index)
+
+    look = look_with(look, site.state, far_site(site))
+  }
+
+  look
+}
+
+fn look_with(look: u64, state: Size, far: Int) -> u64 {
+  (look *% look_multiplier +% u64(state)) *% look_multiplier +% u64.wrap(far)
+}
+
 // Returns the parts of an assembly, given any one of them.
 pub fn members_of(parts: [Part], member: Size) -> List<Size> {
   claim member < parts.size and result == view_from(parts, member)
@@ -92,7 +179,7 @@ pub fn members_of(parts: [Part], member: Size) -> List<Size> {
 }
 
 // Counts the ways to renumber a canonical assembly that leave it as it is. There's one for each
-// part whose view ties with the first part's, which is the least.
+// part whose view ties with the first part's, which is the least among those that look like it.
 pub fn symmetry_count(parts: [Part]) -> Size {
   var count = Size(1)
   for part in 1..parts.size {

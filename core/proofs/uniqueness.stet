@@ -15,7 +15,10 @@ proof fn details_agree(piece: [Part], whole: [Part], places: [Size], root: Int, 
 proof fn order_agrees(piece: [Part], whole: [Part], places: [Size], a: Int, b: Int) {
   require is_copy(piece, whole, places), 0 <= a < piece.size, 0 <= b < piece.size
   claim is_no_later(piece, a, b) == is_no_later(whole, places[a], places[b])
+  claim is_preferred(piece, a, b) == is_preferred(whole, places[a], places[b])
 
+  like_counts_agree(piece, whole, places, a)
+  like_counts_agree(piece, whole, places, b)
   prove every key: Key {
     detail(piece, a, key) == detail(whole, places[a], key)
       and detail(piece, b, key) == detail(whole, places[b], key)
@@ -24,10 +27,10 @@ proof fn order_agrees(piece: [Part], whole: [Part], places: [Size], a: Int, b: I
   }
 }
 
-// Numbering an assembly by a depth-first walk from its least part makes it canonical.
+// Numbering an assembly by a depth-first walk from its preferred part makes it canonical.
 pub proof fn walk_is_canonical(piece: [Part], whole: [Part], order: [Size]) {
   require is_copy(piece, whole, order), is_walk(whole, order, :depth_first)
-  require every other in order { is_no_later(whole, order[0], other) }
+  require every other in order { is_preferred(whole, order[0], other) }
   claim is_canonical(piece)
 
   numbers = range_list(0, piece.size)
@@ -39,7 +42,7 @@ pub proof fn walk_is_canonical(piece: [Part], whole: [Part], order: [Size]) {
     }
   }
 
-  prove every other in 0..piece.size { is_no_later(piece, 0, other) } by {
+  prove every other in 0..piece.size { is_preferred(piece, 0, other) } by {
     order_agrees(piece, whole, order, 0, other)
   }
 }
