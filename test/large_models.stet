@@ -61,6 +61,22 @@ fn cap_chains(first: Str, second: Str) {
   }
 }
 
+fn count_filaments() {
+  catalog = expanded("filaments", 1000, """
+    part Bead(left, right)
+    start Bead
+    rule grow: Bead a(left[free], right[free]) + Bead b -> bind a.right b.left
+    observe big: Bead{", Bead".repeat(99)}
+    """)
+
+  observables = timed("their counts", () => catalog.observables())
+  check("the total", observables.totals([1.0; 1000]) == [495_550.0])
+  for id in 0..catalog.size() {
+    size = catalog.parts(id).size
+    check("the count in {id}", observables.count("big", id) == if size < 100 { 0 } else { size })
+  }
+}
+
 fn main() {
   insert_chains(4, 30, 80)
   insert_chains(10, 2046, 55_184)
@@ -68,4 +84,5 @@ fn main() {
   insert_chains(13, 16_382, 845_970)
   cap_chains("Cap", "Bead")
   cap_chains("Bead", "Cap")
+  count_filaments()
 }
