@@ -1,4 +1,5 @@
 import assemblies { Catalog, Limits, WrongAmountCount, expand, parse }
+import random
 
 const beads = """
   part Bead(left, right)
@@ -75,4 +76,33 @@ test "like parts in an observable aren't tried in every order" {
     size = catalog.parts(id).size
     expect count == if size >= 30 { size } else { 0 }
   }
+}
+
+// The pattern asks for red beads, blue ones and any at all, in any order. The chain has plenty of
+// each, or just enough, or one too few, so the first part may have to leave some to the others.
+test "an observable of hundreds of like parts counts just those that the rest can spare" {
+  var rng = random.new(u64(each(0..16)))
+  wanted = [100 * rng.below(3), 100 * rng.below(3), 100 + 100 * rng.below(2)]
+  (reds, blues) = (wanted[0] + [0, 1, 200][rng.below(3)], wanted[1] + wanted[2] + rng.below(3) - 1)
+  var colors = List.filled(reds, "red") + List.filled(blues + 300 * rng.below(2), "blue")
+  if rng.below(2) == 0 { rng.shuffle(edit colors) }
+  chain = List.filled_by(colors.size, n => {
+    left = if n > 0 { "l[{n}], " } else { "" }
+    right = if n + 1 < colors.size { "r[{n + 1}], " } else { "" }
+    "B({left}{right}c={colors[n]})"
+  })
+
+  tests = ["B(c=red)", "B(c=blue)", "B"]
+  var rest = [2, 0, 1].flat_map(n => List.filled(wanted[n], tests[n]))
+  if rng.below(2) == 0 { rng.shuffle(edit rest) }
+  observed = List.filled_by(3, n => "observe o{n}: {tests[n]}, {rest.join(", ")}")
+  catalog =
+    up_to(colors.size, "part B(l, r, c = red | blue) start {chain.join(", ")} {observed.join(" ")}")
+
+  spared = List.filled_by(2, n => {
+    count = colors.count(color => color == ["red", "blue"][n])
+    if count > wanted[n] and colors.size > rest.size { F64(count) } else { 0.0 }
+  })
+
+  expect catalog.observables().totals([1.0]) == spared + [spared[0] + spared[1]]
 }
