@@ -79,8 +79,8 @@ pub fn Pattern.matches(self, assembly: Mixture) -> List<List<Size>> {
 
   // Without these tests, a rule that acts on 20 like parts would try every order of an assembly's
   // 19, or of its 20 if some bonded group is missing.
-  if @seat_rest(assembly, empty) is not none and @has_each_group(assembly) {
-    @collect(assembly, empty, edit found)
+  if @seat_rest(assembly, empty, []) is some(usual) and @has_each_group(assembly) {
+    @collect(assembly, empty, usual, edit found)
   }
 
   found
@@ -136,8 +136,15 @@ fn Pattern.has_mutual_bonds(self) -> Bool {
 
 // Adds a match for each way to place the rest of the parts that are acted on.
 // allow(may-not-terminate): each call places at least one more of the pattern's parts.
-fn Pattern.collect(self, assembly: Mixture, placement: Placement, edit found: List<List<Size>>) {
+fn Pattern.collect(
+  self,
+  assembly: Mixture,
+  placement: Placement,
+  usual: [Size],
+  edit found: List<List<Size>>,
+) {
   proved require @has_mutual_bonds(), @fits_so_far(assembly.parts, placement)
+  proved require @are_seats(assembly.parts, usual)
   proved require every positions in found { @is_found_at(assembly.parts, positions) }
   claim every positions in found { @is_found_at(assembly.parts, positions) }
   claim every positions: List<Size> {
@@ -157,14 +164,16 @@ fn Pattern.collect(self, assembly: Mixture, placement: Placement, edit found: Li
       }
 
       extended = @place(assembly, placement, part, position) else continue
-      @collect(assembly, extended, edit found)
+      @collect(assembly, extended, usual, edit found)
     }
 
     return
   }
 
   var dead_ends = Set<Footprint>()
-  if @complete(assembly, placement, edit dead_ends) is some(positions) { found.push(positions) }
+  if @complete(assembly, placement, usual, edit dead_ends) is some(positions) {
+    found.push(positions)
+  }
 }
 
 // Returns one way to place all the parts that are left. Only those with labeled bonds need a
@@ -174,9 +183,11 @@ fn Pattern.complete(
   self,
   assembly: Mixture,
   placement: Placement,
+  usual: [Size],
   edit dead_ends: Set<Footprint>,
 ) -> List<Size>? {
   proved require @has_mutual_bonds(), @fits_so_far(assembly.parts, placement)
+  proved require @are_seats(assembly.parts, usual)
   proved require every footprint in dead_ends { @is_dead_end(assembly.parts, footprint) }
   claim every footprint in dead_ends { @is_dead_end(assembly.parts, footprint) }
   claim if result is some(positions) { @finishes(assembly.parts, placement, positions) }
@@ -184,18 +195,20 @@ fn Pattern.complete(
     if @finishes(assembly.parts, placement, positions) { result is not none }
   }
 
-  part = @next_bonded(placement) else return @seat_rest(assembly, placement)
+  part = @next_bonded(placement) else return @seat_rest(assembly, placement, usual)
   footprint = footprint_of(placement, assembly.parts.size)
   if dead_ends.has(footprint) { return none }
 
-  if @seat_rest(assembly, placement) is not none {
+  if @seat_rest(assembly, placement, usual) is not none {
     for position in 0..assembly.parts.size {
       invariant every positions: List<Size> {
         if @finishes(assembly.parts, placement, positions) { positions[part] >= position }
       }
 
       extended = @place(assembly, placement, part, position) else continue
-      if @complete(assembly, extended, edit dead_ends) is some(positions) { return positions }
+      if @complete(assembly, extended, usual, edit dead_ends) is some(positions) {
+        return positions
+      }
     }
   }
 
@@ -243,35 +256,57 @@ fn taken_by(placement: Placement, part_count: Size) -> List<Bool> {
 
 // Gives each part that's left a position of its own that it accepts, without looking at where its
 // bonds lead. Returns none if there's no way to. This is bipartite matching, so it needs no search.
-fn Pattern.seat_rest(self, assembly: Mixture, placement: Placement) -> List<Size>? {
-  proved require @is_seating(assembly.parts, placement)
+//
+// `usual` is empty, or has a seat for each part. A part keeps that one unless it's taken, so each
+// new placement only costs a search for the few parts that it displaces.
+fn Pattern.seat_rest(self, assembly: Mixture, placement: Placement, usual: [Size]) -> List<Size>? {
+  proved require @is_seating(assembly.parts, placement), @are_seats(assembly.parts, usual)
   claim if result is some(positions) { @seats_all(assembly.parts, placement, positions) }
   claim every positions: List<Size> {
     if @finishes(assembly.parts, placement, positions) { result is not none }
   }
 
   var seats = copy placement
-  for part in 0..@parts.size {
-    invariant @is_seating(assembly.parts, seats) and is_kept(placement, seats)
-    invariant every later in part..@parts.size { seats[later] == placement[later] }
-
-    if placement[part] is not none { continue }
-    var is_tried = taken_by(placement, assembly.parts.size)
-    spec is_taken = is_tried
-    if not @seat(assembly, part, edit seats, edit is_tried) {
-      prove every positions: List<Size> { not @finishes(assembly.parts, placement, positions) } by {
-        too_few_seats(self, assembly.parts, placement, seats, part, is_taken, is_tried, positions)
+  if placement.has(none) {
+    is_taken = taken_by(placement, assembly.parts.size)
+    for part, position in usual {
+      invariant seats.size == placement.size and every other, seat in seats {
+        seat == placement[other]
+          or (other < part
+            and placement[other] is none
+            and seat == usual[other]
+            and not is_taken[usual[other]])
       }
 
-      return none
+      if placement[part] is none and not is_taken[position] { seats[part] = position }
+    }
+
+    for part in 0..@parts.size {
+      invariant @is_seating(assembly.parts, seats) and is_kept(placement, seats)
+      invariant every earlier in 0..part { seats[earlier] is not none }
+
+      if seats[part] is not none { continue }
+      var is_tried = copy is_taken, movers = List<PartTest>()
+      if not @seat(assembly, part, edit seats, edit is_tried, edit movers) {
+        prove every positions: List<Size> {
+          not @finishes(assembly.parts, placement, positions)
+        } by {
+          too_few_seats(self, assembly.parts, placement, seats, part, is_taken, is_tried, positions)
+        }
+
+        return none
+      }
     }
   }
 
   seats.map(seat => seat else panic("every part has been seated"))
 }
 
-// Moves a part to a position that hasn't been tried, after moving any part that's there in the same
-// way. If it can't, it returns false, and nothing has moved.
+// Moves a part to a position that hasn't been tried. If none is free, it moves a part that's in one
+// in the same way. If it can't, it returns false, and nothing has moved.
+//
+// `movers` has the tests of the parts that found none free. Another part with one of those isn't
+// asked to move, since it has nowhere else to go.
 // allow(may-not-terminate): each call marks one more position as tried before it calls itself.
 fn Pattern.seat(
   self,
@@ -279,6 +314,7 @@ fn Pattern.seat(
   part: Size,
   edit seats: Placement,
   edit is_tried: List<Bool>,
+  edit movers: List<PartTest>,
 ) -> Bool {
   proved require @is_seating(assembly.parts, seats), part < seats.size
   proved require is_tried.size == assembly.parts.size
@@ -287,21 +323,37 @@ fn Pattern.seat(
   claim if result { has_moved(old seats, seats, part, old is_tried) }
   claim if not result {
     seats == old seats
-      and @has_tried_all(assembly.parts, part, is_tried)
-      and @holders_are_stuck(assembly.parts, seats, old is_tried, is_tried)
+      and movers.has(@parts[part])
+      and new_movers_are_stuck(assembly.parts, old movers, movers, is_tried)
+      and @holders_are_movers(seats, old is_tried, is_tried, movers)
   }
 
+  test = @parts[part]
+  is_held = taken_by(seats, assembly.parts.size)
   for position, candidate in assembly.parts {
-    invariant seats == old seats and only_marked(old is_tried, is_tried)
-
-    if is_tried[position] or not @parts[part].accepts(candidate) { continue }
-    is_tried[position] = true
-    if seats.find(position) is some(holder) {
-      if not @seat(assembly, holder, edit seats, edit is_tried) { continue }
-    }
-
+    if is_held[position] or is_tried[position] or not test.accepts(candidate) { continue }
     seats[part] = position
     return true
+  }
+
+  movers.push(test)
+  spec asked = movers
+  for holder in 0..@parts.size {
+    invariant seats == old seats and only_marked(old is_tried, is_tried)
+    invariant new_movers_are_stuck(assembly.parts, asked, movers, is_tried)
+    invariant @holders_are_movers(seats, old is_tried, is_tried, movers)
+    invariant every done in 0..holder {
+      if seats[done] is some(held) and test.is_met_by(assembly.parts[held]) { is_tried[held] }
+    }
+
+    position = seats[holder] else continue
+    if is_tried[position] or not test.accepts(assembly.parts[position]) { continue }
+    is_tried[position] = true
+    if movers.has(@parts[holder]) { continue }
+    if @seat(assembly, holder, edit seats, edit is_tried, edit movers) {
+      seats[part] = position
+      return true
+    }
   }
 
   false

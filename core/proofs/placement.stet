@@ -57,8 +57,12 @@ spec fn Pattern.finishes(self, parts: [Part], placement: [Size?], positions: [Si
 
 // The same, apart from where the bonds lead.
 spec fn Pattern.seats_all(self, parts: [Part], placement: [Size?], positions: [Size]) -> Bool {
-  positions.size == @parts.size
-    and agrees(placement, positions)
+  positions.size == @parts.size and agrees(placement, positions) and @are_seats(parts, positions)
+}
+
+// Each of the first few parts has a position of its own, which passes its test.
+spec fn Pattern.are_seats(self, parts: [Part], positions: [Size]) -> Bool {
+  positions.size <= @parts.size
     and positions.all_distinct(position => position)
     and every part, position in positions {
       position < parts.size and @parts[part].is_met_by(parts[position])
@@ -152,8 +156,39 @@ spec fn is_untried(seat: Size?, is_tried: [Bool]) -> Bool {
 }
 
 spec fn Pattern.has_tried_all(self, parts: [Part], part: Int, is_tried: [Bool]) -> Bool {
-  0 <= part < @parts.size and is_tried.size == parts.size and every position, candidate in parts {
-    if @parts[part].is_met_by(candidate) { is_tried[position] }
+  0 <= part < @parts.size and @parts[part].is_stuck(parts, is_tried)
+}
+
+spec fn PartTest.is_stuck(self, parts: [Part], is_tried: [Bool]) -> Bool {
+  is_tried.size == parts.size and every position, candidate in parts {
+    if @is_met_by(candidate) { is_tried[position] }
+  }
+}
+
+spec fn new_movers_are_stuck(
+  parts: [Part],
+  before: [PartTest],
+  after: [PartTest],
+  is_tried: [Bool],
+) -> Bool {
+  (every test in before { after.has(test) })
+    and every test in after { before.has(test) or test.is_stuck(parts, is_tried) }
+}
+
+// Each position that was tried in between is held by a part with the test of one of the movers.
+spec fn Pattern.holders_are_movers(
+  self,
+  seats: [Size?],
+  before: [Bool],
+  after: [Bool],
+  movers: [PartTest],
+) -> Bool {
+  before.size == after.size and seats.size == @parts.size and every position in 0..after.size {
+    if after[position] and not before[position] {
+      any holder, seat in seats {
+        seat is some(held) and held == position and movers.has(@parts[holder])
+      }
+    }
   }
 }
 
