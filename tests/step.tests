@@ -267,3 +267,23 @@ test "a step of any size conserves the parts, or has something that's too large"
     expect (after - before).abs() <= 1e-9 * before
   }
 }
+
+// Each of eight sites goes around a cycle of its own. The step gives up on these shortages.
+test "a step that's only a little too long for a large catalog keeps its parts" {
+  sites = List.filled_by(8, n => "s{n}")
+  var text = "part P({sites.map(site => "{site} = a | b | c").join(", ")}) start P\n"
+  for site in sites {
+    for (from, to, rate) in [("a", "b", 1), ("b", "c", 3), ("c", "a", 10)] {
+      text.add("rule {site}{from}: P p({site}={from}) -> set p.{site} = {to} @ {rate}\n")
+    }
+  }
+
+  kinetics = up_to(1, text).kinetics()
+  amounts = List.filled(6561, 1.0)
+  rates = kinetics.rates_of_change(amounts)
+  expect kinetics.step(amounts, 0.017) == rates.map(rate => 1.0 + 0.017 * rate)
+  expect rates.any(rate => 1.0 + 0.03 * rate < 0.0)
+
+  next = kinetics.step(amounts, 0.03)
+  expect next.all(amount => amount >= 0.0) and math.sum(next).is_near(6561.0, 6561e-9)
+}
