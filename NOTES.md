@@ -1,9 +1,7 @@
 # Notes
 
 ## Open questions
-- **When an assembly runs out in a step, should its products still gain all that their rates of change say?** Read word for word, the ticket stops that one amount at 0 and leaves the others alone. That makes parts from nothing: in its case 4, a step of 4 would turn 7 of S into 13. Rule 2 wins, so the reactions that use the assembly are cut short, and that step gives 2, 0 and 7. Steps in which nothing would fall below 0 aren't affected.
-- **May an assembly that would fall below 0 end above it, if its shortage is slow to settle?** Settling every shortage around a cycle can take any number of passes, and a step should only take a few times as long as the rates of change. Speed wins: after a few passes, an assembly that's still short loses just what it began with, and keeps what it gains. That's likeliest in a step that's far too long, and rare otherwise. Rules 9, 11 and 12 hold either way.
-- **May the constants take much longer than an expansion that `max_assemblies` stopped early?** A listed reaction has to have all its ways (rule 8), and that takes placements that the expansion never reached. Rule 8 wins here over "a few times as long as the expansion". README.md's section on speed has an example.
+None.
 
 ## What must always hold
 1. A site holds at most one bond, and both ends of a bond agree about it.
@@ -19,6 +17,7 @@
 11. Every amount that a step gives is finite and at least 0.
 12. A step in which no amount would fall below 0 gives each amount plus the length times its rate of change, apart from rounding.
 13. A model, or an assembly that's looked up, means the same whichever way its lines end, with or without a byte-order mark at its start.
+14. No shortcut for speed loses or changes an assembly, a reaction, a way or a count.
 
 ## Other rules
 - A shortest derivation is one with the fewest rounds, though another may have fewer reactions.
@@ -35,11 +34,14 @@
 - A byte-order mark at the start takes no column, and one anywhere else outside a comment is a mistake. A mistake's `offset` counts the bytes of the text as it was given, with the mark.
 - The same model and limits always give the same ids, in the same order.
 - A rate has digits on both sides of any point and no sign, so `.5`, `2.`, `+2` and `-0` are refused. Its exponent may have a sign, and `e` or `E`. A rate that's too small to hold is 0.
+- A listed reaction has all its ways even if `max_assemblies` stopped the expansion early, so its constant may take much longer than that expansion did.
 - A reaction's constant is its rule's rate times its ways, divided by n! for each assembly that is n of its reactants. The ways are exact however many there are, and a constant that's too large to hold is infinite.
 - An observable's count in an assembly is how many parts can be its pattern's first part. Observables have names of their own, apart from the rules'.
 - Totals and rates of change take amounts as they are, even if they're negative or not finite. Only the wrong number of them is a failure.
 - A copy that a reaction gives back, such as a catalyst, neither loses nor gains its flow, so it picks up no rounding from it.
+- A float under about 1e-308 has fewer digits, so a kind of part whose whole amount is that small is only conserved as nearly as those allow.
 - A step checks the number of amounts, then each amount, and then the length. `-0.0` counts as 0.
 - A step of length 0 needs no rates of change, so it gives valid amounts back even if their rates are too large to hold. Any other step fails if `rates_of_change` gives one that isn't finite, as an infinite constant does even with amounts of 0.
-- When an assembly runs out, the reactions that use it up all run for the same shorter time, unless another of their reactants runs out sooner. For that, reactions with the same or the opposite effect count as one, by their net flow.
+- When an assembly runs out, its products gain less than their rates of change say, since no part may come from nothing. The reactions that use it up all run for the same shorter time, unless another of their reactants runs out sooner. For that, reactions with the same or the opposite effect count as one, by their net flow.
+- Shortages are only followed for a few passes. An assembly that's still short then loses just what it began with and keeps what it gains, so it may end above 0. That can happen in a step that's only a little too long, and the answer can then depend on the order of the starts. Rules 9, 11 and 12 hold either way.
 - In a step where anything runs out, no assembly's net flows take more than 10,000 times what it began with, since their rounding would swamp the amounts. One that gains more than that keeps the rest.

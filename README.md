@@ -136,7 +136,7 @@ The products are the connected pieces that are left. `parse` refuses an action t
 **Other tools may count symmetric rules and repeated context differently.** One that counts every match would give the last two rows 2 ways each, and `in_three` a count of 6. Check the constants and the counts of a small catalog when you bring rates over from another tool.
 
 ## A step in time
-`kinetics.step(amounts, length)` gives each amount plus the length times its rate of change, so long as none would fall below 0.
+`kinetics.step(amounts, length)` gives each amount plus the length times its rate of change, so long as none would fall below 0. However long it is, it conserves each kind of part to one in a billion.
 
 **An assembly that would fall below 0 runs out,** and stops at 0. The reactions that use it up are cut short to share what it had and what it gained, in proportion to their flows. So their products gain less and their other reactants lose less, and no part is created or lost. A reaction and its reverse count as one, by their net flow.
 
@@ -148,7 +148,7 @@ The products are the connected pieces that are left. `parse` refuses an action t
 
 In the last row, A doesn't run out however long the step is, since B has run out first.
 
-**A step only follows shortages for a few passes,** though they can go around a cycle of reactions for ever, or through much of the catalog if the step is far too long. An assembly that's still short then, and any that relies on it, loses no more than it began with and keeps what it gains. What a stopped reaction didn't take may go unused too. So in such a step, an assembly that would have fallen below 0 may end above it. The parts are still conserved. NOTES.md has one more bound, for an assembly that turns over thousands of times in one step.
+**A step only follows shortages for a few passes,** though they can go around a cycle of reactions for ever, or through much of the catalog. So it can give up on a shortage even when it's only a little too long. An assembly that's still short then, and any that relies on it, loses no more than it began with and keeps what it gains. What a stopped reaction didn't take may go unused too. So in such a step, an assembly that would have fallen below 0 may end above it, and the answer can depend on the order of the starts. The caller isn't told, and the parts are still conserved. NOTES.md has one more bound, for an assembly that turns over thousands of times in one step.
 
 ## The calls
 | Call | What it gives |
@@ -177,9 +177,9 @@ In the last row, A doesn't run out however long the step is, since B has run out
 `Limits` needs `max_parts`, the most parts in one assembly. It may also have `max_assemblies` and `max_rounds`. Catalogs often grow exponentially with `max_parts`, so set `max_assemblies` while you explore. A catalog is complete only if a full round added nothing and no limit kept anything out. In one that's incomplete, a derivation is the shortest that stays within `max_parts`.
 
 ## Speed
-bench/main.stet times a few shapes of model. The 8,989 two-color chains and rings of up to 12 parts, with their 180,032 reactions, take about a quarter of a second. Time usually grows with the number of matches times the size of their assemblies, so the 599 one-color chains and rings of up to 300 parts take about two seconds. Reactants aren't tried together if the product that has the rule's first bond between two of them is sure to be too large. Parts that are only context don't multiply the matches, and placing them takes no search unless they have labeled bonds.
+bench/main.stet times a few shapes of model. The 8,989 two-color chains and rings of up to 12 parts, with their 180,032 reactions, take about a quarter of a second. Time usually grows with the number of matches times the size of their assemblies, so the 599 one-color chains and rings of up to 300 parts take about two seconds. Reactants aren't tried together if the product that has the rule's first bond between two of them is sure to be too large, as when two chains are joined or one is inserted into the other. Parts that are only context don't multiply the matches, and placing them takes no search unless they have labeled bonds. test/large_models.stet has three more examples: 347,596 joins and insertions take under a second, the capped chains of up to 500 parts take about three, and counting 100 like beads in each chain of up to 1,000 takes half a second.
 
-`kinetics()` usually takes one to two times as long as the expansion, and `observables()` searches as a rule would that acts on the pattern's first part. After that, `rates_of_change` is one pass over the reactions, which takes 2 ms for those 180,032, and `totals` is one pass over the assemblies for each observable. A `step` in which nothing runs out takes as long as `rates_of_change`. One in which something does usually takes two to six times as long, and up to about ten times if the step is far too long.
+`kinetics()` usually takes one to two times as long as the expansion, and `observables()` searches as a rule would that acts on the pattern's first part. After that, `rates_of_change` is one pass over the reactions, which takes 2 ms for those 180,032. It takes a second, slower pass where flows of very different sizes cancel almost exactly. `totals` is one pass over the assemblies for each observable. A `step` in which nothing runs out takes as long as `rates_of_change`. One in which something does takes several times as long, and can take well over ten times, even if it's only a little too long. Steps of 0.2 among the 6,561 states of a part with eight sites take 10 to 20 times as long, and a small catalog with a fast cycle can take over 100 times.
 
 The limits bound the catalog, and not the time or the memory that it takes. These cost much more:
 
@@ -188,8 +188,8 @@ The limits bound the catalog, and not the time or the memory that it takes. Thes
 | Many like parts that one rule acts on | Each order that fits is stored and tried. Label the bonds between them to avoid it. | Setting all 10 parts of a ring takes 10 seconds and 800 MB, and each further part multiplies both by over 10. |
 | Many like reactants in one rule | Each order is tried. | 21 reactants that each match two assemblies take 5 seconds. |
 | Many separate bonded groups in one context | The search is exponential where they nearly fit. | Thirteen like pairs in a chain of 27 take about a second, and each further pair triples that. |
-| Large rings whose parts are nearly all alike | Numbering one takes the square of its size. | A rule that applies at each part of a ring of 1,000 and leaves it whole takes over 10 seconds, and 0.05 for a chain. |
-| A rule that joins reactants into several products | All but the first are only measured once they're built. | Two chains that swap tails. |
+| Large rings in which even the rarest sort of part is common | Numbering one takes the square of its size. | A rule that applies at each part of a ring of 1,000 like parts and leaves it whole takes over 10 seconds, and 0.05 for a chain, with caps or without. |
+| A rule that joins reactants into several products, or opens one reactant in several places | Only the pieces that are sure to be in the first product are measured before they're built. | Two chains that swap tails, or a chain that takes two insertions at separate bonds. |
 | The constants of a catalog that `max_assemblies` stopped early | A reaction's ways need every placement on its reactants, even those that the expansion never reached. | Joining two chains of 200 at any two parts stops after a millisecond if there's room for one product, and its constant takes half a second. |
 
 ## What's proved, and what's tested
@@ -224,19 +224,21 @@ Checked at run time, with a panic if the package has a bug: that a bond is only 
 
 Only tested:
 - `parse` reads the starts, contexts, actions, rates and observables as they're written, and refuses just the actions that contradict their rule.
+- A model, or an assembly that's looked up, means the same with any line endings, and with or without a byte-order mark.
 - `text`, `parts` and `reaction_text` show what's stored, and `find` finds it.
 - A catalog is only called incomplete when a limit kept something out or stopped the rounds, and it names the right limits. So does StartsOverLimit.
 - No reaction can be left out of a derivation.
 - An expansion only stops for `max_assemblies` at a reaction that has no room.
 - A reaction is listed once with its ids in rising order, and one that changes nothing isn't listed.
-- Like parts in a context aren't tried in every order, and nor is a context that has a missing group.
+- Like parts in a context aren't tried in every order, and nor is a context that has a missing group. Hundreds of like parts are quick to place.
+- A long chain, or a ring with an odd part, is quick to number, however its parts are declared.
 - Reactants that are too large to join are skipped, and old matches cost nothing until they have a new partner.
 - A reaction has all its ways, each counted once, and its constant follows from them. Like reactants aren't tried in every order for that.
 - The arithmetic of `rates_of_change` and `totals` is right.
-- The rates of change and a step conserve each kind of part, apart from rounding. A step multiplies the rates' rounding by its length, so one that's far too long can make or lose many parts near an equilibrium. REVIEWS.md has an example.
+- The rates of change conserve each kind of part, apart from rounding, and a step of any length conserves each to one in a billion.
 - A step in which something runs out stops it at 0 and cuts the reactions short, as "A step in time" describes.
 - A step only fails with `:too_large` if something overflows, and a failure names the right assembly.
 - `count` gives what was found for that name and that assembly, and `names` are in the order written.
 - Rates and observables don't alter a catalog.
 
-The tests compare about a thousand random models with a brute-force expansion that shares no code with the package. Those have assemblies of up to 8 parts, states on several sites, and actions in any order. It also counts their ways and observables by trying every placement, and the ways of 600 symmetric rules of up to five reactants by trying every order of the copies. Larger models are compared with the known counts of necklaces and trees. Each random model also takes steps with lengths from 1e-12 to 1e300, which have to conserve its parts to one in a billion, and a receptor model of 356 assemblies runs in steps that plain Euler can't take.
+The tests compare about a thousand random models with a brute-force expansion that shares no code with the package. Those have assemblies of up to 8 parts, states on several sites, and actions in any order. It also counts their ways and observables by trying every placement, and the ways of 600 symmetric rules of up to five reactants by trying every order of the copies. Larger models are compared with the known counts of necklaces and trees. Each random model also takes steps with lengths from 1e-12 to 1e300, which have to conserve its parts to one in a billion, and a receptor model of 356 assemblies runs in steps that plain Euler can't take. Other steps start from equilibria, and from cycles that balance exactly at rates from 1e-150 to 1e150.
