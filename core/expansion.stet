@@ -265,7 +265,12 @@ fn Expansion.combine(
   }
 
   reactant = chosen.size
-  if reactant == pools.size { return @react(applied, chosen, edit seen) }
+  if reactant == pools.size {
+    // This match is what makes the reaction one of this round's.
+    prove pools[first_fresh].fresh.has(chosen[first_fresh])
+    prove @found.round_of(chosen[first_fresh].assembly) + 1 == @round
+    return @react(applied, chosen, edit seen)
+  }
 
   tried = if reactant != first_fresh { pools[reactant].tried[..] } else { [] }
   fresh = if reactant >= first_fresh { pools[reactant].fresh[..] } else { [] }
