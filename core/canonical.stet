@@ -157,11 +157,7 @@ fn look_of(part: Part) -> u64 {
   claim result == look_up_to(part, part.sites.size)
 
   var look = u64(part.kind)
-  for index, site in part.sites {
-    invariant look == look_up_to(part, index)
-
-    look = look_with(look, site.state, far_site(site))
-  }
+  for site in part.sites { look = look_with(look, site.state, far_site(site)) }
 
   look
 }

@@ -270,20 +270,11 @@ fn Pattern.seat_rest(self, assembly: Mixture, placement: Placement, usual: [Size
   if placement.has(none) {
     is_taken = taken_by(placement, assembly.parts.size)
     for part, position in usual {
-      invariant seats.size == placement.size and every other, seat in seats {
-        seat == placement[other]
-          or (other < part
-            and placement[other] is none
-            and seat == usual[other]
-            and not is_taken[usual[other]])
-      }
-
       if placement[part] is none and not is_taken[position] { seats[part] = position }
     }
 
     for part in 0..@parts.size {
       invariant @is_seating(assembly.parts, seats) and is_kept(placement, seats)
-      invariant every earlier in 0..part { seats[earlier] is not none }
 
       if seats[part] is not none { continue }
       var is_tried = copy is_taken, movers = List<PartTest>()

@@ -363,6 +363,7 @@ fn Rule.linked_size(
 
   var members = List<Size>()
   for target in linked {
+    // Only whole pieces are counted, so a new target's piece has none of their parts.
     invariant walk.is_whole(released.parts, members)
     invariant @are_linked_parts(reactant, assembly.parts, positions, members)
 

@@ -97,7 +97,6 @@ pub proof fn walk_stays_out(parts: [Part], order: [Int], style: Style, others: [
 
   prove every n in 0..order.size { not others.has(order[n]) } by {
     if n > 0 {
-      prove is_step(parts, order, n, style)
       prove every exit: Exit {
         if exit.leaves(parts, order, n) { not others.has(exit.target(parts, order)) }
       } by {
@@ -116,7 +115,6 @@ pub proof fn wholes_join(parts: [Part], a: [Int], b: [Int]) {
   claim is_whole(parts, a + b)
 
   prove every exit: Exit { not exit.leaves(parts, a + b, a.size + b.size) } by {
-    prove not exit.leaves(parts, a, a.size)
     prove not Exit { ..exit, at: exit.at - a.size }.leaves(parts, b, b.size)
   }
 }

@@ -221,13 +221,8 @@ proof fn piece_is_linked(
   view_holds_together(rule, left, assembly, reactant, positions, position)
   walk.walk_stays_out(left.parts, piece, :breadth_first, members)
   walk.wholes_join(left.parts, members, piece)
-  prove rule.holds_together(reactant, assembly.parts, positions, Group { members: piece }.members)
   prove every part in piece {
     rule.stays_joined(reactant, assembly.parts, positions, position, part)
-  }
-
-  prove every part in piece {
-    rule.is_linked_part(reactant, assembly.parts, positions, part)
   }
 }
 
@@ -593,7 +588,6 @@ proof fn group_is_inside(
   }
 
   all_follow_the_first(is_inside)
-  prove every n in 0..members.size { is_inside[n] and places.has(offset + members[n]) }
 }
 
 // A linked size doesn't depend on where the parts that are only context were put.

@@ -70,7 +70,4 @@ proof fn like_counts_agree(piece: [Part], whole: [Part], places: [Size], root: I
   }
 
   prove view.map(part => look_at(piece, part)) == original.map(part => look_at(whole, part))
-  prove every n in 0..=view.size {
-    count_like(piece, view[..n], root) == count_like(whole, original[..n], places[root])
-  }
 }

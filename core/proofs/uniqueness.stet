@@ -18,7 +18,7 @@ proof fn order_agrees(piece: [Part], whole: [Part], places: [Size], a: Int, b: I
   claim is_preferred(piece, a, b) == is_preferred(whole, places[a], places[b])
 
   like_counts_agree(piece, whole, places, a)
-  like_counts_agree(piece, whole, places, b)
+  like_counts_agree(piece, whole, places, b)  // Both parts are as rare as their originals.
   prove every key: Key {
     detail(piece, a, key) == detail(whole, places[a], key)
       and detail(piece, b, key) == detail(whole, places[b], key)
