@@ -371,7 +371,7 @@ fn Rule.linked_size(
     position = positions[target.end.part]
     if members.has(position) { continue }
     piece = canonical.members_of(released.parts, position)
-    proof piece_is_linked(self, released, assembly, linked, target, positions, members, piece)
+    proof piece_is_linked(self, released, assembly, target, positions, members, piece)
     members.append(piece)
   }
 

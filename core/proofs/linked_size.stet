@@ -17,6 +17,12 @@ spec fn Rule.are_linked(self, targets: [Target]) -> Bool {
   }
 }
 
+spec fn Rule.is_linked(self, target: Target) -> Bool {
+  opaque
+
+  any linked: List<Target> { @are_linked(linked) and linked.has(target) }
+}
+
 // `end` is on a new bond that has one of its ends kept together with `known`.
 spec fn Rule.ties(self, known: Target, end: Target) -> Bool {
   any action in @actions {
@@ -122,12 +128,11 @@ spec fn Rule.is_linked_part(
 ) -> Bool {
   opaque
 
-  0 <= part < parts.size and any linked: List<Target> {
-    @are_linked(linked) and any target in linked {
-      target.reactant == reactant
-        and positions.get(target.end.part) is some(position)
-        and @stays_joined(reactant, parts, positions, position, part)
-    }
+  0 <= part < parts.size and any target: Target {
+    @is_linked(target)
+      and target.reactant == reactant
+      and positions.get(target.end.part) is some(position)
+      and @stays_joined(reactant, parts, positions, position, part)
   }
 }
 
@@ -199,7 +204,6 @@ proof fn piece_is_linked(
   rule: Rule,
   left: Mixture,
   assembly: Mixture,
-  linked: [Target],
   target: Target,
   positions: [Size],
   members: [Size],
@@ -208,7 +212,7 @@ proof fn piece_is_linked(
   spec reactant = target.reactant
 
   require is_what_is_left(left.parts, assembly.parts, rule.actions, reactant, positions)
-  require rule.are_linked(linked), linked.has(target), target.end.part < positions.size
+  require rule.is_linked(target), target.end.part < positions.size
   require positions[target.end.part] < left.parts.size, not members.has(positions[target.end.part])
   require piece == canonical.view_from(left.parts, positions[target.end.part])
   require walk.is_whole(left.parts, members)
