@@ -236,3 +236,32 @@ test "a rule that joins three reactants doesn't try all that are too large" {
 
   expect catalog.size() == 2 + 8 + 32 + 128 + 512 + 2048 + 8192
 }
+
+test "a ring is written from its odd part, whichever color that has" {
+  catalog = up_to(3, """
+    part B(l, r, c = red | blue)
+    start B(l[3], r[1]), B(l[1], r[2]), B(l[2], r[3], c=blue)
+    start B(l[3], r[1], c=blue), B(l[1], r[2], c=blue), B(l[2], r[3])
+    """)
+
+  expect List.filled_by(catalog.size(), id => catalog.text(id)) == [
+    "B(l[1], r[2], c=blue), B(l[2], r[3], c=red), B(l[3], r[1], c=red)",
+    "B(l[1], r[2], c=red), B(l[2], r[3], c=blue), B(l[3], r[1], c=blue)",
+  ]
+}
+
+// Shows the failure or the outcome for a model that has one of its starts twice.
+fn ending(max_parts: Size, max_assemblies: Size?, max_rounds: Size?) -> Text {
+  model = parse(chains + "start B start B(r[1]), B(l[1])")
+  limits = Limits { max_parts, max_assemblies, max_rounds }
+  catalog = expand(model, limits) catch e { return "{e}" }
+  "{catalog.outcome}: {catalog.size()}, {catalog.reactions.size}"
+}
+
+test "a start that's given twice takes one place, and the limits are shown by name" {
+  over = "the starting assemblies are already over the limit"
+  expect ending(1, 1, none) == "{over} max_parts"
+  expect ending(2, 1, none) == "{over} max_assemblies"
+  expect ending(2, 2, none) == "cut short by max_parts: 2, 1"
+  expect ending(3, none, 1) == "cut short by max_parts and max_rounds: 3, 2"
+}

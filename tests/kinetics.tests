@@ -129,3 +129,42 @@ test "a constant is right when its ways and its factorial are too large for a fl
   catalog = up_to(200, "part B(l, r) start B rule all: {context} -> {actions} @ 0.1")
   expect catalog.kinetics().constants == [0.1]
 }
+
+// Each assembly is a chain, so a reaction is shown by the lengths on its two sides.
+fn listing_by_length(catalog: Catalog) -> List<Text> {
+  kinetics = catalog.kinetics()
+  List.filled_by(catalog.reactions.size, at => {
+    reaction = catalog.reactions[at]
+    sides = [reaction.reactants, reaction.products].map(ids => {
+      ids.map(id => "{catalog.parts(id).size}").sorted().join(" + ")
+    })
+
+    "{sides.join(" -> ")}: {kinetics.ways[at]}, {kinetics.constants[at]}"
+  })
+}
+
+test "two chains swap tails" {
+  swapping = """
+    part Bead(left, right)
+    start Bead(right[1]), Bead(left[1], right[2]), Bead(left[2])
+    rule swap: Bead a(right[1]), Bead b(left[1]) + Bead c(right[2]), Bead d(left[2])
+      -> release a.right, release c.right, bind a.right d.left, bind c.right b.left
+    """
+
+  lengths_and_rounds: List<(Int, Size)> = [(3, 0), (2, 1), (4, 1), (5, 2)]
+  reactions: List<Text> = [
+    "3 + 3 -> 2 + 4: 2, 1",
+    "2 + 4 -> 3 + 3: 1, 1",
+    "3 + 4 -> 2 + 5: 2, 2",
+    "4 + 4 -> 3 + 5: 4, 2",
+    "2 + 5 -> 3 + 4: 2, 2",
+    "3 + 5 -> 4 + 4: 2, 2",
+  ]
+
+  (max_parts, size, reaction_count) = each((Size(5), 4, 6), (4, 3, 2))
+  catalog = up_to(max_parts, swapping)
+  expect catalog.outcome == :incomplete([:max_parts])
+  expect List.filled_by(catalog.size(), id => (catalog.parts(id).size, catalog.round(id)))
+    == lengths_and_rounds[..size]
+  expect listing_by_length(catalog).sorted() == reactions[..reaction_count].sorted()
+}

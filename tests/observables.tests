@@ -106,3 +106,15 @@ test "an observable of hundreds of like parts counts just those that the rest ca
 
   expect catalog.observables().totals([1.0]) == spared + [spared[0] + spared[1]]
 }
+
+test "an observable may have both a labeled bond and loose context" {
+  catalog = up_to(4, """
+    part B(l, r, c = red | blue)
+    start B(r[1]), B(l[1], r[2]), B(l[2], r[3]), B(l[3], c=blue)
+    start B(r[1]), B(l[1], r[2]), B(l[2], r[3], c=blue), B(l[3])
+    start B(r[1]), B(l[1], r[2], c=blue), B(l[2])
+    observe spare: B, B(r[1], c=red), B(l[1], c=red), B(c=blue)
+    """)
+
+  expect counts(catalog, "spare") == [2, 1, 0]
+}

@@ -287,3 +287,30 @@ test "a step that's only a little too long for a large catalog keeps its parts" 
   next = kinetics.step(amounts, 0.03)
   expect next.all(amount => amount >= 0.0) and math.sum(next).is_near(6561.0, 6561e-9)
 }
+
+test "a trace that runs out holds an unrelated assembly to 10,000 times what it began with" {
+  kinetics = moves(5, [(0, 1, 0.5), (1, 2, 20_000.0), (3, 4, 2.0)])
+  expect kinetics.step([1e5, 1.0, 0.0, 0.0, 0.0], 1.0) == [5e4, 30_001.0, 2e4, 0.0, 0.0]
+  expect kinetics.step([1e5, 1.0, 0.0, 1e-9, 0.0], 1.0) == [5e4, 40_001.0, 1e4, 0.0, 1e-9]
+}
+
+test "an infinite constant fails any step that's valid and longer than 0" {
+  catalog = up_to(2, """
+    part B(l, r)
+    start B(l[1], r[2]), B(l[2], r[1])
+    rule cut: B a -> release a.r @ 1e308
+    """)
+
+  kinetics = catalog.kinetics()
+  expect catalog.size() == 3 and kinetics.constants == [F64.infinity(), 1e308]
+  expect kinetics.step([0.0, 0.0, 0.0], 1.0) fails StepError.too_large(0)
+  expect kinetics.step([1.0, 2.0, 3.0], 0.0) == [1.0, 2.0, 3.0]
+  expect kinetics.step([1.0, 2.0, 3.0], -1.0) fails StepError.bad_length
+  expect kinetics.step([1.0, -2.0, -3.0], -1.0) fails StepError.bad_amount(1)
+}
+
+test "a flow that overflows before it's multiplied by an amount of 0 is too large" {
+  catalog = up_to(2, "part A(x) part B(x) start A start B rule r: A a + B b -> bind a.x b.x @ 1e9")
+  expect catalog.kinetics().step([1e300, 0.0, 0.0], 1.0) fails StepError.too_large(0)
+  expect catalog.kinetics().step([0.0, 1e300, 0.0], 1.0) == [0.0, 1e300, 0.0]
+}
