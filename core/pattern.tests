@@ -1,5 +1,6 @@
 import scan
 import ./notation
+import /tests/models { colored_chain, ring }
 
 // Returns the matches of a pattern, in which the first `acted_on` parts are acted on.
 fn positions(pattern: Str, assembly: Str, acted_on: Size = 1) -> List<List<Size>> {
@@ -55,20 +56,8 @@ test "an early choice of context is undone if a later part needs its place" {
 }
 
 test "a pattern that counts like parts doesn't try every order of them" {
-  links = List.filled_by(30, n => "B(l[{n}], r[{(n + 1) % 30}])")
-  expect positions("B" + ", B".repeat(30), links.join(", "), 0).is_empty()
-  expect positions("B" + ", B".repeat(29), links.join(", "), 0).size == 1
-}
-
-// A chain that has a part for each color.
-fn chain(colors: [Str]) -> Text {
-  List
-    .filled_by(colors.size, n => {
-      left = if n > 0 { "l[{n}], " } else { "" }
-      right = if n + 1 < colors.size { "r[{n + 1}], " } else { "" }
-      "B({left}{right}c={colors[n]})"
-    })
-    .join(", ")
+  expect positions("B" + ", B".repeat(30), ring(30), 0).is_empty()
+  expect positions("B" + ", B".repeat(29), ring(30), 0).size == 1
 }
 
 test "a pattern with a mix of like parts doesn't try every order of them" {
@@ -77,17 +66,17 @@ test "a pattern with a mix of like parts doesn't try every order of them" {
     "B, ".repeat(16) + "B(c=red), ".repeat(14) + "B(c=red)",
   )
   colors = List<Str>.filled_by(31, n => if n < 15 { "red" } else { "blue" })
-  expect positions(mix, chain(colors[..30]), 0).is_empty()
-  expect positions(mix, chain(colors), 0).size == 1
+  expect positions(mix, colored_chain(colors[..30]), 0).is_empty()
+  expect positions(mix, colored_chain(colors), 0).size == 1
 
   // The first part can't have a red one, since the context needs them all.
-  expect positions(mix, chain(colors)).map(found => found[0])
+  expect positions(mix, colored_chain(colors)).map(found => found[0])
     == List.filled_by(16, n => Size(15 + n))
 }
 
 test "like parts that are acted on aren't tried in every order if they can't all fit" {
   mix = "B" + ", B(c=red)".repeat(15) + ", B".repeat(15)
-  expect positions(mix, chain(List<Str>.filled(30, "red")), 31).is_empty()
+  expect positions(mix, colored_chain(List<Str>.filled(30, "red")), 31).is_empty()
 }
 
 test "like pairs aren't tried in every order" {
@@ -96,12 +85,13 @@ test "like pairs aren't tried in every order" {
   // Pairs only fill the chain if there's an even number of parts on each side of the blue one.
   blue_at = each(Size(8), 9)
   colors = List<Str>.filled_by(19, n => if n == blue_at { "blue" } else { "red" })
-  expect positions("B(c=blue), {pairs}", chain(colors)).size == if blue_at == 8 { 1 } else { 0 }
+  expect positions("B(c=blue), {pairs}", colored_chain(colors)).size
+    == if blue_at == 8 { 1 } else { 0 }
 }
 
 test "a pattern that needs two blue neighbors is given up at once where they're apart" {
   colors = List<Str>.filled_by(80, n => if n % 10 == 5 { "blue" } else { "red" })
-  expect positions("B, ".repeat(5) + "B(r[1], c=blue), B(l[1], c=blue)", chain(colors), 5)
+  expect positions("B, ".repeat(5) + "B(r[1], c=blue), B(l[1], c=blue)", colored_chain(colors), 5)
     .is_empty()
 }
 
@@ -119,5 +109,5 @@ test "a missing group ends the search, wherever it's written and whatever comes 
   at = each(0, 4, 8)
   pattern = (others[..at] + ["{missing}"] + others[at..]).join(", ")
   colors = List<Str>.filled_by(80, n => if n % 10 == 5 { "blue" } else { "red" })
-  expect positions(pattern, chain(colors), each(Size(0), 1, 8)).is_empty()
+  expect positions(pattern, colored_chain(colors), each(Size(0), 1, 8)).is_empty()
 }

@@ -4,8 +4,8 @@
 import assemblies { Catalog }
 import math
 import random { Rng }
-import ./kinetics { up_to }
-import ./step { expect_near, moves }
+import ./models { moves, up_to }
+import ./step { expect_near }
 
 // Each kind of part is conserved to one in a billion, by a step of each of the lengths.
 fn expect_conserved(catalog: Catalog, kinds: [Str], amounts: [F64], lengths: [F64]) {

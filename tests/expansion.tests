@@ -1,4 +1,5 @@
 import assemblies { Catalog, End, Limits, Part, Site, StartsOverLimit, expand, parse }
+import ./models { up_to }
 
 const chains = """
   part B(l, r)
@@ -17,8 +18,6 @@ const kinase = """
   rule first: S s(dock[bound], a=off) -> set s.a = on
   rule second: S s(dock[bound], b=off) -> set s.b = on
   """
-
-fn up_to(max_parts: Size, text: Str) -> Catalog { expand(parse(text), Limits { max_parts }) }
 
 fn reactions(catalog: Catalog) -> List<Text> {
   catalog.reactions.map(reaction => catalog.reaction_text(reaction))
@@ -190,7 +189,6 @@ test "a join that sheds parts is tried, though its reactants together are over t
     .has("condense: B + Cap(x[1]), B(l[2], r[1]), B(r[2]) -> Cap + B(r[1]), B(l[1], r[2]), B(l[2])")
 }
 
-// This took 27 seconds when the context was tried in every order.
 test "a ring that needs a mix of like parts closes from 14 parts on" {
   context = "B a" + ", B(c=u)".repeat(6) + ", B".repeat(6) + ", B b"
   catalog = up_to(16, """

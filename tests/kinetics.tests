@@ -1,15 +1,5 @@
 import assemblies { Catalog, Limits, WrongAmountCount, expand, parse }
-
-pub const beads = """
-  part Bead(left, right)
-  start Bead
-  rule join: Bead a + Bead b -> bind a.right b.left @ 2
-  rule close: Bead a, Bead b -> bind a.right b.left @ 0.5
-  rule cut: Bead a -> release a.right @ 3
-
-  """
-
-pub fn up_to(max_parts: Size, text: Str) -> Catalog { expand(parse(text), Limits { max_parts }) }
+import ./models { beads, dimers, up_to }
 
 // A line for each reaction, with its rule, its reactants' ids, its ways and its constant.
 fn listing(catalog: Catalog) -> List<Text> {
@@ -55,14 +45,6 @@ test "the wrong number of amounts is a failure" {
   expect "{WrongAmountCount { expected: 5, given: 4 }}"
     == "expected 5 amounts, one for each assembly, but got 4"
 }
-
-pub const dimers = """
-  part A(x)
-  start A
-  rule pair: A a + A b -> bind a.x b.x @ 4
-  rule split: A a -> release a.x @ 3
-
-  """
 
 test "a symmetric rule's constant is halved only for like reactants" {
   catalog = up_to(2, dimers)

@@ -2,7 +2,7 @@
 
 import assemblies { ParseError, parse }
 import random { Rng }
-import ./kinetics { dimers, up_to }
+import ./models { dimers, up_to }
 
 const mark = "\u{FEFF}"
 

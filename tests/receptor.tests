@@ -1,7 +1,7 @@
 // A time course of receptor signalling, in steps that are too long for plain Euler.
 
 import assemblies { Catalog }
-import ./kinetics { up_to }
+import ./models { up_to }
 
 const receptors = """
   part EGF(r)

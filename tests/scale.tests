@@ -3,6 +3,7 @@
 
 import assemblies { Limits, expand, parse }
 import random
+import ./models { chain, ring }
 
 fn numbered(prefix: Str, count: Size) -> List<Text> { List.filled_by(count, n => "{prefix}{n}") }
 
@@ -97,12 +98,10 @@ test "matches from earlier rounds cost nothing while they have no new partner" {
     "T a, T b + C + Missing m -> release a.l, bind b.up m.up",
   )
 
-  tail = List.filled_by(5, n => "T(l[{n}], r[{n + 1}])").join(", ")
-  filler = List.filled_by(5, n => "F(l[{n}], r[{n + 1}])").join(", ")
   text = counter(15) + """
     part T(l, r, up) part F(l, r) part Big(r, up) part Missing(up)
-    start C(dock[0]), {tail}, T(l[5])
-    start Big(r[0]), {filler}, F(l[5])
+    start C(dock[x]), {chain(6, "T", "l[x]")}
+    start Big(r[x]), {chain(6, "F", "l[x]")}
     rule watch: {rule}
     """
 
@@ -112,10 +111,9 @@ test "matches from earlier rounds cost nothing while they have no new partner" {
 // The rule fits four copies of the start in billions of ways. The product is only small enough if
 // it takes the bead that hangs from each ring.
 test "counting ways doesn't try the placements that are too large" {
-  ring = List.filled_by(299, n => "B(l[{n}], r[{n + 1}])").join(", ")
   model = parse("""
     part B(l, r, up, down, hook)
-    start {ring}, B(l[299], r[0], hook[x]), B(r[x])
+    start {ring(300, "hook[x]")}, B(r[x])
     rule gather: B a + B b + B c + B d -> release a.r, release b.r, release c.r, release d.r,
       bind a.up b.down, bind b.up c.down, bind c.up d.down
     """)

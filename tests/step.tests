@@ -1,7 +1,7 @@
-import assemblies { Kinetics, Limits, StepError, WrongAmountCount, expand, parse }
+import assemblies { Limits, StepError, WrongAmountCount, expand, parse }
 import math
 import random
-import ./kinetics { beads, dimers, up_to }
+import ./models { beads, dimers, moves, up_to }
 
 const marking = """
   part E
@@ -10,18 +10,6 @@ const marking = """
   start S
   rule mark: E + S s(y=u) -> set s.y = p @ 0.25
   """
-
-// One part, whose states are the assemblies. Each move is from an id, to an id, at a rate.
-pub fn moves(count: Size, list: [(Int, Int, F64)]) -> Kinetics {
-  states = List.filled_by(count, id => "v{id}")
-  var text = "part P(x = {states.join(" | ")})\n"
-  for state in states { text.add("start P(x={state})\n") }
-  for n, (from, to, rate) in list {
-    text.add("rule r{n}: P p(x=v{from}) -> set p.x = v{to} @ {rate}\n")
-  }
-
-  up_to(1, text).kinetics()
-}
 
 // Allows for rounding, except that what has run out has to be exactly 0.
 pub fn expect_near(amounts: [F64], expected: [F64]) {

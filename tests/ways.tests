@@ -1,21 +1,14 @@
 import assemblies { Catalog, Limits, expand, parse }
+import ./models { chain, ring, up_to }
 
-const beads = "part B(l, r, c = red | blue)\n"
-
-fn up_to(max_parts: Size, text: Str) -> Catalog { expand(parse(text), Limits { max_parts }) }
+const bead_part = "part B(l, r, c = red | blue)\n"
 
 // Each reaction's ways, in the catalog's order.
 fn ways(catalog: Catalog) -> Text { catalog.kinetics().ways.map(count => "{count}").join(" ") }
 
-fn chain(size: Size) -> Text {
-  middle = List.filled_by(size - 2, n => "B(l[{n}], r[{n + 1}]), ").join("")
-  "start B(r[0]), {middle}B(l[{size - 2}])\n"
-}
-
 test "a ring breaks at each of its bonds" {
   size = each(Size(1), 2, 3, 12)
-  ring = List.filled_by(size, n => "B(l[{n}], r[{(n + 1) % size}])").join(", ")
-  model = parse(beads + "start {ring} rule cut: B a -> release a.r")
+  model = parse(bead_part + "start {ring(size)} rule cut: B a -> release a.r")
   expect ways(expand(model, Limits { max_parts: size, max_rounds: 1 })) == "{size}"
 }
 
@@ -36,17 +29,17 @@ test "any copy can take any role, however the rule is written" {
     "B b + B c + B a -> bind c.l b.r, bind a.r b.l",
   )
 
-  expect ways(up_to(3, beads + "start B rule three: {rule}")) == "6"
+  expect ways(up_to(3, bead_part + "start B rule three: {rule}")) == "6"
 }
 
 test "the rotations of a ring of like reactants are one way" {
   rule = "B a + B b + B c + B d -> bind a.r b.l, bind b.r c.l, bind c.r d.l, bind d.r a.l"
-  expect ways(up_to(4, beads + "start B rule ring: {rule}")) == "6"
+  expect ways(up_to(4, bead_part + "start B rule ring: {rule}")) == "6"
 }
 
 test "like pairs of like reactants are one way in either order" {
   rule = "B a + B b + B c + B d -> bind a.r b.r, bind c.r d.r"
-  model = parse(beads + "start B rule pairs: {rule}")
+  model = parse(bead_part + "start B rule pairs: {rule}")
   expect ways(expand(model, Limits { max_parts: 2 })) == "3"
 }
 
@@ -62,11 +55,11 @@ test "actions that change nothing add no way" {
 
 test "a bond that's released and made again adds no way" {
   rule = "B a(r[1]), B b(l[1]) + B c(l[free], r[free]) -> release a.r, bind a.r b.l, set c.c = blue"
-  expect ways(up_to(4, beads + chain(4) + "start B rule redo: {rule}")) == "1"
+  expect ways(up_to(4, bead_part + "start {chain(4)} start B rule redo: {rule}")) == "1"
 }
 
 test "a reaction has all its ways, though a limit stopped the expansion at its first" {
-  model = parse(beads + chain(4) + "rule cut: B a -> release a.r")
+  model = parse(bead_part + "start {chain(4)} rule cut: B a -> release a.r")
   whole = expand(model, Limits { max_parts: 4 })
   expect whole.reactions[..2].map(each => each.products.map(id => whole.parts(id).size))
     == [[1, 3], [2, 2]]
@@ -77,16 +70,16 @@ test "a reaction has all its ways, though a limit stopped the expansion at its f
 test "ways are exact when there are too many for an Int" {
   context = List.filled_by(25, n => "B b{n}").join(" + ")
   actions = List.filled_by(24, n => "bind b{n}.r b{n + 1}.l").join(", ")
-  expect ways(up_to(25, beads + "start B rule all: {context} -> {actions}"))
+  expect ways(up_to(25, bead_part + "start B rule all: {context} -> {actions}"))
     == "15511210043330985984000000"  // 25!
 }
 
 test "like reactants that are only context aren't tried in every order" {
   context = "B(c=red) + ".repeat(200)
-  expect ways(up_to(1, beads + "start B rule paint: {context}B a -> set a.c = blue")) == "201"
+  expect ways(up_to(1, bead_part + "start B rule paint: {context}B a -> set a.c = blue")) == "201"
 }
 
 test "like parts that are only context aren't tried in every order" {
   rule = "B a(l[free])" + ", B".repeat(29) + " -> set a.c = blue"
-  expect ways(up_to(30, beads + chain(30) + "rule paint: {rule}")) == "1"
+  expect ways(up_to(30, bead_part + "start {chain(30)} rule paint: {rule}")) == "1"
 }
