@@ -2,23 +2,14 @@
 // the real change, and a long step multiplies it.
 
 import assemblies { Catalog }
-import math
 import random { Rng }
-import ./models { moves, up_to }
-import ./step { expect_near }
+import ./checks { Census, expect_near }
+import ./models { catalog_of_moves, moves, up_to }
 
-// Each kind of part is conserved to one in a billion, by a step of each of the lengths.
-fn expect_conserved(catalog: Catalog, kinds: [Str], amounts: [F64], lengths: [F64]) {
-  kinetics = catalog.kinetics()
-  for kind in kinds {
-    counts = List.filled_by(catalog.size(), id => {
-      F64(catalog.parts(id).count(part => part.kind == kind))
-    })
-
-    before = math.exact_dot(counts, amounts)
-    for length in lengths {
-      expect math.exact_dot(counts, kinetics.step(amounts, length)).is_near(before, 1e-9 * before)
-    }
+fn expect_steps_conserve(catalog: Catalog, amounts: [F64], lengths: [F64]) {
+  (kinetics, census) = (catalog.kinetics(), Census(catalog))
+  for length in lengths {
+    census.expect_conserved(amounts, kinetics.step(amounts, length))
   }
 }
 
@@ -47,12 +38,13 @@ test "cycles that balance change nothing, whatever their speeds and their order"
 
   rules.push(leak)
   rng.shuffle(edit rules)
-  kinetics = moves(amounts.size, rules)
+  catalog = catalog_of_moves(amounts.size, rules)
+  (kinetics, census) = (catalog.kinetics(), Census(catalog))
   alone = moves(amounts.size, [leak])
   for power in -150..=300 {
     length = 10.0.powi(power)
     next = kinetics.step(amounts, length)
-    expect math.sum(next).is_near(math.sum(amounts), 1e-9 * math.sum(amounts))
+    census.expect_conserved(amounts, next)
 
     // Once something runs out, a longer cycle is cut short too.
     if are_pairs or length * leak.2 < 0.9 { expect_near(next, alone.step(amounts, length)) }
@@ -75,7 +67,7 @@ test "a step of any length conserves the parts, all the way to an equilibrium" (
   var amounts = List.filled_by(catalog.size(), _ => rng.float())
   for _ in 0..5 {
     for _ in 0..500 { amounts = kinetics.step(amounts, 0.02) }
-    expect_conserved(catalog, ["A", "B"], amounts, List.filled_by(20, n => 10.0.powi(n)) + [1e300])
+    expect_steps_conserve(catalog, amounts, List.filled_by(20, n => 10.0.powi(n)) + [1e300])
   }
 }
 
@@ -98,12 +90,12 @@ test "an assembly with thousands of reactions isn't rounded away when something 
 
   amounts = List.filled_by(catalog.size(), id => if id < 3 { 1.0 } else { 1.0 / 8000.0 })
   lengths = List.filled_by(6, n => 10.0.powi(-5 - n)).flat_map(gap => [1.0 - gap, 1.0 + gap])
-  expect_conserved(catalog, ["Carrier", "Load"], amounts, lengths)
+  expect_steps_conserve(catalog, amounts, lengths)
 }
 
 // The time in which A runs out is below 1e-308, where a float has few digits.
 test "a reactant that runs out at once gives no more than it had" {
   catalog =
     up_to(2, "part A(x) part B(x) start A start B rule r: A a + B b -> bind a.x b.x @ 1e300")
-  expect_conserved(catalog, ["A", "B"], [1e-30, 10.0.powi(each(8..26)), 0.0], [1e-9, 1.0, 1e300])
+  expect_steps_conserve(catalog, [1e-30, 10.0.powi(each(8..26)), 0.0], [1e-9, 1.0, 1e300])
 }

@@ -22,7 +22,7 @@ pub const dimers = """
   """
 
 // One part, whose states are the assemblies. Each move is from an id, to an id, at a rate.
-pub fn moves(count: Size, list: [(Int, Int, F64)]) -> Kinetics {
+pub fn catalog_of_moves(count: Size, list: [(Int, Int, F64)]) -> Catalog {
   states = List.filled_by(count, id => "v{id}")
   var text = "part P(x = {states.join(" | ")})\n"
   for state in states { text.add("start P(x={state})\n") }
@@ -30,7 +30,11 @@ pub fn moves(count: Size, list: [(Int, Int, F64)]) -> Kinetics {
     text.add("rule r{n}: P p(x=v{from}) -> set p.x = v{to} @ {rate}\n")
   }
 
-  up_to(1, text).kinetics()
+  up_to(1, text)
+}
+
+pub fn moves(count: Size, list: [(Int, Int, F64)]) -> Kinetics {
+  catalog_of_moves(count, list).kinetics()
 }
 
 // `first` is anything more to say of the first part's sites, such as `hook[x]`.

@@ -2,7 +2,8 @@
 
 import assemblies { Catalog, Limit, Limits }
 import random { Rng }
-import ./plain { Action, Graph, Network, Rule, Spot, Wanted, partner, sorted_graphs }
+import ./checks { Census }
+import ./plain { Action, Graph, Network, Rule, Spot, Wanted, sorted_graphs }
 import ./replay { expect_shortest_derivations }
 
 const declarations = """
@@ -250,30 +251,19 @@ fn expect_same_kinetics(edit rng: Rng, catalog: Catalog, rules: [Rule]) {
 
 // Takes steps of any length, each from the last one's amounts. The amounts span many powers of ten.
 fn expect_sound_steps(edit rng: Rng, catalog: Catalog) {
-  kinetics = catalog.kinetics()
-  kinds = List.filled_by(catalog.size(), id => catalog.parts(id).map(part => part.kind))
-  var amounts =
-    kinds.map(_ => if rng.below(5) == 0 { 0.0 } else { 10.0.pow(4.0 - 8.0 * rng.float()) })
+  (kinetics, census) = (catalog.kinetics(), Census(catalog))
+  var amounts = List.filled_by(catalog.size(), _ => {
+    if rng.below(5) == 0 { 0.0 } else { 10.0.pow(4.0 - 8.0 * rng.float()) }
+  })
+
   for _ in 0..4 {
     length = 10.0.pow([-12.0, -4.0, 2.0, 20.0, 300.0][rng.below(5)] * rng.float())
     next = kinetics.step(amounts, length)
-    expect next.size == amounts.size and next.all(amount => amount.is_finite() and amount >= 0.0)
+    census.expect_conserved(amounts, next)
 
     var looped = copy amounts
     for id, rate in kinetics.rates_of_change(amounts) { looped[id] += length * rate }
     if looped.all(amount => amount >= 0.0) { expect next == looped }
-
-    for kind in ["P0", "P1"] {
-      var before = 0.0, after = 0.0
-      for id, parts in kinds {
-        count = F64(parts.count(each => each == kind))
-        before += count * amounts[id]
-        after += count * next[id]
-      }
-
-      expect (after - before).abs() <= 1e-9 * before
-    }
-
     amounts = next
   }
 }

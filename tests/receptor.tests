@@ -1,6 +1,7 @@
 // A time course of receptor signalling, in steps that are too long for plain Euler.
 
 import assemblies { Catalog }
+import ./checks { Census, expect_near }
 import ./models { up_to }
 
 const receptors = """
@@ -46,12 +47,12 @@ fn starting_amounts(catalog: Catalog) -> List<F64> {
   amounts
 }
 
-// Returns the observables after 60 units of time.
-fn totals_after(catalog: Catalog, steps: Size) -> List<F64> {
+// Returns the amounts after 60 units of time.
+fn amounts_after(catalog: Catalog, steps: Size) -> List<F64> {
   kinetics = catalog.kinetics()
   var amounts = starting_amounts(catalog)
   for _ in 0..steps { amounts = kinetics.step(amounts, 60.0 / F64(steps)) }
-  catalog.observables().totals(amounts)
+  amounts
 }
 
 test "plain Euler gives no numbers in steps of 0.1" {
@@ -69,11 +70,16 @@ test "plain Euler gives no numbers in steps of 0.1" {
 
 test "steps of 0.1 stay near steps of 0.05" {
   catalog = up_to(20, receptors)
-  fine = totals_after(catalog, 1200)
-  for n, total in totals_after(catalog, 600) { expect (total - fine[n]).abs() <= 0.01 * fine[n] }
+  observables = catalog.observables()
+  fine = observables.totals(amounts_after(catalog, 1200))
+  for n, total in observables.totals(amounts_after(catalog, 600)) {
+    expect (total - fine[n]).abs() <= 0.01 * fine[n]
+  }
 }
 
 test "a time course keeps every part, however long its steps are" {
-  totals = totals_after(up_to(20, receptors), each(600, 120, 30, 3))
-  for n, supply in supplies { expect (totals[n] - supply).abs() <= 1e-9 * supply }
+  catalog = up_to(20, receptors)
+  amounts = amounts_after(catalog, each(600, 120, 30, 3))
+  Census(catalog).expect_conserved(starting_amounts(catalog), amounts)
+  expect_near(catalog.observables().totals(amounts)[..supplies.size], supplies)
 }

@@ -1,6 +1,6 @@
 import assemblies { Limits, StepError, WrongAmountCount, expand, parse }
-import math
 import random
+import ./checks { Census, expect_near }
 import ./models { beads, dimers, moves, up_to }
 
 const marking = """
@@ -10,12 +10,6 @@ const marking = """
   start S
   rule mark: E + S s(y=u) -> set s.y = p @ 0.25
   """
-
-// Allows for rounding, except that what has run out has to be exactly 0.
-pub fn expect_near(amounts: [F64], expected: [F64]) {
-  expect amounts.size == expected.size
-  for id, amount in amounts { expect (amount - expected[id]).abs() <= 1e-9 * expected[id] }
-}
 
 test "a step adds its length times each rate of change" {
   expect up_to(3, beads).kinetics().step([4.0, 2.0, 6.0, 1.0, 1.0], 0.0625)
@@ -73,12 +67,13 @@ test "a slow leak from a fast equilibrium is taken from it, in any order of the 
 }
 
 test "a step of any length from an equilibrium keeps every bead" {
-  kinetics = up_to(3, beads).kinetics()
-  var amounts: List<F64> = [10.0, 0.0, 0.0, 0.0, 0.0]
+  catalog = up_to(3, beads)
+  (kinetics, census) = (catalog.kinetics(), Census(catalog))
+  ten_beads: List<F64> = [10.0, 0.0, 0.0, 0.0, 0.0]
+  var amounts = ten_beads
   for _ in 0..200_000 { amounts = kinetics.step(amounts, 0.001) }
   for power in 0..=300 {
-    next = kinetics.step(amounts, 10.0.powi(power))
-    expect (math.dot(next, [1.0, 2.0, 3.0, 2.0, 3.0]) - 10.0).abs() <= 1e-8
+    census.expect_conserved(ten_beads, kinetics.step(amounts, 10.0.powi(power)))
   }
 }
 
@@ -234,8 +229,8 @@ test "assemblies run out as they do when each is taken in turn" (seed: u64) {
 }
 
 test "a step of any size conserves the parts, or has something that's too large" (seed: u64) {
-  kinetics = up_to(3, beads).kinetics()
-  sizes = [1.0, 2.0, 3.0, 2.0, 3.0]
+  catalog = up_to(3, beads)
+  (kinetics, census) = (catalog.kinetics(), Census(catalog))
   var rng = random.new(seed)
   for _ in 0..50 {
     amounts = List.filled_by(5, _ => 10.0.pow([0.0, -320.0, 305.0][rng.below(3)] * rng.float()))
@@ -245,14 +240,7 @@ test "a step of any size conserves the parts, or has something that's too large"
       continue
     }
 
-    var before = 0.0, after = 0.0
-    for id, amount in kinetics.step(amounts, length) {
-      expect amount.is_finite() and amount >= 0.0
-      before += sizes[id] * amounts[id]
-      after += sizes[id] * amount
-    }
-
-    expect (after - before).abs() <= 1e-9 * before
+    census.expect_conserved(amounts, kinetics.step(amounts, length))
   }
 }
 
@@ -266,14 +254,13 @@ test "a step that's only a little too long for a large catalog keeps its parts" 
     }
   }
 
-  kinetics = up_to(1, text).kinetics()
+  catalog = up_to(1, text)
+  kinetics = catalog.kinetics()
   amounts = List.filled(6561, 1.0)
   rates = kinetics.rates_of_change(amounts)
   expect kinetics.step(amounts, 0.017) == rates.map(rate => 1.0 + 0.017 * rate)
   expect rates.any(rate => 1.0 + 0.03 * rate < 0.0)
-
-  next = kinetics.step(amounts, 0.03)
-  expect next.all(amount => amount >= 0.0) and math.sum(next).is_near(6561.0, 6561e-9)
+  Census(catalog).expect_conserved(amounts, kinetics.step(amounts, 0.03))
 }
 
 test "a trace that runs out holds an unrelated assembly to 10,000 times what it began with" {
