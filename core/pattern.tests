@@ -1,16 +1,11 @@
-import scan
-import ./notation
+import ./beads { assembly_of, pattern_of }
 import /tests/models { colored_chain, ring }
 
 // Returns the matches of a pattern, in which the first `acted_on` parts are acted on.
 fn positions(pattern: Str, assembly: Str, acted_on: Size = 1) -> List<List<Size>> {
-  var input = scan.new("B(l, r, c = red | blue)")
-  kinds = [notation.read_kind(edit input, [])]
-  input = scan.new(pattern)
-  var wanted = notation.read_pattern(edit input, kinds, (_, _) => {})
+  var wanted = pattern_of(pattern)
   for part in 0..acted_on { wanted.parts[part].is_acted_on = true }
-  input = scan.new(assembly)
-  wanted.matches(notation.read_assembly(edit input, kinds))
+  wanted.matches(assembly_of(assembly))
 }
 
 const red_blue_red = "B(r[1]), B(l[1], r[2], c=blue), B(l[2])"

@@ -1,10 +1,5 @@
-import scan
+import ./beads { assembly_of, kinds, pattern_of }
 import ./notation
-
-fn bead() -> List<notation.Kind> {
-  var input = scan.new("B(l, r, c = red | blue)")
-  [notation.read_kind(edit input, [])]
-}
 
 fn left(reactant: Size, part: Size = 0) -> Target {
   Target { reactant, end: End { part, site: 0 } }
@@ -17,11 +12,7 @@ fn right(reactant: Size, part: Size = 0) -> Target {
 fn color(reactant: Size) -> Target { Target { reactant, end: End { part: 0, site: 2 } } }
 
 fn rule_of(patterns: [Str], actions: [Action]) -> Rule {
-  var rule = Rule("test", patterns.map(text => {
-    var input = scan.new(text)
-    notation.read_pattern(edit input, bead(), (_, _) => {})
-  }))
-
+  var rule = Rule("test", patterns.map(text => pattern_of(text)))
   for action in actions { rule.add(action) }
   rule
 }
@@ -30,14 +21,13 @@ fn rule_of(patterns: [Str], actions: [Action]) -> Rule {
 fn products(rule: Rule, reactants: [Str]) -> Text? {
   var assemblies = Set<Mixture>(), matches = List<Match>()
   for index, text in reactants {
-    var input = scan.new(text)
-    reactant = notation.read_assembly(edit input, bead())
+    reactant = assembly_of(text)
     assemblies.add(reactant)
     id = Size(try assemblies.position(reactant))
     matches.push(try rule.matches(index, assemblies, id).first())
   }
 
-  rule.apply(assemblies, matches).map(each => notation.write_assembly(each, bead())).join(" + ")
+  rule.apply(assemblies, matches).map(each => notation.write_assembly(each, kinds())).join(" + ")
 }
 
 const pair = "B(r[1], c=red), B(l[1], c=blue)"
@@ -84,8 +74,7 @@ test "an action that could never apply is refused" {
 }
 
 test "a match's linked size leaves out what the rule releases" {
-  var input = scan.new("B(r[1]), B(l[1], r[2]), B(l[2])")
-  assemblies = Set.of([notation.read_assembly(edit input, bead())])
+  assemblies = Set.of([assembly_of("B(r[1]), B(l[1], r[2]), B(l[2])")])
   rule = rule_of(["B", "B", "B"], [:release(right(0)), :bind(right(0), left(2))])
   expect rule.matches(0, assemblies, 0).map(found => found.linked_size) == [1, 2]
   expect rule.matches(1, assemblies, 0).map(found => found.linked_size) == [0]  // Only context
@@ -93,9 +82,8 @@ test "a match's linked size leaves out what the rule releases" {
 }
 
 test "a match's linked size has each piece that the rule joins up again, once" {
-  var input =
-    scan.new(each("B(r[1]), B(l[1], r[2]), B(l[2])", "B(l[3], r[1]), B(l[1], r[2]), B(l[2], r[3])"))
-  assemblies = Set.of([notation.read_assembly(edit input, bead())])
+  three = each("B(r[1]), B(l[1], r[2]), B(l[2])", "B(l[3], r[1]), B(l[1], r[2]), B(l[2], r[3])")
+  assemblies = Set.of([assembly_of(three)])
   insert = rule_of(
     ["B(r[1]), B(l[1])", "B"],
     [:release(right(0)), :bind(right(0), left(1)), :bind(right(1), left(0, 1))],
