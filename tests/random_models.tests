@@ -3,173 +3,13 @@
 import assemblies { Catalog, Limit, Limits }
 import random { Rng }
 import ./checks { Census }
-import ./plain { Action, Graph, Network, Rule, Spot, Wanted, sorted_graphs }
+import ./drawing {
+  declarations, random_action, random_join, random_observable, random_rule, random_start,
+  random_symmetric_rule, state_counts, with_random_rates,
+}
+import ./plain { Graph, Network, Rule, Spot, sorted_graphs }
 import ./replay { expect_shortest_derivations }
-
-const declarations = """
-  part P0(s0 = v0 | v1, s1 = v0 | v1 | v2)
-  part P1(s0 = v0 | v1, s1, s2 = v0 | v1)
-
-  """
-
-// How many states each site of each kind has. The one that's declared without any stays in state 0.
-const state_counts: List<List<Size>> = [[2, 3], [2, 1, 2]]
-
-// All the sites of some parts. A part of kind 0 has two, and one of kind 1 has three.
-fn spots_of(kinds: [Int]) -> List<Spot> {
-  var spots = List<Spot>()
-  for part, kind in kinds {
-    for site in 0..kind + 2 { spots.push((part, site)) }
-  }
-
-  spots
-}
-
-// The start is a piece of a random graph, and the largest piece if `is_large`.
-fn random_start(edit rng: Rng, max_parts: Size, is_large: Bool) -> Graph {
-  kinds = List.filled_by(
-    if is_large { max_parts } else { 1 + rng.below(max_parts) },
-    _ => Int(rng.below(2)),
-  )
-  var spots = spots_of(kinds)
-  rng.shuffle(edit spots)
-  most = spots.size / 2
-  bond_count = if is_large { most - rng.below(3) } else { rng.below(most + 1) }
-  bonds = List.filled_by(bond_count, n => (spots[2 * n], spots[2 * n + 1]))
-  states = kinds.map(kind => state_counts[kind].map(count => Int(rng.below(count))))
-  Graph { kinds, states, bonds }.pieces().max_by(piece => piece.kinds.size) else panic("no parts")
-}
-
-fn state_count(rule: Rule, spot: Spot) -> Size { state_counts[rule.parts[spot.0].kind][spot.1] }
-
-// The context is sparse, so that most rules match something.
-fn random_context(edit rng: Rng, name: Str) -> Rule {
-  var rule = Rule { name, reactant_count: [1, 1, 1, 2, 2, 2, 2, 3][rng.below(8)] }
-  for reactant in 0..rule.reactant_count {
-    most = if rule.reactant_count == 1 { 4 } else { 2 }
-    for _ in 0..if rng.below(2 * rule.reactant_count) == 0 { 2 + rng.below(most - 1) } else { 1 } {
-      rule.parts.push(Wanted { reactant, kind: rng.below(2) })
-    }
-  }
-
-  var spots = spots_of(rule.parts.map(part => part.kind))
-  for spot in spots {
-    count = state_count(rule, spot)
-    if count > 1 and rng.below(10) == 0 { rule.states.push((spot, rng.below(count))) }
-  }
-
-  rng.shuffle(edit spots)
-  while spots.pop() is some(spot) {
-    reactant = rule.parts[spot.0].reactant
-    match rng.below(20) {
-      0 => rule.free.push(spot)
-      1 => rule.bound.push(spot)
-      2 => if spots.find_where(other => rule.parts[other.0].reactant == reactant) is some(at) {
-        rule.bonds.push((spot, spots.remove(at)))
-      }
-      else => {}
-    }
-  }
-
-  rule
-}
-
-fn random_observable(edit rng: Rng, name: Str) -> Rule {
-  loop {
-    context = random_context(edit rng, name)
-    if context.reactant_count == 1 { return context }
-  }
-}
-
-// The action may contradict the rule.
-fn random_action(edit rng: Rng, rule: Rule) -> Action {
-  spots = spots_of(rule.parts.map(part => part.kind))
-  spot = spots[rng.below(spots.size)]
-  match rng.below(6) {
-    0 | 1 => :release(spot)
-    2 if state_count(rule, spot) > 1 => :set(spot, rng.below(state_count(rule, spot)))
-    else => :bind(spot, spots[rng.below(spots.size)])
-  }
-}
-
-// The actions come in any order that README.md allows, so the package has to accept the rule.
-fn random_rule(edit rng: Rng, name: Str) -> Rule {
-  var rule = random_context(edit rng, name)
-  tries = [1, 1, 2, 2, 3, 5][rng.below(6)]
-  var tried = 0
-  while tried < tries or rule.actions.is_empty() {
-    action = random_action(edit rng, rule)
-    if rule.allows(action) { rule.actions.push(action) }
-    tried += 1
-  }
-
-  rule
-}
-
-// Without some simple joins, the other rules would seldom have anything to match.
-fn random_join(edit rng: Rng, name: Str) -> Rule {
-  parts = List.filled_by(2, reactant => Wanted { reactant, kind: rng.below(2) })
-  ends = List.filled_by(2, n => (Int(n), Int(rng.below(parts[n].kind + 2))))
-  Rule { name, reactant_count: 2, parts, actions: [:bind(ends[0], ends[1])] }
-}
-
-// Writes the parentheses after one of a rule's parts.
-fn sites_text(rule: Rule, part: Int) -> Text {
-  var sites = List<Text>()
-  for site in 0..rule.parts[part].kind + 2 {
-    spot = (part, site)
-    var detail = ""
-    if rule.states.first_where(wanted => wanted.0 == spot) is some((_, state)) {
-      detail.add("=v{state}")
-    }
-
-    if rule.free.has(spot) { detail.add("[free]") }
-    if rule.bound.has(spot) { detail.add("[bound]") }
-    if rule.bonds.find_where(((a, b)) => a == spot or b == spot) is some(n) { detail.add("[{n}]") }
-    if not detail.is_empty() { sites.push("s{site}{detail}") }
-  }
-
-  "({sites.join(", ")})"
-}
-
-fn observable_text(context: Rule) -> Text {
-  parts =
-    List.filled_by(context.parts.size, n => "P{context.parts[n].kind}{sites_text(context, n)}")
-  "observe {context.name}: {parts.join(", ")}\n"
-}
-
-fn rule_text(rule: Rule) -> Text {
-  var reactants = List.filled(rule.reactant_count, List<Text>())
-  for n, part in rule.parts {
-    reactants[part.reactant].push("P{part.kind} p{n}{sites_text(rule, n)}")
-  }
-
-  actions = rule.actions.map(action => match action {
-    :bind(a, b) => "bind p{a.0}.s{a.1} p{b.0}.s{b.1}"
-    :release(spot) => "release p{spot.0}.s{spot.1}"
-    :set(spot, state) => "set p{spot.0}.s{spot.1} = v{state}"
-  })
-
-  context = reactants.map(parts => parts.join(", ")).join(" + ")
-  rate = if rule.rate == 1.0 { "" } else { " @ {rule.rate}" }
-  "rule {rule.name}: {context} -> {actions.join(", ")}{rate}\n"
-}
-
-fn graph_text(graph: Graph) -> Text {
-  parts = graph.kinds.map(kind => Wanted { reactant: 0, kind })
-  states = spots_of(graph.kinds)
-    .filter(((part, site)) => state_counts[graph.kinds[part]][site] > 1)
-    .map(spot => (spot, graph.states[spot.0][spot.1]))
-
-  context = Rule { name: "", reactant_count: 1, parts, states, bonds: graph.bonds }
-  List.filled_by(parts.size, n => "P{parts[n].kind}{sites_text(context, n)}").join(", ")
-}
-
-fn model_text(starts: [Graph], rules: [Rule]) -> Text {
-  declarations
-    + starts.map(start => "start {graph_text(start)}\n").join("")
-    + rules.map(rule => rule_text(rule)).join("")
-}
+import ./writing { graph_text, model_text, observable_text, rule_text }
 
 fn state_number(name: Str) -> Int { name[1..].to_int() else panic("{name} isn't a state") }
 
@@ -211,10 +51,6 @@ fn expect_same_network(catalog: Catalog, network: Network) {
   for id, graph in graphs {
     expect catalog.find(catalog.text(id)) == id and catalog.find(graph_text(graph)) == id
   }
-}
-
-fn with_random_rates(edit rng: Rng, rules: [Rule]) -> List<Rule> {
-  rules.map(rule => Rule { ..rule, rate: F64(rng.below(9)) / 4.0 })
 }
 
 fn expect_same_kinetics(edit rng: Rng, catalog: Catalog, rules: [Rule]) {
@@ -395,31 +231,6 @@ test "a fixed run of larger models agrees, and builds assemblies of five to eigh
   }
 
   for size in 5..=8 { expect built_sizes.count(built => built == size) >= 100 }
-}
-
-// A rule whose two to five reactants are in like groups. Each action is repeated in every group,
-// and a bond may lead on to the next one, so many of its results are symmetric.
-fn random_symmetric_rule(edit rng: Rng) -> Rule {
-  shapes: List<(Size, Size)> = [(2, 1), (3, 1), (4, 1), (5, 1), (2, 2)]
-  (groups, width) = shapes[rng.below(shapes.size)]
-  count = groups * width
-  parts = List.filled_by(count, reactant => Wanted { reactant, kind: 1 })
-  var rule = Rule { name: "r", reactant_count: count, parts }
-  for _ in 0..2 + rng.below(3) {
-    first = random_action(edit rng, rule)
-    for group in 0..if rng.below(4) == 0 { 1 } else { groups } {
-      by = group * width
-      action: Action = match first {
-        :bind(a, b) => :bind(((a.0 + by) % count, a.1), ((b.0 + by) % count, b.1))
-        :release(spot) => :release(((spot.0 + by) % count, spot.1))
-        :set(spot, state) => :set(((spot.0 + by) % count, spot.1), state)
-      }
-
-      if rule.allows(action) { rule.actions.push(action) }
-    }
-  }
-
-  if rule.actions.is_empty() { random_symmetric_rule(edit rng) } else { rule }
 }
 
 // Compares the ways in one round of a symmetric rule, and returns how many reactions there were.
