@@ -138,3 +138,8 @@ pub fn random_symmetric_rule(edit rng: Rng) -> Rule {
 pub fn with_random_rates(edit rng: Rng, rules: [Rule]) -> List<Rule> {
   rules.map(rule => Rule { ..rule, rate: F64(rng.below(9)) / 4.0 })
 }
+
+// Some are negative, as a solver's may be.
+pub fn random_amounts(edit rng: Rng, count: Size) -> List<F64> {
+  List.filled_by(count, _ => 4.0 * rng.float() - 1.0)
+}

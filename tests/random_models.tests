@@ -4,12 +4,12 @@ import assemblies { Catalog, Limit, Limits }
 import random { Rng }
 import ./checks { Census }
 import ./drawing {
-  declarations, random_action, random_join, random_observable, random_rule, random_start,
-  random_symmetric_rule, state_counts, with_random_rates,
+  declarations, random_action, random_amounts, random_rule, random_start, random_symmetric_rule,
 }
-import ./plain { Graph, Network, Rule, Spot, sorted_graphs }
+import ./plain { Graph, Rule, Spot, sorted_graphs }
 import ./replay { expect_shortest_derivations }
-import ./writing { graph_text, model_text, observable_text, rule_text }
+import ./sample { Sample }
+import ./writing { graph_text, model_text, rule_text }
 
 fn state_number(name: Str) -> Int { name[1..].to_int() else panic("{name} isn't a state") }
 
@@ -39,7 +39,8 @@ fn plain_reactions(catalog: Catalog, graphs: [Graph]) -> List<plain.Reaction> {
   })
 }
 
-fn expect_same_network(catalog: Catalog, network: Network) {
+fn expect_same_network(catalog: Catalog, drawn: Sample) {
+  network = drawn.network
   graphs = List.filled_by(catalog.size(), id => graph_of(catalog, id))
   expect Map.of_pairs(List.filled_by(graphs.size, id => (graphs[id], Int(catalog.round(id)))))
     == network.rounds
@@ -53,10 +54,29 @@ fn expect_same_network(catalog: Catalog, network: Network) {
   }
 }
 
-fn expect_same_kinetics(edit rng: Rng, catalog: Catalog, rules: [Rule]) {
+fn expect_same_outcome(catalog: Catalog, drawn: Sample) {
+  var reached = List<Limit>()
+  if drawn.network.was_too_large { reached.push(:max_parts) }
+  if not drawn.is_finished { reached.push(:max_rounds) }
+  expect catalog.outcome == if reached.is_empty() { :complete } else { :incomplete(reached) }
+}
+
+test "a random model expands as the plain version does" (seed: u64, is_large: Bool) {
+  set_time_limit(120s)
+  drawn = Sample(seed, is_large)
+  catalog = drawn.catalog()
+  expect_same_network(catalog, drawn)
+  expect_same_outcome(catalog, drawn)
+}
+
+test "a random model has shortest derivations" (seed: u64, is_large: Bool) {
+  set_time_limit(120s)
+  expect_shortest_derivations(Sample(seed, is_large).catalog())
+}
+
+fn expect_same_kinetics(catalog: Catalog, rules: [Rule], amounts: [F64]) {
   kinetics = catalog.kinetics()
   graphs = List.filled_by(catalog.size(), id => graph_of(catalog, id))
-  amounts = graphs.map(_ => 4.0 * rng.float() - 1.0)
   expect kinetics.ways.size == catalog.reactions.size
 
   var expected = Map.of(graphs, graph => (graph, 0.0)), rounding = 0.0
@@ -85,8 +105,14 @@ fn expect_same_kinetics(edit rng: Rng, catalog: Catalog, rules: [Rule]) {
   }
 }
 
+test "a random model has the plain version's kinetics" (seed: u64, is_large: Bool) {
+  set_time_limit(120s)
+  drawn = Sample(seed, is_large)
+  expect_same_kinetics(drawn.measured(), drawn.rated, drawn.amounts)
+}
+
 // Takes steps of any length, each from the last one's amounts. The amounts span many powers of ten.
-fn expect_sound_steps(edit rng: Rng, catalog: Catalog) {
+fn expect_sound_steps(catalog: Catalog, take rng: Rng) {
   (kinetics, census) = (catalog.kinetics(), Census(catalog))
   var amounts = List.filled_by(catalog.size(), _ => {
     if rng.below(5) == 0 { 0.0 } else { 10.0.pow(4.0 - 8.0 * rng.float()) }
@@ -102,6 +128,12 @@ fn expect_sound_steps(edit rng: Rng, catalog: Catalog) {
     if looped.all(amount => amount >= 0.0) { expect next == looped }
     amounts = next
   }
+}
+
+test "a random model's steps conserve its parts" (seed: u64, is_large: Bool) {
+  set_time_limit(120s)
+  drawn = Sample(seed, is_large)
+  expect_sound_steps(drawn.measured(), drawn.rng)
 }
 
 fn expect_same_counts(catalog: Catalog, contexts: [Rule]) {
@@ -121,11 +153,23 @@ fn expect_same_counts(catalog: Catalog, contexts: [Rule]) {
   expect observables.totals(amounts) == totals
 }
 
+test "a random model has the plain version's counts" (seed: u64, is_large: Bool) {
+  set_time_limit(120s)
+  drawn = Sample(seed, is_large)
+  expect_same_counts(drawn.measured(), drawn.observed)
+}
+
 fn expect_same_catalog(a: Catalog, b: Catalog) {
   expect a.size() == b.size() and a.reactions == b.reactions and a.outcome == b.outcome
   for id in 0..a.size() {
     expect a.text(id) == b.text(id) and a.derivation(id) == b.derivation(id)
   }
+}
+
+test "rates and observables don't alter a random catalog" (seed: u64, is_large: Bool) {
+  set_time_limit(120s)
+  drawn = Sample(seed, is_large)
+  expect_same_catalog(drawn.catalog(), drawn.measured())
 }
 
 // A catalog that runs out of room says so, and what it has is right as far as it goes.
@@ -149,72 +193,31 @@ fn expect_honest_when_full(whole: Catalog, cut: Catalog, room: Size) {
   }
 }
 
-// Roughly how many placements the plain version would try in its next round.
-fn round_cost(network: Network, rules: [Rule]) -> Int {
-  rules.sum(rule => {
-    var cost = 1
-    for reactant in 0..rule.reactant_count {
-      wanted = rule.parts.count(part => part.reactant == reactant)
-      cost *= network.rounds.keys().sum(graph => graph.kinds.size.ceil_div(4).pow(wanted))
-    }
-
-    cost
-  })
-}
-
-// Compares the two versions on one model, and returns the catalog. Its assemblies have at most 2 to
-// 4 parts, or 5 to 8 if `is_large`.
-fn compare(seed: u64, is_large: Bool) -> Catalog {
-  var rng = random.new(seed)
-  max_parts = if is_large { 5 + rng.below(4) } else { 2 + rng.below(3) }
-  lone =
-    [0, 1].map(kind => Graph { kinds: [kind], states: [state_counts[kind].map(_ => 0)], bonds: [] })
-  starts = lone + [random_start(edit rng, max_parts, is_large and rng.below(2) == 0)]
-  rules = List.filled_by(rng.below(3), n => random_join(edit rng, "j{n}"))
-    + List.filled_by(2 + rng.below(4), n => random_rule(edit rng, "r{n}"))
-
-  // The plain version gets too slow as the combinations grow, so both stop at the same round then.
-  var network = Network(starts), rounds = 0, is_finished = false
-  while not is_finished and round_cost(network, rules) < 1000 {
-    rounds += 1
-    is_finished = not network.run_round(rules, max_parts, rounds)
-  }
-
-  model = assemblies.parse(model_text(starts, rules))
-  limits = Limits { max_parts, max_rounds: rounds }
-  catalog = assemblies.expand(model, limits)
-  expect_same_network(catalog, network)
-  expect_shortest_derivations(catalog)
-
-  room = starts.size + rng.below(catalog.size())
-  cut = assemblies.expand(model, Limits { ..limits, max_assemblies: room })
-  expect_honest_when_full(catalog, cut, room)
-
-  rated = with_random_rates(edit rng, rules)
-  observed = List.filled_by(3, n => random_observable(edit rng, "r{2 - n}"))
-  text = model_text(starts, rated) + observed.map(context => observable_text(context)).join("")
-  measured = assemblies.expand(assemblies.parse(text), limits)
-  expect_same_catalog(catalog, measured)
-  expect_same_kinetics(edit rng, measured, rated)
-  expect_same_counts(measured, observed)
-  expect_sound_steps(edit rng, measured)
-
-  var reached = List<Limit>()
-  if network.was_too_large { reached.push(:max_parts) }
-  if not is_finished { reached.push(:max_rounds) }
-  expect catalog.outcome == if reached.is_empty() { :complete } else { :incomplete(reached) }
-  catalog
-}
-
-test "a random model expands as the plain version does" (seed: u64, is_large: Bool) {
+test "a random catalog is right as far as it has room" (seed: u64, is_large: Bool) {
   set_time_limit(120s)
-  _ = compare(seed, is_large)
+  drawn = Sample(seed, is_large)
+  expect_honest_when_full(drawn.catalog(), drawn.catalog(drawn.room), drawn.room)
+}
+
+// The fixed runs put each of their models through all the checks above, and get its catalog back.
+fn checked(drawn: Sample) -> Catalog {
+  (catalog, measured) = (drawn.catalog(), drawn.measured())
+  expect_same_network(catalog, drawn)
+  expect_same_outcome(catalog, drawn)
+  expect_shortest_derivations(catalog)
+  expect_same_kinetics(measured, drawn.rated, drawn.amounts)
+  expect_sound_steps(measured, drawn.rng)
+  expect_same_counts(measured, drawn.observed)
+  expect_same_catalog(catalog, measured)
+  expect_honest_when_full(catalog, drawn.catalog(drawn.room), drawn.room)
+  catalog
 }
 
 test "a fixed run of models agrees too, and has each kind of outcome" {
   set_time_limit(120s)
-  catalogs =
-    List.filled_by(300, seed => compare(u64(seed), false)).filter(catalog => catalog.size() > 5)
+  catalogs = List
+    .filled_by(300, seed => checked(Sample(u64(seed), false)))
+    .filter(catalog => catalog.size() > 5)
   expect catalogs.count(catalog => catalog.outcome == :complete) >= 10
   expect catalogs.count(catalog => catalog.outcome == :incomplete([:max_parts])) >= 10
   expect catalogs.count(catalog => catalog.outcome == :incomplete([:max_rounds])) >= 5
@@ -224,7 +227,7 @@ test "a fixed run of larger models agrees, and builds assemblies of five to eigh
   set_time_limit(120s)
   var built_sizes = List<Size>()
   for seed in 0..500 {
-    catalog = compare(u64(seed), true)
+    catalog = checked(Sample(u64(seed), true))
     for id in 0..catalog.size() {
       if catalog.round(id) > 0 { built_sizes.push(catalog.parts(id).size) }
     }
@@ -247,8 +250,8 @@ fn compare_symmetric(seed: u64) -> Size {
   max_parts = rule.reactant_count + rng.below(3)
   limits = Limits { max_parts, max_rounds: 1, max_assemblies: 12 }
   catalog = assemblies.expand(assemblies.parse(model_text(starts, [rule])), limits)
-  expect_same_kinetics(edit rng, catalog, [rule])
-  expect_sound_steps(edit rng, catalog)
+  expect_same_kinetics(catalog, [rule], random_amounts(edit rng, catalog.size()))
+  expect_sound_steps(catalog, rng)
   catalog.reactions.size
 }
 
