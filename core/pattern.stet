@@ -1,6 +1,9 @@
 // The context that a rule looks for in one assembly, and the search for it.
+//
+// The search tries each position for a part that's acted on or has a labeled bond, and follows the
+// labeled bonds from there. The other parts need no search, and are left to seating.stet.
 
-part proofs/placement
+part seating, proofs/placement, proofs/vacancy
 
 import ./mixture { End, Mixture, Part, Site }
 
@@ -61,6 +64,15 @@ type Placement = List<Size?>
 // can be placed depends on this alone, and not on which part went where.
 data Footprint { is_placed: List<Bool>, is_taken: List<Bool> }
 
+// A search for one pattern in one assembly.
+type Search {
+  pattern: read Pattern,
+  assembly: read Mixture,
+  // A seat for each of the pattern's parts, which it keeps unless a placed part takes it.
+  usual: List<Size>,
+}
+  claim @pattern.has_mutual_bonds() and @pattern.are_seats(@assembly.parts, @usual)
+
 // Returns the positions of the pattern's parts in an assembly, once for each way to place the parts
 // that are acted on. The others only have to fit somewhere.
 pub fn Pattern.matches(self, assembly: Mixture) -> List<List<Size>> {
@@ -74,15 +86,14 @@ pub fn Pattern.matches(self, assembly: Mixture) -> List<List<Size>> {
     }
   }
 
-  var found = List<List<Size>>()
-  empty = List<Size?>.filled(@parts.size, none)
-
   // Without these tests, a rule that acts on 20 like parts would try every order of an assembly's
   // 19, or of its 20 if some bonded group is missing.
-  if @seat_rest(assembly, empty, []) is some(usual) and @has_each_group(assembly) {
-    @collect(assembly, empty, usual, edit found)
-  }
+  empty = List<Size?>.filled(@parts.size, none)
+  usual = @fill_seats(assembly, empty, empty) else return []
+  if not @has_each_group(assembly) { return [] }
 
+  var found = List<List<Size>>()
+  Search { pattern: self, assembly, usual }.collect(empty, edit found)
   found
 }
 
@@ -136,83 +147,69 @@ fn Pattern.has_mutual_bonds(self) -> Bool {
 
 // Adds a match for each way to place the rest of the parts that are acted on.
 // allow(may-not-terminate): each call places at least one more of the pattern's parts.
-fn Pattern.collect(
-  self,
-  assembly: Mixture,
-  placement: Placement,
-  usual: [Size],
-  edit found: List<List<Size>>,
-) {
-  proved require @has_mutual_bonds(), @fits_so_far(assembly.parts, placement)
-  proved require @are_seats(assembly.parts, usual)
-  proved require every positions in found { @is_found_at(assembly.parts, positions) }
-  claim every positions in found { @is_found_at(assembly.parts, positions) }
+fn Search.collect(self, placement: Placement, edit found: List<List<Size>>) {
+  spec parts = @assembly.parts
+
+  proved require @pattern.fits_so_far(parts, placement)
+  proved require every positions in found { @pattern.is_found_at(parts, positions) }
+  claim every positions in found { @pattern.is_found_at(parts, positions) }
   claim every positions: List<Size> {
-    if @is_listed(old found, positions) or @finishes(assembly.parts, placement, positions) {
-      @is_listed(found, positions)
+    if @pattern.is_listed(old found, positions) or @pattern.finishes(parts, placement, positions) {
+      @pattern.is_listed(found, positions)
     }
   }
 
-  for part, test in @parts {
+  for part, test in @pattern.parts {
     if not test.is_acted_on or placement[part] is not none { continue }
-    for position in 0..assembly.parts.size {
+    for position in 0..@assembly.parts.size {
       invariant every positions: List<Size> {
-        if @is_listed(old found, positions)
-            or (@finishes(assembly.parts, placement, positions) and positions[part] < position) {
-          @is_listed(found, positions)
+        if @pattern.is_listed(old found, positions)
+            or (@pattern.finishes(parts, placement, positions) and positions[part] < position) {
+          @pattern.is_listed(found, positions)
         }
       }
 
-      extended = @place(assembly, placement, part, position) else continue
-      @collect(assembly, extended, usual, edit found)
+      extended = @pattern.place(@assembly, placement, part, position) else continue
+      @collect(extended, edit found)
     }
 
     return
   }
 
   var dead_ends = Set<Footprint>()
-  if @complete(assembly, placement, usual, edit dead_ends) is some(positions) {
-    found.push(positions)
-  }
+  if @complete(placement, edit dead_ends) is some(positions) { found.push(positions) }
 }
 
 // Returns one way to place all the parts that are left. Only those with labeled bonds need a
 // search, and `dead_ends` keeps it from trying like groups of them in every order.
 // allow(may-not-terminate): each call places at least one more of the pattern's parts.
-fn Pattern.complete(
-  self,
-  assembly: Mixture,
-  placement: Placement,
-  usual: [Size],
-  edit dead_ends: Set<Footprint>,
-) -> List<Size>? {
-  proved require @has_mutual_bonds(), @fits_so_far(assembly.parts, placement)
-  proved require @are_seats(assembly.parts, usual)
-  proved require every footprint in dead_ends { @is_dead_end(assembly.parts, footprint) }
-  claim every footprint in dead_ends { @is_dead_end(assembly.parts, footprint) }
-  claim if result is some(positions) { @finishes(assembly.parts, placement, positions) }
+fn Search.complete(self, placement: Placement, edit dead_ends: Set<Footprint>) -> List<Size>? {
+  spec parts = @assembly.parts
+
+  proved require @pattern.fits_so_far(parts, placement)
+  proved require every footprint in dead_ends { @pattern.is_dead_end(parts, footprint) }
+  claim every footprint in dead_ends { @pattern.is_dead_end(parts, footprint) }
+  claim if result is some(positions) { @pattern.finishes(parts, placement, positions) }
   claim every positions: List<Size> {
-    if @finishes(assembly.parts, placement, positions) { result is not none }
+    if @pattern.finishes(parts, placement, positions) { result is not none }
   }
 
-  part = @next_bonded(placement) else return @seat_rest(assembly, placement, usual)
-  footprint = footprint_of(placement, assembly.parts.size)
+  part = @pattern.next_bonded(placement) else return @seat_rest(placement)
+  footprint = footprint_of(placement, @assembly.parts.size)
   if dead_ends.has(footprint) { return none }
 
-  if @seat_rest(assembly, placement, usual) is not none {
-    for position in 0..assembly.parts.size {
+  if @seat_rest(placement) is not none {
+    for position in 0..@assembly.parts.size {
       invariant every positions: List<Size> {
-        if @finishes(assembly.parts, placement, positions) { positions[part] >= position }
+        if @pattern.finishes(parts, placement, positions) { positions[part] >= position }
       }
 
-      extended = @place(assembly, placement, part, position) else continue
-      if @complete(assembly, extended, usual, edit dead_ends) is some(positions) {
-        return positions
-      }
+      extended = @pattern.place(@assembly, placement, part, position) else continue
+      if @complete(extended, edit dead_ends) is some(positions) { return positions }
     }
   }
 
-  proof footprint_is_dead_end(self, assembly.parts, placement, footprint)
+  proof footprint_is_dead_end(@pattern, parts, placement, footprint)
   dead_ends.put(footprint)
   none
 }
@@ -252,102 +249,6 @@ fn taken_by(placement: Placement, part_count: Size) -> List<Bool> {
   }
 
   is_taken
-}
-
-// Gives each part that's left a position of its own that it accepts, without looking at where its
-// bonds lead. Returns none if there's no way to. This is bipartite matching, so it needs no search.
-//
-// `usual` is empty, or has a seat for each part. A part keeps that one unless it's taken, so each
-// new placement only costs a search for the few parts that it displaces.
-fn Pattern.seat_rest(self, assembly: Mixture, placement: Placement, usual: [Size]) -> List<Size>? {
-  proved require @is_seating(assembly.parts, placement), @are_seats(assembly.parts, usual)
-  claim if result is some(positions) { @seats_all(assembly.parts, placement, positions) }
-  claim every positions: List<Size> {
-    if @finishes(assembly.parts, placement, positions) { result is not none }
-  }
-
-  var seats = copy placement
-  if placement.has(none) {
-    is_taken = taken_by(placement, assembly.parts.size)
-    for part, position in usual {
-      if placement[part] is none and not is_taken[position] { seats[part] = position }
-    }
-
-    for part in 0..@parts.size {
-      invariant @is_seating(assembly.parts, seats) and is_kept(placement, seats)
-
-      if seats[part] is not none { continue }
-      var is_tried = copy is_taken, movers = List<PartTest>()
-      if not @seat(assembly, part, edit seats, edit is_tried, edit movers) {
-        prove every positions: List<Size> {
-          not @finishes(assembly.parts, placement, positions)
-        } by {
-          too_few_seats(self, assembly.parts, placement, seats, part, is_taken, is_tried, positions)
-        }
-
-        return none
-      }
-    }
-  }
-
-  seats.map(seat => seat else panic("every part has been seated"))
-}
-
-// Moves a part to a position that hasn't been tried. If none is free, it moves a part that's in one
-// in the same way. If it can't, it returns false, and nothing has moved.
-//
-// `movers` has the tests of the parts that found none free. Another part with one of those isn't
-// asked to move, since it has nowhere else to go.
-// allow(may-not-terminate): each call marks one more position as tried before it calls itself.
-fn Pattern.seat(
-  self,
-  assembly: Mixture,
-  part: Size,
-  edit seats: Placement,
-  edit is_tried: List<Bool>,
-  edit movers: List<PartTest>,
-) -> Bool {
-  proved require @is_seating(assembly.parts, seats), part < seats.size
-  proved require is_tried.size == assembly.parts.size
-  proved require if seats[part] is some(position) { is_tried[position] }
-  claim @is_seating(assembly.parts, seats), only_marked(old is_tried, is_tried)
-  claim if result { has_moved(old seats, seats, part, old is_tried) }
-  claim if not result {
-    seats == old seats
-      and movers.has(@parts[part])
-      and new_movers_are_stuck(assembly.parts, old movers, movers, is_tried)
-      and @holders_are_movers(seats, old is_tried, is_tried, movers)
-  }
-
-  test = @parts[part]
-  is_held = taken_by(seats, assembly.parts.size)
-  for position, candidate in assembly.parts {
-    if is_held[position] or is_tried[position] or not test.accepts(candidate) { continue }
-    seats[part] = position
-    return true
-  }
-
-  movers.push(test)
-  spec asked = movers
-  for holder in 0..@parts.size {
-    invariant seats == old seats and only_marked(old is_tried, is_tried)
-    invariant new_movers_are_stuck(assembly.parts, asked, movers, is_tried)
-    invariant @holders_are_movers(seats, old is_tried, is_tried, movers)
-    invariant every done in 0..holder {
-      if seats[done] is some(held) and test.is_met_by(assembly.parts[held]) { is_tried[held] }
-    }
-
-    position = seats[holder] else continue
-    if is_tried[position] or not test.accepts(assembly.parts[position]) { continue }
-    is_tried[position] = true
-    if movers.has(@parts[holder]) { continue }
-    if @seat(assembly, holder, edit seats, edit is_tried, edit movers) {
-      seats[part] = position
-      return true
-    }
-  }
-
-  false
 }
 
 // Places one part, and all that the pattern's bonds tie to it. Returns none if they don't fit.
