@@ -5,18 +5,19 @@
 // times are. The work is in finding times that leave no assembly short.
 
 import ./exchanges { Direction, Exchanges }
-import ./sums { Sum }
+import ./sums { add_positive, rounding_count }
 
 // No assembly loses more than this many times what it began with. Flows around a cycle could
-// otherwise be so large that their rounding swamps the amounts.
+// otherwise be so large that their rounding swamps the amounts. Even at this turnover, the rounding
+// of a Balance is well under one in a billion of what the assembly began with.
 const max_turnover = 1e4
-
-// Rounding builds up over at most this many terms of a sum. Even at `max_turnover`, that's well
-// under one in a billion of what an assembly began with.
-const batch_size = 64
 
 // Losses of up to this much can be added together without overflowing.
 const max_safe_loss = 1e300
+
+// A remainder is also rounded outside its sums: in each flow times its time, in the subtraction and
+// the addition, and in the division that gave a cutoff. This many roundings cover those.
+const other_roundings = 8
 
 // Shortages can go around a cycle for ever, so they're followed for only as much work as this many
 // passes over all the assemblies, and a little more for the sake of small catalogs.
@@ -46,7 +47,7 @@ pub fn ration(exchanges: Exchanges, flows: [F64], amounts: [F64], length: F64) -
   claim result.size == amounts.size and every amount in result { not amount < 0.0 }
 
   demands = exchanges.uses.map(uses => {
-    sum_pairs(uses, use => (positive(use.sign * flows[use.at]), 0.0)).0
+    add_positive(uses, use => [positive(use.sign * flows[use.at])])[0]
   })
 
   limits = List.filled(amounts.size, length)
@@ -73,34 +74,14 @@ inline fn positive(value: F64) -> F64 {
   if value > 0.0 { value } else { 0.0 }
 }
 
-// Adds up two terms, each at least 0, for each of an assembly's uses. There can be any number of
-// those, so they're added in batches.
-inline fn sum_pairs(uses: [Direction], terms_of: fn(Direction) -> (F64, F64)) -> (F64, F64) {
-  var firsts = Sum(), seconds = Sum()
-  for batch in uses.chunks(batch_size) {
-    var first = 0.0, second = 0.0
-    for use in batch {
-      terms = terms_of(use)
-      first += terms.0
-      second += terms.1
-    }
-
-    if uses.size <= batch_size { return (first, second) }
-    firsts.add(first)
-    seconds.add(second)
-  }
-
-  (firsts.value(), seconds.value())
-}
-
 fn Rationing.balance(self, id: Size) -> Balance {
   uses = @exchanges.uses[id]
-  (lost, gained) = sum_pairs(uses, use => {
+  [lost, gained] = add_positive(uses, use => {
     moved = use.sign * @flows[use.at] * @times[use.at]
-    (positive(moved), positive(-moved))
+    [positive(moved), positive(-moved)]
   })
 
-  rounding = F64(min(uses.size, batch_size) + 8) * F64.epsilon() * lost
+  rounding = F64(rounding_count(uses.size) + other_roundings) * F64.epsilon() * lost
   Balance { gained, left: @amounts[id] - lost + gained, rounding }
 }
 
@@ -143,10 +124,10 @@ fn Rationing.follow_shortages(edit self, take ids: List<Size>) -> Bool {
 // Returns a limit at which an assembly loses no more than it has and gains. It loses all of that,
 // unless the new limit changes which of its exchanges are stopped sooner by other reactants.
 fn Rationing.affordable_limit(self, id: Size, gained: F64) -> F64 {
-  (lost_to_stopped, running_flow) = sum_pairs(@exchanges.uses[id], use => {
+  [lost_to_stopped, running_flow] = add_positive(@exchanges.uses[id], use => {
     flow = positive(use.sign * @flows[use.at])
     time = @times[use.at]
-    if time < @limits[id] { (flow * time, 0.0) } else { (0.0, flow) }
+    if time < @limits[id] { [flow * time, 0.0] } else { [0.0, flow] }
   })
 
   supply = @amounts[id] + gained

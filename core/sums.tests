@@ -36,3 +36,11 @@ test "rounding doesn't build up over many terms" {
   for _ in 0..100_000 { sum.add(0.1) }
   expect sum.value() == 10_000.0
 }
+
+test "a positive sum is off by no more than its roundings, however many terms it has" {
+  terms = List.filled(each(Size(0), 1, 64, 65, 100_000), 0.1)
+  [tenths, count] = add_positive(terms, term => [term, 1.0])
+  exact = math.exact_sum(terms)
+  expect tenths.is_near(exact, F64(rounding_count(terms.size)) * F64.epsilon() * exact)
+  expect count == F64(terms.size)
+}
