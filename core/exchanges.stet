@@ -9,6 +9,10 @@ pub data Exchange { left: List<Size>, right: List<Size> }
 // An exchange's position, and 1 for its direction from left to right or -1 for the other.
 pub data Direction { at: Size, sign: F64 }
 
+// How fast the exchange goes in this direction, given each one's flow. For one of an assembly's
+// uses, that's positive if the assembly is being used up.
+pub inline fn Direction.flow(self, flows: [F64]) -> F64 { @sign * flows[@at] }
+
 pub type Exchanges {
   pub readonly sides: Set<Exchange> = Set(),
   // For each assembly, the direction that loses it in each of its exchanges, once for each copy.
