@@ -1,7 +1,7 @@
 // Applies a model's rules round by round. A round tries every rule on the assemblies that were
 // known when it began, so what it finds can only react in the next one.
 
-part proofs/rounds, proofs/closure
+part pools, proofs/rounds, proofs/closure
 
 import ./canonical
 import ./catalog { Catalog, Limit, Reaction, growth_is_limited, has_only_added }
@@ -93,11 +93,6 @@ pub fn expand(source: Model, limits: Limits) -> Catalog {
   expansion.found
 }
 
-// Where one reactant's pattern matches. The fresh matches are in the assemblies that no earlier
-// round has tried. They're in order of linked size, and `sort_tried` does the same for the rest.
-type Pool { tried: List<Match> = [], fresh: List<Match> = [] }
-  claim is_by_linked_size(@fresh)
-
 type Expansion {
   limits: Limits,
   rules: ProofOnly<List<Rule>>,
@@ -161,20 +156,9 @@ fn Expansion.run_round(edit self, rules: [Rule]) -> Bool {
   for index, each in rules {
     invariant every n in 0..rules.size { @is_up_to_date(rules, n, round_for(n, index, @round)) }
 
+    // Each rule's pools wait for its turn, since a limit may stop the round before that.
     var pools = replace(edit @pools[index], [])
-    for reactant in 0..pools.size {
-      invariant every n, pool in pools {
-        is_pool(pool, @found, each, n, round_for(n, reactant, @round))
-      }
-
-      var fresh = List<Match>()
-      for id in @pooled..known { fresh.append(each.matches(reactant, @found.assemblies, id)) }
-
-      spec last = pools[reactant]
-      spec added = fresh
-      pools[reactant].advance(fresh)
-      proof pool_advances(self, last, pools[reactant], added, each, reactant, known)
-    }
+    refill(edit pools, each, @found, @pooled, known, proof_only(@round))
 
     spec before = self
     @run_rule(each, edit pools)
@@ -185,34 +169,6 @@ fn Expansion.run_round(edit self, rules: [Rule]) -> Bool {
 
   @pooled = known
   @found.reactions.size > reaction_count
-}
-
-// Starts a round, in which the last round's fresh matches count as tried.
-fn Pool.advance(edit self, take fresh: List<Match>) {
-  claim has_advanced(old self, self, old fresh)
-
-  fresh.sort_by_int(each => each.linked_size)
-  last = replace(edit @fresh, fresh)
-  @tried.append(last)
-}
-
-// Sorts the tried matches that have another reactant's fresh ones to combine with. Sorting them all
-// would make each round slower than the last.
-fn sort_tried(edit pools: List<Pool>) {
-  claim has_same_matches(old pools, pools)
-  claim every first_fresh, pool in pools { pool.fresh.is_empty() or are_sorted(pools, first_fresh) }
-
-  has_fresh = pools.map(pool => not pool.fresh.is_empty())
-  for reactant in 0..pools.size {
-    invariant every done in 0..reactant {
-      is_by_linked_size(pools[done].tried)
-        or every other, is_fresh in has_fresh { other == done or not is_fresh }
-    }
-
-    if has_fresh[..reactant].has(true) or has_fresh[reactant + 1..].has(true) {
-      pools[reactant].tried.sort_by_int(each => each.linked_size)
-    }
-  }
 }
 
 // Tries each combination of matches that has a fresh one, since earlier rounds tried the rest.

@@ -104,25 +104,26 @@ spec fn has_advanced(before: Pool, after: Pool, fresh: [Match]) -> Bool {
   }
 }
 
+// The ids in `from..to` are those that the round before found.
+spec fn are_fresh(found: Catalog, from: Int, to: Int, round: Int) -> Bool {
+  every id in 0..found.size() { (from <= id < to) == (found.round_of(id) + 1 == round) }
+}
+
 proof fn pool_advances(
-  state: Expansion,
   before: Pool,
   after: Pool,
   fresh: [Match],
+  found: Catalog,
   applied: Rule,
   reactant: Int,
-  known: Int,
+  from: Int,
+  to: Int,
+  round: Int,
 ) {
-  spec found = state.found
-
-  require is_pool(before, found, applied, reactant, state.round - 1),
-    has_advanced(before, after, fresh)
-  require has_matches(fresh, found.assemblies, applied, reactant, state.pooled, known)
-  require every id in 0..found.size() {
-    (state.pooled <= id < known) == (found.round_of(id) + 1 == state.round)
-  }
-
-  claim is_pool(after, found, applied, reactant, state.round)
+  require is_pool(before, found, applied, reactant, round - 1), has_advanced(before, after, fresh)
+  require has_matches(fresh, found.assemblies, applied, reactant, from, to)
+  require are_fresh(found, from, to, round)
+  claim is_pool(after, found, applied, reactant, round)
 }
 
 // What a round finds has no place in its own pools, or in an earlier round's.
