@@ -103,7 +103,11 @@ type Expansion {
   pooled: Size = 0,
   round: Size = 0,
   limits_reached: List<Limit> = [],
+  // The reactions that the running rule has given in this round, since symmetric matches give the
+  // same one. It can't come up in another round, as all an assembly's matches are fresh together.
+  seen: Set<Reaction> = Set(),
 }
+  claim every reaction in @seen { @found.reactions.has(reaction) }
   claim every id in 0..@found.size() { @found.round_of(id) <= @round }
   claim if @limits.max_rounds is some(most) { @round <= most }
   claim is_within(@found, @limits)
@@ -135,9 +139,7 @@ fn Expansion.run(edit self, rules: [Rule]) {
 fn Expansion.run_round(edit self, rules: [Rule]) -> Bool {
   proved require @is_between_rounds(rules), @limits.max_rounds != @round
   proved require every each in rules { @has_tried(each, @round) }
-  claim @round == old @round + 1
-    and @found.grew_from(old @found, @round)
-    and @keeps_settled(old self)
+  claim @round == old @round + 1 and @builds_on(old self)
   claim if succeeds {
     @is_between_rounds(rules) and every each in rules { @has_tried(each, @round) }
   }
@@ -171,97 +173,74 @@ fn Expansion.run_round(edit self, rules: [Rule]) -> Bool {
   @found.reactions.size > reaction_count
 }
 
+// The combinations of a rule's matches whose first fresh one is for the reactant `first_fresh`.
+type Sweep { applied: read Rule, pools: [Pool], first_fresh: Size }
+
 // Tries each combination of matches that has a fresh one, since earlier rounds tried the rest.
 fn Expansion.run_rule(edit self, applied: Rule, edit pools: List<Pool>) {
   proved require @rules.has(applied), are_pools(pools, @found, applied, @round)
   proved require @has_tried(applied, @round - 1)
-  claim @found.grew_from(old @found, @round) and @keeps_settled(old self)
+  claim @builds_on(old self) and are_pools(pools, old @found, applied, @round)
   claim if succeeds { @has_tried(applied, @round) }
-  claim are_pools(pools, old @found, applied, @round)
 
   if pools.any(pool => pool.tried.is_empty() and pool.fresh.is_empty()) { return }
   sort_tried(edit pools)
 
-  // Symmetric matches give the same reaction. It can't come up in another round, since all the
-  // matches in an assembly are fresh together.
-  var seen = Set<Reaction>(), chosen = List<Match>()
+  var chosen = List<Match>()
   for first_fresh, pool in pools {
-    invariant @found.grew_from(old @found, @round)
-      and @keeps_settled(old self)
-      and chosen.is_empty()
+    invariant @builds_on(old self) and chosen.is_empty()
     invariant every earlier in 0..first_fresh { @has_combined(applied, pools, earlier, []) }
 
     proof pools_are_kept(pools, old @found, @found, applied, @round, @round)
-    if not pool.fresh.is_empty() {
-      @combine(applied, pools, first_fresh, edit chosen, edit seen)
-    }
+    if not pool.fresh.is_empty() { @combine(Sweep { applied, pools, first_fresh }, edit chosen) }
   }
 
+  @seen = Set()
   proof round_is_tried(old self, self, applied, pools)
 }
 
-// Tries each way to extend `chosen` whose first fresh match is for the reactant `first_fresh`.
+// Tries each combination in a sweep that begins with `chosen`.
 // allow(may-not-terminate): each call chooses a match for one more of the rule's reactants.
-fn Expansion.combine(
-  edit self,
-  applied: Rule,
-  pools: [Pool],
-  first_fresh: Size,
-  edit chosen: List<Match>,
-  edit seen: Set<Reaction>,
-) {
-  proved require are_pools(pools, @found, applied, @round), first_fresh < pools.size
-  proved require @rules.has(applied), are_chosen(chosen, pools, first_fresh)
-  proved require are_sorted(pools, first_fresh)
-  proved require every reaction in seen { @found.reactions.has(reaction) }
-  claim every reaction in seen { @found.reactions.has(reaction) }
-  claim @found.grew_from(old @found, @round) and @keeps_settled(old self)
-  claim if succeeds {
-    chosen == old chosen and @has_combined(applied, pools, first_fresh, chosen)
-  }
+fn Expansion.combine(edit self, sweep: Sweep, edit chosen: List<Match>) {
+  proved require @is_sweeping(sweep, chosen)
+  claim @builds_on(old self)
+  claim if succeeds { chosen == old chosen and @has_swept(sweep, chosen) }
 
   reactant = chosen.size
-  if reactant == pools.size {
-    // This match is what makes the reaction one of this round's.
-    prove pools[first_fresh].fresh.has(chosen[first_fresh])
-    prove @found.round_of(chosen[first_fresh].assembly) + 1 == @round
-    return @react(applied, chosen, edit seen)
+  if reactant == sweep.pools.size {
+    proof chosen_are_due(self, sweep, chosen)
+    return @react(sweep.applied, chosen)
   }
 
-  tried = if reactant != first_fresh { pools[reactant].tried[..] } else { [] }
-  fresh = if reactant >= first_fresh { pools[reactant].fresh[..] } else { [] }
+  pool = sweep.pools[reactant]
+  if reactant != sweep.first_fresh { @try_each(sweep, pool.tried, edit chosen) }
+  proof pools_are_kept(sweep.pools, old @found, @found, sweep.applied, @round, @round)
+  if reactant >= sweep.first_fresh { @try_each(sweep, pool.fresh, edit chosen) }
+
+  // Each way to extend `chosen` goes on with one of those matches, so none is left.
+  proof all_are_swept(self, sweep, chosen)
+}
+
+// Tries each of some matches for the next reactant, until the rest are too large.
+fn Expansion.try_each(edit self, sweep: Sweep, candidates: [Match], edit chosen: List<Match>) {
+  proved require @is_sweeping(sweep, chosen), sweep.offers(chosen.size, candidates)
+  claim @builds_on(old self)
+  claim if succeeds {
+    chosen == old chosen and @has_swept_each(sweep, chosen, candidates)
+  }
+
   linked_size = chosen.sum(each => each.linked_size)
-  for list, candidates in [tried, fresh] {
-    // Each list starts from the same choices, and keeps all that was found before it.
-    invariant @found.grew_from(old @found, @round)
-      and @keeps_settled(old self)
-      and chosen == old chosen
-      and every reaction in seen { @found.reactions.has(reaction) }
-    invariant list < 1
-      or every done in tried { @has_combined(applied, pools, first_fresh, chosen + [done]) }
-    invariant list < 2
-      or every done in fresh { @has_combined(applied, pools, first_fresh, chosen + [done]) }
+  for at, candidate in candidates {
+    invariant @builds_on(old self) and chosen == old chosen
+    invariant @has_swept_each(sweep, chosen, candidates[..at])
 
-    spec before = self
-    for at, candidate in candidates {
-      invariant @found.grew_from(old @found, @round)
-        and @keeps_settled(before)
-        and chosen == old chosen
-      invariant every done in candidates[..at] {
-        @has_combined(applied, pools, first_fresh, chosen + [done])
-      }
-
-      proof pools_are_kept(pools, old @found, @found, applied, @round, @round)
-      proof rest_are_too_large(self, applied, pools, first_fresh, chosen, candidates, at)
-      if @can_skip(linked_size + candidate.linked_size) { break }
-      chosen.push(candidate)
-      @combine(applied, pools, first_fresh, edit chosen, edit seen)
-      _ = chosen.pop()
-    }
+    proof pools_are_kept(sweep.pools, old @found, @found, sweep.applied, @round, @round)
+    proof rest_are_too_large(self, sweep, chosen, candidates, at)
+    if @can_skip(linked_size + candidate.linked_size) { break }
+    chosen.push(candidate)
+    @combine(sweep, edit chosen)
+    _ = chosen.pop()
   }
-
-  // Each way to extend `chosen` goes on with one of those candidates, so none is left.
-  proof all_are_combined(self, applied, pools, first_fresh, chosen)
 }
 
 // Nearly all the pairs in a large catalog are too large to join. They can go untried once a real
@@ -270,13 +249,11 @@ fn Expansion.can_skip(self, product_size: Int) -> Bool {
   product_size > @limits.max_parts and @limits_reached.has(:max_parts)
 }
 
-fn Expansion.react(edit self, applied: Rule, chosen: [Match], edit seen: Set<Reaction>) {
+fn Expansion.react(edit self, applied: Rule, chosen: [Match]) {
   proved require @rules.has(applied), applied.applies(@found.assemblies, chosen)
   proved require every each in chosen { @found.round_of(each.assembly) < @round }
   proved require any each in chosen { @found.round_of(each.assembly) + 1 == @round }
-  proved require every reaction in seen { @found.reactions.has(reaction) }
-  claim every reaction in seen { @found.reactions.has(reaction) }
-  claim @found.grew_from(old @found, @round) and @keeps_settled(old self)
+  claim @builds_on(old self)
   claim if succeeds {
     every matches: List<Match> {
       if applied.are_all_alike(chosen, matches) { @has_settled(applied, matches) }
@@ -295,7 +272,7 @@ fn Expansion.react(edit self, applied: Rule, chosen: [Match], edit seen: Set<Rea
 
   spec before = @found
   spec products = made
-  @found.record(applied.name, chosen.map(each => each.assembly), made, @round, edit seen)
+  @found.record(applied.name, chosen.map(each => each.assembly), made, @round, edit @seen)
   proof meaning.reaction_is_real(before.assemblies, @found.assemblies, applied, chosen, products)
   proof meaning.still_follows(before, @found, @rules, applied)
   proof meaning.stays_listed(before, @found)

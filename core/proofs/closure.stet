@@ -8,8 +8,9 @@ spec fn Expansion.has_settled(self, applied: Rule, matches: [Match]) -> Bool {
       and is_over(@found.assemblies, applied, matches, @limits.max_parts))
 }
 
-spec fn Expansion.keeps_settled(self, before: Expansion) -> Bool {
-  every each: Rule {
+// The catalog has only gained what this round added, and all that was settled still is.
+spec fn Expansion.builds_on(self, before: Expansion) -> Bool {
+  @found.grew_from(before.found, @round) and every each: Rule {
     every matches: List<Match> {
       if before.has_settled(each, matches) { @has_settled(each, matches) }
     }
@@ -42,9 +43,7 @@ spec fn Expansion.is_up_to_date(self, rules: [Rule], n: Int, round: Int) -> Bool
 
 // Running one rule leaves the others as up to date as they were.
 proof fn others_are_kept(before: Expansion, after: Expansion, rules: [Rule], index: Int) {
-  require after.found.grew_from(before.found, after.round),
-    after.keeps_settled(before),
-    after.pools == before.pools
+  require after.builds_on(before), after.pools == before.pools
   require every n in 0..rules.size {
     n == index or before.is_up_to_date(rules, n, round_for(n, index, after.round))
   }
@@ -89,30 +88,53 @@ spec fn Expansion.has_combined(
   }
 }
 
-proof fn all_are_combined(
-  state: Expansion,
-  applied: Rule,
-  pools: [Pool],
-  first_fresh: Int,
-  chosen: [Match],
-) {
-  require chosen.size < pools.size
-  require chosen.size == first_fresh or every next in pools[chosen.size].tried {
-    state.has_combined(applied, pools, first_fresh, chosen + [next])
-  }
+// The sweep is one of this round's, and `chosen` begins one of its combinations.
+spec fn Expansion.is_sweeping(self, sweep: Sweep, chosen: [Match]) -> Bool {
+  @rules.has(sweep.applied)
+    and are_pools(sweep.pools, @found, sweep.applied, @round)
+    and sweep.first_fresh < sweep.pools.size
+    and are_sorted(sweep.pools, sweep.first_fresh)
+    and are_chosen(chosen, sweep.pools, sweep.first_fresh)
+}
 
-  require chosen.size < first_fresh or every next in pools[chosen.size].fresh {
-    state.has_combined(applied, pools, first_fresh, chosen + [next])
-  }
+// `candidates` is one of the lists that the sweep takes a reactant's matches from.
+spec fn Sweep.offers(self, reactant: Size, candidates: [Match]) -> Bool {
+  reactant < @pools.size
+    and ((reactant != @first_fresh and candidates == @pools[reactant].tried)
+      or (reactant >= @first_fresh and candidates == @pools[reactant].fresh))
+}
 
-  claim state.has_combined(applied, pools, first_fresh, chosen)
+spec fn Expansion.has_swept(self, sweep: Sweep, chosen: [Match]) -> Bool {
+  @has_combined(sweep.applied, sweep.pools, sweep.first_fresh, chosen)
+}
+
+spec fn Expansion.has_swept_each(self, sweep: Sweep, chosen: [Match], candidates: [Match]) -> Bool {
+  every next in candidates { @has_swept(sweep, chosen + [next]) }
+}
+
+// A whole combination is one of this round's, since it has a fresh match.
+proof fn chosen_are_due(state: Expansion, sweep: Sweep, chosen: [Match]) {
+  require state.is_sweeping(sweep, chosen), chosen.size == sweep.pools.size
+  claim is_due(state.found, sweep.applied, chosen, state.round)
+  claim state.found.round_of(chosen[sweep.first_fresh].assembly) + 1 == state.round
+
+  prove sweep.pools[sweep.first_fresh].fresh.has(chosen[sweep.first_fresh])
+}
+
+proof fn all_are_swept(state: Expansion, sweep: Sweep, chosen: [Match]) {
+  require chosen.size < sweep.pools.size
+  require chosen.size == sweep.first_fresh
+    or state.has_swept_each(sweep, chosen, sweep.pools[chosen.size].tried)
+  require chosen.size < sweep.first_fresh
+    or state.has_swept_each(sweep, chosen, sweep.pools[chosen.size].fresh)
+  claim state.has_swept(sweep, chosen)
 }
 
 // Matches that are due either have a first fresh one, or were due in the round before.
 proof fn round_is_tried(before: Expansion, after: Expansion, applied: Rule, pools: [Pool]) {
   require before.has_tried(applied, after.round - 1),
     are_pools(pools, before.found, applied, after.round)
-  require after.found.grew_from(before.found, after.round), after.keeps_settled(before)
+  require after.builds_on(before)
   require every first_fresh in 0..pools.size { after.has_combined(applied, pools, first_fresh, []) }
   claim after.has_tried(applied, after.round)
 
@@ -130,24 +152,19 @@ proof fn round_is_tried(before: Expansion, after: Expansion, applied: Rule, pool
 // The candidates are in order of linked size, so once one is too large, the rest are too.
 proof fn rest_are_too_large(
   state: Expansion,
-  applied: Rule,
-  pools: [Pool],
-  first_fresh: Int,
+  sweep: Sweep,
   chosen: [Match],
   candidates: [Match],
   at: Int,
 ) {
-  require are_pools(pools, state.found, applied, state.round),
-    are_chosen(chosen, pools, first_fresh)
-  require chosen.size < pools.size, 0 <= at < candidates.size, is_by_linked_size(candidates)
-  require candidates == pools[chosen.size].tried or candidates == pools[chosen.size].fresh
+  require state.is_sweeping(sweep, chosen), sweep.offers(chosen.size, candidates)
+  require 0 <= at < candidates.size
 
+  spec applied = sweep.applied
   spec is_skipped = state.limits_reached.has(:max_parts)
     and chosen.sum(each => each.linked_size) + candidates[at].linked_size > state.limits.max_parts
   claim every later in at..candidates.size {
-    if is_skipped {
-      state.has_combined(applied, pools, first_fresh, chosen + [candidates[later]])
-    }
+    if is_skipped { state.has_swept(sweep, chosen + [candidates[later]]) }
   } by {
     longer = chosen + [candidates[later]]
     prove every id in 0..state.found.size() {
@@ -162,7 +179,7 @@ proof fn rest_are_too_large(
     }
 
     prove every matches: List<Match> {
-      if is_extension(matches, applied, pools, first_fresh, longer) {
+      if is_extension(matches, applied, sweep.pools, sweep.first_fresh, longer) {
         is_over(state.found.assemblies, applied, matches, state.limits.max_parts)
       }
     } by {
