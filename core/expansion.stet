@@ -8,7 +8,7 @@ import ./catalog { Catalog, Limit, Reaction, growth_is_limited, has_only_added }
 import ./meaning { follows, is_closed, is_closed_up_to, is_due, is_listed, is_over }
 import ./mixture { Mixture }
 import ./model { Model }
-import ./rule { Match, Rule }
+import ./rule { Match, Room, Rule, sort_by_linked_size }
 
 pub data Limits {
   // The most parts in one assembly. There's no default, since rules that grow chains never end
@@ -186,13 +186,16 @@ fn Expansion.run_rule(edit self, applied: Rule, edit pools: List<Pool>) {
   if pools.any(pool => pool.tried.is_empty() and pool.fresh.is_empty()) { return }
   sort_tried(edit pools)
 
+  room = Room { parts: @limits.max_parts }
   var chosen = List<Match>()
   for first_fresh, pool in pools {
     invariant @builds_on(old self) and chosen.is_empty()
     invariant every earlier in 0..first_fresh { @has_combined(applied, pools, earlier, []) }
 
     proof pools_are_kept(pools, old @found, @found, applied, @round, @round)
-    if not pool.fresh.is_empty() { @combine(Sweep { applied, pools, first_fresh }, edit chosen) }
+    if not pool.fresh.is_empty() {
+      @combine(Sweep { applied, pools, first_fresh }, room, edit chosen)
+    }
   }
 
   @seen = Set()
@@ -201,52 +204,57 @@ fn Expansion.run_rule(edit self, applied: Rule, edit pools: List<Pool>) {
 
 // Tries each combination in a sweep that begins with `chosen`.
 // allow(may-not-terminate): each call chooses a match for one more of the rule's reactants.
-fn Expansion.combine(edit self, sweep: Sweep, edit chosen: List<Match>) {
-  proved require @is_sweeping(sweep, chosen)
+fn Expansion.combine(edit self, sweep: Sweep, room: Room, edit chosen: List<Match>) {
+  proved require @is_sweeping(sweep, room, chosen)
   claim @builds_on(old self)
   claim if succeeds { chosen == old chosen and @has_swept(sweep, chosen) }
 
   reactant = chosen.size
   if reactant == sweep.pools.size {
-    proof chosen_are_due(self, sweep, chosen)
+    proof chosen_are_due(self, sweep, room, chosen)
     return @react(sweep.applied, chosen)
   }
 
   pool = sweep.pools[reactant]
-  if reactant != sweep.first_fresh { @try_each(sweep, pool.tried, edit chosen) }
+  if reactant != sweep.first_fresh { @try_each(sweep, pool.tried, room, edit chosen) }
   proof pools_are_kept(sweep.pools, old @found, @found, sweep.applied, @round, @round)
-  if reactant >= sweep.first_fresh { @try_each(sweep, pool.fresh, edit chosen) }
+  if reactant >= sweep.first_fresh { @try_each(sweep, pool.fresh, room, edit chosen) }
 
   // Each way to extend `chosen` goes on with one of those matches, so none is left.
   proof all_are_swept(self, sweep, chosen)
 }
 
 // Tries each of some matches for the next reactant, until the rest are too large.
-fn Expansion.try_each(edit self, sweep: Sweep, candidates: [Match], edit chosen: List<Match>) {
-  proved require @is_sweeping(sweep, chosen), sweep.offers(chosen.size, candidates)
+fn Expansion.try_each(
+  edit self,
+  sweep: Sweep,
+  candidates: [Match],
+  room: Room,
+  edit chosen: List<Match>,
+) {
+  proved require @is_sweeping(sweep, room, chosen), sweep.offers(chosen.size, candidates)
   claim @builds_on(old self)
   claim if succeeds {
     chosen == old chosen and @has_swept_each(sweep, chosen, candidates)
   }
 
-  linked_size = chosen.sum(each => each.linked_size)
   for at, candidate in candidates {
     invariant @builds_on(old self) and chosen == old chosen
     invariant @has_swept_each(sweep, chosen, candidates[..at])
 
     proof pools_are_kept(sweep.pools, old @found, @found, sweep.applied, @round, @round)
-    proof rest_are_too_large(self, sweep, chosen, candidates, at)
-    if @can_skip(linked_size + candidate.linked_size) { break }
+    proof rest_are_too_large(self, sweep, room, chosen, candidates, at)
+    if @can_skip(candidate, room) { break }
     chosen.push(candidate)
-    @combine(sweep, edit chosen)
+    @combine(sweep, room.after(candidate), edit chosen)
     _ = chosen.pop()
   }
 }
 
-// Nearly all the pairs in a large catalog are too large to join. They can go untried once a real
-// reaction has run into the limit, since they'd have nothing more to tell.
-fn Expansion.can_skip(self, product_size: Int) -> Bool {
-  product_size > @limits.max_parts and @limits_reached.has(:max_parts)
+// A match that has no room is still tried until some reaction has really run into `max_parts`,
+// since the outcome has to name that limit just if it kept something out.
+fn Expansion.can_skip(self, candidate: Match, room: Room) -> Bool {
+  not room.fits(candidate) and @limits_reached.has(:max_parts)
 }
 
 fn Expansion.react(edit self, applied: Rule, chosen: [Match]) {

@@ -41,7 +41,7 @@ fn refill(
 fn Pool.advance(edit self, take fresh: List<Match>) {
   claim has_advanced(old self, self, old fresh)
 
-  fresh.sort_by_int(each => each.linked_size)
+  sort_by_linked_size(edit fresh)
   last = replace(edit @fresh, fresh)
   @tried.append(last)
 }
@@ -60,7 +60,7 @@ fn sort_tried(edit pools: List<Pool>) {
     }
 
     if has_fresh[..reactant].has(true) or has_fresh[reactant + 1..].has(true) {
-      pools[reactant].tried.sort_by_int(each => each.linked_size)
+      sort_by_linked_size(edit pools[reactant].tried)
     }
   }
 }

@@ -10,7 +10,7 @@ import big { Integer }
 import ./catalog { Catalog }
 import ./mixture { Mixture }
 import ./outline { Outlines, like_orders }
-import ./rule { Match, Rule }
+import ./rule { Match, Room, Rule, sort_by_linked_size }
 
 // Returns the ways of each of a catalog's reactions, in their order.
 pub fn count_all(found: Catalog) -> List<Integer> {
@@ -22,16 +22,33 @@ pub fn count_all(found: Catalog) -> List<Integer> {
     roles = roles_of(applied, found.assemblies, ids)
     for reactants, positions in listed.group_by(at => found.reactions[at].reactants) {
       var search = Search(found, reactants, positions)
-      search.try_roles(applied, found.assemblies, roles, 0, edit ways)
+      search.try_roles(applied, found.assemblies, roles, room_for(found, positions), edit ways)
     }
   }
 
   ways
 }
 
-// One of a rule's reactants, and its matches in each assembly that has any, in order of linked
-// size.
-data Role { reactant: Size, matches: Map<Size, List<Match>> }
+// A placement is of no use if it makes a larger product than any of the listed reactions has.
+fn room_for(found: Catalog, positions: [Size]) -> Room {
+  var largest = 0
+  for at in positions {
+    for id in found.reactions[at].products {
+      largest = max(largest, found.assemblies.key_at(id).parts.size)
+    }
+  }
+
+  Room { parts: largest }
+}
+
+// One of a rule's reactants.
+data Role {
+  reactant: Size,
+  // Its matches in each assembly that has any, in order of linked size.
+  matches: Map<Size, List<Match>>,
+  // How many of the roles that are taken before it come before it in the rule too.
+  slot: Size = 0,
+}
 
 // The roles that the fewest assemblies can take come first. Otherwise a search could try every
 // order of the others, only to find that they'd used up the one copy that a later role needs.
@@ -39,14 +56,21 @@ fn roles_of(applied: Rule, assemblies: Set<Mixture>, ids: Set<Size>) -> List<Rol
   var roles = List.filled_by(applied.reactants.size, reactant => {
     var matches = Map<Size, List<Match>>()
     for id in ids {
-      found = applied.matches(reactant, assemblies, id)
-      if not found.is_empty() { matches[id] = found.sorted_by(each => each.linked_size) }
+      var found = applied.matches(reactant, assemblies, id)
+      sort_by_linked_size(edit found)
+      if not found.is_empty() { matches[id] = found }
     }
 
     Role { reactant, matches }
   })
 
   roles.sort_by_int(role => role.matches.size)
+  var taken = List<Size>()
+  for edit role in roles {
+    role.slot = taken.partition_point(reactant => reactant < role.reactant)
+    taken.insert(role.slot, role.reactant)
+  }
+
   roles
 }
 
@@ -57,44 +81,31 @@ data Spare { assembly: Size, count: Size }
 type Search {
   // For the products of each reaction that's listed with these, its position in the catalog.
   listed: Map<List<Size>, Size>,
-  // The most parts in any of those products.
-  largest: Size,
   orders: Integer,
   spares: List<Spare>,
-  // A match for each reactant, in the rule's order. It means nothing until its role is reached.
+  // The matches of the roles that are taken, in the rule's order.
   chosen: List<Match>,
   outlines: Outlines,
 }
 
 fn Search.new(found: Catalog, reactants: [Size], positions: [Size]) -> Search {
-  var listed = Map<List<Size>, Size>(), largest = Size(0)
-  for at in positions {
-    products = found.reactions[at].products
-    listed[products] = at
-    for id in products {
-      largest = max(largest, found.assemblies.key_at(id).parts.size)
-    }
-  }
-
   Search {
-    listed,
-    largest,
+    listed: Map.of(positions, at => (found.reactions[at].products, at)),
     orders: like_orders(reactants),
     spares: reactants.chunks_by(id => id).map(run => Spare { assembly: run[0], count: run.size }),
-    chosen: reactants.map(id => Match { assembly: id, positions: [], linked_size: 0 }),
+    chosen: [],
     outlines: Outlines(),
   }
 }
 
 // Tries each match of each spare assembly in the first of `roles`, and goes on to the rest.
-// `linked_size` is the total for the roles that are already taken.
 // allow(may-not-terminate): each call has one role fewer.
 fn Search.try_roles(
   edit self,
   applied: Rule,
   assemblies: Set<Mixture>,
   roles: [Role],
-  linked_size: Int,
+  room: Room,
   edit ways: List<Integer>,
 ) {
   role = roles.first() else return @count_chosen(applied, assemblies, edit ways)
@@ -103,10 +114,10 @@ fn Search.try_roles(
     candidates = role.matches.get(@spares[at].assembly) else continue
     @spares[at].count -= 1
     for candidate in candidates {
-      // The expansion didn't try what's too large either, and there may be far more of that.
-      if linked_size + candidate.linked_size > @largest { break }
-      @chosen[role.reactant] = candidate
-      @try_roles(applied, assemblies, roles[1..], linked_size + candidate.linked_size, edit ways)
+      if not room.fits(candidate) { break }
+      @chosen.insert(role.slot, candidate)
+      @try_roles(applied, assemblies, roles[1..], room.after(candidate), edit ways)
+      _ = @chosen.remove(role.slot)
     }
 
     @spares[at].count += 1

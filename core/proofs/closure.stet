@@ -88,13 +88,15 @@ spec fn Expansion.has_combined(
   }
 }
 
-// The sweep is one of this round's, and `chosen` begins one of its combinations.
-spec fn Expansion.is_sweeping(self, sweep: Sweep, chosen: [Match]) -> Bool {
+// The sweep is one of this round's, `chosen` begins one of its combinations, and `room` is what
+// those matches leave.
+spec fn Expansion.is_sweeping(self, sweep: Sweep, room: Room, chosen: [Match]) -> Bool {
   @rules.has(sweep.applied)
     and are_pools(sweep.pools, @found, sweep.applied, @round)
     and sweep.first_fresh < sweep.pools.size
     and are_sorted(sweep.pools, sweep.first_fresh)
     and are_chosen(chosen, sweep.pools, sweep.first_fresh)
+    and room.parts == @limits.max_parts - chosen.sum(each => each.linked_size)
 }
 
 // `candidates` is one of the lists that the sweep takes a reactant's matches from.
@@ -113,8 +115,8 @@ spec fn Expansion.has_swept_each(self, sweep: Sweep, chosen: [Match], candidates
 }
 
 // A whole combination is one of this round's, since it has a fresh match.
-proof fn chosen_are_due(state: Expansion, sweep: Sweep, chosen: [Match]) {
-  require state.is_sweeping(sweep, chosen), chosen.size == sweep.pools.size
+proof fn chosen_are_due(state: Expansion, sweep: Sweep, room: Room, chosen: [Match]) {
+  require state.is_sweeping(sweep, room, chosen), chosen.size == sweep.pools.size
   claim is_due(state.found, sweep.applied, chosen, state.round)
   claim state.found.round_of(chosen[sweep.first_fresh].assembly) + 1 == state.round
 
@@ -153,16 +155,16 @@ proof fn round_is_tried(before: Expansion, after: Expansion, applied: Rule, pool
 proof fn rest_are_too_large(
   state: Expansion,
   sweep: Sweep,
+  room: Room,
   chosen: [Match],
   candidates: [Match],
   at: Int,
 ) {
-  require state.is_sweeping(sweep, chosen), sweep.offers(chosen.size, candidates)
+  require state.is_sweeping(sweep, room, chosen), sweep.offers(chosen.size, candidates)
   require 0 <= at < candidates.size
 
   spec applied = sweep.applied
-  spec is_skipped = state.limits_reached.has(:max_parts)
-    and chosen.sum(each => each.linked_size) + candidates[at].linked_size > state.limits.max_parts
+  spec is_skipped = state.limits_reached.has(:max_parts) and candidates[at].linked_size > room.parts
   claim every later in at..candidates.size {
     if is_skipped { state.has_swept(sweep, chosen + [candidates[later]]) }
   } by {
