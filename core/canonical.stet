@@ -8,9 +8,10 @@
 // Only the parts that look rarest up close are compared. Two like parts of a long chain have the
 // same view for most of its length, while its ends or its caps are few.
 
-part proofs/views, proofs/rarity, proofs/uniqueness
+part proofs/view_order, proofs/rarity, proofs/uniqueness
 
 import ./mixture { Mixture, Part, Site, bonds_are_mutual, is_copy, is_renumbered }
+import ./views { View, has_viewed, view_ends, view_from, view_goes_on }
 import ./walk { Exit, is_step, is_walk, is_whole, neighbor }
 
 // The parts are numbered by a depth-first walk, from the one of the rarest whose view is least.
@@ -166,14 +167,6 @@ fn look_with(look: u64, state: Size, far: Int) -> u64 {
   (look *% look_multiplier +% u64(state)) *% look_multiplier +% u64.wrap(far)
 }
 
-// Returns the parts of an assembly, given any one of them.
-pub fn members_of(parts: [Part], member: Size) -> List<Size> {
-  claim member < parts.size and result == view_from(parts, member)
-
-  var view = View(parts.size)
-  view.members(parts, member)
-}
-
 // Counts the ways to renumber a canonical assembly that leave it as it is. There's one for each
 // part whose view ties with the first part's, which is the least among those that look like it.
 pub fn symmetry_count(parts: [Part]) -> Size {
@@ -187,59 +180,6 @@ pub fn symmetry_count(parts: [Part]) -> Size {
   }
 
   count
-}
-
-// The parts that a breadth-first walk has met so far, and the position of each in that order.
-type View { order: List<Size>, positions: List<Size?> }
-  claim every position, part in @order { part < @positions.size and @positions[part] == position }
-  claim every part, entry in @positions {
-    if entry is some(position) { position < @order.size and @order[position] == part }
-  }
-
-fn View.new(part_count: Size) -> View {
-  View { order: [], positions: List<Size?>.filled(part_count, none) }
-}
-
-fn View.restart(edit self, first: Size) {
-  claim @order == [first] and first < @positions.size and @positions.size == old @positions.size
-
-  for part in @order { @positions[part] = none }
-  @order.clear()
-  _ = @meet(first)
-}
-
-// Returns a part's position, which is the next one if the part is new.
-fn View.meet(edit self, part: Size) -> Size {
-  claim @order == if (old @order).has(part) { old @order } else { old @order + [part] }
-  claim result < @order.size and @order[result] == part
-  claim part < @positions.size and @positions.size == old @positions.size
-
-  if @positions[part] is some(position) { return position }
-  position = @order.size
-  @positions[part] = position
-  @order.push(part)
-  position
-}
-
-// Returns all the parts that are in the same assembly as a given one.
-fn View.members(edit self, parts: [Part], member: Size) -> List<Size> {
-  proved require @positions.size == parts.size
-  claim member < parts.size and result == view_from(parts, member) and @positions.size == parts.size
-
-  @restart(member)
-  var at = 0
-  while at < @order.size {
-    for index, site in parts[@order[at]].sites {
-      spec before = @order
-      if site.bond is some(end) { _ = @meet(end.part) }
-      proof view_goes_on(parts, member, before, @order, Exit { at, site: index })
-    }
-
-    at += 1
-  }
-
-  proof view_ends(parts, member, @order)
-  @order
 }
 
 // Extends two views in step, and stops at the first place where they differ.

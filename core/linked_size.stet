@@ -87,7 +87,7 @@ fn Rule.linked_size(
     if target.reactant != reactant { continue }
     position = positions[target.end.part]
     if members.has(position) { continue }
-    piece = canonical.members_of(released.parts, position)
+    piece = views.members_of(released.parts, position)
     proof piece_is_linked(self, released, assembly, target, positions, members, piece)
     members.append(piece)
   }

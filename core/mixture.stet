@@ -5,6 +5,7 @@ part proofs/split
 
 import ./canonical { is_canonical }
 import ./effect { Spot, bond_at, has_same_parts, is_shifted, spot_at, state_at }
+import ./views
 import ./walk { Exit, is_walk }
 
 // One end of a bond: the position of a part, and of a site in that part.
@@ -217,7 +218,7 @@ pub fn Mixture.split(self) -> List<Mixture> {
       proof view_is_unnumbered(@parts, numbers, part)
       order = @number_from(first, edit numbers)
       assembly = @extract(order, numbers)
-      proof walk.walk_stays_in(@parts, order, :depth_first, canonical.view_from(@parts, part))
+      proof walk.walk_stays_in(@parts, order, :depth_first, views.view_from(@parts, part))
       proof canonical.walk_is_canonical(assembly.parts, @parts, order)
       proof layout_grows(@parts, assemblies, layout.places, assembly, order, before, numbers)
       assemblies.push(assembly)

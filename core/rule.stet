@@ -11,6 +11,7 @@ import ./effect {
   Group, Spot, Step, bond_after, bond_at, is_changed_by, is_side_by_side, offset_of, yields,
 }
 import ./mixture { End, Mixture, Part, count_in, parts_in }
+import ./views
 import ./walk { Exit }
 import ./pattern { BondTest, Pattern, SiteTest }
 

@@ -184,7 +184,7 @@ proof fn view_holds_together(
   require is_what_is_left(left.parts, assembly.parts, rule.actions, reactant, positions),
     0 <= position < left.parts.size
 
-  spec view = canonical.view_from(left.parts, position)
+  spec view = views.view_from(left.parts, position)
   claim rule.holds_together(reactant, assembly.parts, positions, view)
 
   prove every exit: Exit {
@@ -214,7 +214,7 @@ proof fn piece_is_linked(
   require is_what_is_left(left.parts, assembly.parts, rule.actions, reactant, positions)
   require rule.is_linked(target), target.end.part < positions.size
   require positions[target.end.part] < left.parts.size, not members.has(positions[target.end.part])
-  require piece == canonical.view_from(left.parts, positions[target.end.part])
+  require piece == views.view_from(left.parts, positions[target.end.part])
   require walk.is_whole(left.parts, members)
   require rule.are_linked_parts(reactant, assembly.parts, positions, members)
 

@@ -85,7 +85,7 @@ proof fn layout_grows(
 proof fn view_is_unnumbered(parts: [Part], numbers: [Size?], member: Size) {
   require bonds_are_mutual(parts), is_closed(parts, numbers), numbers.size == parts.size
   require member < parts.size, numbers[member] is none
-  claim every part in canonical.view_from(parts, member) { numbers[part] is none }
+  claim every part in views.view_from(parts, member) { numbers[part] is none }
 
   rest = range_list(0, parts.size).filter(part => numbers[part] is none)
   prove every part in 0..parts.size {
@@ -98,7 +98,7 @@ proof fn view_is_unnumbered(parts: [Part], numbers: [Size?], member: Size) {
     }
   }
 
-  walk.walk_stays_in(parts, canonical.view_from(parts, member), :breadth_first, rest)
+  walk.walk_stays_in(parts, views.view_from(parts, member), :breadth_first, rest)
 }
 
 proof fn neighbor_is_unnumbered(parts: [Part], numbers: [Size?], part: Int, site: Int) {
