@@ -5,10 +5,9 @@
 // numbers all the others in just one way. It's enough to compare the views from each part and keep
 // the least. Parts whose views tie are symmetric, so it doesn't matter which of them is kept.
 //
-// Only the parts that look rarest up close are compared. Two like parts of a long chain have the
-// same view for most of its length, while its ends or its caps are few.
+// Only a few contenders have their views compared, and rarity.stet chooses those.
 
-part proofs/view_order, proofs/rarity, proofs/uniqueness
+part rarity, proofs/view_order, proofs/rarity, proofs/uniqueness
 
 import ./mixture { Mixture, Part, Site, bonds_are_mutual, is_copy, is_renumbered }
 import ./views { View, has_viewed, view_ends, view_from, view_goes_on }
@@ -60,115 +59,31 @@ pub fn first_part(parts: [Part], member: Size) -> Size {
 
   var view = View(parts.size)
   members = view.members(parts, member)
-
-  candidates = rarest(parts, members)
   prove every part in members { like_count(parts, part) == count_like(parts, members, part) } by {
     like_count_is_shared(parts, member, part)
   }
 
+  candidates = contenders(parts, members)
   if candidates is [only] { return only }
 
-  // Starting from a part that looks best up close, such as a chain's end, makes most of the full
-  // comparisons stop at once.
   var best = candidates[0], best_view = View(parts.size)
-  for part in candidates {
-    if compare_alone(parts[part], parts[best]) < 0 { best = part }
-  }
-
   for at, part in candidates {
-    invariant candidates.has(best)
+    invariant candidates.has(best) and is_no_later(parts, best, candidates[0])
     invariant every done in candidates[..at] { is_no_later(parts, best, done) }
 
-    proof parts_decide(parts, part, best, 0)
-    prove every done in candidates[..at] {
-      if is_no_later(parts, part, best) { is_no_later(parts, part, done) }
-    } by {
-      order_is_transitive(parts, part, best, done)
-    }
-
-    if part == best or compare_alone(parts[part], parts[best]) > 0 { continue }
+    proof all_come_later(parts, part, best)
+    if part == best { continue }
     view.restart(part)
     best_view.restart(best)
     if is_less(parts, edit view, edit best_view) { best = part }
   }
 
+  proof all_come_later(parts, best, candidates[0])
   best
 }
 
-// Returns the members that have the fewest others with the same look.
-fn rarest(parts: [Part], members: [Size]) -> List<Size> {
-  proved require members.size > 0, every part in members { part < parts.size }
-  claim result.size > 0 and every part in result { members.has(part) }
-  claim every part in result {
-    every other in members {
-      if result.has(other) {
-        count_like(parts, members, part) == count_like(parts, members, other)
-      } else {
-        count_like(parts, members, part) < count_like(parts, members, other)
-      }
-    }
-  }
-
-  // How many members have each look, and each member's entry in that.
-  var counts = Map<u64, Int>(), entries = List.filled(members.size, 0)
-  counts.reserve(min(members.size, 32))  // Growing it would slow a small assembly by a third.
-  for at, part in members {
-    invariant every look: u64 {
-      (counts.get(look) else 0) == members[..at].count(done => look_at(parts, done) == look)
-    }
-
-    invariant entries.size == members.size and every done in 0..at {
-      0 <= entries[done] < counts.size
-        and counts.key_at(entries[done]) == look_at(parts, members[done])
-    }
-
-    entries[at] = counts.position_or_insert(look_of(parts[part]), 0)
-    counts.value_at(entries[at]) += 1
-  }
-
-  var found = List<Size>(), fewest = Int.max_value()
-  for at, part in members {
-    invariant (at == 0) == found.is_empty() and (at > 0 or fewest == Int.max_value())
-    invariant every kept in found {
-      members.has(kept) and count_like(parts, members, kept) == fewest
-    }
-
-    invariant every done in members[..at] {
-      found.has(done) or count_like(parts, members, done) > fewest
-    }
-
-    count = counts.value_at(entries[at])
-    prove count == count_like(parts, members, part)
-    if count < fewest {
-      fewest = count
-      found.clear()
-    }
-
-    if count == fewest { found.push(part) }
-  }
-
-  found
-}
-
-const look_multiplier: u64 = 0x9E37_79B9_7F4A_7C15
-
-// A hash of all that `compare_alone` compares. It doesn't depend on the numbering, so if two unlike
-// parts share one, that only costs time.
-fn look_of(part: Part) -> u64 {
-  claim result == look_up_to(part, part.sites.size)
-
-  var look = u64(part.kind)
-  for site in part.sites { look = look_with(look, site.state, far_site(site)) }
-
-  look
-}
-
-fn look_with(look: u64, state: Size, far: Int) -> u64 {
-  (look *% look_multiplier +% u64(state)) *% look_multiplier +% u64.wrap(far)
-}
-
 // Counts the ways to renumber a canonical assembly that leave it as it is. There's one for each
-// part whose view ties with the first part's, which is the least among those that look like it.
+// part whose view ties with the first part's, which is the least among those that are like it.
 pub fn symmetry_count(parts: [Part]) -> Size {
   var count = Size(1)
   for part in 1..parts.size {

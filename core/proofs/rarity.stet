@@ -9,6 +9,13 @@ pub spec fn is_preferred(parts: [Part], a: Int, b: Int) -> Bool {
     or (like_count(parts, a) == like_count(parts, b) and is_no_later(parts, a, b))
 }
 
+// Each of `found` is a member, and is just as rare as the first of them.
+spec fn are_as_rare(parts: [Part], members: [Int], found: [Int]) -> Bool {
+  every part in found {
+    members.has(part) and like_count(parts, part) == like_count(parts, found[0])
+  }
+}
+
 // How many parts of its assembly have a part's look.
 pub spec fn like_count(parts: [Part], part: Int) -> Int {
   opaque

@@ -55,6 +55,15 @@ proof fn order_is_transitive(parts: [Part], a: Int, b: Int, c: Int) {
   claim if is_no_later(parts, a, b) and is_no_later(parts, b, c) { is_no_later(parts, a, c) }
 }
 
+// If a is no later than b, it's no later than anything that b is.
+proof fn all_come_later(parts: [Part], a: Int, b: Int) {
+  claim every c: Int {
+    if is_no_later(parts, a, b) and is_no_later(parts, b, c) { is_no_later(parts, a, c) }
+  } by {
+    order_is_transitive(parts, a, b, c)
+  }
+}
+
 spec fn are_alike(a: Part, b: Part) -> Bool {
   a.kind == b.kind and a.sites.size == b.sites.size and every index, site in a.sites {
     site.state == b.sites[index].state and site.bond?.site == b.sites[index].bond?.site
@@ -76,6 +85,30 @@ spec fn differ_at(a: Part, b: Part, field: Field, site: Int) -> Bool {
 
 spec fn is_less_alone(a: Part, b: Part) -> Bool {
   any key: Key { is_less_at(a, b, key) }
+}
+
+// If a is less than b on its own, its view is before b's, before that of any part like b, and
+// before all that come after b's.
+proof fn alone_decides(parts: [Part], a: Int, b: Int) {
+  require 0 <= a < parts.size, 0 <= b < parts.size
+  claim if is_less_alone(parts[b], parts[a]) { is_no_later(parts, b, a) }
+  claim every c in 0..parts.size {
+    if is_less_alone(parts[a], parts[b])
+        and (are_alike(parts[c], parts[b]) or is_no_later(parts, b, c)) {
+      is_no_later(parts, a, c)
+    }
+  } by {
+    prove every key: Key {
+      if are_alike(parts[c], parts[b]) and is_less_at(parts[a], parts[b], key) {
+        is_less_at(parts[a], parts[c], key)
+      }
+    }
+
+    parts_decide(parts, a, c, 0)
+    order_is_transitive(parts, a, b, c)
+  }
+
+  parts_decide(parts, a, b, 0)
 }
 
 // Two views that tie up to some position are in the order of the parts that are there.
