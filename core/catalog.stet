@@ -117,24 +117,24 @@ internal spec fn Catalog.accounts_for(self, reaction: Reaction) -> Bool {
   @reactions.has(reaction) or reaction.products == reaction.reactants
 }
 
-// Some of `steps` make an assembly from the starting ones, in at most a number of rounds.
-internal spec fn Catalog.is_made_within(self, steps: [Reaction], id: Int, rounds: Int) -> Bool {
+// Some reactions in `plan` make an assembly from the starting ones, in at most a number of rounds.
+internal spec fn Catalog.is_made_within(self, plan: [Reaction], id: Int, rounds: Int) -> Bool {
   decreases rounds
 
   @round_of(id) == 0
-    or (rounds > 0 and any step in steps {
-      (any product in step.products { product == id })
-        and every reactant in step.reactants { @is_made_within(steps, reactant, rounds - 1) }
+    or (rounds > 0 and any reaction in plan {
+      (any product in reaction.products { product == id })
+        and every reactant in reaction.reactants { @is_made_within(plan, reactant, rounds - 1) }
     })
 }
 
-// Each step's reactants are starting assemblies, or products of earlier steps.
-internal spec fn Catalog.is_in_working_order(self, steps: [Reaction]) -> Bool {
+// Each reaction's reactants are starting assemblies, or products of earlier reactions.
+internal spec fn Catalog.is_in_working_order(self, plan: [Reaction]) -> Bool {
   opaque
 
-  every n, step in steps {
-    every reactant in step.reactants {
-      @round_of(reactant) == 0 or any earlier in 0..n { steps[earlier].products.has(reactant) }
+  every n, reaction in plan {
+    every reactant in reaction.reactants {
+      @round_of(reactant) == 0 or any earlier in 0..n { plan[earlier].products.has(reactant) }
     }
   }
 }
@@ -212,7 +212,7 @@ pub fn Catalog.round(self, id: Size) -> Size {
 // Without any one of them, the rest wouldn't make the assembly in as few rounds.
 pub fn Catalog.derivation(self, id: Size) -> List<Reaction> {
   require id < @size()
-  claim every step in result { @reactions.has(step) }
+  claim every reaction in result { @reactions.has(reaction) }
   claim @is_made_within(result, id, @round_of(id))
   claim @is_in_working_order(result)
 
@@ -224,26 +224,26 @@ fn Catalog.first_reactions(self, id: Size) -> List<Reaction> {
   require id < @size()
   claim @is_derivation(result, id)
 
-  var steps = Set<Size>(), needed: List<Size> = [id]
+  var positions = Set<Size>(), needed: List<Size> = [id]
   while needed.pop() is some(next) {
-    invariant @is_planned(id, steps, needed)
-    invariant every step: Size {
-      if steps.has(step) {
-        step < @reactions.size and every reactant in @reactions[step].reactants {
-          @is_planned(reactant, steps, needed)
-            and if @origins[reactant] is some(made) { made.reaction < step } else { true }
+    invariant @is_planned(id, positions, needed)
+    invariant every at: Size {
+      if positions.has(at) {
+        at < @reactions.size and every reactant in @reactions[at].reactants {
+          @is_planned(reactant, positions, needed)
+            and if @origins[reactant] is some(made) { made.reaction < at } else { true }
         }
       }
     }
 
     origin = @origins[next] else continue
-    if steps.add(origin.reaction) { needed.extend(@reactions[origin.reaction].reactants) }
+    if positions.add(origin.reaction) { needed.extend(@reactions[origin.reaction].reactants) }
   }
 
-  order = steps.keys().sorted()
-  prove every step: Size { order.has(step) == steps.has(step) }
+  order = positions.keys().sorted()
+  prove every at: Size { order.has(at) == positions.has(at) }
   proof plan_works(self, order, id)
-  order.map(step => @reactions[step])
+  order.map(at => @reactions[at])
 }
 
 // Writes a reaction as `rule: reactant + reactant -> product`.

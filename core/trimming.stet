@@ -1,50 +1,54 @@
 // Leaves out the reactions that a derivation can do without. The reaction that first made an
-// assembly isn't needed if another step gives the same assembly in time, as a side product.
+// assembly isn't needed if another reaction gives the same assembly in time, as a side product.
 
 part of catalog
 
-// Tries to do without each step, last first. One pass is enough, since a step that's needed is
-// still needed when there are fewer others.
+// Tries to do without each reaction, last first. One pass is enough, since a reaction that's needed
+// is still needed when there are fewer others.
 fn Catalog.trimmed(self, plan: [Reaction], id: Size) -> List<Reaction> {
   proved require @is_derivation(plan, id)
   claim @is_derivation(result, id)
 
-  makers = steps_by(plan, step => step.products.filter(made => not step.reactants.has(made)))
+  makers = positions_by(
+    plan,
+    reaction => reaction.products.filter(made => not reaction.reactants.has(made)),
+  )
   var kept = copy plan, needed = Set.of([id])
-  for at, step in reverse plan {
-    // Most steps are the only source of something that's needed. Trying to do without those too
+  for at, reaction in reverse plan {
+    // Most reactions are the only source of something that's needed. Trying to do without those too
     // would make a long derivation take quadratic time.
-    is_only_source = step.products.any(made => {
+    is_only_source = reaction.products.any(made => {
       needed.has(made) and makers.get(made) is some(sources) and sources == [at]
     })
 
-    if not is_only_source and @schedule(kept.filter(other => other != step), id) is some(fewer) {
+    if not is_only_source
+        and @schedule(kept.filter(other => other != reaction), id) is some(fewer) {
       kept = fewer
     } else {
-      needed.extend(step.reactants.filter(reactant => @round(reactant) > 0))
+      needed.extend(reaction.reactants.filter(reactant => @round(reactant) > 0))
     }
   }
 
   kept
 }
 
-// Runs each step as soon as its reactants are ready, for as many rounds as an assembly should take.
-// Returns the steps in the order that they ran, or none if they didn't make it.
-fn Catalog.schedule(self, steps: [Reaction], id: Size) -> List<Reaction>? {
-  proved require every step in steps { @reactions.has(step) }
+// Runs each reaction as soon as its reactants are ready, for as many rounds as an assembly should
+// take. Returns the reactions in the order that they ran, or none if they didn't make it.
+fn Catalog.schedule(self, plan: [Reaction], id: Size) -> List<Reaction>? {
+  proved require every reaction in plan { @reactions.has(reaction) }
   claim if result is some(order) { @is_derivation(order, id) }
 
-  users = steps_by(steps, step => step.reactants)
-  var order = List<Reaction>(), made = Set<Size>(), due = List.filled_by(steps.size, at => Size(at))
+  users = positions_by(plan, reaction => reaction.reactants)
+  var order = List<Reaction>(), made = Set<Size>(), due = List.filled_by(plan.size, at => Size(at))
   for round in 0..@round(id) {
     invariant @is_run(order, made, round)
 
-    ready = due.map(at => steps[at]).filter(step => {
-      step.reactants.all(reactant => @round(reactant) == 0 or made.has(reactant))
+    ready = due.map(at => plan[at]).filter(reaction => {
+      reaction.reactants.all(reactant => @round(reactant) == 0 or made.has(reactant))
     })
 
     fresh = ready
-      .flat_map(step => step.products)
+      .flat_map(reaction => reaction.products)
       .filter(product => @round(product) > 0 and not made.has(product))
 
     proof run_goes_on(self, order, made, round, ready)
@@ -56,11 +60,11 @@ fn Catalog.schedule(self, steps: [Reaction], id: Size) -> List<Reaction>? {
   if made.has(id) { order } else { none }
 }
 
-// For each assembly, the positions of the steps that `ids_of` lists it for.
-fn steps_by(steps: [Reaction], ids_of: fn(Reaction) -> List<Size>) -> Map<Size, List<Size>> {
+// For each assembly, the positions of the reactions that `ids_of` lists it for.
+fn positions_by(plan: [Reaction], ids_of: fn(Reaction) -> List<Size>) -> Map<Size, List<Size>> {
   var positions = Map<Size, List<Size>>()
-  for at, step in steps {
-    for id in Set.of(ids_of(step)) { positions.get_or_insert(id, []).push(at) }
+  for at, reaction in plan {
+    for id in Set.of(ids_of(reaction)) { positions.get_or_insert(id, []).push(at) }
   }
 
   positions

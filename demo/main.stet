@@ -30,6 +30,6 @@ fn main() {
 
   if catalog.find(wanted) is some(id) {
     Console.print("A ring with one blue bead is made by:")
-    for step in catalog.derivation(id) { Console.print("  {catalog.reaction_text(step)}") }
+    for reaction in catalog.derivation(id) { Console.print("  {catalog.reaction_text(reaction)}") }
   }
 }

@@ -7,27 +7,30 @@ import assemblies { Catalog, Reaction }
 pub fn expect_shortest_derivations(catalog: Catalog) {
   starts = List.filled_by(catalog.size(), id => Size(id)).filter(id => catalog.round(id) == 0)
   for id in 0..catalog.size() {
-    steps = catalog.derivation(id)
+    plan = catalog.derivation(id)
     var ready = Map.of(starts, start => (start, 0))
-    for step in steps {
-      expect catalog.reactions.has(step) and step.reactants.all(reactant => ready.has(reactant))
-      round = 1 + (step.reactants.map(reactant => ready[reactant]).max() else 0)
-      for product in step.products { ready[product] = min(ready.get(product) else round, round) }
+    for reaction in plan {
+      expect catalog.reactions.has(reaction)
+        and reaction.reactants.all(reactant => ready.has(reactant))
+      round = 1 + (reaction.reactants.map(reactant => ready[reactant]).max() else 0)
+      for product in reaction.products {
+        ready[product] = min(ready.get(product) else round, round)
+      }
     }
 
     expect ready.get(id) == catalog.round(id)
-    for at in 0..steps.size {
-      expect not made_by(steps[..at] + steps[at + 1..], starts, catalog.round(id)).has(id)
+    for at in 0..plan.size {
+      expect not made_by(plan[..at] + plan[at + 1..], starts, catalog.round(id)).has(id)
     }
   }
 }
 
 // All that some reactions can make in a number of rounds, in any order.
-fn made_by(steps: [Reaction], starts: [Size], rounds: Size) -> Set<Size> {
+fn made_by(plan: [Reaction], starts: [Size], rounds: Size) -> Set<Size> {
   var made = Set.of(starts)
   for _ in 0..rounds {
-    ready = steps.filter(step => step.reactants.all(reactant => made.has(reactant)))
-    for step in ready { made.extend(step.products) }
+    ready = plan.filter(reaction => reaction.reactants.all(reactant => made.has(reactant)))
+    for reaction in ready { made.extend(reaction.products) }
   }
 
   made

@@ -3,10 +3,10 @@
 part of catalog
 
 // All that `derivation` claims of its result.
-spec fn Catalog.is_derivation(self, steps: [Reaction], id: Int) -> Bool {
-  (every step in steps { @reactions.has(step) })
-    and @is_made_within(steps, id, @round_of(id))
-    and @is_in_working_order(steps)
+spec fn Catalog.is_derivation(self, plan: [Reaction], id: Int) -> Bool {
+  (every reaction in plan { @reactions.has(reaction) })
+    and @is_made_within(plan, id, @round_of(id))
+    and @is_in_working_order(plan)
 }
 
 proof fn none_is_sooner(catalog: Catalog, id: Int, rounds: Int) {
@@ -25,23 +25,23 @@ proof fn none_is_sooner(catalog: Catalog, id: Int, rounds: Int) {
   }
 }
 
-// An assembly is a start, or its origin is among the steps, or it's waiting to be looked at.
-spec fn Catalog.is_planned(self, id: Size, steps: Set<Size>, needed: [Size]) -> Bool {
+// An assembly is a start, or its origin is at one of `positions`, or it's waiting to be looked at.
+spec fn Catalog.is_planned(self, id: Size, positions: Set<Size>, needed: [Size]) -> Bool {
   id < @origins.size
     and if @origins[id] is some(origin) {
-      steps.has(origin.reaction) or needed.has(id)
+      positions.has(origin.reaction) or needed.has(id)
     } else {
       true
     }
 }
 
-// Each of the steps has its reactants' origins among the steps too, and they're earlier reactions.
+// `order` has the positions of some reactions, and of their reactants' origins, which are earlier.
 spec fn Catalog.is_plan(self, order: [Size]) -> Bool {
-  every step in order {
-    step < @reactions.size and every reactant in @reactions[step].reactants {
+  every at in order {
+    at < @reactions.size and every reactant in @reactions[at].reactants {
       reactant < @origins.size
         and if @origins[reactant] is some(origin) {
-          order.has(origin.reaction) and origin.reaction < step
+          order.has(origin.reaction) and origin.reaction < at
         } else {
           true
         }
@@ -53,41 +53,35 @@ proof fn plan_works(catalog: Catalog, order: [Size], id: Size) {
   require catalog.is_plan(order), order.is_sorted(), id < catalog.size()
   require if catalog.origins[id] is some(origin) { order.has(origin.reaction) }
 
-  spec steps = order.map(step => catalog.reactions[step])
-  claim catalog.is_made_within(steps, id, catalog.round_of(id))
-  claim catalog.is_in_working_order(steps)
+  spec plan = order.map(at => catalog.reactions[at])
+  claim catalog.is_made_within(plan, id, catalog.round_of(id))
+  claim catalog.is_in_working_order(plan)
 
-  plan_is_on_time(catalog, order, steps, id, catalog.round_of(id))
+  plan_is_on_time(catalog, order, plan, id, catalog.round_of(id))
 }
 
-proof fn plan_is_on_time(
-  catalog: Catalog,
-  order: [Size],
-  steps: [Reaction],
-  id: Size,
-  rounds: Int,
-) {
-  require catalog.is_plan(order), every step in order { steps.has(catalog.reactions[step]) }
+proof fn plan_is_on_time(catalog: Catalog, order: [Size], plan: [Reaction], id: Size, rounds: Int) {
+  require catalog.is_plan(order), every at in order { plan.has(catalog.reactions[at]) }
   require id < catalog.size(), catalog.round_of(id) <= rounds
   require if catalog.origins[id] is some(origin) { order.has(origin.reaction) }
   decreases rounds
-  claim catalog.is_made_within(steps, id, rounds)
+  claim catalog.is_made_within(plan, id, rounds)
 
   if catalog.origins[id] is some(origin) {
     prove every reactant in catalog.reactions[origin.reaction].reactants {
-      catalog.is_made_within(steps, reactant, rounds - 1)
+      catalog.is_made_within(plan, reactant, rounds - 1)
     } by {
-      plan_is_on_time(catalog, order, steps, reactant, rounds - 1)
+      plan_is_on_time(catalog, order, plan, reactant, rounds - 1)
     }
   }
 }
 
-// The steps in `order` work, and have made all of `made` within some rounds.
+// The reactions in `order` work, and have made all of `made` within some rounds.
 spec fn Catalog.is_run(self, order: [Reaction], made: Set<Size>, rounds: Int) -> Bool {
-  (every step in order { @reactions.has(step) })
+  (every reaction in order { @reactions.has(reaction) })
     and @is_in_working_order(order)
     and every id in made {
-      @is_made_within(order, id, rounds) and any step in order { step.products.has(id) }
+      @is_made_within(order, id, rounds) and any reaction in order { reaction.products.has(id) }
     }
 }
 
@@ -99,8 +93,8 @@ proof fn run_goes_on(
   ready: [Reaction],
 ) {
   require catalog.is_run(order, made, rounds), rounds >= 0
-  require every step in ready {
-    every reactant in step.reactants { catalog.round_of(reactant) == 0 or made.has(reactant) }
+  require every reaction in ready {
+    every reactant in reaction.reactants { catalog.round_of(reactant) == 0 or made.has(reactant) }
   }
 
   claim catalog.is_in_working_order(order + ready)
@@ -108,8 +102,8 @@ proof fn run_goes_on(
     more_is_no_worse(catalog, order, order + ready, id, rounds, rounds + 1)
   }
 
-  claim every step in ready {
-    every id in step.products { catalog.is_made_within(order + ready, id, rounds + 1) }
+  claim every reaction in ready {
+    every id in reaction.products { catalog.is_made_within(order + ready, id, rounds + 1) }
   }
 
   prove every id in made { catalog.is_made_within(order + ready, id, rounds) } by {
@@ -117,27 +111,27 @@ proof fn run_goes_on(
   }
 }
 
-// What some steps make is also made by more steps, or in more rounds.
+// What some reactions make is also made by more reactions, or in more rounds.
 proof fn more_is_no_worse(
   catalog: Catalog,
-  steps: [Reaction],
+  plan: [Reaction],
   more: [Reaction],
   id: Int,
   rounds: Int,
   later: Int,
 ) {
-  require catalog.is_made_within(steps, id, rounds), rounds <= later
-  require every step in steps { more.has(step) }
+  require catalog.is_made_within(plan, id, rounds), rounds <= later
+  require every reaction in plan { more.has(reaction) }
   decreases rounds
   claim catalog.is_made_within(more, id, later)
 
   if rounds > 0 {
     prove every other: Size {
-      if catalog.is_made_within(steps, other, rounds - 1) {
+      if catalog.is_made_within(plan, other, rounds - 1) {
         catalog.is_made_within(more, other, later - 1)
       }
     } by {
-      more_is_no_worse(catalog, steps, more, other, rounds - 1, later - 1)
+      more_is_no_worse(catalog, plan, more, other, rounds - 1, later - 1)
     }
   }
 }
