@@ -16,11 +16,11 @@ pub spec fn reactants_of(assemblies: Set<Mixture>, matches: [Match]) -> [List<Pa
 }
 
 // The rule's actions, on the sites that the matches give them.
-pub spec fn Rule.steps(self, reactants: [List<Part>], matches: [Match]) -> [Step] {
-  @actions.map(action => step_of(action, reactants, matches))
+pub spec fn Rule.edits(self, reactants: [List<Part>], matches: [Match]) -> [Edit] {
+  @actions.map(action => edit_of(action, reactants, matches))
 }
 
-spec fn step_of(action: Action, reactants: [List<Part>], matches: [Match]) -> Step {
+spec fn edit_of(action: Action, reactants: [List<Part>], matches: [Match]) -> Edit {
   match action {
     :bind(a, b) => :bind(spot_of(a, reactants, matches), spot_of(b, reactants, matches))
     :release(target) => :release(spot_of(target, reactants, matches))
@@ -64,7 +64,7 @@ pub spec fn Rule.are_all_alike(self, a: [Match], b: [Match]) -> Bool {
 
 pub proof fn context_is_ignored(rule: Rule, reactants: [List<Part>], a: [Match], b: [Match]) {
   require rule.are_all_alike(a, b)
-  claim rule.steps(reactants, a) == rule.steps(reactants, b)
+  claim rule.edits(reactants, a) == rule.edits(reactants, b)
 }
 
 // Returns the matches of one reactant's pattern in one assembly.
@@ -101,7 +101,7 @@ pub fn Rule.apply(self, assemblies: Set<Mixture>, matches: [Match]) -> List<Mixt
   }
 
   spec reactants = reactants_of(assemblies, matches)
-  claim yields(reactants, @steps(reactants, matches), result)
+  claim yields(reactants, @edits(reactants, matches), result)
   claim every product in result { canonical.is_canonical(product.parts) }
 
   @run(assemblies, matches).split()
@@ -116,10 +116,10 @@ pub fn Rule.run(self, assemblies: Set<Mixture>, matches: [Match]) -> Mixture {
   }
 
   spec reactants = reactants_of(assemblies, matches)
-  spec steps = @steps(reactants, matches)
+  spec edits = @edits(reactants, matches)
   claim any laid_out: Mixture {
     is_side_by_side(reactants, laid_out.parts)
-      and is_changed_by(laid_out.parts, steps, result.parts)
+      and is_changed_by(laid_out.parts, edits, result.parts)
   }
 
   var mixture = Mixture(), offsets = List<Size>()
@@ -137,9 +137,9 @@ pub fn Rule.run(self, assemblies: Set<Mixture>, matches: [Match]) -> Mixture {
   spec before = mixture
   prove is_side_by_side(reactants, before.parts)
   for at, action in @actions {
-    invariant is_changed_by(before.parts, steps[..at], mixture.parts)
+    invariant is_changed_by(before.parts, edits[..at], mixture.parts)
 
-    prove steps[..at + 1][..at] == steps[..at] and steps[at] == step_of(action, reactants, matches)
+    prove edits[..at + 1][..at] == edits[..at] and edits[at] == edit_of(action, reactants, matches)
     match action {
       :bind(a, b) => mixture.bind(locate(a, matches, offsets), locate(b, matches, offsets))
       :release(target) => mixture.release(locate(target, matches, offsets))

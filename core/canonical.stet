@@ -11,7 +11,7 @@ part rarity, proofs/view_order, proofs/rarity, proofs/uniqueness
 
 import ./mixture { Mixture, Part, Site, bonds_are_mutual, is_copy, is_renumbered }
 import ./views { View, has_viewed, view_ends, view_from, view_goes_on }
-import ./walk { Exit, is_step, is_walk, is_whole, neighbor }
+import ./walk { Exit, comes_next, is_walk, neighbor }
 
 // The parts are numbered by a depth-first walk, from the one of the rarest whose view is least.
 pub spec fn is_canonical(parts: [Part]) -> Bool {
@@ -97,7 +97,7 @@ pub fn symmetry_count(parts: [Part]) -> Size {
   count
 }
 
-// Extends two views in step, and stops at the first place where they differ.
+// Extends two views together, and stops at the first place where they differ.
 fn is_less(parts: [Part], edit a: View, edit b: View) -> Bool {
   proved require a.order.size == 1, b.order.size == 1
   proved require a.positions.size == parts.size, b.positions.size == parts.size

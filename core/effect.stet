@@ -3,7 +3,7 @@
 part proofs/product_size
 
 import ./canonical { is_canonical }
-import ./mixture { End, Layout, Mixture, Part, are_separate_copies, is_copy, is_laid_out, is_split }
+import ./mixture { End, Layout, Mixture, Part, is_copy, is_split }
 import ./walk { Exit }
 
 // A site, with all the reactants' parts numbered one after another.
@@ -11,25 +11,26 @@ pub spec data Spot { part: Int, site: Int }
 
 pub spec fn spot_at(end: End) -> Spot { Spot { part: end.part, site: end.site } }
 
-pub spec type Step = bind(Spot, Spot) | release(Spot) | set(Spot, Int)
+// One of a rule's actions, placed on the very sites that it changes.
+pub spec type Edit = bind(Spot, Spot) | release(Spot) | set(Spot, Int)
 
-// The products are the connected pieces that are left when the steps have run on the reactants.
-pub spec fn yields(reactants: [List<Part>], steps: [Step], products: [Mixture]) -> Bool {
+// The products are the connected pieces that are left when the edits have run on the reactants.
+pub spec fn yields(reactants: [List<Part>], edits: [Edit], products: [Mixture]) -> Bool {
   opaque
 
   (every product in products { is_canonical(product.parts) }) and any before: Mixture {
     is_side_by_side(reactants, before.parts) and any after: Mixture {
-      is_changed_by(before.parts, steps, after.parts) and is_split(after.parts, products)
+      is_changed_by(before.parts, edits, after.parts) and is_split(after.parts, products)
     }
   }
 }
 
-// The steps can't run without making a product of more than `most` parts.
-pub spec fn is_too_large(reactants: [List<Part>], steps: [Step], most: Int) -> Bool {
+// The edits can't run without making a product of more than `most` parts.
+pub spec fn is_too_large(reactants: [List<Part>], edits: [Edit], most: Int) -> Bool {
   opaque
 
   every made: List<Mixture> {
-    if yields(reactants, steps, made) {
+    if yields(reactants, edits, made) {
       any product in made { product.parts.size > most }
     }
   }
@@ -66,10 +67,10 @@ pub spec fn is_part_shifted(part: Part, moved: Part, offset: Int) -> Bool {
     }
 }
 
-pub spec fn is_changed_by(before: [Part], steps: [Step], after: [Part]) -> Bool {
+pub spec fn is_changed_by(before: [Part], edits: [Edit], after: [Part]) -> Bool {
   has_same_parts(before, after) and every spot: Spot {
-    bond_at(after, spot) == bond_after(before, steps, spot)
-      and state_at(after, spot) == state_after(before, steps, spot)
+    bond_at(after, spot) == bond_after(before, edits, spot)
+      and state_at(after, spot) == state_after(before, edits, spot)
   }
 }
 
@@ -79,9 +80,9 @@ pub spec fn has_same_parts(before: [Part], after: [Part]) -> Bool {
   }
 }
 
-pub spec fn bond_after(parts: [Part], steps: [Step], spot: Spot) -> Spot? {
-  last = steps.last() else return bond_at(parts, spot)
-  bond = bond_after(parts, steps[..steps.size - 1], spot)
+pub spec fn bond_after(parts: [Part], edits: [Edit], spot: Spot) -> Spot? {
+  last = edits.last() else return bond_at(parts, spot)
+  bond = bond_after(parts, edits[..edits.size - 1], spot)
   match last {
     :bind(a, b) => if spot == a { b } else if spot == b { a } else { bond }
     :release(end) => if spot == end or bond == end { none } else { bond }
@@ -89,10 +90,10 @@ pub spec fn bond_after(parts: [Part], steps: [Step], spot: Spot) -> Spot? {
   }
 }
 
-pub spec fn state_after(parts: [Part], steps: [Step], spot: Spot) -> Int? {
-  last = steps.last() else return state_at(parts, spot)
+pub spec fn state_after(parts: [Part], edits: [Edit], spot: Spot) -> Int? {
+  last = edits.last() else return state_at(parts, spot)
   if last is :set(target, state) and target == spot { return state }
-  state_after(parts, steps[..steps.size - 1], spot)
+  state_after(parts, edits[..edits.size - 1], spot)
 }
 
 pub spec fn has_spot(parts: [Part], spot: Spot) -> Bool {

@@ -71,7 +71,7 @@ fn Rule.linked_size(
 
   var released = copy assembly
   for at, action in @actions {
-    invariant is_what_is_left(released.parts, assembly.parts, @actions[..at], reactant, positions)
+    invariant is_after_releases(released.parts, assembly.parts, @actions[..at], reactant, positions)
 
     if action is :release(target) and target.reactant == reactant {
       released.release(End { part: positions[target.end.part], site: target.end.site })

@@ -16,7 +16,7 @@ pub spec fn gives(
 
   reactants = reactants_of(assemblies, matches)
   (every each in matches { each.assembly < assemblies.size }) and any made: List<Mixture> {
-    yields(reactants, applied.steps(reactants, matches), made)
+    yields(reactants, applied.edits(reactants, matches), made)
       and describes(assemblies, reaction, applied.name, matches.map(each => each.assembly), made)
   }
 }
@@ -63,7 +63,7 @@ pub spec fn is_over(
   reactants = reactants_of(assemblies, matches)
   (every each in matches { each.assembly < assemblies.size })
     and (not applied.applies(assemblies, matches)
-      or is_too_large(reactants, applied.steps(reactants, matches), max_parts))
+      or is_too_large(reactants, applied.edits(reactants, matches), max_parts))
 }
 
 // The rule applies at `matches`, in assemblies that were known when a round began.
@@ -94,7 +94,7 @@ pub proof fn reaction_is_real(
   spec reactants = reactants_of(before, matches)
 
   require only_grew(before, after), applied.applies(before, matches)
-  require yields(reactants, applied.steps(reactants, matches), made)
+  require yields(reactants, applied.edits(reactants, matches), made)
 
   claim applied.applies(after, matches)
   claim every reaction: Reaction {
@@ -192,13 +192,13 @@ pub proof fn alike_is_over(
   spec reactants = reactants_of(assemblies, chosen)
 
   require applied.applies(assemblies, chosen),
-    yields(reactants, applied.steps(reactants, chosen), made)
+    yields(reactants, applied.edits(reactants, chosen), made)
   require any product in made { product.parts.size > max_parts }
 
   claim every matches: List<Match> {
     if applied.are_all_alike(chosen, matches) { is_over(assemblies, applied, matches, max_parts) }
   } by {
-    effect.large_is_always_large(reactants, applied.steps(reactants, chosen), made, max_parts)
+    effect.large_is_always_large(reactants, applied.edits(reactants, chosen), made, max_parts)
     rule.context_is_ignored(applied, reactants, chosen, matches)
   }
 }

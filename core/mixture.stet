@@ -207,7 +207,7 @@ pub fn Mixture.split(self) -> List<Mixture> {
       assemblies.sum(assembly => assembly.count(kind)) == count_numbered(@parts, numbers, kind)
     }
 
-    invariant numbers.size == @parts.size and is_closed(@parts, numbers)
+    invariant numbers.size == @parts.size and is_numbered_whole(@parts, numbers)
 
     // One pass is always enough. With a loop, it needn't be proved that the walk reaches `part`.
     while numbers[part] is none {
@@ -233,7 +233,7 @@ pub fn Mixture.split(self) -> List<Mixture> {
 // first, so that chains and rings are listed from one neighbor to the next.
 fn Mixture.number_from(self, first: Size, edit numbers: [Size?]) -> List<Size> {
   require numbers.size == @parts.size
-  proved require is_closed(@parts, numbers), first < numbers.size, numbers[first] is none
+  proved require is_numbered_whole(@parts, numbers), first < numbers.size, numbers[first] is none
   claim was_numbered(result, old numbers, numbers)
   claim is_walk(@parts, result, :depth_first) and result[0] == first
   claim every kind: Size {

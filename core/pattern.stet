@@ -154,8 +154,8 @@ fn Search.collect(self, placement: Placement, edit found: List<List<Size>>) {
   proved require every positions in found { @pattern.is_found_at(parts, positions) }
   claim every positions in found { @pattern.is_found_at(parts, positions) }
   claim every positions: List<Size> {
-    if @pattern.is_listed(old found, positions) or @pattern.finishes(parts, placement, positions) {
-      @pattern.is_listed(found, positions)
+    if @pattern.is_covered(old found, positions) or @pattern.finishes(parts, placement, positions) {
+      @pattern.is_covered(found, positions)
     }
   }
 
@@ -163,9 +163,9 @@ fn Search.collect(self, placement: Placement, edit found: List<List<Size>>) {
     if not test.is_acted_on or placement[part] is not none { continue }
     for position in 0..@assembly.parts.size {
       invariant every positions: List<Size> {
-        if @pattern.is_listed(old found, positions)
+        if @pattern.is_covered(old found, positions)
             or (@pattern.finishes(parts, placement, positions) and positions[part] < position) {
-          @pattern.is_listed(found, positions)
+          @pattern.is_covered(found, positions)
         }
       }
 

@@ -8,7 +8,7 @@ part application, linked_size, proofs/linked_size
 
 import ./canonical
 import ./effect {
-  Group, Spot, Step, bond_after, bond_at, is_changed_by, is_side_by_side, offset_of, yields,
+  Edit, Group, Spot, bond_after, bond_at, is_changed_by, is_side_by_side, offset_of, yields,
 }
 import ./mixture { End, Mixture, Part, count_in, parts_in }
 import ./views

@@ -51,7 +51,7 @@ pub spec fn Exit.is_next(self, parts: [Part], order: [Int], count: Int, style: S
   }
 }
 
-pub spec fn is_step(parts: [Part], order: [Int], n: Int, style: Style) -> Bool {
+pub spec fn comes_next(parts: [Part], order: [Int], n: Int, style: Style) -> Bool {
   0 < n < order.size and any exit: Exit {
     exit.target(parts, order) == order[n] and exit.is_next(parts, order, n, style)
   }
@@ -62,7 +62,7 @@ pub spec fn is_walk(parts: [Part], order: [Int], style: Style) -> Bool {
   order.size > 0
     and (every part in order { 0 <= part < parts.size })
     and order.all_distinct(part => part)
-    and every n in 1..order.size { is_step(parts, order, n, style) }
+    and every n in 1..order.size { comes_next(parts, order, n, style) }
 }
 
 // No bond leads out of the parts in `order`.
@@ -160,7 +160,7 @@ pub proof fn walks_agree(
   shorter = min(order.size, original.size)
   prove every count in 1..=shorter { is_copy_of_walk(order, original, places, count) } by {
     if count > 1 {
-      steps_agree(piece, whole, places, order, original, style, count - 1)
+      next_parts_agree(piece, whole, places, order, original, style, count - 1)
     }
   }
 
@@ -171,7 +171,7 @@ pub proof fn walks_agree(
   }
 }
 
-proof fn steps_agree(
+proof fn next_parts_agree(
   piece: [Part],
   whole: [Part],
   places: [Size],
@@ -181,6 +181,6 @@ proof fn steps_agree(
   n: Int,
 ) {
   require is_copy(piece, whole, places), is_copy_of_walk(order, original, places, n)
-  require is_step(piece, order, n, style), is_step(whole, original, n, style)
+  require comes_next(piece, order, n, style), comes_next(whole, original, n, style)
   claim is_copy_of_walk(order, original, places, n + 1)
 }

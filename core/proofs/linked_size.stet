@@ -56,16 +56,16 @@ spec fn lasts(
     and not is_released(actions, reactant, positions, far)
 }
 
-spec fn is_what_is_left(
-  left: [Part],
+spec fn is_after_releases(
+  released: [Part],
   parts: [Part],
   actions: [Action],
   reactant: Int,
   positions: [Size],
 ) -> Bool {
-  left.size == parts.size and every spot: Spot {
-    bond_at(left, spot) is none
-      or (bond_at(left, spot) == bond_at(parts, spot)
+  released.size == parts.size and every spot: Spot {
+    bond_at(released, spot) is none
+      or (bond_at(released, spot) == bond_at(parts, spot)
         and lasts(parts, actions, reactant, positions, spot))
   }
 }
@@ -175,34 +175,34 @@ pub spec fn Rule.has_linked_size(
 
 proof fn view_holds_together(
   rule: Rule,
-  left: Mixture,
+  released: Mixture,
   assembly: Mixture,
   reactant: Int,
   positions: [Size],
   position: Int,
 ) {
-  require is_what_is_left(left.parts, assembly.parts, rule.actions, reactant, positions),
-    0 <= position < left.parts.size
+  require is_after_releases(released.parts, assembly.parts, rule.actions, reactant, positions),
+    0 <= position < released.parts.size
 
-  spec view = views.view_from(left.parts, position)
+  spec view = views.view_from(released.parts, position)
   claim rule.holds_together(reactant, assembly.parts, positions, view)
 
   prove every exit: Exit {
-    if exit.target(left.parts, view) >= 0 {
+    if exit.target(released.parts, view) >= 0 {
       lasts(assembly.parts, rule.actions, reactant, positions, Spot {
         part: view[exit.at],
         site: exit.site,
-      }) and exit.target(assembly.parts, view) == exit.target(left.parts, view)
+      }) and exit.target(assembly.parts, view) == exit.target(released.parts, view)
     }
   } by {
-    prove bond_at(left.parts, Spot { part: view[exit.at], site: exit.site }) is not none
+    prove bond_at(released.parts, Spot { part: view[exit.at], site: exit.site }) is not none
   }
 }
 
 // The piece of a linked target that hasn't been counted has only parts that haven't been.
 proof fn piece_is_linked(
   rule: Rule,
-  left: Mixture,
+  released: Mixture,
   assembly: Mixture,
   target: Target,
   positions: [Size],
@@ -211,20 +211,21 @@ proof fn piece_is_linked(
 ) {
   spec reactant = target.reactant
 
-  require is_what_is_left(left.parts, assembly.parts, rule.actions, reactant, positions)
+  require is_after_releases(released.parts, assembly.parts, rule.actions, reactant, positions)
   require rule.is_linked(target), target.end.part < positions.size
-  require positions[target.end.part] < left.parts.size, not members.has(positions[target.end.part])
-  require piece == views.view_from(left.parts, positions[target.end.part])
-  require walk.is_whole(left.parts, members)
+  require positions[target.end.part] < released.parts.size,
+    not members.has(positions[target.end.part])
+  require piece == views.view_from(released.parts, positions[target.end.part])
+  require walk.is_whole(released.parts, members)
   require rule.are_linked_parts(reactant, assembly.parts, positions, members)
 
-  claim walk.is_whole(left.parts, members + piece)
+  claim walk.is_whole(released.parts, members + piece)
   claim rule.are_linked_parts(reactant, assembly.parts, positions, members + piece)
 
   position = positions[target.end.part]
-  view_holds_together(rule, left, assembly, reactant, positions, position)
-  walk.walk_stays_out(left.parts, piece, :breadth_first, members)
-  walk.wholes_join(left.parts, members, piece)
+  view_holds_together(rule, released, assembly, reactant, positions, position)
+  walk.walk_stays_out(released.parts, piece, :breadth_first, members)
+  walk.wholes_join(released.parts, members, piece)
   prove every part in piece {
     rule.stays_joined(reactant, assembly.parts, positions, position, part)
   }
@@ -241,7 +242,7 @@ spec fn Rule.has_run(
   reactants = reactants_of(assemblies, matches)
   @applies(assemblies, matches)
     and is_side_by_side(reactants, before.parts)
-    and is_changed_by(before.parts, @steps(reactants, matches), after.parts)
+    and is_changed_by(before.parts, @edits(reactants, matches), after.parts)
 }
 
 // A target's spot is a part of its own reactant, and of no other.
@@ -263,19 +264,19 @@ proof fn spot_is_in_reactant(
       < reactants[reactant].size)
 }
 
-spec fn touches(step: Step, a: Spot, b: Spot) -> Bool {
-  match step {
+spec fn touches(change: Edit, a: Spot, b: Spot) -> Bool {
+  match change {
     :bind(first, second) => first == a or second == a
     :release(spot) => spot == a or spot == b
     :set(_, _) => false
   }
 }
 
-// A bond that's there after `count` steps is there at the end, if no later step touches it.
-proof fn bond_is_kept(parts: [Part], steps: [Step], count: Int, a: Spot, b: Spot) {
-  require 0 <= count <= steps.size, bond_after(parts, steps[..count], a) == b
-  require every later in count..steps.size { not touches(steps[later], a, b) }
-  claim bond_after(parts, steps, a) == b
+// A bond that's there after `count` edits is there at the end, if no later edit touches it.
+proof fn bond_is_kept(parts: [Part], edits: [Edit], count: Int, a: Spot, b: Spot) {
+  require 0 <= count <= edits.size, bond_after(parts, edits[..count], a) == b
+  require every later in count..edits.size { not touches(edits[later], a, b) }
+  claim bond_after(parts, edits, a) == b
 }
 
 proof fn lasting_bond_is_kept(
@@ -296,7 +297,7 @@ proof fn lasting_bond_is_kept(
   claim walk.neighbor(after.parts, offset + spot.part, spot.site)
     == offset + walk.neighbor(reactants[reactant], spot.part, spot.site)
 
-  steps = rule.steps(reactants, matches)
+  edits = rule.edits(reactants, matches)
   positions = matches[reactant].positions
   if bond_at(reactants[reactant], spot) is some(far) {
     a = Spot { part: offset + spot.part, site: spot.site }
@@ -333,9 +334,9 @@ proof fn lasting_bond_is_kept(
       }
     }
 
-    prove every n, action in rule.actions { not touches(steps[n], a, b) }
+    prove every n, action in rule.actions { not touches(edits[n], a, b) }
 
-    bond_is_kept(before.parts, steps, 0, a, b)
+    bond_is_kept(before.parts, edits, 0, a, b)
   }
 }
 
@@ -357,7 +358,7 @@ proof fn new_bond_is_kept(
 
   claim bond_at(after.parts, spot_of(a, reactants, matches)) == spot_of(b, reactants, matches)
 
-  steps = rule.steps(reactants, matches)
+  edits = rule.edits(reactants, matches)
   prove targets_of(rule.actions[at])[0] == a and targets_of(rule.actions[at])[1] == b
   prove every action in rule.actions {
     every target in targets_of(action) {
@@ -369,13 +370,13 @@ proof fn new_bond_is_kept(
     spots_differ(rule, assemblies, matches, target, b)
   }
 
-  prove every n in at + 1..steps.size {
-    not touches(steps[n], spot_of(a, reactants, matches), spot_of(b, reactants, matches))
+  prove every n in at + 1..edits.size {
+    not touches(edits[n], spot_of(a, reactants, matches), spot_of(b, reactants, matches))
   }
 
   bond_is_kept(
     before.parts,
-    steps,
+    edits,
     at + 1,
     spot_of(a, reactants, matches),
     spot_of(b, reactants, matches),
@@ -761,7 +762,7 @@ pub proof fn linked_sizes_add_up(
   require rule.applies(assemblies, matches), rule.starts_like(assemblies, matches, chosen)
   require are_connected(assemblies), chosen.sum(found => found.linked_size) > most
 
-  claim effect.is_too_large(reactants, rule.steps(reactants, matches), most)
+  claim effect.is_too_large(reactants, rule.edits(reactants, matches), most)
 
   prove any found in chosen { found.linked_size > 0 }
   prove rule.link() is some(:bind(_, _))

@@ -73,7 +73,8 @@ spec fn Pattern.are_seats(self, parts: [Part], positions: [Size]) -> Bool {
     }
 }
 
-spec fn Pattern.is_listed(self, found: [List<Size>], positions: [Size]) -> Bool {
+// One of `found` stands for `positions`, since it has the same parts acted on.
+spec fn Pattern.is_covered(self, found: [List<Size>], positions: [Size]) -> Bool {
   any listed in found { @acts_alike(listed, positions) }
 }
 

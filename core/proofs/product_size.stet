@@ -67,13 +67,13 @@ proof fn joined_is_in_one_piece(whole: Mixture, pieces: [Mixture], members: [Int
       group.members.size >= members.size
     }
   } by {
-    closed_has_all(whole, group.members, members)
+    whole_has_all(whole, group.members, members)
   }
 
   piece_is_large(whole, pieces, members[0], members.size)
 }
 
-proof fn closed_has_all(whole: Mixture, places: [Int], members: [Int]) {
+proof fn whole_has_all(whole: Mixture, places: [Int], members: [Int]) {
   require is_joined(whole.parts, members),
     places.has(members[0]),
     walk.is_whole(whole.parts, places)
@@ -98,15 +98,15 @@ proof fn closed_has_all(whole: Mixture, places: [Int], members: [Int]) {
   pigeonhole(members, member => member, places)
 }
 
-// One large product is enough, since the same steps on the same reactants always leave it joined.
+// One large product is enough, since the same edits on the same reactants always leave it joined.
 pub proof fn large_is_always_large(
   reactants: [List<Part>],
-  steps: [Step],
+  edits: [Edit],
   made: [Mixture],
   most: Int,
 ) {
-  require yields(reactants, steps, made), any product in made { product.parts.size > most }
-  claim is_too_large(reactants, steps, most)
+  require yields(reactants, edits, made), any product in made { product.parts.size > most }
+  claim is_too_large(reactants, edits, most)
 
   prove every a: Mixture {
     every b: Mixture {
@@ -119,14 +119,14 @@ pub proof fn large_is_always_large(
   prove every before: Mixture {
     every a: Mixture {
       every b: Mixture {
-        if is_changed_by(before.parts, steps, a.parts)
-            and is_changed_by(before.parts, steps, b.parts) {
+        if is_changed_by(before.parts, edits, a.parts)
+            and is_changed_by(before.parts, edits, b.parts) {
           a == b
         }
       }
     }
   } by {
-    change_is_unique(before, steps, a, b)
+    change_is_unique(before, edits, a, b)
   }
 
   prove every whole: Mixture {
@@ -163,8 +163,8 @@ proof fn side_by_side_is_unique(reactants: [List<Part>], a: Mixture, b: Mixture)
   }
 }
 
-proof fn change_is_unique(before: Mixture, steps: [Step], a: Mixture, b: Mixture) {
-  require is_changed_by(before.parts, steps, a.parts), is_changed_by(before.parts, steps, b.parts)
+proof fn change_is_unique(before: Mixture, edits: [Edit], a: Mixture, b: Mixture) {
+  require is_changed_by(before.parts, edits, a.parts), is_changed_by(before.parts, edits, b.parts)
   claim a == b
 
   prove every part in 0..a.parts.size { a.parts[part] == b.parts[part] } by {

@@ -4,7 +4,7 @@
 part of mixture
 
 // No bond leads from a numbered part to one that has no number yet.
-spec fn is_closed(parts: [Part], numbers: [Size?]) -> Bool {
+spec fn is_numbered_whole(parts: [Part], numbers: [Size?]) -> Bool {
   every position, part in parts {
     every site in part.sites {
       if site.bond is some(end) and numbers.get(position) is some(some(_)) {
@@ -83,7 +83,7 @@ proof fn layout_grows(
 
 // An assembly is numbered all at once, so if one part has no number, none that it reaches has.
 proof fn view_is_unnumbered(parts: [Part], numbers: [Size?], member: Size) {
-  require bonds_are_mutual(parts), is_closed(parts, numbers), numbers.size == parts.size
+  require bonds_are_mutual(parts), is_numbered_whole(parts, numbers), numbers.size == parts.size
   require member < parts.size, numbers[member] is none
   claim every part in views.view_from(parts, member) { numbers[part] is none }
 
@@ -102,7 +102,7 @@ proof fn view_is_unnumbered(parts: [Part], numbers: [Size?], member: Size) {
 }
 
 proof fn neighbor_is_unnumbered(parts: [Part], numbers: [Size?], part: Int, site: Int) {
-  require bonds_are_mutual(parts), is_closed(parts, numbers), numbers.size == parts.size
+  require bonds_are_mutual(parts), is_numbered_whole(parts, numbers), numbers.size == parts.size
   require walk.neighbor(parts, part, site) >= 0, numbers[part] is none
   claim numbers[walk.neighbor(parts, part, site)] is none
 }
@@ -137,7 +137,7 @@ proof fn trail_is_popped(
 ) {
   spec end = Exit { at: order.size, site: 0 }
 
-  require bonds_are_mutual(parts), is_closed(parts, before), before.size == parts.size
+  require bonds_are_mutual(parts), is_numbered_whole(parts, before), before.size == parts.size
   require was_numbered(order, before, numbers), is_walk(parts, order, :depth_first)
   require is_trail(parts, order, exits, pending + [part], end)
 

@@ -34,7 +34,7 @@ pub proof fn walk_is_canonical(piece: [Part], whole: [Part], order: [Size]) {
   claim is_canonical(piece)
 
   numbers = range_list(0, piece.size)
-  prove every n in 1..piece.size { is_step(piece, numbers, n, :depth_first) } by {
+  prove every n in 1..piece.size { comes_next(piece, numbers, n, :depth_first) } by {
     prove every exit: Exit {
       exit.leaves(piece, numbers, n) == exit.leaves(whole, order, n)
         and (not exit.leaves(piece, numbers, n)
