@@ -15,7 +15,7 @@ None.
 9. The rates of change conserve each kind of part, apart from rounding. A step conserves each kind to one in a billion, however long it is and in whatever order the rules are written, and is never refused for rounding. A kind whose whole amount is under about 1e-308, where a float has fewer digits, is conserved as nearly as those allow.
 10. Every amount that a step gives is finite and at least 0. If none would fall below 0, each is the old amount plus the length times its rate of change, apart from rounding.
 11. A catalog's assemblies, ids, reactions, derivations and outcome depend only on the model and the limits, and never on the model's rates or observables.
-12. A model, or an assembly that's looked up, means the same whichever way its lines end, with or without a byte-order mark at its start.
+12. A model, or an assembly that's looked up, means the same whether its lines end with a line feed, a carriage return or both, and with or without a byte-order mark at its start.
 
 ## Other rules
 - A reaction is its rule, its reactants and its products, so matches that give the same three are one reaction. Two rules with the same effect each have their own.
@@ -27,4 +27,4 @@ None.
 - A byte-order mark at the start takes no column, and one anywhere else outside a comment is a mistake. A mistake's `offset` counts the bytes of the text as it was given, with the mark.
 - A rate has digits on both sides of any point and no sign, so `.5`, `2.`, `+2` and `-0` are refused. Its exponent may have a sign, and `e` or `E`. A rate that's too small to hold is 0.
 - A copy that a reaction gives back, such as a catalyst, neither loses nor gains its flow, so it picks up no rounding from it.
-- A step takes `-0.0` as 0. One of length 0 needs no rates of change, so it succeeds even if they're too large to hold.
+- A step takes `-0.0` as 0.
