@@ -71,14 +71,13 @@ pub fn first_part(parts: [Part], member: Size) -> Size {
     invariant candidates.has(best) and is_no_later(parts, best, candidates[0])
     invariant every done in candidates[..at] { is_no_later(parts, best, done) }
 
-    proof all_come_later(parts, part, best)
+    proof order_is_transitive(parts, part, best)
     if part == best { continue }
     view.restart(part)
     best_view.restart(best)
     if is_less(parts, edit view, edit best_view) { best = part }
   }
 
-  proof all_come_later(parts, best, candidates[0])
   best
 }
 

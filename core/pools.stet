@@ -21,6 +21,7 @@ fn refill(
   claim are_pools(pools, found, applied, round)
 
   for reactant in 0..pools.size {
+    // The pools before this one are in the new round, and the rest are still in the last.
     invariant every n, pool in pools {
       is_pool(pool, found, applied, n, round_for(n, reactant, round))
     }

@@ -44,6 +44,7 @@ inline fn Pattern.fill_seats(
   }
 
   for part in 0..@parts.size {
+    // Making room may move the parts that were seated earlier, but never a placed one.
     invariant @is_seating(assembly.parts, seats) and is_kept(placement, seats)
 
     if seats[part] is not none { continue }

@@ -119,8 +119,6 @@ proof fn chosen_are_due(state: Expansion, sweep: Sweep, room: Room, chosen: [Mat
   require state.is_sweeping(sweep, room, chosen), chosen.size == sweep.pools.size
   claim is_due(state.found, sweep.applied, chosen, state.round)
   claim state.found.round_of(chosen[sweep.first_fresh].assembly) + 1 == state.round
-
-  prove sweep.pools[sweep.first_fresh].fresh.has(chosen[sweep.first_fresh])
 }
 
 proof fn all_are_swept(state: Expansion, sweep: Sweep, chosen: [Match]) {

@@ -226,9 +226,6 @@ proof fn piece_is_linked(
   view_holds_together(rule, released, assembly, reactant, positions, position)
   walk.walk_stays_out(released.parts, piece, :breadth_first, members)
   walk.wholes_join(released.parts, members, piece)
-  prove every part in piece {
-    rule.stays_joined(reactant, assembly.parts, positions, position, part)
-  }
 }
 
 // `before` is the reactants of a rule that applies, and `after` is what its actions make of them.

@@ -51,16 +51,10 @@ pub spec fn is_no_later(parts: [Part], a: Int, b: Int) -> Bool {
   }
 }
 
-proof fn order_is_transitive(parts: [Part], a: Int, b: Int, c: Int) {
-  claim if is_no_later(parts, a, b) and is_no_later(parts, b, c) { is_no_later(parts, a, c) }
-}
-
 // If a is no later than b, it's no later than anything that b is.
-proof fn all_come_later(parts: [Part], a: Int, b: Int) {
+proof fn order_is_transitive(parts: [Part], a: Int, b: Int) {
   claim every c: Int {
     if is_no_later(parts, a, b) and is_no_later(parts, b, c) { is_no_later(parts, a, c) }
-  } by {
-    order_is_transitive(parts, a, b, c)
   }
 }
 
@@ -98,14 +92,8 @@ proof fn alone_decides(parts: [Part], a: Int, b: Int) {
       is_no_later(parts, a, c)
     }
   } by {
-    prove every key: Key {
-      if are_alike(parts[c], parts[b]) and is_less_at(parts[a], parts[b], key) {
-        is_less_at(parts[a], parts[c], key)
-      }
-    }
-
     parts_decide(parts, a, c, 0)
-    order_is_transitive(parts, a, b, c)
+    order_is_transitive(parts, a, b)
   }
 
   parts_decide(parts, a, b, 0)
