@@ -7,7 +7,6 @@
 //
 // `add_positive` is for terms that can't cancel, so it only has to keep errors from building up.
 
-import arrays
 import math { ExactSum }
 
 // The share of its own value that a sum from `add_up` may be off by.
@@ -83,7 +82,9 @@ pub inline fn add_positive<T, n>(items: [T], terms_of: fn(T) -> [F64; n]) -> [F6
     for at, subtotal in add_plainly(batch, terms_of) { sums[at].add(subtotal) }
   }
 
-  arrays.map(sums, sum => sum.value())
+  var values = [0.0; n]
+  for at, sum in sums { values[at] = sum.value() }
+  values
 }
 
 // The most roundings that can build up in a sum from `add_positive`.
